@@ -1,5 +1,6 @@
 // The plain version, which adds up blocks one at a time. It shares no arithmetic with the program.
 import ./block { Block }
+import ./curve { Grades, Point }
 import ./totals { Totals }
 
 pub fn plain_totals(blocks: [Block]) -> Totals {
@@ -13,4 +14,22 @@ pub fn plain_totals(blocks: [Block]) -> Totals {
   }
 
   totals
+}
+
+// Sends each block to one of the three places, and weighs each place by itself.
+pub fn plain_points(blocks: [Block], grades: Grades) -> List<Point> {
+  grades.cutoffs.map(cutoff => {
+    var ore = List<Block>(), stockpile_kg: i128 = 0, waste_kg: i128 = 0
+    for block in blocks {
+      if block.grades[0] >= cutoff.units {
+        ore.push(block)
+      } else if block.grades[0] >= grades.stockpile.units {
+        stockpile_kg += block.wet_kg
+      } else {
+        waste_kg += block.wet_kg
+      }
+    }
+
+    Point { cutoff, ore: plain_totals(ore), stockpile_kg, waste_kg }
+  })
 }
