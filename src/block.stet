@@ -7,6 +7,9 @@ pub type Ppm = u32 where it <= whole_ppm
 pub type Number = Decimal(4)
 pub type Percent = Number where 0 <= it <= 100
 
+// A mining level, as a bench number or an elevation.
+pub type Level = Number
+
 // What a block's chemistry is measured for: nickel, and then the impurities.
 pub table Assay | symbol: Str {
   ni            | "Ni"

@@ -1,0 +1,77 @@
+import ./sheet { Mistake }
+
+const usual_header = "level,wet_kg,moisture,ni,fe,sio2,mgo,al2o3"
+
+const sample = Block {
+  wet_kg: 1500,
+  moisture: 330_000,
+  grades: [18_125, 200_000, 385_000, 210_000, 25_000],
+}
+
+fn read_usual(text: Str) -> Batch { read_batch(text, Layout.of(usual_header)) }
+
+// Returns what's said about a line.
+fn refusal(line: Str) -> Text {
+  _ = read_usual(line) catch e {
+    return match e {
+      BadLine(bad) => bad.message
+      Mistake(mistake) => mistake.message
+    }
+  }
+
+  "accepted"
+}
+
+test "a line is a block, however it's spelled" {
+  line = each(
+    "-2.5,1500,33,1.8125,20,38.5,21,2.5",
+    "-2.5,1500,33,1.8125,20,38.5,21,2.5\r\n",
+    "-2.50, 1500.0 ,+33.,1.812500,2e1,\"38.5\",021,2.5\n",
+  )
+  expect read_usual(line) == Batch { levels: Map.of_pairs([(-2.5, [sample])]), line_count: 1 }
+}
+
+test "columns are found by name, and others are ignored" {
+  layout = Layout.of("Al2O3,rock,MgO,SiO2, Fe,\"Ni\",moisture,wet_kg,level,rock")
+  batch = read_batch("2.5,\"soft, red\",21,38.5,20,1.8125,33,1500,7,\n", layout)
+  expect batch.levels == Map.of_pairs([(7, [sample])])
+}
+
+test "each needed column has to be there once" {
+  expect Layout.of("level,wet_kg,moisture,ni,fe,sio2,mgo") fails Mistake {
+    message: "there's no column named al2o3",
+  }
+
+  expect Layout.of("{usual_header},NI") fails Mistake {
+    message: "there's more than one column named ni",
+  }
+}
+
+test "blank lines are skipped, but counted" {
+  expect read_usual("\n  \r\n1,1,1,1,1,1,1,1\n\n").line_count == 4
+  expect read_usual("\n1,1,1,1,1,1,1,1\n\nx\n") fails BadLine { number: 4, .. }
+}
+
+test "the ends of each range are accepted" {
+  expect refusal("0,0,0,0,0,0,0,0") == "accepted"
+  expect refusal("0,4294967295,100,100,100,100,100,100") == "accepted"
+}
+
+test "a value that doesn't fit is refused, and never rounded" {
+  percent = "but must be from 0 to 100, with up to 4 decimals"
+  expect refusal("1,1,1,-99,1,1,1,1") == "ni is \"-99\", {percent}"
+  expect refusal("1,1,1,1,,1,1,1") == "fe is \"\", {percent}"
+  expect refusal("1,1,1,1,1,1,1,1.00001") == "al2o3 is \"1.00001\", {percent}"
+  expect refusal("1,1,100.0001,1,1,1,1,1") == "moisture is \"100.0001\", {percent}"
+  expect refusal("A,1,1,1,1,1,1,1") == "level is \"A\", but must be a number with up to 4 decimals"
+
+  weight = each("1.5", "-1", "4294967296")
+  expect refusal("1,{weight},1,1,1,1,1,1")
+    == "wet_kg is \"{weight}\", but must be a whole number from 0 to 4294967295"
+}
+
+test "so is a line with the wrong cells" {
+  expect refusal("1,1,1,1,1,1,1") == "the header has 8 cells, but this line has 7"
+  expect refusal("1,1,1,1,8,1,1,1,1") == "the header has 8 cells, but this line has 9"
+  expect refusal("1,1,1,1,1,1,1,\"1\n\"").contains("quote")
+}

@@ -1,0 +1,53 @@
+// What the input files have in common: CSV with a header, and one row on each line.
+import csv
+import ./block { Number, Percent }
+
+// What's wrong with a line, in words for the planner.
+pub data Mistake { message: Text }
+
+pub data BadLine { number: Int, message: Text }
+
+// Returns a line's cells, without the spaces around them. A blank line has none.
+pub fn cells(line: [u8]) -> List<Text> {
+  if line.trim().is_empty() { return [] }
+
+  // Only a column that isn't used can hold more than ASCII, so its encoding doesn't matter.
+  text = line.utf8_lossy()
+  rows = csv.rows(text, ',') catch e { fail Mistake { message: "{e.kind.message()}" } }
+  rows.flatten().map(cell => copy cell.trim())
+}
+
+// Returns the names of the columns, in lower case.
+pub fn names(header: [u8]) -> List<Text> { cells(header).map(cell => cell.lower_ascii()) }
+
+pub fn find_column(names: [Text], name: Str) -> Size? {
+  if names.count(each => each == name) > 1 {
+    fail Mistake { message: "there's more than one column named {name}" }
+  }
+
+  names.find_where(each => each == name)
+}
+
+pub fn column(names: [Text], name: Str) -> Size {
+  find_column(names, name) else fail Mistake { message: "there's no column named {name}" }
+}
+
+pub fn check_width(row: [Text], width: Int) {
+  if row.size != width {
+    fail Mistake { message: "the header has {width} cells, but this line has {row.size}" }
+  }
+}
+
+pub fn number(cell: Str, name: Str) -> Number {
+  Number.read(cell) else fail misfit(cell, name, "a number with up to 4 decimals")
+}
+
+pub fn percent(cell: Str, name: Str) -> Percent {
+  read_percent(cell) else fail misfit(cell, name, "from 0 to 100, with up to 4 decimals")
+}
+
+pub fn read_percent(text: Str) -> Percent? { Percent.of(try Number.read(text)) }
+
+pub fn misfit(cell: Str, name: Str, wanted: Str) -> Mistake {
+  Mistake { message: "{name} is \"{cell}\", but must be {wanted}" }
+}
