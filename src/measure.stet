@@ -1,0 +1,56 @@
+// What the plant cares about in its feed. Each value is an exact fraction until it's printed.
+import ./block { Assay }
+import ./totals { Totals }
+
+pub table Measure | heading: Str | places: Int {
+  wet_t           | "ore t"      | 3
+  dry_t           | "dry ore t"  | 3
+  moisture        | "H2O %"      | 2
+  ni              | "Ni %"       | 3
+  fe              | "Fe %"       | 2
+  sio2            | "SiO2 %"     | 2
+  mgo             | "MgO %"      | 2
+  al2o3           | "Al2O3 %"    | 2
+  sio2_mgo        | "SiO2/MgO"   | 2
+}
+
+pub data Fraction { numerator: i128, denominator: i128 } where denominator > 0
+
+// Returns none if there's nothing to divide by, as for the grade of no ore.
+pub fn Measure.of(self, ore: Totals) -> Fraction? {
+  match self {
+    :wet_t => tonnes(ore.wet_kg)
+    :dry_t => fraction(ore.dry_mg, 1_000_000_000)
+    :moisture => fraction(ore.wet_kg * 1_000_000 - ore.dry_mg, ore.wet_kg * 10_000)
+    :ni => grade(ore, :ni)
+    :fe => grade(ore, :fe)
+    :sio2 => grade(ore, :sio2)
+    :mgo => grade(ore, :mgo)
+    :al2o3 => grade(ore, :al2o3)
+    :sio2_mgo => fraction(ore.content_ng(:sio2), ore.content_ng(:mgo))
+  }
+}
+
+pub fn tonnes(kg: i128) -> Fraction { Fraction { numerator: kg, denominator: 1000 } }
+
+pub fn contained_tonnes(ore: Totals, assay: Assay) -> Fraction {
+  Fraction { numerator: ore.content_ng(assay), denominator: 1_000_000_000_000_000 }
+}
+
+// A percent of a milligram is 10,000 nanograms.
+fn grade(ore: Totals, assay: Assay) -> Fraction? {
+  fraction(ore.content_ng(assay), ore.dry_mg * 10_000)
+}
+
+fn fraction(numerator: i128, denominator: i128) -> Fraction? {
+  if denominator > 0 { Fraction { numerator, denominator } } else { none }
+}
+
+// Rounds to the nearest value that has that many decimals, and a half upward.
+pub fn Fraction.to_fixed(self, places: Int) -> Text {
+  require @numerator >= 0, 1 <= places <= 4
+
+  scale = 10.pow(places)
+  rounded = (2 * @numerator * scale + @denominator) / (2 * @denominator)
+  "{rounded / scale}.{Int(rounded % scale).zero_pad(places)}"
+}
