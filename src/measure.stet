@@ -2,16 +2,16 @@
 import ./block { Assay }
 import ./totals { Totals }
 
-pub table Measure | heading: Str | places: Int {
-  wet_t           | "ore t"      | 3
-  dry_t           | "dry ore t"  | 3
-  moisture        | "H2O %"      | 2
-  ni              | "Ni %"       | 3
-  fe              | "Fe %"       | 2
-  sio2            | "SiO2 %"     | 2
-  mgo             | "MgO %"      | 2
-  al2o3           | "Al2O3 %"    | 2
-  sio2_mgo        | "SiO2/MgO"   | 2
+pub table Measure | heading: Str | places: Int | is_percent: Bool {
+  wet_t           | "ore t"      | 3           | false
+  dry_t           | "dry ore t"  | 3           | false
+  moisture        | "H2O %"      | 2           | true
+  ni              | "Ni %"       | 3           | true
+  fe              | "Fe %"       | 2           | true
+  sio2            | "SiO2 %"     | 2           | true
+  mgo             | "MgO %"      | 2           | true
+  al2o3           | "Al2O3 %"    | 2           | true
+  sio2_mgo        | "SiO2/MgO"   | 2           | false
 }
 
 pub data Fraction { numerator: i128, denominator: i128 } where denominator > 0
