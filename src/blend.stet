@@ -40,7 +40,7 @@ spec fn is_within(part: Int, whole: Int, limit: Limit) -> Bool {
   }
 }
 
-spec fn feeds_plant(ore: Totals, limits: [Limit]) -> Bool {
+pub spec fn feeds_plant(ore: Totals, limits: [Limit]) -> Bool {
   ore.dry_mg > 0 and every limit in limits { meets(ore, limit) }
 }
 

@@ -5,7 +5,9 @@ import streams
 import system
 import ./block_file { Layout }
 import ./curve { Grades }
+import ./period_file
 import ./pit { Pit }
+import ./schedule { Schedule }
 
 // The message names the file.
 pub data BadInput { message: Text }
@@ -36,6 +38,16 @@ pub fn read_pit(
 
   if pit.levels().is_empty() { fail BadInput { message: "{name} has no blocks" } }
   pit
+}
+
+pub fn read_schedule(file: cli.File) -> Schedule {
+  name = file.text()
+  var reader = io.reader(file.path())
+  header = reader.read_line() else fail BadInput { message: "{name} is empty" }
+  body = reader.read_all()
+  schedule = period_file.read(header, body) catch e { fail at_line(name, e.number, e.message) }
+  if schedule.periods.is_empty() { fail BadInput { message: "{name} has no periods" } }
+  schedule
 }
 
 fn at_line(name: Str, number: Int, message: Str) -> BadInput {

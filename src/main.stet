@@ -6,9 +6,10 @@ import ./block { Percent }
 import ./candidates { Candidates }
 import ./curve { Grades }
 import ./loading { BadInput }
+import ./plan
 import ./report
 
-// Totals a nickel pit's ore at many cutoff grades.
+// Totals a nickel pit's ore at many cutoff grades, and finds the one that suits the plant.
 data Options {
   cutoffs: Candidates = Candidates.usual(),  // the candidates, in % Ni, as in 0.9,1.2:2:0.05
   stockpile: Percent = 1,                    // the lowest % Ni that's worth stockpiling
@@ -17,6 +18,7 @@ data Options {
 
 type Command =
   | curves(blocks: cli.FileOrDash, CurveOptions)  // print each level's tonnage curve, and the pit's
+  | plan(blocks: cli.FileOrDash, periods: cli.File)  // recommend a cutoff for each period
 
 data CurveOptions {
   contained: Bool,  // show the tonnes of nickel and each impurity, in place of their grades
@@ -26,28 +28,44 @@ Options is cli.Cli {
   cutoffs as "--cutoffs GRADES", stockpile as "--stockpile GRADE", command as "COMMAND"
 }
 
+const exit_unworkable: u8 = 1
 const exit_bad_input: u8 = 2
 const exit_lost_output: u8 = 3
 
-fn run(options: Options) -> Text {
+data Answer { text: Text, exit_code: u8 = 0 }
+
+fn run(options: Options) -> Answer {
   grades = Grades { cutoffs: options.cutoffs.cutoffs, stockpile: options.stockpile }
   match options.command {
-    :curves(blocks, curves) => report.curves(loading.read_pit(blocks, grades), curves.contained)
+    :curves(blocks, curves) => {
+      Answer { text: report.curves(loading.read_pit(blocks, grades), curves.contained) }
+    }
+    :plan(blocks, periods) => {
+      // The small file goes first, so that a mistake in it is found at once.
+      schedule = loading.read_schedule(periods)
+      pit = loading.read_pit(blocks, grades)
+      outcomes = plan.outcomes(pit, schedule)
+      all_work = outcomes.all(outcome => outcome.choice is not none)
+      Answer {
+        text: report.recommendations(pit, schedule, outcomes),
+        exit_code: if all_work { 0 } else { exit_unworkable },
+      }
+    }
   }
 }
 
 fn main() -> u8 {
   options = cli.read<Options>("cutoff") catch e { return cli.report(e) }
-  text = run(options) catch e {
+  answer = run(options) catch e {
     return match e {
       BadInput(bad) => io.report(exit_bad_input, "cutoff: {system.unquoted_line(bad.message)}")
       else => io.report(exit_bad_input, "cutoff: {e}")
     }
   }
 
-  io.with_stdout(add => add(text)) catch e {
+  io.with_stdout(add => add(answer.text)) catch e {
     return io.report(exit_lost_output, "cutoff: the output is incomplete: {e}")
   }
 
-  0
+  answer.exit_code
 }

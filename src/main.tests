@@ -1,5 +1,5 @@
 // These tests run the real main on a simulated machine.
-import server/scenarios { CommandResult, run_command, start_command }
+import server/scenarios { CommandResult, run_command, start_command, write_file }
 
 const header = "level,wet_kg,moisture,ni,fe,sio2,mgo,al2o3\n"
 
@@ -60,6 +60,70 @@ test "it can show contained tonnes, and use another stockpile grade" with scenar
   with_tool(() => {
     result = run_command("curves blocks.csv --cutoffs 1.5 --stockpile 0.7 --contained")
     expect result.stdout.contains(expected)
+  })
+}
+
+test "plan recommends a cutoff for a period, and names the levels that are left" with scenarios {
+  expected = """
+    Ore, stockpile and waste are in wet tonnes. Stockpile has at least 1% Ni.
+
+    Q1 (levels 9 to 0, 300.000 t): cutoff 1.60% Ni
+    cutoff %    ore t  stockpile t  waste t  dry ore t   Ni t  H2O %   Ni %   Fe %  SiO2 %  MgO %  Al2O3 %  SiO2/MgO
+        1.60  100.000      200.000    0.000     80.000  1.600  20.00  2.000  12.00   40.00  24.00     1.00      1.67
+
+    Levels in no period (150.001 t): 10
+
+    """
+  with_tool(() => {
+    write_file("periods.csv", "period,from_level,to_level,min_ni,min_dry_t\nQ1,0,9,1.7,80\n")
+    expect run_command("plan blocks.csv periods.csv") == CommandResult { stdout: expected }
+  })
+}
+
+test "a period with no workable cutoff is reported, and the others are still planned"
+    with scenarios {
+  periods = """
+    period,from_level,to_level,min_ni,max_fe,min_dry_t
+    Q1,5,5,1.682,15.81,100
+    Q2,10,10,,,
+    Q3,-5,0,,,
+    """
+  expected = """
+    Ore, stockpile and waste are in wet tonnes. Stockpile has at least 1% Ni.
+
+    Q1 (levels 5 to 5, 300.000 t): NO WORKABLE CUTOFF
+    cutoff %  why not
+        1.00  ni 1.681 < 1.682; fe 15.82 > 15.81
+        2.00  dry_t 80.000 < 100
+        3.00  no ore
+
+    Q2 (levels 10 to 10, 150.001 t): cutoff 1.00% Ni
+    cutoff %    ore t  stockpile t  waste t  dry ore t   Ni t  H2O %   Ni %   Fe %  SiO2 %  MgO %  Al2O3 %  SiO2/MgO
+        1.00  100.000        0.000   50.001     60.000  0.720  40.00  1.200  45.00    8.00   2.00     9.00      4.00
+
+    Q3 (levels 0 to -5, 0.000 t): NO WORKABLE CUTOFF
+    cutoff %  why not
+        1.00  no ore
+        2.00  no ore
+        3.00  no ore
+
+    """
+  with_tool(() => {
+    write_file("periods.csv", periods)
+    expect run_command("plan blocks.csv periods.csv --cutoffs 1:3:1")
+      == CommandResult { exit_code: 1, stdout: expected }
+  })
+}
+
+test "bad periods stop the run before anything is printed" with scenarios {
+  with_tool(() => {
+    write_file("p.csv", "")
+    expect run_command("plan blocks.csv p.csv") == refused("p.csv is empty")
+    write_file("p.csv", "period,from_level,to_level\n")
+    expect run_command("plan blocks.csv p.csv") == refused("p.csv has no periods")
+    write_file("p.csv", "period,from_level,to_level\nQ1,10,5\nQ2,5,0\n")
+    expect run_command("plan blocks.csv p.csv")
+      == refused("p.csv, line 3: Q2 shares a level with Q1")
   })
 }
 

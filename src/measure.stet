@@ -46,11 +46,11 @@ fn fraction(numerator: i128, denominator: i128) -> Fraction? {
   if denominator > 0 { Fraction { numerator, denominator } } else { none }
 }
 
-// Rounds to the nearest value that has that many decimals, and a half upward.
-pub fn Fraction.to_fixed(self, places: Int) -> Text {
+pub fn Fraction.to_fixed(self, places: Int, rounding: Round = :half_up) -> Text {
   require @numerator >= 0, 1 <= places <= 4
 
   scale = 10.pow(places)
-  rounded = (2 * @numerator * scale + @denominator) / (2 * @denominator)
+  rounded =
+    (@numerator * scale).div_round(@denominator, rounding) else panic("the denominator is positive")
   "{rounded / scale}.{Int(rounded % scale).zero_pad(places)}"
 }

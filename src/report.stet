@@ -1,9 +1,14 @@
 // Words and tables for the planner.
+import printf
 import unicode
+import ./blend { Limit }
 import ./block { Assay, Number }
 import ./curve { Curve, Point }
 import ./measure { Measure, contained_tonnes, tonnes }
 import ./pit { Pit }
+import ./plan { Outcome }
+import ./schedule { Schedule }
+import ./totals { Totals }
 
 type Column = cutoff | stockpile | waste | measure(Measure) | contained(Assay)
 
@@ -33,6 +38,57 @@ pub fn curves(pit: Pit, contained: Bool) -> Text {
 
   text.add(curve_table("Whole pit", pit.curve_where(_ => true), columns))
   text
+}
+
+// Returns each period's cutoff, or else what's wrong with each of its candidates.
+pub fn recommendations(pit: Pit, schedule: Schedule, outcomes: [Outcome]) -> Text {
+  var text = legend(pit)
+  for outcome in outcomes { text.add(period_section(outcome)) }
+
+  unmined = pit.levels().filter(level => not schedule.mines(level))
+  if not unmined.is_empty() {
+    left = pit.curve_where(level => not schedule.mines(level))
+    text.add("\nLevels in no period ({wet(left.total_kg)} t): {unmined.map(short).join(", ")}\n")
+  }
+
+  text
+}
+
+fn period_section(outcome: Outcome) -> Text {
+  period = outcome.period
+  name = printf.replace_control_chars(period.name)
+  levels = "levels {short(period.top)} to {short(period.bottom)}"
+  title = "\n{name} ({levels}, {wet(outcome.curve.total_kg)} t)"
+  if outcome.choice is some(chosen) {
+    figures = point_table([chosen], mass_columns + grade_columns)
+    return "{title}: cutoff {cutoff_text(chosen.cutoff)}% Ni\n{figures}"
+  }
+
+  var rows: List<List<Text>> = [[heading(:cutoff), "why not"]]
+  for point in outcome.curve.points {
+    rows.push([cutoff_text(point.cutoff), objections(point, period.limits)])
+  }
+
+  "{title}: NO WORKABLE CUTOFF\n{unicode.format_table(rows, [:right, :left])}"
+}
+
+fn objections(point: Point, limits: [Limit]) -> Text {
+  if not blend.has_ore(point) { return "no ore" }
+  broken = limits.filter(limit => not limit.is_met_by(point.ore))
+  broken.map(limit => objection(point.ore, limit)).join("; ")
+}
+
+fn objection(ore: Totals, limit: Limit) -> Text {
+  measure = limit.measure
+  actual = measure.of(ore) else return "{measure.name} has no value"
+
+  // It's rounded away from the limit, so that a near miss doesn't print as the limit itself.
+  comparison = match limit.bound {
+    :min => "{actual.to_fixed(measure.places, :floor)} <"
+    :max => "{actual.to_fixed(measure.places, :ceiling)} >"
+  }
+
+  "{measure.name} {comparison} {short(limit.value)}"
 }
 
 fn legend(pit: Pit) -> Text {
