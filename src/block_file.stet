@@ -11,9 +11,6 @@ pub data Layout {
   assays: [Size; assay_count],
 }
 
-// Some whole lines of the file, with their blocks sorted into levels.
-pub data Batch { levels: Map<Level, List<Block>> = Map(), line_count: Int = 0 }
-
 pub fn Layout.of(header: [u8]) -> Layout {
   names = sheet.names(header)
   var layout = Layout {
@@ -28,19 +25,18 @@ pub fn Layout.of(header: [u8]) -> Layout {
   layout
 }
 
-// A failure's line is counted from the start of `text`.
-pub fn read_batch(text: [u8], layout: Layout) -> Batch {
-  var batch = Batch {}
-  for line in text.lines() {
-    batch.line_count += 1
+// Sorts the blocks in some whole lines of the file into their levels.
+pub fn read_levels(text: [u8], first_line: Int, layout: Layout) -> Map<Level, List<Block>> {
+  var levels = Map<Level, List<Block>>()
+  for i, line in text.lines() {
     found = read_line(line, layout) catch e {
-      fail BadLine { number: batch.line_count, message: e.message }
+      fail BadLine { number: first_line + i, message: e.message }
     }
 
-    if found is some((level, block)) { batch.levels.get_or_insert(level, []).push(block) }
+    if found is some((level, block)) { levels.get_or_insert(level, []).push(block) }
   }
 
-  batch
+  levels
 }
 
 // Returns none for a blank line.

@@ -8,7 +8,9 @@ const sample = Block {
   grades: [18_125, 200_000, 385_000, 210_000, 25_000],
 }
 
-fn read_usual(text: Str) -> Batch { read_batch(text, Layout.of(usual_header)) }
+fn read_usual(text: Str) -> Map<Level, List<Block>> {
+  read_levels(text, 1, Layout.of(usual_header))
+}
 
 // Returns what's said about a line.
 fn refusal(line: Str) -> Text {
@@ -28,13 +30,13 @@ test "a line is a block, however it's spelled" {
     "-2.5,1500,33,1.8125,20,38.5,21,2.5\r\n",
     "-2.50, 1500.0 ,+33.,1.812500,2e1,\"38.5\",021,2.5\n",
   )
-  expect read_usual(line) == Batch { levels: Map.of_pairs([(-2.5, [sample])]), line_count: 1 }
+  expect read_usual(line) == Map.of_pairs([(-2.5, [sample])])
 }
 
 test "columns are found by name, and others are ignored" {
   layout = Layout.of("Al2O3,rock,MgO,SiO2, Fe,\"Ni\",moisture,wet_kg,level,rock")
-  batch = read_batch("2.5,\"soft, red\",21,38.5,20,1.8125,33,1500,7,\n", layout)
-  expect batch.levels == Map.of_pairs([(7, [sample])])
+  levels = read_levels("2.5,\"soft, red\",21,38.5,20,1.8125,33,1500,7,\n", 1, layout)
+  expect levels == Map.of_pairs([(7, [sample])])
 }
 
 test "each needed column has to be there once" {
@@ -48,7 +50,7 @@ test "each needed column has to be there once" {
 }
 
 test "blank lines are skipped, but counted" {
-  expect read_usual("\n  \r\n1,1,1,1,1,1,1,1\n\n").line_count == 4
+  expect read_usual("\n  \r\n1,1,1,1,1,1,1,1\n\n").size == 1
   expect read_usual("\n1,1,1,1,1,1,1,1\n\nx\n") fails BadLine { number: 4, .. }
 }
 

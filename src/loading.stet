@@ -1,5 +1,5 @@
 // Reads the input files, and says where a mistake is.
-import cli
+import cores
 import io
 import streams
 import system
@@ -8,41 +8,51 @@ import ./curve { Grades }
 import ./period_file
 import ./pit { Pit }
 import ./schedule { Schedule }
+import ./sheet { BadLine }
 
 // The message names the file.
 pub data BadInput { message: Text }
 
 const default_batch_bytes = 4 << 20
 
-// Only a batch of blocks is in memory at a time, however large the file is.
+// Whole lines of the block file.
+data Batch { first_line: Int, text: List<u8> }
+
+type Batches { reader: io.Reader, lines: streams.LineReader }
+
+fn Batches.next(edit self) -> Batch? {
+  first_line = @lines.number + 2  // The header is line 1, and was read already.
+  if not @lines.next(() => @reader.next()) { return none }
+  Batch { first_line, text: @lines.take_line_with_ending() }
+}
+
+// Each core parses and totals one batch at a time, so the file is never all in memory.
 pub fn read_pit(
-  file: cli.FileOrDash,
+  name: Str,
+  take reader: io.Reader,
   grades: Grades,
   batch_bytes: Size = default_batch_bytes,
 ) -> Pit {
-  name: Text = if file.file() is some(named) { named.text() } else { "standard input" }
-  var reader = io.reader_or_stdin(file.path())
   header = reader.read_line() else fail BadInput { message: "{name} is empty" }
   layout = Layout.of(header) catch e { fail at_line(name, 1, e.message) }
 
-  var lines = streams.LineReader.new_batching(system.no_limit, batch_bytes)
-  var pit = Pit.of(Map(), grades), lines_read = 1
-  while lines.next(() => reader.next()) {
-    batch = block_file.read_batch(lines.line_with_ending(), layout) catch e {
-      fail at_line(name, lines_read + e.number, e.message)
-    }
-
-    pit.add(Pit.of(batch.levels, grades))
-    lines_read += batch.line_count
+  // Batches are added in order, so that the mistake that's reported is the file's first.
+  (pit, _) = cores.fold_stream(
+    Batches { reader, lines: streams.LineReader.new_batching(system.no_limit, batch_bytes) },
+    Batches.next,
+    :in_order,
+    Pit.of(Map(), grades),
+    batch => Pit.of(block_file.read_levels(batch.text, batch.first_line, layout), grades),
+    (edit pit, take part) => pit.add(part),
+  ) catch BadLine(bad) {
+    fail at_line(name, bad.number, bad.message)
   }
 
   if pit.levels().is_empty() { fail BadInput { message: "{name} has no blocks" } }
   pit
 }
 
-pub fn read_schedule(file: cli.File) -> Schedule {
-  name = file.text()
-  var reader = io.reader(file.path())
+pub fn read_schedule(name: Str, take reader: io.Reader) -> Schedule {
   header = reader.read_line() else fail BadInput { message: "{name} is empty" }
   body = reader.read_all()
   schedule = period_file.read(header, body) catch e { fail at_line(name, e.number, e.message) }

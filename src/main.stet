@@ -6,6 +6,7 @@ import ./block { Percent }
 import ./candidates { Candidates }
 import ./curve { Grades }
 import ./loading { BadInput }
+import ./pit { Pit }
 import ./plan
 import ./report
 
@@ -34,16 +35,21 @@ const exit_lost_output: u8 = 3
 
 data Answer { text: Text, exit_code: u8 = 0 }
 
+fn read_pit(blocks: cli.FileOrDash, grades: Grades) -> Pit {
+  name: Text = if blocks.file() is some(file) { file.text() } else { "standard input" }
+  loading.read_pit(name, io.reader_or_stdin(blocks.path()), grades)
+}
+
 fn run(options: Options) -> Answer {
   grades = Grades { cutoffs: options.cutoffs.cutoffs, stockpile: options.stockpile }
   match options.command {
     :curves(blocks, curves) => {
-      Answer { text: report.curves(loading.read_pit(blocks, grades), curves.contained) }
+      Answer { text: report.curves(read_pit(blocks, grades), curves.contained) }
     }
     :plan(blocks, periods) => {
       // The small file goes first, so that a mistake in it is found at once.
-      schedule = loading.read_schedule(periods)
-      pit = loading.read_pit(blocks, grades)
+      schedule = loading.read_schedule(periods.text(), io.reader(periods.path()))
+      pit = read_pit(blocks, grades)
       outcomes = plan.outcomes(pit, schedule)
       all_work = outcomes.all(outcome => outcome.choice is not none)
       Answer {

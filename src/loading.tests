@@ -1,0 +1,36 @@
+import system { FakeDisk }
+import ./block { Block, Level }
+import ./plain { plain_points }
+
+with Fs, Disk, FileInfo, FileControl = FakeDisk.new()
+
+const grades = Grades { cutoffs: [0.0001, 1, 50], stockpile: 0.5 }
+
+fn read_in_batches(lines: [Text], batch_bytes: Size) -> Pit {
+  io.save("blocks", "level,wet_kg,moisture,ni,fe,sio2,mgo,al2o3\n{lines.join("\n")}")
+  read_pit("blocks", io.reader("blocks"), grades, batch_bytes)
+}
+
+fn line_of(level: Int, block: Block) -> Text {
+  shares =
+    ([block.moisture] + block.grades[..]).map(ppm => "{ppm / 10_000}.{(ppm % 10_000).zero_pad(4)}")
+  "{level},{block.wet_kg},{shares.join(",")}"
+}
+
+test "every block counts once, wherever the batches end" (
+  first: Block,
+  others: List<Block>,
+  size: u8,
+) {
+  blocks = [first] + others
+  pit = read_in_batches(List.filled_by(blocks.size, i => line_of(i % 3, blocks[i])), Int(size) + 1)
+  expect pit.curve_where(_ => true).points == plain_points(blocks, grades)
+}
+
+test "the first bad line is the one that's reported, whichever batch finishes first" (size: u8) {
+  var lines: List<Text> = List.filled(40, "1,1,1,1,1,1,1,1")
+  (lines[3], lines[20], lines[21], lines[39]) = ("", "1", "1,2", "1,2,3")
+  expect read_in_batches(lines, Int(size) + 1) fails BadInput {
+    message: "blocks, line 22: the header has 8 cells, but this line has 1",
+  }
+}
