@@ -1,5 +1,6 @@
 // Reads the block model, a CSV file with a line for each block.
-import ./block { Assay, Block, Level, Number, assay_count, ppm }
+import ./block { Assay, Block, Level, Number, Percent, assay_count, ppm }
+import ./quick_cells
 import ./sheet { BadLine }
 
 // Which column holds each value. Any other columns are ignored.
@@ -26,17 +27,42 @@ pub fn Layout.of(header: [u8]) -> Layout {
 }
 
 // Sorts the blocks in some whole lines of the file into their levels.
-pub fn read_levels(text: [u8], first_line: Int, layout: Layout) -> Map<Level, List<Block>> {
-  var levels = Map<Level, List<Block>>()
-  for i, line in text.lines() {
-    found = read_line(line, layout) catch e {
-      fail BadLine { number: first_line + i, message: e.message }
+pub simd fn read_levels(text: [u8], first_line: Int, layout: Layout) -> Map<Level, List<Block>> {
+  var levels = Map<Level, List<Block>>(), starts: List<Size> = List.filled(layout.width + 1, 0)
+  var at: Size = 0, line_number = first_line
+  while at < text.size {
+    if quick_cells.cut_line(text, at, edit starts) is some(next)
+        and quick_block(text, starts, layout) is some((level, block)) {
+      levels.get_or_insert(level, []).push(block)
+      at = next
+    } else {
+      (line, rest) = text[at..].cut('\n')
+      found = read_line(line.strip_suffix("\r") else line, layout) catch e {
+        fail BadLine { number: line_number, message: e.message }
+      }
+
+      if found is some((level, block)) { levels.get_or_insert(level, []).push(block) }
+      at = text.size - (rest?.size else 0)
     }
 
-    if found is some((level, block)) { levels.get_or_insert(level, []).push(block) }
+    line_number += 1
   }
 
   levels
+}
+
+// Returns none if the line is unusual or wrong, and leaves it to `read_line` to say which.
+inline fn quick_block(text: [u8], starts: [Size], layout: Layout) -> (Level, Block)? {
+  level = try quick_cells.number(text, starts, layout.level)
+  wet_kg = try kilograms(try quick_cells.number(text, starts, layout.wet_kg))
+  moisture = ppm(try Percent.of(try quick_cells.number(text, starts, layout.moisture)))
+
+  var block = Block { wet_kg, moisture, grades: [0; assay_count] }
+  for i in 0..assay_count {
+    block.grades[i] = ppm(try Percent.of(try quick_cells.number(text, starts, layout.assays[i])))
+  }
+
+  (level, block)
 }
 
 // Returns none for a blank line.
@@ -59,8 +85,8 @@ fn read_line(line: [u8], layout: Layout) -> (Level, Block)? {
   (level, block)
 }
 
-fn read_kilograms(cell: Str) -> u32? {
-  weight = try Number.read(cell)
-  if weight.to_int(:floor) != weight.to_int(:ceiling) { return none }
-  u32.of(weight.to_int(:floor))
+fn read_kilograms(cell: Str) -> u32? { kilograms(try Number.read(cell)) }
+
+fn kilograms(weight: Number) -> u32? {
+  if weight.units % 10_000 == 0 { u32.of(weight.units / 10_000) } else { none }
 }

@@ -1,3 +1,4 @@
+import sim
 import ./sheet { Mistake }
 
 const usual_header = "level,wet_kg,moisture,ni,fe,sio2,mgo,al2o3"
@@ -76,4 +77,63 @@ test "so is a line with the wrong cells" {
   expect refusal("1,1,1,1,1,1,1") == "the header has 8 cells, but this line has 7"
   expect refusal("1,1,1,1,8,1,1,1,1") == "the header has 8 cells, but this line has 9"
   expect refusal("1,1,1,1,1,1,1,\"1\n\"").contains("quote")
+}
+
+// Reads every line with the general reader.
+fn plain_levels(text: [u8], layout: Layout) -> Map<Level, List<Block>> {
+  var levels = Map<Level, List<Block>>()
+  for i, line in text.lines() {
+    found = read_line(line, layout) catch e { fail BadLine { number: i + 1, message: e.message } }
+    if found is some((level, block)) { levels.get_or_insert(level, []).push(block) }
+  }
+
+  levels
+}
+
+type Reading = read(Map<Level, List<Block>>) | refused(BadLine)
+
+// The quick reader declines a batch's last lines, so blank ones are added to make it see them all.
+fn expect_same_reading(lines: [u8], layout: Layout) {
+  text = concat([lines, "\n".repeat(80)])
+  quick = Reading.read(read_levels(text, 1, layout)) catch e { Reading.refused(e) }
+  plain = Reading.read(plain_levels(text, layout)) catch e { Reading.refused(e) }
+  expect quick == plain
+}
+
+fn any_cell() -> Text {
+  if Sim.below(40) == 0 {
+    return sim.one_of(["", "-1", "1.5", "100.0001", "4294967296", "1.00001", "\""])
+  }
+
+  sim.one_of([
+    "{Sim.below(101)}",
+    "{Sim.below(100)}.",
+    "0",
+    "100.0000",
+    " 7",
+    "\"8\"",
+    "1e1",
+    "000000012",
+  ])
+}
+
+test "the quick reader agrees with the general one" (line_count: u8) {
+  var text = ""
+  for _ in 0..line_count % 12 {
+    note = sim.one_of(["", "LIM", "\"SAP\"", "\"a,b\"", "\"a\"\"b\"", "x".repeat(Sim.below(150))])
+    text.add(
+      "{note},{List.filled_by(8, _ => any_cell()).join(",")}{sim.one_of(["\n", "\r\n", "\n\n"])}"
+    )
+  }
+
+  trace(text)
+  expect_same_reading(text, Layout.of("note,{usual_header}"))
+}
+
+test "it agrees when any byte of a line is changed" {
+  layout = Layout.of("rock,{usual_header},note")
+  line = "\"LIM\",-2.5,1500000,33,1.8125,20.01,38.5,21.125,100.0000,a longer note\r\n"
+  var text = copy line.repeat(2).bytes
+  text[each(0..line.size)] = each<u8>(',', '"', '\r', '\n', '.', ' ', '-', '0', '9', 0, 0xb0, 0xff)
+  expect_same_reading(text, layout)
 }
