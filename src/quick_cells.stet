@@ -2,7 +2,6 @@
 //
 // This only handles the usual spellings. It declines anything else, and never reports a mistake, so
 // the caller has to pass what's declined to the general reader in the sheet module.
-import hint
 import masks
 import ./block { Number }
 
@@ -69,10 +68,7 @@ pub inline fn number(text: [u8], starts: [Size], column: Size) -> Number? {
   short_number(text.load_le64(start), size) else any_number(text[start..start + size])
 }
 
-fn any_number(cell: [u8]) -> Number? {
-  hint.no_inline()
-  Number.read(try cell.trim().utf8())
-}
+fn any_number(cell: [u8]) -> Number? { Number.read(try cell.trim().utf8()) }
 
 const each_byte: u64 = 0x0101_0101_0101_0101
 const units_per_last_digit = [10_000, 1000, 100, 10, 1]
