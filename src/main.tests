@@ -91,13 +91,13 @@ test "a period with no workable cutoff is reported, and the others are still pla
   expected = """
     Ore, stockpile and waste are in wet tonnes. Stockpile has at least 1% Ni.
 
-    Q1 (levels 5 to 5, 300.000 t): NO WORKABLE CUTOFF
+    Q1 (level 5, 300.000 t): NO WORKABLE CUTOFF
     cutoff %  why not
         1.00  ni 1.681 < 1.682; fe 15.82 > 15.81
         2.00  dry_t 80.000 < 100
         3.00  no ore
 
-    Q2 (levels 10 to 10, 150.001 t): cutoff 1.00% Ni
+    Q2 (level 10, 150.001 t): cutoff 1.00% Ni
     cutoff %    ore t  stockpile t  waste t  dry ore t   Ni t  H2O %   Ni %   Fe %  SiO2 %  MgO %  Al2O3 %  SiO2/MgO
         1.00  100.000        0.000   50.001     60.000  0.720  40.00  1.200  45.00    8.00   2.00     9.00      4.00
 

@@ -7,7 +7,7 @@ import ./curve { Curve, Point }
 import ./measure { Measure, contained_tonnes, tonnes }
 import ./pit { Pit }
 import ./plan { Outcome }
-import ./schedule { Schedule }
+import ./schedule { Period, Schedule }
 import ./totals { Totals }
 
 type Column = cutoff | stockpile | waste | measure(Measure) | contained(Assay)
@@ -57,8 +57,7 @@ pub fn recommendations(pit: Pit, schedule: Schedule, outcomes: [Outcome]) -> Tex
 fn period_section(outcome: Outcome) -> Text {
   period = outcome.period
   name = printf.replace_control_chars(period.name)
-  levels = "levels {short(period.top)} to {short(period.bottom)}"
-  title = "\n{name} ({levels}, {wet(outcome.curve.total_kg)} t)"
+  title = "\n{name} ({level_range(period)}, {wet(outcome.curve.total_kg)} t)"
   if outcome.choice is some(chosen) {
     figures = point_table([chosen], mass_columns + grade_columns)
     return "{title}: cutoff {cutoff_text(chosen.cutoff)}% Ni\n{figures}"
@@ -70,6 +69,11 @@ fn period_section(outcome: Outcome) -> Text {
   }
 
   "{title}: NO WORKABLE CUTOFF\n{unicode.format_table(rows, [:right, :left])}"
+}
+
+fn level_range(period: Period) -> Text {
+  if period.top == period.bottom { return "level {short(period.top)}" }
+  "levels {short(period.top)} to {short(period.bottom)}"
 }
 
 fn objections(point: Point, limits: [Limit]) -> Text {
