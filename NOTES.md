@@ -20,3 +20,20 @@ SPEC.md is a brief, so these were decided without the owner.
    then.
 6. No ground is promised to the plant twice.
 7. A block or a limit that can't be read stops the run. It is never skipped or guessed at.
+
+## Other rules
+- A value that's exactly at a limit meets it.
+- A cutoff whose ore has no dry mass never works, even in a period with no limits. So a period whose
+  levels have no blocks is reported as having no workable cutoff.
+- Ore with no MgO has no SiO2/MgO ratio, and breaks any limit on it.
+- A period whose minimum is above its maximum is accepted, and has no workable cutoff.
+- A blend's moisture is its water as a share of its wet mass.
+- Levels are printed from the highest number down, cutoffs in rising order, and periods in the
+  file's order. `plan` ends by listing the levels that are in no period.
+- Wet tonnes are printed exactly. Other figures are rounded to the nearest, except that one that
+  breaks a limit is rounded away from that limit. A grade of no ore is printed as `-`.
+- Blank lines, spaces around a cell and the case of a column's name are ignored.
+- An empty cell or a marker such as -99 in a block is a mistake. A block's grades aren't checked
+  against each other, so they may add up to more than 100%.
+- A file with no blocks or no periods is refused. After any bad input, only the first mistake is
+  reported, and no table is printed.
