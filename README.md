@@ -83,5 +83,5 @@ or the number of cores.
 - The printed tables and exit codes. Five million blocks go through the built program, and every
   figure in their curves is compared with a reference in exact fractions.
 
-The 128-bit totals are checked for overflow at run time. That would take about a trillion blocks of
+The 128-bit totals are checked for overflow at run time. That would take over a trillion blocks of
 the greatest weight.
