@@ -1,10 +1,13 @@
 // Tonnage curves: how some ground divides into ore, stockpile and waste at each candidate cutoff.
-import ./block { Block, Percent, ppm }
-import ./masked_sums
+import ./bands { Bands }
+import ./block { Percent, ppm }
+import ./masked_sums { Parcel }
 import ./totals { Totals }
 
 // The nickel grades that decide where a block goes.
 pub data Grades { cutoffs: List<Percent>, stockpile: Percent }
+
+pub fn Grades.bands(self) -> Bands { Bands.of(([@stockpile] + @cutoffs).map(ppm)) }
 
 // Ore has at least the cutoff's nickel. Of the rest, what has at least the stockpile grade is
 // stockpile, and the remainder is waste.
@@ -17,11 +20,12 @@ spec fn adds_up(point: Point, total_kg: i128) -> Bool {
   point.ore.wet_kg + point.stockpile_kg + point.waste_kg == total_kg
 }
 
-pub fn Curve.of(blocks: [Block], grades: Grades) -> Curve {
+// The parcels have to be in rising order of nickel.
+pub fn Curve.of(parcels: [Parcel], grades: Grades) -> Curve {
   claim result.points.size == grades.cutoffs.size
 
   // Every block has at least no nickel, so a grade of 0 gives the total.
-  sums = masked_sums.totals_at_or_above(blocks, ([0, grades.stockpile] + grades.cutoffs).map(ppm))
+  sums = masked_sums.totals_at_or_above(parcels, ([0, grades.stockpile] + grades.cutoffs).map(ppm))
   total_kg = sums[0].wet_kg
   worth_keeping_kg = sums[1].wet_kg
 

@@ -1,4 +1,5 @@
-import ./plain { plain_points, plain_totals }
+import ./block { Block }
+import ./plain { plain_parcels, plain_points, plain_totals }
 
 // With so few grades, a block often has exactly a cutoff's grade or the stockpile's.
 type Step = Int where 0 <= it <= 4
@@ -11,7 +12,7 @@ fn with_nickel(take block: Block, step: Step) -> Block {
 }
 
 test "a curve matches the plain version" (blocks: List<Block>, grades: Grades) {
-  curve = Curve.of(blocks, grades)
+  curve = Curve.of(plain_parcels(blocks), grades)
   expect curve.total_kg == plain_totals(blocks).wet_kg
   expect curve.points == plain_points(blocks, grades)
 }
@@ -24,16 +25,17 @@ test "so does one that's added up from two parts, with grades that tie" (
   blocks = ground.map(((block, step)) => with_nickel(block, step))
   grades = Grades { cutoffs: [0, 0.5, 1, 1.5, 2], stockpile: grade_at(stockpile) }
   at = cut % (blocks.size + 1)
-  var curve = Curve.of(blocks[..at], grades)
-  curve.add(Curve.of(blocks[at..], grades))
+  var curve = Curve.of(plain_parcels(blocks[..at]), grades)
+  curve.add(Curve.of(plain_parcels(blocks[at..]), grades))
   expect curve.total_kg == plain_totals(blocks).wet_kg
   expect curve.points == plain_points(blocks, grades)
 }
 
 test "water changes neither the dry mass nor the metal" (block: Block, dry_kg: u16) {
   grades = Grades { cutoffs: [0], stockpile: 0 }
-  dry = Curve.of([Block { ..block, wet_kg: dry_kg, moisture: 0 }], grades)
-  soaked = Curve.of([Block { ..block, wet_kg: u32(dry_kg) * 4, moisture: 750_000 }], grades)
+  dry = Curve.of(plain_parcels([Block { ..block, wet_kg: dry_kg, moisture: 0 }]), grades)
+  soaked =
+    Curve.of(plain_parcels([Block { ..block, wet_kg: u32(dry_kg) * 4, moisture: 750_000 }]), grades)
   expect soaked.points[0].ore.dry_mg == dry.points[0].ore.dry_mg
   expect soaked.points[0].ore.contents_ng == dry.points[0].ore.contents_ng
 }

@@ -1,102 +1,91 @@
-// Totals the blocks that reach each of many nickel grades, with masked vector sums.
+// Totals the ground that reaches each of many nickel grades, with masked vector sums.
 //
-// Blocks are taken a tile at a time. Their masses are multiplied out once, into columns that fit in
-// the first-level cache. Each grade then takes one pass over the tile, which compares a vector of
-// blocks with the grade, and adds every column under that mask.
-import ./block { Block, Ppm, assay_count }
+// Parcels are laid out in tiles, one in each lane. A tile's sum compares its vector of nickel
+// grades with the wanted grade, and adds every column under that mask. Since the parcels are in
+// order, a grade needs that for one tile only: all of the richer ones count, and no leaner one.
+import ./block { Ppm, assay_count }
 import ./totals { Totals }
 
-const lanes = 4
-const tile_blocks = 256
+// Ground that goes the same way at every cutoff, as a block with that much nickel would.
+pub data Parcel { nickel: Ppm, totals: Totals }
 
-// An assay's content takes up to 72 bits, which is more than a lane has. So the dry mass, of up to
-// 52 bits, is cut into halves, and each half is multiplied by the grade in a column of its own.
-const half_bits = 26
+const lanes = 8
 
-// No cell has more than 52 bits, so a column of a tile adds up to at most 60, and never wraps.
-const wet_column = 0
-const dry_column = 1
-const first_low_column = 2
-const first_high_column = first_low_column + assay_count
-const column_count = first_high_column + assay_count
+// A total is wider than a lane, so it's cut into halves, which are small enough for a whole row of
+// them to add up in 64 bits.
+const half_bits = 61
+type Half = u64 where it < 1 << half_bits
+type Column { low: [Half; lanes] = [0; lanes], high: [Half; lanes] = [0; lanes] }
 
-type Row = [u64; lanes]
-
-// One block in each lane.
-type Group {
+// Spare lanes weigh nothing.
+type Tile {
   nickel: [Int; lanes] = [0; lanes],
-  columns: [Row; column_count] = [[0; lanes]; column_count],
+  wet_kg: Column = Column {},
+  dry_mg: Column = Column {},
+  contents_ng: [Column; assay_count] = [Column {}; assay_count],
 }
 
-// Returns the totals of the blocks that have at least that much nickel, for each of `grades`.
-pub simd fn totals_at_or_above(blocks: [Block], grades: [Ppm]) -> List<Totals> {
+// Returns the totals of the parcels that have at least that much nickel, for each of `grades`.
+pub simd fn totals_at_or_above(parcels: [Parcel], grades: [Ppm]) -> List<Totals> {
+  require every i in 1..parcels.size { parcels[i - 1].nickel <= parcels[i].nickel }
   claim result.size == grades.size
 
+  tiles = parcels.chunks(lanes).map(part => Tile.of(part))
+  var richer = List.filled(tiles.size, Totals {})
+  for i in reverse 1..tiles.size { richer[i - 1] = tiles[i].masked_sums(0).plus(richer[i]) }
+
   var totals = List.filled(grades.size, Totals {})
-  var tile = [Group {}; tile_blocks / lanes]
-  for part in blocks.chunks(tile_blocks) {
-    group_count = part.size.ceil_div(lanes)
-    fill(edit tile[..group_count], part)
-    for i, grade in grades {
-      totals[i].add(joined(masked_sums(tile[..group_count], grade)))
+  for i, grade in grades {
+    first = parcels.partition_point(parcel => parcel.nickel < grade)
+    if first < parcels.size {
+      totals[i] = tiles[first / lanes].masked_sums(grade).plus(richer[first / lanes])
     }
   }
 
   totals
 }
 
-inline fn fill(edit groups: [Group], blocks: [Block]) {
-  require groups.size > 0, blocks.size <= groups.size * lanes
+fn Tile.of(parcels: [Parcel]) -> Tile {
+  require parcels.size <= lanes
 
-  // The last group's spare lanes have to weigh nothing.
-  groups[groups.size - 1] = Group {}
-  for i, block in blocks {
-    edit group = groups[i / lanes]
-    lane = i % lanes
-    dry = block.dry_mg()
-    low = dry & ((1 << half_bits) - 1)
-    high = dry >> half_bits
-    group.nickel[lane] = block.nickel()
-    group.columns[wet_column][lane] = block.wet_kg
-    group.columns[dry_column][lane] = dry
-    for assay in 0..assay_count {
-      group.columns[first_low_column + assay][lane] = low * block.grades[assay]
-      group.columns[first_high_column + assay][lane] = high * block.grades[assay]
-    }
+  var tile = Tile {}
+  for lane, parcel in parcels {
+    tile.nickel[lane] = parcel.nickel
+    tile.wet_kg.set(lane, parcel.totals.wet_kg)
+    tile.dry_mg.set(lane, parcel.totals.dry_mg)
+    for i in 0..assay_count { tile.contents_ng[i].set(lane, parcel.totals.contents_ng[i]) }
   }
+
+  tile
 }
 
-// The additions are written to wrap only so that they need no overflow test: see the columns above.
-inline fn masked_sums(groups: [Group], grade: Int) -> [u64; column_count] {
-  var rows = [[u64(0); lanes]; column_count]
-  for group in groups {
-    var mask = [u64(0); lanes]
-    for k in 0..lanes {
-      mask[k] = if group.nickel[k] >= grade { u64.max_value() } else { 0 }
-    }
+inline fn Column.set(edit self, lane: Size, total: i128) {
+  @low[lane] = u64(total & ((1 << half_bits) - 1))
+  @high[lane] = u64(total >> half_bits)
+}
 
-    for column in 0..column_count {
-      for k in 0..lanes {
-        rows[column][k] = rows[column][k] +% (group.columns[column][k] & mask[k])
-      }
-    }
+inline fn Tile.masked_sums(self, grade: Int) -> Totals {
+  var mask = [u64(0); lanes]
+  for k in 0..lanes {
+    mask[k] = if @nickel[k] >= grade { u64.max_value() } else { 0 }
   }
 
-  var sums = [u64(0); column_count]
-  for column in 0..column_count {
-    for k in 0..lanes { sums[column] += rows[column][k] }
-  }
-
+  var sums = Totals { wet_kg: @wet_kg.masked_sum(mask), dry_mg: @dry_mg.masked_sum(mask) }
+  for i in 0..assay_count { sums.contents_ng[i] = @contents_ng[i].masked_sum(mask) }
   sums
 }
 
-// Puts the halves of each content together again.
-inline fn joined(sums: [u64; column_count]) -> Totals {
-  var totals = Totals { wet_kg: sums[wet_column], dry_mg: sums[dry_column] }
-  for assay in 0..assay_count {
-    high = i128(sums[first_high_column + assay])
-    totals.contents_ng[assay] = high * (1 << half_bits) + sums[first_low_column + assay]
+inline fn Column.masked_sum(self, mask: [u64; lanes]) -> i128 {
+  i128(masked_sum(@high, mask)) * (1 << half_bits) + masked_sum(@low, mask)
+}
+
+inline fn masked_sum(halves: [Half; lanes], mask: [u64; lanes]) -> u64 {
+  var sum: u64 = 0
+  for k in 0..lanes {
+    invariant sum <= k * ((1 << half_bits) - 1)
+
+    sum += halves[k] & mask[k]
   }
 
-  totals
+  sum
 }

@@ -1,12 +1,23 @@
 // The tonnage curve of each mining level.
 import ./block { Block, Level }
 import ./curve { Curve, Grades }
+import ./masked_sums { Parcel }
+import ./totals { Totals }
 
 pub type Pit { pub readonly grades: Grades, curves: Map<Level, Curve> }
 
 pub fn Pit.of(levels: Map<Level, List<Block>>, grades: Grades) -> Pit {
   var curves = Map<Level, Curve>()
-  for level, blocks in levels { curves[level] = Curve.of(blocks, grades) }
+  bands = grades.bands()
+  for level, blocks in levels {
+    var parcels = bands.floors.map(floor => Parcel { nickel: floor, totals: Totals {} })
+    for block in blocks {
+      parcels[bands.find(block.nickel())].totals.add(Totals.of(block))
+    }
+
+    curves[level] = Curve.of(parcels, grades)
+  }
+
   Pit { grades, curves }
 }
 

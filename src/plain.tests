@@ -1,6 +1,7 @@
 // The plain version, which adds up blocks one at a time. It shares no arithmetic with the program.
 import ./block { Block }
 import ./curve { Grades, Point }
+import ./masked_sums { Parcel }
 import ./totals { Totals }
 
 pub fn plain_totals(blocks: [Block]) -> Totals {
@@ -14,6 +15,12 @@ pub fn plain_totals(blocks: [Block]) -> Totals {
   }
 
   totals
+}
+
+// Makes each block a parcel by itself.
+pub fn plain_parcels(blocks: [Block]) -> List<Parcel> {
+  parcels = blocks.map(block => Parcel { nickel: block.grades[0], totals: plain_totals([block]) })
+  parcels.sorted_by(parcel => parcel.nickel)
 }
 
 // Sends each block to one of the three places, and weighs each place by itself.
