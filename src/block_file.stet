@@ -2,6 +2,7 @@
 import ./block { Assay, Block, Level, Number, Percent, assay_count, ppm }
 import ./quick_cells
 import ./sheet { BadLine }
+import ./tally { Tally }
 
 // Which column holds each value. Any other columns are ignored.
 pub data Layout {
@@ -26,14 +27,14 @@ pub fn Layout.of(header: [u8]) -> Layout {
   layout
 }
 
-// Sorts the blocks in some whole lines of the file into their levels.
-pub simd fn read_levels(text: [u8], first_line: Int, layout: Layout) -> Map<Level, List<Block>> {
-  var levels = Map<Level, List<Block>>(), starts: List<Size> = List.filled(layout.width + 1, 0)
+// Adds the blocks in some whole lines of the file to `tally`.
+pub simd fn read_lines(text: [u8], first_line: Int, layout: Layout, edit tally: Tally) {
+  var starts: List<Size> = List.filled(layout.width + 1, 0)
   var at: Size = 0, line_number = first_line
   while at < text.size {
     if quick_cells.cut_line(text, at, edit starts) is some(next)
         and quick_block(text, starts, layout) is some((level, block)) {
-      levels.get_or_insert(level, []).push(block)
+      tally.add(tally.level_id(level), block)
       at = next
     } else {
       (line, rest) = text[at..].cut('\n')
@@ -41,14 +42,12 @@ pub simd fn read_levels(text: [u8], first_line: Int, layout: Layout) -> Map<Leve
         fail BadLine { number: line_number, message: e.message }
       }
 
-      if found is some((level, block)) { levels.get_or_insert(level, []).push(block) }
+      if found is some((level, block)) { tally.add(tally.level_id(level), block) }
       at = text.size - (rest?.size else 0)
     }
 
     line_number += 1
   }
-
-  levels
 }
 
 // Returns none if the line is unusual or wrong, and leaves it to `read_line` to say which.

@@ -1,5 +1,8 @@
 import sim
+import ./bands { Bands }
+import ./plain { plain_totals }
 import ./sheet { Mistake }
+import ./totals { Totals }
 
 const usual_header = "level,wet_kg,moisture,ni,fe,sio2,mgo,al2o3"
 
@@ -9,9 +12,17 @@ const sample = Block {
   grades: [18_125, 200_000, 385_000, 210_000, 25_000],
 }
 
-fn read_usual(text: Str) -> Map<Level, List<Block>> {
-  read_levels(text, 1, Layout.of(usual_header))
+fn read_levels(text: [u8], layout: Layout) -> Map<Level, Totals> {
+  var tally = Tally.new(Bands.of([]))
+  read_lines(text, 1, layout, edit tally)
+  Map.of(tally.levels(), level => {
+    var all = [Totals {}]
+    tally.add_level_to(level, edit all)
+    (level, all[0])
+  })
 }
+
+fn read_usual(text: Str) -> Map<Level, Totals> { read_levels(text, Layout.of(usual_header)) }
 
 // Returns what's said about a line.
 fn refusal(line: Str) -> Text {
@@ -31,13 +42,13 @@ test "a line is a block, however it's spelled" {
     "-2.5,1500,33,1.8125,20,38.5,21,2.5\r\n",
     "-2.50, 1500.0 ,+33.,1.812500,2e1,\"38.5\",021,2.5\n",
   )
-  expect read_usual(line) == Map.of_pairs([(-2.5, [sample])])
+  expect read_usual(line) == Map.of_pairs([(-2.5, plain_totals([sample]))])
 }
 
 test "columns are found by name, and others are ignored" {
   layout = Layout.of("Al2O3,rock,MgO,SiO2, Fe,\"Ni\",moisture,wet_kg,level,rock")
-  levels = read_levels("2.5,\"soft, red\",21,38.5,20,1.8125,33,1500,7,\n", 1, layout)
-  expect levels == Map.of_pairs([(7, [sample])])
+  levels = read_levels("2.5,\"soft, red\",21,38.5,20,1.8125,33,1500,7,\n", layout)
+  expect levels == Map.of_pairs([(7, plain_totals([sample]))])
 }
 
 test "each needed column has to be there once" {
@@ -80,22 +91,22 @@ test "so is a line with the wrong cells" {
 }
 
 // Reads every line with the general reader.
-fn plain_levels(text: [u8], layout: Layout) -> Map<Level, List<Block>> {
+fn plain_levels(text: [u8], layout: Layout) -> Map<Level, Totals> {
   var levels = Map<Level, List<Block>>()
   for i, line in text.lines() {
     found = read_line(line, layout) catch e { fail BadLine { number: i + 1, message: e.message } }
     if found is some((level, block)) { levels.get_or_insert(level, []).push(block) }
   }
 
-  levels
+  Map.of_pairs(levels.map((level, blocks) => (level, plain_totals(blocks))))
 }
 
-type Reading = read(Map<Level, List<Block>>) | refused(BadLine)
+type Reading = read(Map<Level, Totals>) | refused(BadLine)
 
 // The quick reader declines a batch's last lines, so blank ones are added to make it see them all.
 fn expect_same_reading(lines: [u8], layout: Layout) {
   text = concat([lines, "\n".repeat(80)])
-  quick = Reading.read(read_levels(text, 1, layout)) catch e { Reading.refused(e) }
+  quick = Reading.read(read_levels(text, layout)) catch e { Reading.refused(e) }
   plain = Reading.read(plain_levels(text, layout)) catch e { Reading.refused(e) }
   expect quick == plain
 }

@@ -43,18 +43,3 @@ pub fn Curve.of(parcels: [Parcel], grades: Grades) -> Curve {
 
   Curve { total_kg, points }
 }
-
-// Adds the curve of other ground, which has to have the same cutoffs.
-pub fn Curve.add(edit self, other: Curve) {
-  require other.points.size == @points.size
-  claim @total_kg == old @total_kg + other.total_kg
-
-  for i, more in other.points {
-    edit point = @points[i]
-    point.ore.add(more.ore)
-    point.stockpile_kg += more.stockpile_kg
-    point.waste_kg += more.waste_kg
-  }
-
-  @total_kg += other.total_kg
-}

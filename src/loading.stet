@@ -9,6 +9,7 @@ import ./period_file
 import ./pit { Pit }
 import ./schedule { Schedule }
 import ./sheet { BadLine }
+import ./tally { Tally }
 
 // The message names the file.
 pub data BadInput { message: Text }
@@ -26,6 +27,15 @@ fn Batches.next(edit self) -> Batch? {
   Batch { first_line, text: @lines.take_line_with_ending() }
 }
 
+// The tallies that no core is using. There are only ever as many as there are cores.
+pub type Shelf { tallies: List<Tally> = [] }
+
+pub fn Shelf.borrow(edit self) -> Tally? { @tallies.pop() }
+pub fn Shelf.put_back(edit self, take tally: Tally) { @tallies.push(tally) }
+pub fn Shelf.take_all(edit self) -> List<Tally> { replace(edit @tallies, []) }
+
+locked port Idle = Shelf { borrow, put_back, take_all }
+
 // Each core parses and totals one batch at a time, so the file is never all in memory.
 pub fn read_pit(
   name: Str,
@@ -36,19 +46,30 @@ pub fn read_pit(
   header = reader.read_line() else fail BadInput { message: "{name} is empty" }
   layout = Layout.of(header) catch e { fail at_line(name, 1, e.message) }
 
-  // Batches are added in order, so that the mistake that's reported is the file's first.
-  (pit, _) = cores.fold_stream(
-    Batches { reader, lines: streams.LineReader.new_batching(system.no_limit, batch_bytes) },
-    Batches.next,
-    :in_order,
-    Pit.of(Map(), grades),
-    batch => Pit.of(block_file.read_levels(batch.text, batch.first_line, layout), grades),
-    (edit pit, take part) => pit.add(part),
-  ) catch BadLine(bad) {
-    fail at_line(name, bad.number, bad.message)
+  bands = grades.bands()
+  tallies = with Idle = Shelf {} {
+    // Batches end in order, so that the mistake that's reported is the file's first.
+    _ = cores.fold_stream(
+      Batches { reader, lines: streams.LineReader.new_batching(system.no_limit, batch_bytes) },
+      Batches.next,
+      :in_order,
+      0,
+      batch => {
+        var tally = Idle.borrow() else Tally.new(bands)
+        block_file.read_lines(batch.text, batch.first_line, layout, edit tally)
+        Idle.put_back(tally)
+        0
+      },
+      (edit _, take _) => {},
+    ) catch BadLine(bad) {
+      fail at_line(name, bad.number, bad.message)
+    }
+
+    Idle.take_all()
   }
 
-  if pit.levels().is_empty() { fail BadInput { message: "{name} has no blocks" } }
+  pit = Pit.of(tallies, grades)
+  if pit.levels.is_empty() { fail BadInput { message: "{name} has no blocks" } }
   pit
 }
 

@@ -1,48 +1,38 @@
-// The tonnage curve of each mining level.
-import ./block { Block, Level }
+// The tonnage curves of the mining levels.
+import ./block { Level, Ppm }
 import ./curve { Curve, Grades }
 import ./masked_sums { Parcel }
+import ./tally { Tally }
 import ./totals { Totals }
 
-pub type Pit { pub readonly grades: Grades, curves: Map<Level, Curve> }
+// A curve is worked out when it's asked for, so the tallies are all that stays in memory.
+pub type Pit {
+  pub readonly grades: Grades,
+  pub readonly levels: List<Level>,  // those that have blocks, from the highest down
+  floors: List<Ppm>,
+  tallies: List<Tally>,
+}
 
-pub fn Pit.of(levels: Map<Level, List<Block>>, grades: Grades) -> Pit {
-  var curves = Map<Level, Curve>()
-  bands = grades.bands()
-  for level, blocks in levels {
-    var parcels = bands.floors.map(floor => Parcel { nickel: floor, totals: Totals {} })
-    for block in blocks {
-      parcels[bands.find(block.nickel())].totals.add(Totals.of(block))
-    }
+// The tallies have to have the bands of `grades`.
+pub fn Pit.of(take tallies: List<Tally>, grades: Grades) -> Pit {
+  var levels = tallies.flat_map(tally => tally.levels())
+  levels.sort_by_int(level => level.units)
+  levels.dedup()
+  levels.reverse()
+  Pit { grades, levels, floors: grades.bands().floors, tallies }
+}
 
-    curves[level] = Curve.of(parcels, grades)
+// Returns the curve of some levels together.
+pub fn Pit.curve_of(self, levels: [Level]) -> Curve {
+  var by_band = List.filled(@floors.size, Totals {})
+  for tally in @tallies {
+    for level in levels { tally.add_level_to(level, edit by_band) }
   }
 
-  Pit { grades, curves }
+  parcels = List.filled_by(by_band.size, i => Parcel { nickel: @floors[i], totals: by_band[i] })
+  Curve.of(parcels, @grades)
 }
 
-// Adds other blocks of the same pit.
-pub fn Pit.add(edit self, take other: Pit) {
-  require other.grades == @grades
-
-  for (level, curve) in take other.curves.into_list() {
-    if edit @curves.get(level) is some(known) { known.add(curve) } else { @curves[level] = curve }
-  }
-}
-
-// Returns the levels that have blocks, from the highest down.
-pub fn Pit.levels(self) -> List<Level> { @curves.keys().sorted().reversed() }
-
-pub fn Pit.level_curve(self, level: Level) -> read Curve {
-  @curves.get(level) else panic("the level is one of Pit.levels")
-}
-
-// Returns the curve of the chosen levels together.
 pub fn Pit.curve_where(self, is_chosen: fn(Level) -> Bool) -> Curve {
-  var sum = Curve.of([], @grades)
-  for level, curve in @curves {
-    if is_chosen(level) { sum.add(curve) }
-  }
-
-  sum
+  @curve_of(@levels.filter(is_chosen))
 }

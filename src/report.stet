@@ -32,11 +32,11 @@ pub fn curves(pit: Pit, contained: Bool) -> Text {
     + if contained { Assay.all.map(assay => Column.contained(assay)) } else { grade_columns }
 
   var text = legend(pit)
-  for level in pit.levels() {
-    text.add(curve_table("Level {short(level)}", pit.level_curve(level), columns))
+  for level in pit.levels {
+    text.add(curve_table("Level {short(level)}", pit.curve_of([level]), columns))
   }
 
-  text.add(curve_table("Whole pit", pit.curve_where(_ => true), columns))
+  text.add(curve_table("Whole pit", pit.curve_of(pit.levels), columns))
   text
 }
 
@@ -45,9 +45,9 @@ pub fn recommendations(pit: Pit, schedule: Schedule, outcomes: [Outcome]) -> Tex
   var text = legend(pit)
   for outcome in outcomes { text.add(period_section(outcome)) }
 
-  unmined = pit.levels().filter(level => not schedule.mines(level))
+  unmined = pit.levels.filter(level => not schedule.mines(level))
   if not unmined.is_empty() {
-    left = pit.curve_where(level => not schedule.mines(level))
+    left = pit.curve_of(unmined)
     text.add("\nLevels in no period ({wet(left.total_kg)} t): {unmined.map(short).join(", ")}\n")
   }
 

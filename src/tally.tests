@@ -1,0 +1,23 @@
+import ./block { Ppm }
+import ./plain { plain_totals }
+
+fn expect_plain_totals(blocks: [Block], floor: Ppm) {
+  var tally = Tally.new(Bands.of([floor]))
+  for block in blocks { tally.add(tally.level_id(7), block) }
+
+  var by_band = List.filled(2, Totals {})
+  tally.add_level_to(7, edit by_band)
+  expect by_band[0] == plain_totals(blocks.filter(block => block.grades[0] < floor))
+  expect by_band[1] == plain_totals(blocks.filter(block => block.grades[0] >= floor))
+}
+
+test "each band has the plain version's totals" (blocks: List<Block>, floor: Ppm) {
+  expect_plain_totals(blocks, max(floor, 1))
+}
+
+test "nothing is lost when any one lane fills up, or a block is too heavy for it" {
+  wet_kg = each<u32>(60_000, most_light_kg - 1, most_light_kg, most_light_kg + 1, u32.max_value())
+  var block = Block { wet_kg, moisture: each(0, 1), grades: [1; assay_count] }
+  block.grades[each(0..assay_count)] = 1_000_000
+  expect_plain_totals(List.filled(400, block), 500)
+}
