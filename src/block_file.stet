@@ -27,8 +27,8 @@ pub fn Layout.of(header: [u8]) -> Layout {
   layout
 }
 
-// Adds the blocks in some whole lines of the file to `tally`.
-pub simd fn read_lines(text: [u8], first_line: Int, layout: Layout, edit tally: Tally) {
+// Adds the blocks in some whole lines of the file to `tally`, and returns the number of lines.
+pub simd fn read_lines(text: [u8], first_line: Int, layout: Layout, edit tally: Tally) -> Int {
   var starts: List<Size> = List.filled(layout.width + 1, 0)
   var at: Size = 0, line_number = first_line
   while at < text.size {
@@ -48,6 +48,8 @@ pub simd fn read_lines(text: [u8], first_line: Int, layout: Layout, edit tally: 
 
     line_number += 1
   }
+
+  line_number - first_line
 }
 
 // Returns none if the line is unusual or wrong, and leaves it to `read_line` to say which.

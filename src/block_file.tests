@@ -14,7 +14,7 @@ const sample = Block {
 
 fn read_levels(text: [u8], layout: Layout) -> Map<Level, Totals> {
   var tally = Tally.new(Bands.of([]))
-  read_lines(text, 1, layout, edit tally)
+  _ = read_lines(text, 1, layout, edit tally)
   Map.of(tally.levels(), level => {
     var all = [Totals {}]
     tally.add_level_to(level, edit all)

@@ -1,8 +1,7 @@
 // Reads the input files, and says where a mistake is.
 import cores
 import io
-import streams
-import system
+import ./batches { Batch, Batches, Input, Sizes }
 import ./block_file { Layout }
 import ./curve { Grades }
 import ./period_file
@@ -14,63 +13,76 @@ import ./tally { Tally }
 // The message names the file.
 pub data BadInput { message: Text }
 
-const default_batch_bytes = 4 << 20
+// What a core keeps from one batch to the next.
+data Workspace { tally: Tally, buffer: List<u8> = [] }
 
-// Whole lines of the block file.
-data Batch { first_line: Int, text: List<u8> }
+// The workspaces that no core is using. There are only ever as many as there are cores.
+type Shelf { workspaces: List<Workspace> = [] }
 
-type Batches { reader: io.Reader, lines: streams.LineReader }
+fn Shelf.borrow(edit self) -> Workspace? { @workspaces.pop() }
+fn Shelf.put_back(edit self, take workspace: Workspace) { @workspaces.push(workspace) }
 
-fn Batches.next(edit self) -> Batch? {
-  first_line = @lines.number + 2  // The header is line 1, and was read already.
-  if not @lines.next(() => @reader.next()) { return none }
-  Batch { first_line, text: @lines.take_line_with_ending() }
+fn Shelf.take_tallies(edit self) -> List<Tally> {
+  var tallies = List<Tally>()
+  while @workspaces.pop() is some(workspace) { tallies.push(take workspace.tally) }
+  tallies
 }
 
-// The tallies that no core is using. There are only ever as many as there are cores.
-pub type Shelf { tallies: List<Tally> = [] }
+locked port Idle = Shelf { borrow, put_back, take_tallies }
 
-pub fn Shelf.borrow(edit self) -> Tally? { @tallies.pop() }
-pub fn Shelf.put_back(edit self, take tally: Tally) { @tallies.push(tally) }
-pub fn Shelf.take_all(edit self) -> List<Tally> { replace(edit @tallies, []) }
+// A batch doesn't know how many lines came before it, so it counts from its own start.
+type Outcome = lines(Int) | refused(BadLine)
 
-locked port Idle = Shelf { borrow, put_back, take_all }
-
-// Each core parses and totals one batch at a time, so the file is never all in memory.
-pub fn read_pit(
-  name: Str,
-  take reader: io.Reader,
-  grades: Grades,
-  batch_bytes: Size = default_batch_bytes,
-) -> Pit {
-  header = reader.read_line() else fail BadInput { message: "{name} is empty" }
+// Each core reads, parses and totals one batch at a time, so the file is never all in memory.
+pub fn read_pit(take input: Input, grades: Grades, sizes: Sizes = Sizes {}) -> Pit {
+  Input { name, file, reader } = take input
+  var lines = reader
+  header = lines.read_line() else fail BadInput { message: "{name} is empty" }
   layout = Layout.of(header) catch e { fail at_line(name, 1, e.message) }
-
   bands = grades.bands()
+
   tallies = with Idle = Shelf {} {
     // Batches end in order, so that the mistake that's reported is the file's first.
     _ = cores.fold_stream(
-      Batches { reader, lines: streams.LineReader.new_batching(system.no_limit, batch_bytes) },
+      Batches.new(lines, file is not none, sizes),
       Batches.next,
       :in_order,
-      0,
+      1,  // The header is line 1.
       batch => {
-        var tally = Idle.borrow() else Tally.new(bands)
-        block_file.read_lines(batch.text, batch.first_line, layout, edit tally)
-        Idle.put_back(tally)
-        0
+        var workspace = Idle.borrow() else Workspace { tally: Tally.new(bands) }
+        outcome = workspace.read(batch, file, layout, sizes)
+        Idle.put_back(workspace)
+        outcome
       },
-      (edit _, take _) => {},
-    ) catch BadLine(bad) {
-      fail at_line(name, bad.number, bad.message)
-    }
+      (edit line_count, take outcome) => match outcome {
+        :lines(count) => line_count += count
+        :refused(bad) => fail at_line(name, line_count + bad.number, bad.message)
+      },
+    )
 
-    Idle.take_all()
+    Idle.take_tallies()
   }
 
   pit = Pit.of(tallies, grades)
   if pit.levels.is_empty() { fail BadInput { message: "{name} has no blocks" } }
   pit
+}
+
+fn Workspace.read(
+  edit self,
+  batch: Batch,
+  file: io.File?,
+  layout: Layout,
+  sizes: Sizes,
+) -> Outcome {
+  var line_count = 0
+  batch.each_piece(file, edit @buffer, sizes, piece => {
+    line_count += block_file.read_lines(piece, line_count + 1, layout, edit @tally)
+  }) catch BadLine(bad) {
+    return :refused(bad)
+  }
+
+  :lines(line_count)
 }
 
 pub fn read_schedule(name: Str, take reader: io.Reader) -> Schedule {

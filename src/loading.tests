@@ -8,7 +8,8 @@ const grades = Grades { cutoffs: [0.0001, 1, 50], stockpile: 0.5 }
 
 fn read_in_batches(lines: [Text], batch_bytes: Size) -> Pit {
   io.save("blocks", "level,wet_kg,moisture,ni,fe,sio2,mgo,al2o3\n{lines.join("\n")}")
-  read_pit("blocks", io.reader("blocks"), grades, batch_bytes)
+  sizes = each(Sizes { span: batch_bytes, piece: 20 }, Sizes { piece: batch_bytes })
+  read_pit(Input.open("blocks", "blocks"), grades, sizes)
 }
 
 fn line_of(level: Int, block: Block) -> Text {

@@ -2,6 +2,7 @@
 import cli
 import io
 import system
+import ./batches { Input }
 import ./block { Percent }
 import ./candidates { Candidates }
 import ./curve { Grades }
@@ -37,7 +38,7 @@ data Answer { text: Text, exit_code: u8 = 0 }
 
 fn read_pit(blocks: cli.FileOrDash, grades: Grades) -> Pit {
   name: Text = if blocks.file() is some(file) { file.text() } else { "standard input" }
-  loading.read_pit(name, io.reader_or_stdin(blocks.path()), grades)
+  loading.read_pit(Input.open(name, blocks.path()), grades)
 }
 
 fn run(options: Options) -> Answer {

@@ -1,5 +1,5 @@
 #!/usr/bin/env python3
-"""Pipes five million blocks through the built program, and checks every printed figure.
+"""Runs five million blocks through the built program, and checks every printed figure.
 
 The reference here uses Python's exact fractions. A sample of blocks is repeated to make up the
 number, so that the reference only has to add up the sample.
@@ -84,6 +84,11 @@ for found, (name, blocks) in zip(sections(output), parts + [("Whole pit", sample
     expected = (f"{name}: {fixed(tonnes(blocks), 3)} t", [row(blocks, c) for c in CUTOFFS])
     assert found == expected, (found, expected)
 
+# The cores read a file side by side, which they can't do with a pipe.
+with open("blocks.csv", "wb") as file:
+    file.write(text)
+assert run(["curves", "blocks.csv"], b"") == (0, output, "")
+
 # Nickel is spread evenly up to 2.8%, so ore averages 2.1% at a cutoff of 1.4%, and 2.15% at 1.5%.
 with open("periods.csv", "w") as periods:
     periods.write("period,from_level,to_level,min_ni\nQ1,39,20,2.125\nQ2,19,0,2.9\n")
@@ -95,3 +100,7 @@ assert second[0].endswith("NO WORKABLE CUTOFF"), second
 
 code, output, errors = run(["curves", "-"], text + b"1,2,3\n")
 assert (code, output) == (2, "") and f"line {SAMPLE_SIZE * REPEATS + 2}:" in errors, errors
+
+with open("blocks.csv", "ab") as file:
+    file.write(b"1,2,3\n")
+assert run(["curves", "blocks.csv"], b"") == (2, "", errors.replace("standard input", "blocks.csv"))
