@@ -6,8 +6,9 @@ import ./block { Ppm }
 
 const word_grades = 32
 
-// Bit i is set if a band starts at the word's ith grade. `earlier` counts the earlier words' bits.
-data Word { starts: u32 = 0, earlier: u32 = 0 }
+// Bit i is set if a band ends at the word's ith grade. `count` is of these bits and all earlier
+// ones.
+data Word { ends: u32 = 0, count: u32 = 0 }
 
 // `floors` has each band's lowest grade, in rising order from 0.
 pub type Bands { pub readonly floors: List<Ppm>, top: Ppm, words: List<Word> }
@@ -21,20 +22,23 @@ pub fn Bands.of(grades: [Ppm]) -> Bands {
   top = floors[floors.size - 1]
   var words = List.filled(top / word_grades + 1, Word {})
   for floor in floors[1..] {
-    words[floor / word_grades].starts |= u32(1) << (floor % word_grades)
+    end = floor - 1
+    words[end / word_grades].ends |= u32(1) << (end % word_grades)
   }
 
-  for i in 1..words.size {
-    words[i].earlier = words[i - 1].earlier + u32(words[i - 1].starts.count_ones())
+  var count: u32 = 0
+  for edit word in words {
+    count += u32(word.ends.count_ones())
+    word.count = count
   }
 
   Bands { floors, top, words }
 }
 
-// Returns the position of a grade's band in `floors`, with no search and no branch.
-pub inline fn Bands.find(self, nickel: Ppm) -> Size {
-  grade = min(nickel, @top)
+// Returns the position of a grade's band in `floors`, which is the number of bands that end below
+// it. That takes no search and no branch.
+pub inline fn Bands.find(self, nickel: u64) -> Int {
+  grade = Int(min(nickel, @top))
   word = @words[grade / word_grades]
-  at_or_below = word.starts <<% (word_grades - 1 - grade % word_grades)
-  word.earlier + at_or_below.count_ones()
+  Int(word.count) - (word.ends >> (grade % word_grades)).count_ones()
 }

@@ -29,10 +29,38 @@ pub data Block {
 
 pub fn ppm(share: Percent) -> Ppm { u32(share.units) }
 
-pub fn Block.nickel(self) -> Ppm { @grades[Int(Assay.ni)] }
-
 // A millionth of a kilogram is a milligram, so nothing is rounded.
 pub fn Block.dry_mg(self) -> u64 { u64(@wet_kg) * u64(whole_ppm - @moisture) }
+
+// A block as one vector: its weight, its moisture, its grades, and a spare lane that holds 0.
+pub type Row = [u64; row_lanes]
+
+pub const row_lanes = 8
+pub const wet_lane = 0
+pub const moisture_lane = 1
+pub const first_assay_lane = 2
+pub const nickel_lane = first_assay_lane + Int(Assay.ni)
+pub const spare_lane = first_assay_lane + assay_count
+
+pub inline fn Block.row(self) -> Row {
+  var row: Row = [0; row_lanes]
+  row[wet_lane] = @wet_kg
+  row[moisture_lane] = @moisture
+  for i, grade in @grades { row[first_assay_lane + i] = grade }
+  row
+}
+
+// The row's values have to be in a block's ranges.
+pub fn Block.of(row: Row) -> Block {
+  var block = Block {
+    wet_kg: u32(row[wet_lane]),
+    moisture: u32(row[moisture_lane]),
+    grades: [0; assay_count],
+  }
+
+  for i in 0..assay_count { block.grades[i] = u32(row[first_assay_lane + i]) }
+  block
+}
 
 expect Assay.all.size == assay_count
 expect Block { wet_kg: 3, moisture: ppm(33.3333), grades: [0; 5] }.dry_mg() == 2_000_001

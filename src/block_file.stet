@@ -1,8 +1,17 @@
 // Reads the block model, a CSV file with a line for each block.
-import ./block { Assay, Block, Level, Number, Percent, assay_count, ppm }
+//
+// There are three readers. Nearly every line is read by its shape. The rest go to the quick reader,
+// whose lines the shapes are learned from, and what that declines goes to the general one.
+import ./block {
+  Assay, Block, Level, Number, Percent, Row, assay_count, first_assay_lane, moisture_lane, ppm,
+  row_lanes, spare_lane, wet_lane,
+}
+import ./level_words { LevelWord, LevelWords, no_word, word_bytes }
+import ./line_starts { LineCount, Starts, tile_lines }
 import ./quick_cells
+import ./shapes { Cell, Digits, Shapes, max_line_bytes }
 import ./sheet { BadLine }
-import ./tally { Tally }
+import ./tally { LevelId, Tally }
 
 // Which column holds each value. Any other columns are ignored.
 pub data Layout {
@@ -27,29 +36,146 @@ pub fn Layout.of(header: [u8]) -> Layout {
   layout
 }
 
-// Adds the blocks in some whole lines of the file to `tally`, and returns the number of lines.
-pub simd fn read_lines(text: [u8], first_line: Int, layout: Layout, edit tally: Tally) -> Int {
-  var starts: List<Size> = List.filled(layout.width + 1, 0)
-  var at: Size = 0, line_number = first_line
-  while at < text.size {
-    if quick_cells.cut_line(text, at, edit starts) is some(next)
-        and quick_block(text, starts, layout) is some((level, block)) {
-      tally.add(tally.level_id(level), block)
-      at = next
-    } else {
-      (line, rest) = text[at..].cut('\n')
-      found = read_line(line.strip_suffix("\r") else line, layout) catch e {
-        fail BadLine { number: line_number, message: e.message }
-      }
+// What's known of some lines. They go through one short loop for each field.
+type Tile {
+  digits: [Digits; tile_lines] = [[0; shapes.window]; tile_lines],
+  rows: [Row; tile_lines] = [[0; row_lanes]; tile_lines],
+  levels: [LevelWord; tile_lines] = [no_word; tile_lines],
+  starts: Starts = [0; line_starts.starts_size],
+}
 
-      if found is some((level, block)) { tally.add(tally.level_id(level), block) }
-      at = text.size - (rest?.size else 0)
-    }
+// Learning a shape costs more than reading a line, and may come to nothing, so only some of the
+// lines that have none are tried. If there's no room and they keep coming, the old shapes go.
+const misses_per_lesson = 8
+const misses_per_fresh_start = 1 << 16
 
-    line_number += 1
+// One core's reader, which keeps what it has learned from one piece of the file to the next.
+pub type Reader {
+  layout: Layout,
+  tally: Tally,
+  shapes: Shapes = Shapes.new(),
+  levels: LevelWords = LevelWords.new(),
+  misses: Int = 0,
+  tile: Box<Tile> = Box.of(Tile {}),
+  cell_starts: List<Size>,
+}
+
+pub fn Reader.new(layout: Layout, take tally: Tally) -> Reader {
+  Reader { layout, tally, cell_starts: List.filled(layout.width + 1, 0) }
+}
+
+pub fn Reader.into_tally(take self) -> Tally { take @tally }
+
+// Adds the blocks in some whole lines of the file to the tally, and returns the number of lines.
+pub fn Reader.read_lines(edit self, text: [u8], first_line: Int) -> Int {
+  var line_number = first_line
+  rest = text[@read_tiles(text, edit line_number)..]
+  if not rest.is_empty() {
+    // Vectors are loaded from beyond a line's end, so the last few lines are read from a longer
+    // copy.
+    ending = if rest.ends_with("\n") { "" } else { "\n" }
+    _ = @read_tiles(concat([rest, ending, [u8(0); 2 * max_line_bytes]]), edit line_number)
   }
 
   line_number - first_line
+}
+
+// Reads the lines that are well clear of the end of `text`, and returns where it stopped.
+fn Reader.read_tiles(edit self, text: [u8], edit line_number: Int) -> Size {
+  var at: Size = 0
+  loop {
+    count = line_starts.find(text[..max(text.size - max_line_bytes, 0)], at, edit @tile.starts)
+    if count == 0 { return at }
+    @tile.read_shapes(@shapes, text, count)
+
+    var i = 0
+    while i < count {
+      i += @add_rows(i, count)
+      if i < count and not @search(text, i) {
+        @read_slowly(text, @tile.starts[i], @tile.starts[i + 1], line_number + i)
+        i += 1
+      }
+    }
+
+    at = @tile.starts[count]
+    line_number += count
+  }
+}
+
+simd fn Tile.read_shapes(edit self, known: Shapes, text: [u8], count: LineCount) {
+  for i in 0..count {
+    start = @starts[i]
+    size = @starts[i + 1] - start
+    @levels[i] = if 0 <= size <= max_line_bytes {
+      known.read(text[start..start + max_line_bytes], size, edit @digits[i])
+    } else {
+      no_word
+    }
+  }
+
+  for i in 0..count { shapes.to_row(@digits[i], edit @rows[i]) }
+}
+
+// Adds the tile's rows up to the first whose shape or level isn't known, and returns how many.
+simd fn Reader.add_rows(edit self, from: Size, to: LineCount) -> Size {
+  require from <= to
+
+  words = @tile.levels[from..to]
+  @tally.add_rows(@tile.rows[from..to], i => @levels.find(words[i]))
+}
+
+// Returns true if a longer search has found the shape of a line that had none.
+simd fn Reader.search(edit self, text: [u8], i: Size) -> Bool {
+  start = @tile.starts[i]
+  size = @tile.starts[i + 1] - start
+  if @tile.levels[i] != no_word or size > max_line_bytes { return false }
+
+  @tile.levels[i] = @shapes.search(text[start..start + max_line_bytes], size, edit @tile.digits[i])
+  if @tile.levels[i] == no_word { return false }
+  shapes.to_row(@tile.digits[i], edit @tile.rows[i])
+  true
+}
+
+simd fn Reader.read_slowly(edit self, text: [u8], start: Size, end: Size, line_number: Int) {
+  if quick_cells.cut_line(text, start, edit @cell_starts) is not none
+      and quick_block(text, @cell_starts, @layout) is some((level, block)) {
+    id = @tally.level_id(level)
+    @tally.add(id, block)
+    if end - start <= max_line_bytes {
+      @learn(text[start..start + max_line_bytes], end - start, id)
+    }
+
+    return
+  }
+
+  line = text[start..end - 1]
+  found = read_line(line.strip_suffix("\r") else line, @layout) catch e {
+    fail BadLine { number: line_number, message: e.message }
+  }
+
+  if found is some((level, block)) { @tally.add(@tally.level_id(level), block) }
+}
+
+// Learns from the line that the quick reader has just accepted.
+fn Reader.learn(edit self, text: [u8], size: Size, id: LevelId) {
+  level = @cell(@layout.level)
+  if level.to - level.from > word_bytes or level.from + word_bytes > text.size { return }
+  @levels.add(level_words.word_at(text, level.from, level.to - level.from), id)
+
+  @misses += 1
+  if @misses % misses_per_fresh_start == 0 and @shapes.is_full() { @shapes.forget() }
+  if @misses % misses_per_lesson != 0 { return }
+
+  var numbers = [Cell { from: 0, to: 0 }; spare_lane]
+  numbers[wet_lane] = @cell(@layout.wet_kg)
+  numbers[moisture_lane] = @cell(@layout.moisture)
+  for i, column in @layout.assays { numbers[first_assay_lane + i] = @cell(column) }
+  @shapes.learn(text, size, level, numbers)
+}
+
+fn Reader.cell(self, column: Size) -> Cell {
+  line_start = @cell_starts[0]
+  Cell { from: @cell_starts[column] - line_start, to: @cell_starts[column + 1] - 1 - line_start }
 }
 
 // Returns none if the line is unusual or wrong, and leaves it to `read_line` to say which.

@@ -1,3 +1,4 @@
+import random
 import sim
 import ./bands { Bands }
 import ./plain { plain_totals }
@@ -12,9 +13,12 @@ const sample = Block {
   grades: [18_125, 200_000, 385_000, 210_000, 25_000],
 }
 
+fn new_reader(layout: Layout) -> Reader { Reader.new(layout, Tally.new(Bands.of([]))) }
+
 fn read_levels(text: [u8], layout: Layout) -> Map<Level, Totals> {
-  var tally = Tally.new(Bands.of([]))
-  _ = read_lines(text, 1, layout, edit tally)
+  var reader = new_reader(layout)
+  _ = reader.read_lines(text, 1)
+  tally = reader.into_tally()
   Map.of(tally.levels(), level => {
     var all = [Totals {}]
     tally.add_level_to(level, edit all)
@@ -103,9 +107,7 @@ fn plain_levels(text: [u8], layout: Layout) -> Map<Level, Totals> {
 
 type Reading = read(Map<Level, Totals>) | refused(BadLine)
 
-// The quick reader declines a batch's last lines, so blank ones are added to make it see them all.
-fn expect_same_reading(lines: [u8], layout: Layout) {
-  text = concat([lines, "\n".repeat(80)])
+fn expect_same_reading(text: [u8], layout: Layout) {
   quick = Reading.read(read_levels(text, layout)) catch e { Reading.refused(e) }
   plain = Reading.read(plain_levels(text, layout)) catch e { Reading.refused(e) }
   expect quick == plain
@@ -147,4 +149,82 @@ test "it agrees when any byte of a line is changed" {
   var text = copy line.repeat(2).bytes
   text[each(0..line.size)] = each<u8>(',', '"', '\r', '\n', '.', ' ', '-', '0', '9', 0, 0xb0, 0xff)
   expect_same_reading(text, layout)
+}
+
+// Enough copies of a line that its shape is learned, and is known when the next line is read.
+fn lesson(line: Str) -> Text { line.repeat(misses_per_lesson) }
+
+fn expect_same_after_lesson(line: Str, other: [u8], layout: Layout) {
+  expect_same_reading(concat([lesson(line), other]), layout)
+}
+
+test "a known shape agrees with the general reader when any byte of its line is changed" {
+  set_time_limit(120s)
+  layout = Layout.of("x,rock,{usual_header},note")
+  line = "{each("1", "412345.5000000000000000000001")},\"LIM\",-2.5,45000.0,33,1.8125, 20.01,38.5,21.125,9.,a note\r\n"
+  var reader = new_reader(layout)
+  _ = reader.read_lines(lesson(line) + line, 1)
+  expect reader.misses == misses_per_lesson
+
+  var other = copy line.bytes
+  other[each(0..line.size)] =
+    each<u8>(',', '"', '\r', '\n', '.', ' ', '/', '0', '9', ':', 'e', 0, 0xff)
+  expect_same_after_lesson(line, other, layout)
+}
+
+// Returns a number's pattern, with # for each digit. Some are too long for a shape.
+fn any_pattern(most_whole_digits: Int, decimal: Str) -> Text {
+  padding = sim.one_of(["", "", "", "", "", "", "", " ", "0"])
+  whole = "#".repeat(1 + Sim.below(most_whole_digits))
+  "{padding}{whole}{if Sim.below(4) == 0 { "" } else { ".{decimal.repeat(Sim.below(5))}" }}"
+}
+
+fn any_cell_pattern(column: Str) -> Text {
+  match column {
+    "level" => sim.one_of(["#", "-#.5", "1#0", "-10#.250", "-10#.2500"])
+    "wet_kg" => any_pattern(9, "0")
+    "rock" => sim.one_of(["", "LIM", "\"S#\"", "é-#", "x".repeat(Sim.below(40))])
+    "x" => any_pattern(20, "#")
+    else => any_pattern(2, "#")
+  }
+}
+
+test "it agrees on lines of a few shapes, with the columns in any order" (seed: u64, count: u8) {
+  var rng = random.new(seed)
+  var columns: List<Text> = "x,x,rock,{usual_header}".split(',').map(name => copy name)
+  rng.shuffle(edit columns)
+  patterns = List.filled_by(3, _ => {
+    columns.map(any_cell_pattern).join(",") + sim.one_of(["\n", "\r\n", "\n\n"])
+  })
+
+  var text = List<u8>()
+  for _ in 0..count {
+    for byte in patterns[rng.below(3)].bytes {
+      text.push(if byte == '#' { '0' + u8(rng.below(10)) } else { byte })
+    }
+  }
+
+  trace(patterns)
+  expect_same_reading(text, Layout.of(columns.join(",")))
+}
+
+// Each has a shape of its own.
+fn line_number_as_shape(n: Int) -> Text {
+  "{n.to_radix(2, 12).replace("0", ".")},{n % 7},{n},1,2,3,4,5,6\n"
+}
+
+test "it agrees when there are more shapes than room for them" {
+  set_time_limit(120s)
+  text = List.filled_by(1100, n => lesson(line_number_as_shape(n)) + line_number_as_shape(n / 2))
+  expect_same_reading(text.join(""), Layout.of("note,{usual_header}"))
+}
+
+test "old shapes make way, if lines of a new one keep coming" {
+  var reader = new_reader(Layout.of("note,{usual_header}"))
+  _ = reader.read_lines(List.filled_by(1100, n => lesson(line_number_as_shape(n))).join(""), 1)
+  expect reader.shapes.is_full()
+
+  reader.misses = misses_per_fresh_start - 3
+  _ = reader.read_lines(line_number_as_shape(2000).repeat(100), 1)
+  expect reader.misses == misses_per_fresh_start
 }

@@ -14,7 +14,7 @@ import ./tally { Tally }
 pub data BadInput { message: Text }
 
 // What a core keeps from one batch to the next.
-data Workspace { tally: Tally, buffer: List<u8> = [] }
+data Workspace { reader: block_file.Reader, buffer: List<u8> = [] }
 
 // The workspaces that no core is using. There are only ever as many as there are cores.
 type Shelf { workspaces: List<Workspace> = [] }
@@ -24,7 +24,7 @@ fn Shelf.put_back(edit self, take workspace: Workspace) { @workspaces.push(works
 
 fn Shelf.take_tallies(edit self) -> List<Tally> {
   var tallies = List<Tally>()
-  while @workspaces.pop() is some(workspace) { tallies.push(take workspace.tally) }
+  while @workspaces.pop() is some(workspace) { tallies.push((take workspace.reader).into_tally()) }
   tallies
 }
 
@@ -49,8 +49,9 @@ pub fn read_pit(take input: Input, grades: Grades, sizes: Sizes = Sizes {}) -> P
       :in_order,
       1,  // The header is line 1.
       batch => {
-        var workspace = Idle.borrow() else Workspace { tally: Tally.new(bands) }
-        outcome = workspace.read(batch, file, layout, sizes)
+        var workspace = Idle.borrow()
+          else Workspace { reader: block_file.Reader.new(layout, Tally.new(bands)) }
+        outcome = workspace.read(batch, file, sizes)
         Idle.put_back(workspace)
         outcome
       },
@@ -68,16 +69,10 @@ pub fn read_pit(take input: Input, grades: Grades, sizes: Sizes = Sizes {}) -> P
   pit
 }
 
-fn Workspace.read(
-  edit self,
-  batch: Batch,
-  file: io.File?,
-  layout: Layout,
-  sizes: Sizes,
-) -> Outcome {
+fn Workspace.read(edit self, batch: Batch, file: io.File?, sizes: Sizes) -> Outcome {
   var line_count = 0
   batch.each_piece(file, edit @buffer, sizes, piece => {
-    line_count += block_file.read_lines(piece, line_count + 1, layout, edit @tally)
+    line_count += @reader.read_lines(piece, line_count + 1)
   }) catch BadLine(bad) {
     return :refused(bad)
   }

@@ -2,69 +2,128 @@
 //
 // A band's totals are one vector of 64-bit lanes, so a block takes one vector addition. What
 // doesn't fit there goes to the exact 128-bit totals, which few bands need.
+import masks
 import ./bands { Bands }
-import ./block { Block, Level, assay_count, whole_ppm }
+import ./block {
+  Block, Level, Row, assay_count, first_assay_lane, moisture_lane, nickel_lane, row_lanes, wet_lane,
+  whole_ppm,
+}
 import ./totals { Totals }
 
-const lanes = 8
-const wet_lane = 0
-const dry_lane = 1
-const first_assay_lane = 2
+// The masses of some blocks, in a Row's lanes, with the dry mass in place of the moisture.
+type Amounts = [u64; row_lanes]
+const dry_lane = moisture_lane
 
-// Two of these add up without overflow.
-type Amount = u64 where it < 1 << 63
-type Amounts = [Amount; lanes]
+// The heaviest block whose contents are sure to fit in a lane.
+const most_light_kg = u32(u64.max_value() / (whole_ppm * whole_ppm))
 
-// The heaviest block whose contents are sure to be Amounts.
-const most_light_kg = ((1 << 63) - 1) / (whole_ppm * whole_ppm)
+const most_light_row =
+  Block { wet_kg: most_light_kg, moisture: whole_ppm, grades: [whole_ppm; assay_count] }.row()
+
+// The most rows that `add_rows` takes at once.
+pub const max_rows = 128
+
+// Where a level's bands start in one tally. A band's place is that plus its position.
+pub type LevelId = Size
 
 // A band's totals are its `running` amounts plus whatever it has in `spilled`.
-type LevelTally { running: List<Amounts>, spilled: Map<Size, Totals> = Map() }
-
-// A level's position in one tally.
-pub type LevelId = u32
-
-pub type Tally { bands: Bands, ids: Map<Level, LevelId> = Map(), by_level: List<LevelTally> = [] }
+pub type Tally {
+  bands: Bands,
+  ids: Map<Level, LevelId> = Map(),
+  running: List<Amounts> = [],
+  spilled: Map<Int, Totals> = Map(),
+  places: [Int; max_rows] = [0; max_rows],  // scratch space
+}
 
 pub fn Tally.new(take bands: Bands) -> Tally { Tally { bands } }
 
 // Adds the level if it's new.
 pub fn Tally.level_id(edit self, level: Level) -> LevelId {
-  id = @ids.get_or_insert(level, u32(@by_level.size))
-  if id == @by_level.size {
-    @by_level.push(LevelTally { running: List.filled(@bands.floors.size, [0; lanes]) })
-  }
-
+  id = @ids.get_or_insert(level, @running.size)
+  if id == @running.size { @running.grow_by(@bands.floors.size, [0; row_lanes]) }
   id
 }
 
 pub inline fn Tally.add(edit self, id: LevelId, block: Block) {
-  band = @bands.find(block.nickel())
-  edit level = @by_level[id]
-  if block.wet_kg > most_light_kg { return level.spill(band, Totals.of(block)) }
-
-  dry_mg = u64(block.wet_kg) * u64(whole_ppm - block.moisture)
-  var amounts: Amounts = [0; lanes]
-  amounts[wet_lane] = block.wet_kg
-  amounts[dry_lane] = dry_mg
-  for i in 0..assay_count { amounts[first_assay_lane + i] = dry_mg * block.grades[i] }
-  level.add(band, amounts)
+  row = block.row()
+  place = id + @bands.find(row[nickel_lane])
+  if not try_add(edit @running[place], row) { @spill(place, block) }
 }
 
-inline fn LevelTally.add(edit self, band: Size, amounts: Amounts) {
-  var sums = [u64(0); lanes], all_bits: u64 = 0
-  for k in 0..lanes { sums[k] = @running[band][k] + amounts[k] }
-  for k in 0..lanes { all_bits |= sums[k] }
-  if all_bits < 1 << 63 {
-    for k in 0..lanes { @running[band][k] = sums[k] }
-  } else {
-    @spill(band, widened(@running[band]))
-    @running[band] = amounts
+// Adds rows until `level_of` has no level for one, and returns how many it added.
+//
+// Finding the places and adding to them are separate loops, since the processor overlaps more
+// passes of a short loop.
+pub inline fn Tally.add_rows(edit self, rows: [Row], level_of: fn(Size) -> LevelId?) -> Size {
+  require rows.size <= max_rows
+
+  var count: Size = 0
+  while count < rows.size and level_of(count) is some(id) {
+    @places[count] = id + @bands.find(rows[count][nickel_lane])
+    count += 1
   }
+
+  var at: Size = 0
+  while at < count {
+    at += add_while_they_fit(edit @running, @places[at..count], rows[at..count])
+    if at < count {
+      @spill(@places[at], Block.of(rows[at]))
+      at += 1
+    }
+  }
+
+  count
 }
 
-fn LevelTally.spill(edit self, band: Size, totals: Totals) {
-  @spilled.get_or_insert(band, Totals {}).add(totals)
+simd fn add_while_they_fit(edit running: [Amounts], places: [Int], rows: [Row]) -> Size {
+  require places.size == rows.size
+
+  for i, row in rows {
+    if not try_add(edit running[places[i]], row) { return i }
+  }
+
+  rows.size
+}
+
+// Returns false, and changes nothing, if the block is too heavy or a lane would overflow.
+inline fn try_add(edit running: Amounts, row: Row) -> Bool {
+  // The products are of `light`, so they can't overflow. They only count if it's the row itself.
+  var light: Row = [0; row_lanes], sums: Amounts = [0; row_lanes]
+  for k in 0..row_lanes { light[k] = min(row[k], most_light_row[k]) }
+  amounts = amounts_of(light)
+  for k in 0..row_lanes { sums[k] = running[k] +% amounts[k] }
+
+  // Testing these as 64 bytes is what gets the loop a version for AVX-512.
+  var trouble = [u8(0); 8 * row_lanes]
+  for k in 0..row_lanes {
+    has_wrapped = sums[k] < amounts[k]
+    trouble.store_le64(8 * k, if has_wrapped { u64.max_value() } else { light[k] ^ row[k] })
+  }
+
+  if masks.bitmask_x64(k => trouble[k] != 0) != 0 { return false }
+  for k in 0..row_lanes { running[k] = sums[k] }
+  true
+}
+
+inline fn amounts_of(row: Row) -> Amounts {
+  var shares: Row = [0; row_lanes], amounts: Amounts = [0; row_lanes]
+  dry_mg = row[wet_lane] * (whole_ppm - row[moisture_lane])
+  for k in 0..row_lanes {
+    shares[k] = if k < first_assay_lane { 1 } else { row[k] }
+  }
+
+  for k in 0..row_lanes { amounts[k] = dry_mg * shares[k] }
+  for k in 0..row_lanes {
+    amounts[k] = if k == wet_lane { row[k] } else { amounts[k] }
+  }
+
+  amounts
+}
+
+// Adds a block that doesn't fit, and empties the band's lanes.
+fn Tally.spill(edit self, place: Int, block: Block) {
+  running = replace(edit @running[place], [0; row_lanes])
+  @spilled.get_or_insert(place, Totals {}).add(widened(running).plus(Totals.of(block)))
 }
 
 fn widened(amounts: Amounts) -> Totals {
@@ -80,6 +139,8 @@ pub fn Tally.add_level_to(self, level: Level, edit by_band: [Totals]) {
   require by_band.size == @bands.floors.size
 
   id = @ids.get(level) else return
-  for band, amounts in @by_level[id].running { by_band[band].add(widened(amounts)) }
-  for band, totals in @by_level[id].spilled { by_band[band].add(totals) }
+  for band, edit totals in by_band {
+    totals.add(widened(@running[id + band]))
+    if @spilled.get(id + band) is some(more) { totals.add(more) }
+  }
 }

@@ -3,7 +3,14 @@ import ./plain { plain_totals }
 
 fn expect_plain_totals(blocks: [Block], floor: Ppm) {
   var tally = Tally.new(Bands.of([floor]))
-  for block in blocks { tally.add(tally.level_id(7), block) }
+  id = tally.level_id(7)
+  if each(true, false) {
+    for block in blocks { tally.add(id, block) }
+  } else {
+    for part in blocks.chunks(max_rows) {
+      expect tally.add_rows(part.map(block => block.row()), _ => id) == part.size
+    }
+  }
 
   var by_band = List.filled(2, Totals {})
   tally.add_level_to(7, edit by_band)

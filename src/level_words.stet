@@ -1,0 +1,62 @@
+// Finds a level by how it's written, so that each spelling is parsed only once.
+import ./tally { LevelId }
+
+// A cell of up to eight bytes, in the top of a word. No number is written as either of these two.
+pub type LevelWord = u64
+pub const no_word: LevelWord = u64.max_value()
+const free: LevelWord = 0
+
+pub const word_bytes = 8
+
+pub inline fn word_at(text: [u8], start: Size, size: Size) -> LevelWord {
+  require 1 <= size <= word_bytes, start + word_bytes <= text.size
+
+  text.load_le64(start) <<% (8 * (word_bytes - size))
+}
+
+type Slot { word: LevelWord = free, id: LevelId = 0 }
+type Shift = Int where 0 < it < 64
+
+// A hash table, whose size is 2 to the power of 64 less `shift`. It's never over a quarter full.
+pub type LevelWords { slots: List<Slot>, shift: Shift, count: Size = 0 }
+
+pub fn LevelWords.new() -> LevelWords { with_shift(64 - 10) }
+
+fn with_shift(shift: Shift) -> LevelWords {
+  LevelWords { slots: List.filled(1 << (64 - shift), Slot {}), shift }
+}
+
+inline fn LevelWords.first_slot(self, word: LevelWord) -> Int {
+  Int((word *% 0x9e37_79b9_7f4a_7c15) >> @shift)
+}
+
+pub inline fn LevelWords.find(self, word: LevelWord) -> LevelId? {
+  var at = @first_slot(word)
+  while @slots[at].word != word {
+    if @slots[at].word == free { return none }
+    at = (at + 1) & (@slots.size - 1)
+  }
+
+  @slots[at].id
+}
+
+pub fn LevelWords.add(edit self, word: LevelWord, id: LevelId) {
+  require word != free, word != no_word
+
+  if @find(word) is not none { return }
+  if @count == @slots.size / 4 {
+    smaller = replace(edit self, with_shift(@shift - 1))
+    for slot in smaller.slots {
+      if slot.word != free { @insert(slot) }
+    }
+  }
+
+  @insert(Slot { word, id })
+}
+
+fn LevelWords.insert(edit self, slot: Slot) {
+  var at = @first_slot(slot.word)
+  while @slots[at].word != free { at = (at + 1) & (@slots.size - 1) }
+  @slots[at] = slot
+  @count += 1
+}

@@ -1,0 +1,212 @@
+// Reads a line by its shape, with one vector shuffle for all of the block's digits.
+//
+// A line's shape is its punctuation: where it has a byte below '0', and which byte that is. That
+// takes in commas, points, quotes, signs, spaces and the line's ending. So lines of one shape have
+// the same cells in the same places, and a file usually has only a few hundred shapes. Each is
+// learned from a line that the other readers have accepted, and a line of no known shape is left to
+// them. Nothing here reports a mistake.
+import masks
+import ./block { Row, row_lanes, spare_lane, wet_lane }
+import ./level_words { LevelWord, no_word, word_bytes }
+
+pub const max_line_bytes = 128
+
+// The numbers, apart from the level, have to be within one window of the line.
+pub const window = 64
+
+// Each lane of a Row as eight decimal digits, with the first at the lowest address. A share has
+// four before its point and four after. The weight's decimals, which have to be 0, go in the spare
+// lane.
+pub type Digits = [u8; window]
+const lane_digits = 8
+const share_places = 4
+
+fn highest_digits() -> Digits {
+  var digits: Digits = [9; window]
+  digits[spare_lane * lane_digits..].fill(0)
+  digits
+}
+
+const digit_limits = highest_digits()
+
+// The lesser of a byte and its cap is the byte itself if it's punctuation, '0' if it isn't, and 0
+// if it's past the end of the line.
+const all_caps: List<u8> =
+  List.filled_by(2 * max_line_bytes, i => if i < max_line_bytes { '0' } else { 0 })
+
+inline fn caps_for(size: Size) -> [u8] {
+  require size <= max_line_bytes
+
+  all_caps[max_line_bytes - size..2 * max_line_bytes - size]
+}
+
+// `marks` has the line's capped bytes. `picks` says where in the window each digit is, and points
+// to a comma for a digit that isn't written.
+type Shape { marks: [u8; max_line_bytes], picks: [u8; window] }
+
+type WindowStart = u16 where it <= max_line_bytes - window
+type WordStart = u16 where it <= max_line_bytes - word_bytes
+type WordSize = u16 where 1 <= it <= word_bytes
+
+// Shape 0 fits no line, and marks a free slot.
+type Slot {
+  shape: u16 = 0,
+  window_start: WindowStart = 0,
+  level_start: WordStart = 0,
+  level_size: WordSize = 1,
+}
+
+// Few slots are used, so that a shape is nearly always in the first one that's tried.
+const max_shapes = 1024
+const slot_bits = 13
+const slot_count = 1 << slot_bits
+
+pub type Shapes { shapes: List<Shape>, slots: List<Slot> } where slots.size == slot_count
+
+pub fn Shapes.new() -> Shapes {
+  var shapes = List<Shape>()
+  shapes.reserve(max_shapes)
+  shapes.push(Shape { marks: [0xff; max_line_bytes], picks: [0; window] })
+  Shapes { shapes, slots: List.filled(slot_count, Slot {}) }
+}
+
+pub fn Shapes.is_full(self) -> Bool { @shapes.size == max_shapes }
+
+pub fn Shapes.forget(edit self) {
+  @shapes.truncate(1)
+  @slots.fill(Slot {})
+}
+
+inline fn first_slot(text: [u8], size: Size) -> Size {
+  require text.size == max_line_bytes, size <= max_line_bytes
+
+  caps = caps_for(size)
+  head = masks.bitmask_x64(k => text[k] < caps[k])
+  tail = masks.bitmask_x64(k => text[64 + k] < caps[64 + k])
+  Int(((head +% tail) *% 0x9e37_79b9_7f4a_7c15) >> (64 - slot_bits))
+}
+
+// Reads the line of `size` bytes, with its ending, that `text` starts with. Returns its level as
+// it's written, or `no_word` if the line has to be read some other way, such as by `search`.
+pub inline fn Shapes.read(self, text: [u8], size: Size, edit digits: Digits) -> LevelWord {
+  require text.size == max_line_bytes, size <= max_line_bytes
+
+  @read_as(@slots[first_slot(text, size)], text, size, edit digits)
+}
+
+// Like `read`, but also finds a shape whose first slot was taken.
+pub inline fn Shapes.search(self, text: [u8], size: Size, edit digits: Digits) -> LevelWord {
+  require text.size == max_line_bytes, size <= max_line_bytes
+
+  var at = first_slot(text, size)
+  while @slots[at].shape != 0 {
+    word = @read_as(@slots[at], text, size, edit digits)
+    if word != no_word { return word }
+    at = (at + 1) % slot_count
+  }
+
+  no_word
+}
+
+inline fn Shapes.read_as(self, slot: Slot, text: [u8], size: Size, edit out: Digits) -> LevelWord {
+  require text.size == max_line_bytes, size <= max_line_bytes
+
+  caps = caps_for(size)
+  shape = @shapes[slot.shape]
+  var bytes = [u8(0); window], digits: Digits = [0; window], wrong = [u8(0); window]
+  for k in 0..window { bytes[k] = text[Int(slot.window_start) + k] }
+  for k in 0..window {
+    digits[k] = bytes[shape.picks[k] % window].saturating_sub('0')
+  }
+
+  for k in 0..window {
+    wrong[k] = (min(text[k], caps[k]) ^ shape.marks[k])
+      | (min(text[64 + k], caps[64 + k]) ^ shape.marks[64 + k])
+      | digits[k].saturating_sub(digit_limits[k])
+  }
+
+  if masks.bitmask_x64(k => wrong[k] != 0) != 0 { return no_word }
+  for k in 0..window { out[k] = digits[k] }
+  level_words.word_at(text, slot.level_start, slot.level_size)
+}
+
+// Joins neighboring digits into pairs, fours and then all eight.
+pub inline fn to_row(digits: Digits, edit row: Row) {
+  var pairs = [i16(0); window / 2], fours = [u8(0); window]
+  for k in 0..window / 2 {
+    pairs[k] = i16((digits.load_le16(2 * k) *% (1 + (10 << 8))) >> 8)
+  }
+
+  for k in 0..window / 4 {
+    fours.store_le32(4 * k, u32(i32(pairs[2 * k]) * 100 + i32(pairs[2 * k + 1])))
+  }
+
+  for k in 0..row_lanes {
+    both = fours.load_le64(8 * k)
+    row[k] = (both & 0xffff_ffff) * 10_000 + (both >> 32)
+  }
+}
+
+// Where a cell is in its line.
+pub data Cell { from: Size, to: Size }
+
+// Learns the shape of a good line, unless it's known, it's too unusual or there's no room.
+// `numbers` are the cells of a Row's lanes.
+pub simd fn Shapes.learn(
+  edit self,
+  text: [u8],
+  size: Size,
+  level: Cell,
+  numbers: [Cell; spare_lane],
+) {
+  require text.size == max_line_bytes, size <= max_line_bytes
+
+  var digits: Digits = [0; window]
+  if @is_full() or @search(text, size, edit digits) != no_word { return }
+  level_start = WordStart.of(level.from) else return
+  level_size = WordSize.of(level.to - level.from) else return
+  var window_start: WindowStart = max_line_bytes - window
+  for cell in numbers { window_start = u16(min(cell.from, window_start)) }
+  if numbers.any(cell => cell.to > window_start + window) { return }
+
+  var shape = Shape {
+    marks: [0; max_line_bytes],
+    picks: picks_for(text, window_start, numbers) else return,
+  }
+
+  for i, cap in caps_for(size) { shape.marks[i] = min(text[i], cap) }
+
+  var at = first_slot(text, size)
+  while @slots[at].shape != 0 { at = (at + 1) % slot_count }
+  @slots[at] = Slot { shape: u16(@shapes.size), window_start, level_start, level_size }
+  @shapes.push(shape)
+}
+
+// Returns none unless every line of this shape whose digits are within their limits is a block. So
+// a share may have only two digits before its point.
+fn picks_for(text: [u8], start: Size, numbers: [Cell; spare_lane]) -> [u8; window]? {
+  comma = try text[start..start + window].find(',')
+  var picks = [u8(comma); window]
+  for lane, cell in numbers {
+    number = text[cell.from..cell.to].trim_start()
+    (whole, after_point) = number.trim_end().cut('.')
+    decimals = after_point else ""
+    if whole.is_empty() or whole.size > (if lane == wet_lane { lane_digits } else { 2 }) {
+      return none
+    }
+
+    if decimals.size > share_places or not (are_digits(whole) and are_digits(decimals)) {
+      return none
+    }
+
+    point = cell.to - number.size + whole.size - start
+    whole_end = (lane + 1) * lane_digits - if lane == wet_lane { 0 } else { share_places }
+    decimals_start = if lane == wet_lane { spare_lane * lane_digits } else { whole_end }
+    for i in 1..=whole.size { picks[whole_end - i] = u8(point - i) }
+    for i in 0..decimals.size { picks[decimals_start + i] = u8(point + 1 + i) }
+  }
+
+  picks
+}
+
+fn are_digits(bytes: [u8]) -> Bool { bytes.all(byte => byte.is_digit()) }
