@@ -34,7 +34,8 @@ const exit_unworkable: u8 = 1
 const exit_bad_input: u8 = 2
 const exit_lost_output: u8 = 3
 
-data Answer { text: Text, exit_code: u8 = 0 }
+// Curves can be long, so they're worded as they're printed. By then all the input has been checked.
+type Answer = curves(Pit, CurveOptions) | plan(text: Text, all_work: Bool)
 
 fn read_pit(blocks: cli.FileOrDash, grades: Grades) -> Pit {
   name: Text = if blocks.file() is some(file) { file.text() } else { "standard input" }
@@ -44,19 +45,14 @@ fn read_pit(blocks: cli.FileOrDash, grades: Grades) -> Pit {
 fn run(options: Options) -> Answer {
   grades = Grades { cutoffs: options.cutoffs.cutoffs, stockpile: options.stockpile }
   match options.command {
-    :curves(blocks, curves) => {
-      Answer { text: report.curves(read_pit(blocks, grades), curves.contained) }
-    }
+    :curves(blocks, curves) => :curves(read_pit(blocks, grades), curves)
     :plan(blocks, periods) => {
       // The small file goes first, so that a mistake in it is found at once.
       schedule = loading.read_schedule(periods.text(), io.reader(periods.path()))
       pit = read_pit(blocks, grades)
       outcomes = plan.outcomes(pit, schedule)
       all_work = outcomes.all(outcome => outcome.choice is not none)
-      Answer {
-        text: report.recommendations(pit, schedule, outcomes),
-        exit_code: if all_work { 0 } else { exit_unworkable },
-      }
+      :plan(report.recommendations(pit, schedule, outcomes), all_work)
     }
   }
 }
@@ -70,9 +66,12 @@ fn main() -> u8 {
     }
   }
 
-  io.with_stdout(add => add(answer.text)) catch e {
+  io.with_stdout(add => match answer {
+    :curves(pit, curves) => report.write_curves(pit, curves.contained, add)
+    :plan(text, _) => add(text)
+  }) catch e {
     return io.report(exit_lost_output, "cutoff: the output is incomplete: {e}")
   }
 
-  answer.exit_code
+  if answer is :plan(_, false) { exit_unworkable } else { 0 }
 }

@@ -49,8 +49,37 @@ fn fraction(numerator: i128, denominator: i128) -> Fraction? {
 pub fn Fraction.to_fixed(self, places: Int, rounding: Round = :half_up) -> Text {
   require @numerator >= 0, 1 <= places <= 4
 
-  scale = 10.pow(places)
+  var digits = List<u8>()
+  @write_fixed(edit digits, places, rounding)
+  digits.into_text() else panic("digits are ASCII")
+}
+
+const scales = [1, 10, 100, 1000, 10_000]
+
+// Appends what `to_fixed` returns.
+pub inline fn Fraction.write_fixed(
+  self,
+  edit out: List<u8>,
+  places: Int,
+  rounding: Round = :half_up,
+) {
+  require @numerator >= 0, 1 <= places <= 4
+
+  scale = scales[places]
   rounded =
     (@numerator * scale).div_round(@denominator, rounding) else panic("the denominator is positive")
-  "{rounded / scale}.{Int(rounded % scale).zero_pad(places)}"
+  if rounded < scale {
+    out.extend("0000".bytes[..places + 1 - digit_count(Int(rounded))])
+  }
+
+  if Int.of(rounded) is some(small) {
+    out.extend_number(small, 10)
+  } else {
+    out.extend("{rounded}")
+  }
+
+  out.push('.')
+  for i in reverse out.size - places..out.size { out.swap(i - 1, i) }
 }
+
+fn digit_count(n: Int) -> Int { max(n, 1).ilog10() + 1 }

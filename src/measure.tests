@@ -31,3 +31,15 @@ test "printing rounds to the nearest" {
   expect Fraction { numerator: 1004, denominator: 1000 }.to_fixed(2) == "1.00"
   expect Fraction { numerator: 9995, denominator: 1000 }.to_fixed(2) == "10.00"
 }
+
+fn plain_fixed(value: Fraction, places: Int, rounding: Round) -> Text {
+  scale = 10.pow(places)
+  rounded = (value.numerator * scale).div_round(value.denominator, rounding) else panic("positive")
+  "{rounded / scale}.{Int(rounded % scale).zero_pad(places)}"
+}
+
+test "it prints the plain version's digits, at any size" (top: u64, shift: u8, bottom: u32) {
+  value = Fraction { numerator: (i128(top) << 40) >> (shift % 110), denominator: i128(bottom) + 1 }
+  (places, rounding) = (each(1..=4), each<Round>(:half_up, :floor, :ceiling))
+  expect value.to_fixed(places, rounding) == plain_fixed(value, places, rounding)
+}

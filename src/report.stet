@@ -1,10 +1,13 @@
 // Words and tables for the planner.
+import cores
+import parallel
 import printf
 import unicode
+import ./aligned { Table }
 import ./blend { Limit }
 import ./block { Assay, Number }
 import ./curve { Curve, Point }
-import ./measure { Measure, contained_tonnes, tonnes }
+import ./measure { Fraction, Measure, contained_tonnes, tonnes }
 import ./pit { Pit }
 import ./plan { Outcome }
 import ./schedule { Period, Schedule }
@@ -25,19 +28,26 @@ const grade_columns: List<Column> = [
   :measure(:sio2_mgo),
 ]
 
-// Returns a table for each level, and one for the whole pit. With `contained`, they have the tonnes
+// About how many rows of curves are in memory at a time.
+const rows_per_batch = 2048
+
+// Writes a table for each level, and one for the whole pit. With `contained`, they have the tonnes
 // of each assay in place of its grade.
-pub fn curves(pit: Pit, contained: Bool) -> Text {
+pub fn write_curves<E>(pit: Pit, contained: Bool, write: fn([u8]) fails E) {
   columns = mass_columns
     + if contained { Assay.all.map(assay => Column.contained(assay)) } else { grade_columns }
 
-  var text = legend(pit)
-  for level in pit.levels {
-    text.add(curve_table("Level {short(level)}", pit.curve_of([level]), columns))
+  write(legend(pit))
+  levels_per_batch = max(rows_per_batch / (pit.grades.cutoffs.size + 1), cores.count())
+  for levels in pit.levels.chunks(levels_per_batch) {
+    tables = parallel.map(
+      levels,
+      level => curve_table("Level {short(level)}", pit.curve_of([level]), columns),
+    )
+    for text in tables { write(text) }
   }
 
-  text.add(curve_table("Whole pit", pit.curve_of(pit.levels), columns))
-  text
+  write(curve_table("Whole pit", pit.curve_of(pit.levels), columns))
 }
 
 // Returns each period's cutoff, or else what's wrong with each of its candidates.
@@ -104,9 +114,15 @@ fn curve_table(title: Str, curve: Curve, columns: [Column]) -> Text {
 }
 
 fn point_table(points: [Point], columns: [Column]) -> Text {
-  var rows: List<List<Text>> = [columns.map(heading)]
-  for point in points { rows.push(columns.map(column => cell(column, point))) }
-  unicode.format_table(rows, columns.map(_ => unicode.Align.right))
+  var figures = Table.new(columns.size)
+  for column in columns { figures.add((edit out) => out.extend(heading(column))) }
+  for point in points {
+    for column in columns {
+      figures.add((edit out) => write_cell(edit out, column, point))
+    }
+  }
+
+  figures.text()
 }
 
 fn heading(column: Column) -> Text {
@@ -119,18 +135,22 @@ fn heading(column: Column) -> Text {
   }
 }
 
-fn cell(column: Column, point: Point) -> Text {
-  match column {
-    :cutoff => cutoff_text(point.cutoff)
-    :stockpile => wet(point.stockpile_kg)
-    :waste => wet(point.waste_kg)
-    :measure(measure) => measure.of(point.ore)?.to_fixed(measure.places) else "-"
-    :contained(assay) => contained_tonnes(point.ore, assay).to_fixed(3)
+inline fn write_cell(edit out: List<u8>, column: Column, point: Point) {
+  (value, places): (Fraction?, Int) = match column {
+    :cutoff => return out.extend(cutoff_text(point.cutoff))
+    :stockpile => (tonnes(point.stockpile_kg), tonne_places)
+    :waste => (tonnes(point.waste_kg), tonne_places)
+    :measure(measure) => (measure.of(point.ore), measure.places)
+    :contained(assay) => (contained_tonnes(point.ore, assay), tonne_places)
   }
+
+  if value is some(known) { known.write_fixed(edit out, places) } else { out.push('-') }
 }
 
 // Three decimals show every kilogram.
-fn wet(kg: i128) -> Text { tonnes(kg).to_fixed(3) }
+const tonne_places = 3
+
+fn wet(kg: i128) -> Text { tonnes(kg).to_fixed(tonne_places) }
 
 fn short(number: Number) -> Text { number.text().without_trailing_zeros() }
 
