@@ -159,8 +159,9 @@ simd fn Reader.read_slowly(edit self, text: [u8], start: Size, end: Size, line_n
 // Learns from the line that the quick reader has just accepted.
 fn Reader.learn(edit self, text: [u8], size: Size, id: LevelId) {
   level = @cell(@layout.level)
-  if level.to - level.from > word_bytes or level.from + word_bytes > text.size { return }
-  @levels.add(level_words.word_at(text, level.from, level.to - level.from), id)
+  excess = level_words.excess_bits(level.to - level.from) else return
+  if level.from + word_bytes > text.size { return }
+  @levels.add(level_words.word_at(text, level.from, excess), id)
 
   @misses += 1
   if @misses % misses_per_fresh_start == 0 and @shapes.is_full() { @shapes.forget() }

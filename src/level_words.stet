@@ -8,10 +8,18 @@ const free: LevelWord = 0
 
 pub const word_bytes = 8
 
-pub inline fn word_at(text: [u8], start: Size, size: Size) -> LevelWord {
-  require 1 <= size <= word_bytes, start + word_bytes <= text.size
+// How far a word is shifted to drop what follows its cell.
+pub type Excess = u16 where it < 64
 
-  text.load_le64(start) <<% (8 * (word_bytes - size))
+// Returns none if a cell of that size doesn't make a word.
+pub fn excess_bits(size: Int) -> Excess? {
+  if 1 <= size <= word_bytes { u16(8 * (word_bytes - size)) } else { none }
+}
+
+pub inline fn word_at(text: [u8], start: Size, excess: Excess) -> LevelWord {
+  require start + word_bytes <= text.size
+
+  text.load_le64(start) <<% excess
 }
 
 type Slot { word: LevelWord = free, id: LevelId = 0 }

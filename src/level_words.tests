@@ -1,4 +1,6 @@
-fn word_of(cell: Str) -> LevelWord { word_at("{cell},1234567", 0, cell.size) }
+fn word_of(cell: Str) -> LevelWord {
+  word_at("{cell},1234567", 0, excess_bits(cell.size) else panic("it fits"))
+}
 
 expect word_of("1") != word_of("01") and word_of("1") != word_of("10")
 

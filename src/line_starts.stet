@@ -8,7 +8,7 @@ pub const tile_lines = 64
 pub type LineCount = Size where it <= tile_lines
 
 // Line i is from `starts[i]` up to `starts[i + 1]`. The rest is room for one stride's overshoot.
-pub type Starts = [Int; starts_size]
+pub type Starts = [Size; starts_size]
 pub const starts_size = tile_lines + stride + 1
 
 // Finds the next lines from `from`, and returns how many. It misses any that end in the last

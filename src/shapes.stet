@@ -7,7 +7,7 @@
 // them. Nothing here reports a mistake.
 import masks
 import ./block { Row, row_lanes, spare_lane, wet_lane }
-import ./level_words { LevelWord, no_word, word_bytes }
+import ./level_words { Excess, LevelWord, no_word, word_bytes }
 
 pub const max_line_bytes = 128
 
@@ -46,14 +46,13 @@ type Shape { marks: [u8; max_line_bytes], picks: [u8; window] }
 
 type WindowStart = u16 where it <= max_line_bytes - window
 type WordStart = u16 where it <= max_line_bytes - word_bytes
-type WordSize = u16 where 1 <= it <= word_bytes
 
 // Shape 0 fits no line, and marks a free slot.
 type Slot {
   shape: u16 = 0,
   window_start: WindowStart = 0,
   level_start: WordStart = 0,
-  level_size: WordSize = 1,
+  level_excess: Excess = 0,
 }
 
 // Few slots are used, so that a shape is nearly always in the first one that's tried.
@@ -127,7 +126,7 @@ inline fn Shapes.read_as(self, slot: Slot, text: [u8], size: Size, edit out: Dig
 
   if masks.bitmask_x64(k => wrong[k] != 0) != 0 { return no_word }
   for k in 0..window { out[k] = digits[k] }
-  level_words.word_at(text, slot.level_start, slot.level_size)
+  level_words.word_at(text, slot.level_start, slot.level_excess)
 }
 
 // Joins neighboring digits into pairs, fours and then all eight.
@@ -164,7 +163,7 @@ pub simd fn Shapes.learn(
   var digits: Digits = [0; window]
   if @is_full() or @search(text, size, edit digits) != no_word { return }
   level_start = WordStart.of(level.from) else return
-  level_size = WordSize.of(level.to - level.from) else return
+  level_excess = level_words.excess_bits(level.to - level.from) else return
   var window_start: WindowStart = max_line_bytes - window
   for cell in numbers { window_start = u16(min(cell.from, window_start)) }
   if numbers.any(cell => cell.to > window_start + window) { return }
@@ -178,7 +177,7 @@ pub simd fn Shapes.learn(
 
   var at = first_slot(text, size)
   while @slots[at].shape != 0 { at = (at + 1) % slot_count }
-  @slots[at] = Slot { shape: u16(@shapes.size), window_start, level_start, level_size }
+  @slots[at] = Slot { shape: u16(@shapes.size), window_start, level_start, level_excess }
   @shapes.push(shape)
 }
 
