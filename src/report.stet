@@ -29,7 +29,7 @@ const grade_columns: List<Column> = [
 ]
 
 // About how many rows of curves are in memory at a time.
-const rows_per_batch = 2048
+const rows_per_batch = 1024
 
 // Writes a table for each level, and one for the whole pit. With `contained`, they have the tonnes
 // of each assay in place of its grade.

@@ -1,16 +1,17 @@
 // Running totals of blocks, for each level and grade band. Each core keeps a tally of its own.
 //
-// A band's totals are one vector of 64-bit lanes, so a block takes one vector addition. What
-// doesn't fit there goes to the exact 128-bit totals, which few bands need.
+// A band's totals are one vector, so a block takes one vector addition. What doesn't fit there goes
+// to 128-bit totals, which few bands need.
 import masks
 import ./bands { Bands }
 import ./block {
-  Block, Level, Row, assay_count, first_assay_lane, moisture_lane, nickel_lane, row_lanes, wet_lane,
-  whole_ppm,
+  Block, Level, Row, assay_count, first_assay_lane, moisture_lane, nickel_lane, row_lanes,
+  spare_lane, wet_lane, whole_ppm,
 }
 import ./totals { Totals }
 
 // The masses of some blocks, in a Row's lanes, with the dry mass in place of the moisture.
+// Each is the low 64 bits of its mass, and the spare lane has a byte with the next eight.
 type Amounts = [u64; row_lanes]
 const dry_lane = moisture_lane
 
@@ -47,7 +48,7 @@ pub fn Tally.level_id(edit self, level: Level) -> LevelId {
 pub inline fn Tally.add(edit self, id: LevelId, block: Block) {
   row = block.row()
   place = id + @bands.find(row[nickel_lane])
-  if not try_add(edit @running[place], row) { @spill(place, block) }
+  if not try_add(edit @running[place], row) { @add_slowly(place, block) }
 }
 
 // Adds rows until `level_of` has no level for one, and returns how many it added.
@@ -67,7 +68,7 @@ pub inline fn Tally.add_rows(edit self, rows: [Row], level_of: fn(Size) -> Level
   while at < count {
     at += add_while_they_fit(edit @running, @places[at..count], rows[at..count])
     if at < count {
-      @spill(@places[at], Block.of(rows[at]))
+      @add_slowly(@places[at], Block.of(rows[at]))
       at += 1
     }
   }
@@ -120,16 +121,33 @@ inline fn amounts_of(row: Row) -> Amounts {
   amounts
 }
 
-// Adds a block that doesn't fit, and empties the band's lanes.
-fn Tally.spill(edit self, place: Int, block: Block) {
-  running = replace(edit @running[place], [0; row_lanes])
-  @spilled.get_or_insert(place, Totals {}).add(widened(running).plus(Totals.of(block)))
+// Adds a block that `try_add` declined.
+fn Tally.add_slowly(edit self, place: Int, block: Block) {
+  if block.wet_kg > most_light_kg { return @spill(place, Totals.of(block)) }
+  if @running[place][spare_lane].le_bytes().has(u8.max_value()) {
+    @spill(place, widened(replace(edit @running[place], [0; row_lanes])))
+  }
+
+  edit running = @running[place]
+  amounts = amounts_of(block.row())
+  for k in 0..spare_lane {
+    running[k] = running[k] +% amounts[k]
+    if running[k] < amounts[k] { running[spare_lane] += u64(1) << (8 * k) }
+  }
 }
 
-fn widened(amounts: Amounts) -> Totals {
-  var totals = Totals { wet_kg: amounts[wet_lane], dry_mg: amounts[dry_lane] }
-  for i in 0..assay_count { totals.contents_ng[i] = amounts[first_assay_lane + i] }
+fn Tally.spill(edit self, place: Int, totals: Totals) {
+  @spilled.get_or_insert(place, Totals {}).add(totals)
+}
+
+inline fn widened(amounts: Amounts) -> Totals {
+  var totals = Totals { wet_kg: mass(amounts, wet_lane), dry_mg: mass(amounts, dry_lane) }
+  for i in 0..assay_count { totals.contents_ng[i] = mass(amounts, first_assay_lane + i) }
   totals
+}
+
+inline fn mass(amounts: Amounts, lane: Size) -> i128 {
+  i128(amounts[spare_lane].le_bytes()[lane]) * (1 << 64) + amounts[lane]
 }
 
 pub fn Tally.levels(self) -> List<Level> { @ids.keys() }
