@@ -29,7 +29,12 @@ pub fn Pit.curve_of(self, levels: [Level]) -> Curve {
     for level in levels { tally.add_level_to(level, edit by_band) }
   }
 
-  parcels = List.filled_by(by_band.size, i => Parcel { nickel: @floors[i], totals: by_band[i] })
+  var parcels = List<Parcel>()
+  parcels.reserve(by_band.size)
+  for band, totals in by_band {
+    if totals.wet_kg > 0 { parcels.push(Parcel { nickel: @floors[band], totals }) }
+  }
+
   Curve.of(parcels, @grades)
 }
 

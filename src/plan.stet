@@ -1,4 +1,5 @@
 // A cutoff for each period.
+import parallel
 import ./blend { feeds_plant }
 import ./curve { Curve, Point }
 import ./pit { Pit }
@@ -18,7 +19,7 @@ pub type Outcome {
 pub fn outcomes(pit: Pit, schedule: Schedule) -> List<Outcome> {
   claim result.size == schedule.periods.size
 
-  schedule.periods.map(period => outcome(pit, period))
+  parallel.map(schedule.periods, period => outcome(pit, period))
 }
 
 fn outcome(pit: Pit, period: Period) -> Outcome {
