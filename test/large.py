@@ -32,6 +32,12 @@ def line(rng, block):
     return f"{rng.randrange(9000)}.5,{rng.randrange(9000)}.5,{block[0]},{rock},{block[1]},{shares}\n"
 
 
+def regular_line(block):
+    """Spells a block with fixed decimals, so that nearly every light one has a known shape."""
+    shares = ",".join(f"{ppm / 10_000:.4f}" for ppm in block[2:])
+    return f"412345.5,9712345.5,{block[0]},LIM,{block[1]},{shares}\r\n"
+
+
 def fixed(value, places):
     whole, part = divmod(int(value * 10**places + Fraction(1, 2)), 10**places)
     return f"{whole}.{part:0{places}}"
@@ -88,6 +94,13 @@ for found, (name, blocks) in zip(sections(output), parts + [("Whole pit", sample
 with open("blocks.csv", "wb") as file:
     file.write(text)
 assert run(["curves", "blocks.csv"], b"") == (0, output, "")
+
+by_level = sorted(sample, key=lambda block: block[0])
+with open("regular.csv", "wb") as file:
+    file.write(HEADER.encode())
+    for at in range(0, SAMPLE_SIZE, 100):
+        file.write("".join(map(regular_line, by_level[at : at + 100])).encode() * REPEATS)
+assert run(["curves", "regular.csv"], b"") == (0, output, "")
 
 # Nickel is spread evenly up to 2.8%, so ore averages 2.1% at a cutoff of 1.4%, and 2.15% at 1.5%.
 with open("periods.csv", "w") as periods:
