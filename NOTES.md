@@ -10,6 +10,9 @@ SPEC.md is a brief, so these were decided without the owner.
    planner gives. It is never fed back to the plant in a later period.
 4. **Which impurities and blend limits matter?** Fe, SiO2, MgO and Al2O3. A period may have a
    minimum and a maximum for each of them, and for nickel, moisture, tonnage and the SiO2/MgO ratio.
+5. **Do the masked SIMD sums have to visit every block?** No. Blocks are first pooled by level and by
+   the band of grades between two cutoffs, and the masked sums total those pools at each cutoff. The
+   totals are the same, and masking every block at every cutoff is several times slower.
 
 ## Rules that must always hold
 1. At every cutoff, ore, stockpile and waste add up to the total, to the kilogram.

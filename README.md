@@ -62,10 +62,18 @@ any order. Numbers have up to four decimals, and one with more is refused, not r
 | `min_…`, `max_…` | Limits on its ore, for any of `wet_t`, `dry_t`, `moisture`, `ni`, `fe`, `sio2`, `mgo`, `al2o3` and the ratio `sio2_mgo`. An empty cell sets no limit |
 
 ## Speed
-On four cores with AVX2, ten million blocks (620 MB, 100 levels) take 0.5 s and about 40 MB of memory
-at the default 17 cutoffs, and 1.8 s at 301. Time grows with blocks times cutoffs, and memory with
-levels times cutoffs. All totals are whole numbers, so they don't depend on the order of the blocks
-or the number of cores.
+On four cores with AVX-512, twenty million blocks (1.3 GB already in the system's cache, 60 levels)
+take about 0.2 s, in any order. That needs 4 MB of memory at the default 17 cutoffs, and 8 MB at
+201. With only AVX2 it takes twice as long, and through a pipe about 1.5 s.
+
+Each block is added once, to its level's total for the band of grades between two neighboring
+cutoffs. Masked vector sums then total the bands at each cutoff. So more cutoffs hardly slow the
+reading, and memory grows with levels times cutoffs times cores. All totals are whole numbers, so
+they don't depend on the order of the blocks or the number of cores.
+
+Lines are read fastest if they have up to 128 bytes and their numbers have a fixed count of
+decimals, since lines with the same punctuation are read the same way. Any other line gives the same
+answer, and can take about six times as long.
 
 ## What's proved
 - At every cutoff of every curve, ore, stockpile and waste add up to the curve's total, to the
@@ -77,9 +85,10 @@ or the number of cores.
   an earlier one's.
 
 ## What's only tested
-- The masked vector sums, in which each grade is weighted by dry mass, match a plain version that
-  adds one block at a time.
-- The quick CSV reader agrees with the general one, and bad input is refused with its line number.
+- The totals by band and the masked vector sums, in which each grade is weighted by dry mass, match
+  a plain version that adds one block at a time.
+- The two fast CSV readers agree with the general one, every line is read once however the file is
+  shared among the cores, and bad input is refused with its line number.
 - The printed tables and exit codes. Five million blocks go through the built program, and every
   figure in their curves is compared with a reference in exact fractions.
 
