@@ -12,6 +12,13 @@ data Word { ends: u32 = 0, count: u32 = 0 }
 
 // `floors` has each band's lowest grade, in rising order from 0.
 pub type Bands { pub readonly floors: List<Ppm>, top: Ppm, words: List<Word> }
+  claim are_rising(@floors)
+
+pub spec fn are_rising(floors: [Ppm]) -> Bool {
+  floors.size > 0 and floors[0] == 0 and every j in 0..floors.size {
+    every i in 0..j { floors[i] < floors[j] }
+  }
+}
 
 // Starts a band at each of `grades`, which may be in any order.
 pub fn Bands.of(grades: [Ppm]) -> Bands {

@@ -20,8 +20,8 @@ spec fn adds_up(point: Point, total_kg: i128) -> Bool {
   point.ore.wet_kg + point.stockpile_kg + point.waste_kg == total_kg
 }
 
-// The parcels have to be in rising order of nickel.
 pub fn Curve.of(parcels: [Parcel], grades: Grades) -> Curve {
+  proved require masked_sums.are_in_order(parcels)
   claim result.points.size == grades.cutoffs.size
 
   // Every block has at least no nickel, so a grade of 0 gives the total.

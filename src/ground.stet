@@ -5,8 +5,8 @@ import ./block { Block }
 
 // The masses that are totaled are numbered: wet kilograms, dry milligrams, and then the nanograms
 // of each assay.
-pub const wet = 0
-pub const dry = 1
+pub const wet_mass = 0
+pub const dry_mass = 1
 pub const first_content = 2
 pub const mass_count = 7
 
@@ -16,7 +16,7 @@ pub spec fn mass_of(block: Block, mass: Int) -> Int {
   claim if block.wet_kg == 0 { result == 0 }
 
   dry_mg = block.wet_kg * (1_000_000 - block.moisture)
-  if mass == wet { return block.wet_kg }
+  if mass == wet_mass { return block.wet_kg }
   if first_content <= mass < mass_count {
     dry_mg * block.grades[mass - first_content]
   } else {

@@ -1,4 +1,5 @@
 // The tonnage curves of the mining levels.
+import ./bands
 import ./block { Level, Ppm }
 import ./curve { Curve, Grades }
 import ./masked_sums { Parcel }
@@ -12,6 +13,7 @@ pub type Pit {
   floors: List<Ppm>,
   tallies: List<Tally>,
 }
+  claim bands.are_rising(@floors)
 
 // The tallies have to have the bands of `grades`.
 pub fn Pit.of(take tallies: List<Tally>, grades: Grades) -> Pit {
@@ -32,6 +34,9 @@ pub fn Pit.curve_of(self, levels: [Level]) -> Curve {
   var parcels = List<Parcel>()
   parcels.reserve(by_band.size)
   for band, totals in by_band {
+    invariant masked_sums.are_in_order(parcels)
+    invariant every parcel in parcels { band > 0 and parcel.nickel <= @floors[band - 1] }
+
     if totals.wet_kg > 0 { parcels.push(Parcel { nickel: @floors[band], totals }) }
   }
 

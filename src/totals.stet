@@ -1,6 +1,6 @@
 // Exact totals of some blocks. Each unit is small enough that no product has to be rounded.
 import ./block { Assay, Block, assay_count }
-import ./ground { first_content, mass_count, mass_of, total_of, wet }
+import ./ground { first_content, mass_count, mass_of, total_of, wet_mass }
 
 pub data Totals {
   wet_kg: i128 = 0,
@@ -11,7 +11,7 @@ pub data Totals {
 
 // One of the totals, as the ground module numbers them.
 pub spec fn Totals.mass(self, mass: Int) -> Int {
-  if mass == wet { return @wet_kg }
+  if mass == wet_mass { return @wet_kg }
   if first_content <= mass < mass_count { @contents_ng[mass - first_content] } else { @dry_mg }
 }
 
