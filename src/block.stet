@@ -42,7 +42,26 @@ pub const first_assay_lane = 2
 pub const nickel_lane = first_assay_lane + Int(Assay.ni)
 pub const spare_lane = first_assay_lane + assay_count
 
+// The block that a row stands for. The limits only matter for a row that isn't a block's.
+pub spec fn block_in(row: Row) -> Block {
+  Block {
+    wet_kg: u32(min(row[0], u32.max_value())),
+    moisture: share_in(row[1]),
+    grades: [
+      share_in(row[2]),
+      share_in(row[3]),
+      share_in(row[4]),
+      share_in(row[5]),
+      share_in(row[6]),
+    ],
+  }
+}
+
+spec fn share_in(lane: u64) -> Ppm { u32(min(lane, whole_ppm)) }
+
 pub inline fn Block.row(self) -> Row {
+  claim block_in(result) == self
+
   var row: Row = [0; row_lanes]
   row[wet_lane] = @wet_kg
   row[moisture_lane] = @moisture
@@ -52,6 +71,8 @@ pub inline fn Block.row(self) -> Row {
 
 // The row's values have to be in a block's ranges.
 pub fn Block.of(row: Row) -> Block {
+  claim result == block_in(row)
+
   var block = Block {
     wet_kg: u32(row[wet_lane]),
     moisture: u32(row[moisture_lane]),

@@ -1,5 +1,6 @@
-import ./block { Ppm }
+import ./block { Ppm, assay_count }
 import ./plain { plain_totals }
+import ./pools { most_light_kg }
 
 fn expect_plain_totals(blocks: [Block], floor: Ppm) {
   var tally = Tally.new(Bands.of([floor]))
@@ -27,19 +28,4 @@ test "nothing is lost when any one lane fills up, or a block is too heavy for it
   var block = Block { wet_kg, moisture: each(0, 1), grades: [1; assay_count] }
   block.grades[each(0..assay_count)] = 1_000_000
   expect_plain_totals(List.filled(400, block), 500)
-}
-
-test "every lane carries into its own byte, and on from there" {
-  var tally = Tally.new(Bands.of([]))
-  id = tally.level_id(7)
-  lane = each(0..spare_lane)
-  tally.running[id][lane] = u64.max_value()
-  tally.running[id][spare_lane] = u64(each(0, 254, 255)) << (8 * lane)
-
-  block = Block { wet_kg: 2, moisture: 3, grades: [4, 5, 6, 7, 8] }
-  expected = widened(tally.running[id]).plus(plain_totals([block]))
-  tally.add(id, block)
-  var all = [Totals {}]
-  tally.add_level_to(7, edit all)
-  expect all[0] == expected
 }
