@@ -59,6 +59,11 @@ pub type Reader {
   tile: Box<Tile> = Box.of(Tile {}),
   cell_starts: List<Size>,
 }
+  claim every word: LevelWord {
+    every id: LevelId {
+      if @levels.has(word, id) { @tally.level_by_id.has(id) }
+    }
+  }
 
 pub fn Reader.new(layout: Layout, take tally: Tally) -> Reader {
   Reader { layout, tally, cell_starts: List.filled(layout.width + 1, 0) }
@@ -139,8 +144,7 @@ simd fn Reader.search(edit self, text: [u8], i: Size) -> Bool {
 simd fn Reader.read_slowly(edit self, text: [u8], start: Size, end: Size, line_number: Int) {
   if quick_cells.cut_line(text, start, edit @cell_starts) is not none
       and quick_block(text, @cell_starts, @layout) is some((level, block)) {
-    id = @tally.level_id(level)
-    @tally.add(id, block)
+    id = @tally.add(level, block)
     if end - start <= max_line_bytes {
       @learn(text[start..start + max_line_bytes], end - start, id)
     }
@@ -153,11 +157,13 @@ simd fn Reader.read_slowly(edit self, text: [u8], start: Size, end: Size, line_n
     fail BadLine { number: line_number, message: e.message }
   }
 
-  if found is some((level, block)) { @tally.add(@tally.level_id(level), block) }
+  if found is some((level, block)) { _ = @tally.add(level, block) }
 }
 
 // Learns from the line that the quick reader has just accepted.
 fn Reader.learn(edit self, text: [u8], size: Size, id: LevelId) {
+  proved require @tally.level_by_id.has(id)
+
   level = @cell(@layout.level)
   excess = level_words.excess_bits(level.to - level.from) else return
   if level.from + word_bytes > text.size { return }

@@ -15,7 +15,7 @@ fn with_nickel(take block: Block, step: Step) -> Block {
 
 fn tally_of(blocks: [Block], grades: Grades) -> Tally {
   var tally = Tally.new(grades.bands())
-  for block in blocks { tally.add(tally.level_id(0), block) }
+  for block in blocks { _ = tally.add(0, block) }
   tally
 }
 

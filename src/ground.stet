@@ -1,7 +1,7 @@
 // What the claims mean by the totals of some blocks: the blocks' masses, added one at a time.
 //
 // Nothing here is compiled, and it shares no arithmetic with the code that it judges.
-import ./block { Block }
+import ./block { Block, Level }
 
 // The masses that are totaled are numbered: wet kilograms, dry milligrams, and then the nanograms
 // of each assay.
@@ -29,3 +29,8 @@ pub spec fn total_of(blocks: [Block], mass: Int) -> Int {
 
   blocks.sum(block => mass_of(block, mass))
 }
+
+// A block, and the level that it's in.
+pub data Entry { level: Level, block: Block }
+
+pub spec fn nickel_of(block: Block) -> Int { block.grades[0] }

@@ -28,7 +28,28 @@ type Shift = Int where 0 < it < 64
 // A hash table, whose size is 2 to the power of 64 less `shift`. It's never over a quarter full.
 pub type LevelWords { slots: List<Slot>, shift: Shift, count: Size = 0 }
 
-pub fn LevelWords.new() -> LevelWords { with_shift(64 - 10) }
+pub spec fn LevelWords.has(self, word: LevelWord, id: LevelId) -> Bool {
+  word != free and any slot in @slots { slot.word == word and slot.id == id }
+}
+
+// Everything in this table was in the earlier one, apart from `word` with `id`.
+pub spec fn LevelWords.only_adds(self, earlier: LevelWords, word: LevelWord, id: LevelId) -> Bool {
+  every other: LevelWord {
+    every other_id: LevelId {
+      if @has(other, other_id) {
+        earlier.has(other, other_id) or (other == word and other_id == id)
+      }
+    }
+  }
+}
+
+pub fn LevelWords.new() -> LevelWords {
+  claim every word: LevelWord {
+    every id: LevelId { not result.has(word, id) }
+  }
+
+  with_shift(64 - 10)
+}
 
 fn with_shift(shift: Shift) -> LevelWords {
   LevelWords { slots: List.filled(1 << (64 - shift), Slot {}), shift }
@@ -39,6 +60,9 @@ inline fn LevelWords.first_slot(self, word: LevelWord) -> Int {
 }
 
 pub inline fn LevelWords.find(self, word: LevelWord) -> LevelId? {
+  require word != free
+  claim if result is some(id) { @has(word, id) }
+
   var at = @first_slot(word)
   while @slots[at].word != word {
     if @slots[at].word == free { return none }
@@ -50,11 +74,14 @@ pub inline fn LevelWords.find(self, word: LevelWord) -> LevelId? {
 
 pub fn LevelWords.add(edit self, word: LevelWord, id: LevelId) {
   require word != free, word != no_word
+  claim @only_adds(old self, word, id)
 
   if @find(word) is not none { return }
   if @count == @slots.size / 4 {
     smaller = replace(edit self, with_shift(@shift - 1))
     for slot in smaller.slots {
+      invariant @only_adds(smaller, word, id)
+
       if slot.word != free { @insert(slot) }
     }
   }
@@ -63,6 +90,8 @@ pub fn LevelWords.add(edit self, word: LevelWord, id: LevelId) {
 }
 
 fn LevelWords.insert(edit self, slot: Slot) {
+  claim @only_adds(old self, slot.word, slot.id)
+
   var at = @first_slot(slot.word)
   while @slots[at].word != free { at = (at + 1) & (@slots.size - 1) }
   @slots[at] = slot

@@ -5,7 +5,7 @@ type FewLevels = Int where -1 <= it <= 2
 
 fn tally_of(ground: [(FewLevels, Block)], grades: Grades) -> Tally {
   var tally = Tally.new(grades.bands())
-  for (level, block) in ground { tally.add(tally.level_id(Level.units(level)), block) }
+  for (level, block) in ground { _ = tally.add(Level.units(level), block) }
   tally
 }
 

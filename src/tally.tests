@@ -4,9 +4,9 @@ import ./pools { most_light_kg }
 
 fn expect_plain_totals(blocks: [Block], floor: Ppm) {
   var tally = Tally.new(Bands.of([floor]))
-  id = tally.level_id(7)
+  id = tally.add(7, Block { wet_kg: 0, moisture: 0, grades: [0; assay_count] })
   if each(true, false) {
-    for block in blocks { tally.add(id, block) }
+    for block in blocks { _ = tally.add(7, block) }
   } else {
     for part in blocks.chunks(max_rows) {
       expect tally.add_rows(part.map(block => block.row()), _ => id) == part.size
