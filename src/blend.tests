@@ -1,6 +1,6 @@
 import ./block { Block, Percent, Ppm }
-import ./curve { Curve, Grades }
-import ./plain { plain_parcels, plain_totals }
+import ./curve { Grades }
+import ./plain { plain_totals, unpooled_curve }
 
 fn at_least(measure: Measure, value: Number) -> Limit { Limit { bound: :min, measure, value } }
 fn at_most(measure: Measure, value: Number) -> Limit { Limit { bound: :max, measure, value } }
@@ -11,7 +11,7 @@ fn dry_block(wet_kg: u32, ni: Ppm, fe: Ppm = 0) -> Block {
 
 // The cutoffs are out of order on purpose.
 fn chosen(blocks: [Block], limits: [Limit]) -> Percent? {
-  curve = Curve.of(plain_parcels(blocks), Grades { cutoffs: [2, 1, 3, 1.5], stockpile: 0 })
+  curve = unpooled_curve(blocks, Grades { cutoffs: [2, 1, 3, 1.5], stockpile: 0 })
   recommend(curve.points, limits)?.cutoff
 }
 
@@ -63,7 +63,7 @@ test "no workable cutoff would have sent more nickel" (
   grades: Grades,
   limits: List<Limit>,
 ) {
-  points = Curve.of(plain_parcels(blocks), grades).points
+  points = unpooled_curve(blocks, grades).points
   best = recommend(points, limits) else return
   for point in points.filter(point => is_workable(point, limits)) {
     expect point.ore.content_ng(:ni) <= best.ore.content_ng(:ni)

@@ -1,6 +1,6 @@
 import ./block { Block }
 import ./pit { Pit }
-import ./plain { plain_parcels, plain_points, plain_totals }
+import ./plain { plain_points, plain_totals, unpooled_curve }
 import ./tally { Tally }
 
 // With so few grades, a block often has exactly a cutoff's grade or the stockpile's.
@@ -20,7 +20,7 @@ fn tally_of(blocks: [Block], grades: Grades) -> Tally {
 }
 
 test "a curve matches the plain version" (blocks: List<Block>, grades: Grades) {
-  curve = Curve.of(plain_parcels(blocks), grades)
+  curve = unpooled_curve(blocks, grades)
   expect curve.total_kg == plain_totals(blocks).wet_kg
   expect curve.points == plain_points(blocks, grades)
 }
@@ -41,9 +41,8 @@ test "so does one that's added up from two parts, with grades that tie" (
 
 test "water changes neither the dry mass nor the metal" (block: Block, dry_kg: u16) {
   grades = Grades { cutoffs: [0], stockpile: 0 }
-  dry = Curve.of(plain_parcels([Block { ..block, wet_kg: dry_kg, moisture: 0 }]), grades)
-  soaked =
-    Curve.of(plain_parcels([Block { ..block, wet_kg: u32(dry_kg) * 4, moisture: 750_000 }]), grades)
+  dry = unpooled_curve([Block { ..block, wet_kg: dry_kg, moisture: 0 }], grades)
+  soaked = unpooled_curve([Block { ..block, wet_kg: u32(dry_kg) * 4, moisture: 750_000 }], grades)
   expect soaked.points[0].ore.dry_mg == dry.points[0].ore.dry_mg
   expect soaked.points[0].ore.contents_ng == dry.points[0].ore.contents_ng
 }

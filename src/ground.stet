@@ -34,3 +34,12 @@ pub spec fn total_of(blocks: [Block], mass: Int) -> Int {
 pub data Entry { level: Level, block: Block }
 
 pub spec fn nickel_of(block: Block) -> Int { block.grades[0] }
+
+// The blocks that have at least that many parts per million of nickel.
+pub spec fn reaching(blocks: [Block], grade: Int) -> [Block] {
+  blocks.filter(block => nickel_of(block) >= grade)
+}
+
+pub spec fn blocks_in(entries: [Entry], levels: [Level]) -> [Block] {
+  entries.filter(entry => levels.has(entry.level)).map(entry => entry.block)
+}

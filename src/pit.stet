@@ -1,48 +1,149 @@
 // The tonnage curves of the mining levels.
-import ./bands
-import ./block { Level, Ppm }
+part proofs/pit
+
+import ./bands { band_of }
+import ./block { Block, Level, Ppm }
 import ./curve { Curve, Grades }
-import ./masked_sums { Parcel }
-import ./tally { Tally }
+import ./ground { Entry, blocks_in, mass_count, mass_of, nickel_of, reaching, total_of, wet_mass }
+import ./masked_sums { Parcel, at_or_above }
+import ./tally { Tally, pooled }
 import ./totals { Totals }
 
 // A curve is worked out when it's asked for, so the tallies are all that stays in memory.
 pub type Pit {
   pub readonly grades: Grades,
-  pub readonly levels: List<Level>,  // those that have blocks, from the highest down
+  pub readonly levels: List<Level>,
   floors: List<Ppm>,
   tallies: List<Tally>,
 }
-  claim bands.are_rising(@floors)
+  // `levels` has just those that have blocks, from the highest down.
+  claim every level: Level {
+    @levels.has(level) == any entry in entries_of(@tallies) { entry.level == level }
+  }
+  claim every j in 0..@levels.size {
+    every i in 0..j { @levels[i] > @levels[j] }
+  }
+  claim bands.are_rising(@floors) and @grades.are_among(@floors)
+  claim every each in @tallies { each.bands.floors == @floors }
 
-// The tallies have to have the bands of `grades`.
+pub spec fn entries_of(tallies: [Tally]) -> [Entry] { tallies.flat_map(each => each.entries) }
+
+// Every block that any core has read.
+pub spec fn Pit.entries(self) -> [Entry] { entries_of(@tallies) }
+
+pub spec fn have_no_repeats(levels: [Level]) -> Bool {
+  every j in 0..levels.size {
+    every i in 0..j { levels[i] != levels[j] }
+  }
+}
+
 pub fn Pit.of(take tallies: List<Tally>, grades: Grades) -> Pit {
-  var levels = tallies.flat_map(tally => tally.levels())
+  claim result.entries() == entries_of(tallies), result.grades == grades
+
+  floors = grades.bands().floors
+  if tallies.any(each => each.bands.floors != floors) { panic("a tally has other bands") }
+
+  var levels = List<Level>()
+  for done, each in tallies {
+    invariant every level: Level {
+      levels.has(level) == any entry in entries_of(tallies[..done]) { entry.level == level }
+    }
+
+    levels.append(each.levels())
+    prove entries_of(tallies[..done + 1]) == entries_of(tallies[..done]) + each.entries
+  }
+
+  spec found = levels
   levels.sort_by_int(level => level.units)
   levels.dedup()
   levels.reverse()
-  Pit { grades, levels, floors: grades.bands().floors, tallies }
+  prove every level: Level { levels.has(level) == found.has(level) }
+  Pit { grades, levels, floors, tallies }
 }
 
 // Returns the curve of some levels together.
 pub fn Pit.curve_of(self, levels: [Level]) -> Curve {
-  var by_band = List.filled(@floors.size, Totals {})
-  for tally in @tallies {
-    for level in levels { tally.add_level_to(level, edit by_band) }
-  }
+  proved require have_no_repeats(levels)
+  claim result.blocks == blocks_in(@entries(), levels), result.grades == @grades
 
+  by_band = @totals_by_band(levels)
+  spec blocks = blocks_in(@entries(), levels)
   var parcels = List<Parcel>()
   parcels.reserve(by_band.size)
   for band, totals in by_band {
     invariant masked_sums.are_in_order(parcels)
     invariant every parcel in parcels { band > 0 and parcel.nickel <= @floors[band - 1] }
+    invariant every from, floor in @floors {
+      every mass in 0..mass_count {
+        at_or_above(parcels, floor, mass) == in_bands(blocks, @floors, from, band, mass)
+      }
+    }
 
+    spec before = parcels
     if totals.wet_kg > 0 { parcels.push(Parcel { nickel: @floors[band], totals }) }
+    prove every from, floor in @floors {
+      every mass in 0..mass_count {
+        at_or_above(parcels, floor, mass) == in_bands(blocks, @floors, from, band + 1, mass)
+      }
+    } by {
+      prove totals.wet_kg == totals.mass(wet_mass)
+      prove totals.mass(wet_mass) == in_bands(blocks, @floors, band, band + 1, wet_mass)
+      one_more_band(blocks, @floors, from, band, mass)
+      weightless_band_is_empty(blocks, @floors, band, mass)
+      prove at_or_above(parcels, floor, mass)
+        == at_or_above(before, floor, mass) + if from <= band { totals.mass(mass) } else { 0 }
+    }
   }
 
-  Curve.of(parcels, @grades)
+  prove every from, floor in @floors { curve.stand_for(parcels, blocks, floor) } by {
+    prove every mass in 0..mass_count {
+      at_or_above(parcels, floor, mass) == total_of(reaching(blocks, floor), mass)
+    } by {
+      richer_bands_reach_a_floor(blocks, @floors, from, mass)
+    }
+  }
+
+  Curve.of(parcels, @grades, proof_only(blocks))
 }
 
-pub fn Pit.curve_where(self, is_chosen: fn(Level) -> Bool) -> Curve {
+// Joins the cores' tallies.
+fn Pit.totals_by_band(self, levels: [Level]) -> List<Totals> {
+  proved require have_no_repeats(levels)
+  claim are_by_band(result, @floors, blocks_in(@entries(), levels))
+
+  var by_band = List.filled(@floors.size, Totals {})
+  for done, each in @tallies {
+    invariant are_by_band(by_band, @floors, blocks_in(entries_of(@tallies[..done]), levels))
+
+    spec earlier = blocks_in(entries_of(@tallies[..done]), levels)
+    for at, level in levels {
+      invariant are_by_band(by_band, @floors, earlier + blocks_in(each.entries, levels[..at]))
+
+      each.add_level_to(level, edit by_band)
+      prove levels[..at + 1] == levels[..at] + [level]
+      prove every band, totals in by_band {
+        every mass in 0..mass_count {
+          totals.mass(mass) == in_bands(
+            earlier + blocks_in(each.entries, levels[..at + 1]),
+            @floors,
+            band,
+            band + 1,
+            mass,
+          )
+        }
+      } by {
+        one_more_level(each.entries, @floors, levels[..at], level, band, mass)
+      }
+    }
+
+    prove entries_of(@tallies[..done + 1]) == entries_of(@tallies[..done]) + each.entries
+    prove blocks_in(entries_of(@tallies[..done + 1]), levels)
+      == earlier + blocks_in(each.entries, levels)
+  }
+
+  by_band
+}
+
+pub inline fn Pit.curve_where(self, is_chosen: fn(Level) -> Bool) -> Curve {
   @curve_of(@levels.filter(is_chosen))
 }

@@ -1,3 +1,5 @@
+import sim
+import tasks
 import ./block { Block }
 import ./plain { plain_points, plain_totals }
 
@@ -26,4 +28,12 @@ test "each block counts once, in its own level, whichever tally it went to" (
   upper = pit.curve_where(level => level > 0)
   expect upper.points == plain_points(upper_blocks, grades)
   expect upper.total_kg == plain_totals(upper_blocks).wet_kg
+}
+
+test "a tally with the bands of other grades is refused" {
+  sim.allow_panics(1)
+  other = tally_of([], Grades { cutoffs: [2], stockpile: 0 })
+  expect tasks.isolated(
+    () => Pit.of([other], Grades { cutoffs: [1], stockpile: 0 }).levels.size
+  ) fails tasks.StopReport { .. }
 }

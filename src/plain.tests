@@ -1,6 +1,6 @@
 // The plain version, which adds up blocks one at a time. It shares no arithmetic with the program.
 import ./block { Block }
-import ./curve { Grades, Point }
+import ./curve { Curve, Grades, Point }
 import ./masked_sums { Parcel }
 import ./totals { Totals }
 
@@ -21,6 +21,11 @@ pub fn plain_totals(blocks: [Block]) -> Totals {
 pub fn plain_parcels(blocks: [Block]) -> List<Parcel> {
   parcels = blocks.map(block => Parcel { nickel: block.grades[0], totals: plain_totals([block]) })
   parcels.sorted_by(parcel => parcel.nickel)
+}
+
+// The program's curve, with no pooling.
+pub fn unpooled_curve(blocks: [Block], grades: Grades) -> Curve {
+  Curve.of(plain_parcels(blocks), grades, proof_only(blocks))
 }
 
 // Sends each block to one of the three places, and weighs each place by itself.
