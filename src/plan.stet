@@ -1,7 +1,11 @@
 // A cutoff for each period.
+part proofs/plan
+
 import parallel
 import ./blend { feeds_plant }
+import ./block { Block, Level }
 import ./curve { Curve, Point }
+import ./ground { Entry, blocks_in, mass_of, total_of, wet_mass }
 import ./pit { Pit }
 import ./schedule { Period, Schedule }
 
@@ -15,14 +19,61 @@ pub type Outcome {
     some(chosen) => @curve.points.has(chosen) and feeds_plant(chosen.ore, @period.limits)
     none => every point in @curve.points { not feeds_plant(point.ore, @period.limits) }
   }
+  // No lower candidate works.
+  claim every point in @curve.points {
+    if @choice is some(chosen) and point.cutoff < chosen.cutoff {
+      not feeds_plant(point.ore, @period.limits)
+    }
+  }
+
+// The blocks of both of a period's end levels, and of all between.
+spec fn mined_in(period: Period, entries: [Entry]) -> [Block] {
+  entries.filter(entry => period.bottom <= entry.level <= period.top).map(entry => entry.block)
+}
+
+spec fn Outcome.is_for(self, period: Period, pit: Pit) -> Bool {
+  @period == period
+    and @curve.grades == pit.grades
+    and @curve.blocks == mined_in(period, pit.entries())
+}
+
+spec fn Outcome.promised_kg(self) -> Int {
+  if @choice is some(chosen) { chosen.ore.wet_kg } else { 0 }
+}
 
 pub fn outcomes(pit: Pit, schedule: Schedule) -> List<Outcome> {
   claim result.size == schedule.periods.size
+  claim every i, period in schedule.periods { result[i].is_for(period, pit) }
 
-  parallel.map(schedule.periods, period => outcome(pit, period))
+  // The plant is never promised more than there is in the pit.
+  claim result.sum(each => each.promised_kg()) <= pit.entries().sum(entry => entry.block.wet_kg)
+
+  all = parallel.map(schedule.periods, period => outcome(pit, period))
+  prove every i, period in schedule.periods {
+    all[i].promised_kg() <= mined_kg(period, pit.entries())
+  } by {
+    prove all[i].is_for(period, pit)
+  }
+
+  prove every n in 0..all.size + 1 {
+    all[..n].sum(each => each.promised_kg())
+      <= schedule.periods[..n].sum(period => mined_kg(period, pit.entries()))
+  }
+
+  proof nothing_is_mined_twice(schedule, pit.entries())
+  all
 }
 
 fn outcome(pit: Pit, period: Period) -> Outcome {
+  claim result.is_for(period, pit)
+  claim result.promised_kg() <= mined_kg(period, pit.entries())
+
   curve = pit.curve_where(level => period.mines(level))
+  prove every entry in pit.entries() {
+    pit.levels.filter(level => period.mines(level)).has(entry.level)
+      == (period.bottom <= entry.level <= period.top)
+  }
+
+  prove curve.blocks == mined_in(period, pit.entries())
   Outcome { period, curve, choice: blend.recommend(curve.points, period.limits) }
 }
