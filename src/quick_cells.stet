@@ -2,8 +2,11 @@
 //
 // This only handles the usual spellings. It declines anything else, and never reports a mistake, so
 // the caller has to pass what's declined to the general reader in the sheet module.
+part proofs/quick_numbers
+
 import masks
 import ./block { Number }
+import ./numeral { Numeral, number_in }
 
 const window = 64
 const word_bytes = 8
@@ -63,24 +66,51 @@ inline fn count_quoted(text: [u8], starts: [Size]) -> Int {
 
 // Reads a cell of a line that `cut_line` accepted.
 pub inline fn number(text: [u8], starts: [Size], column: Size) -> Number? {
+  claim if result is not none {
+    starts[column] < starts[column + 1] <= text.size + 1
+      and result == number_in(text[starts[column]..starts[column + 1] - 1])
+  }
+
   start = starts[column]
   size = starts[column + 1] - 1 - start
+  proof if 1 <= size <= word_bytes and start + word_bytes <= text.size {
+    prove every k in 0..word_bytes { byte_of(text.load_le64(start), k) == text[start + k] } by {
+      cases k
+    }
+
+    prove text.load_le64(start).le_bytes()[..size] == text[start..start + size]
+  }
+
   short_number(text.load_le64(start), size) else any_number(text[start..start + size])
 }
 
-fn any_number(cell: [u8]) -> Number? { Number.read(try cell.trim().utf8()) }
+fn any_number(cell: [u8]) -> Number? {
+  claim result == number_in(cell)
+
+  Number.read(try cell.trim().utf8())
+}
 
 const each_byte: u64 = 0x0101_0101_0101_0101
 const units_per_last_digit = [10_000, 1000, 100, 10, 1]
 
 // Reads the first `size` bytes of `word`, if they're digits with at most one point.
 inline fn short_number(word: u64, size: Int) -> Number? {
+  claim if result is not none {
+    1 <= size <= word_bytes and result == number_in(word.le_bytes()[..size])
+  }
+
   if size < 1 or size > word_bytes { return none }
 
   // Each digit becomes its value. The shift drops what follows the cell, and adds leading zeros.
   var digits = (word ^ (each_byte * '0')) <<% (8 * (word_bytes - size))
   non_digits = ((digits +% each_byte * (0x80 - 10)) | digits) & (each_byte * 0x80)
-  if non_digits == 0 { return Number.units(eight_digits(digits) * 10_000) }
+  spec shifted = digits
+  prove is_shifted(shifted, word, size) by { cases size }
+  if non_digits == 0 {
+    prove every k in 0..8 { byte_of(digits, k) <= 9 } by bits
+    proof integer_has_its_value(word, size, digits)
+    return Number.units(eight_digits(digits) * 10_000)
+  }
 
   point = masks.first_set_bit(non_digits) / 8
   places = word_bytes - 1 - point
@@ -89,14 +119,21 @@ inline fn short_number(word: u64, size: Int) -> Number? {
     return none
   }
 
+  prove 0 <= point < 8 and byte_of(digits, point) == 30 by { cases point }
+  prove every k in 0..8 { k == point or byte_of(digits, k) <= 9 } by bits
+
   // The digits before the point move up to take its place.
   before = (u64(1) << (8 * point)) - 1
   digits = (digits & (~before <<% 8)) | ((digits & before) <<% 8)
+  proof point_is_dropped(shifted, point)
+  proof fraction_has_its_value(word, size, shifted, point, digits)
   Number.units(eight_digits(digits) * units_per_last_digit[places])
 }
 
 // Joins neighbors into pairs, fours and then all eight. The first digit is in the lowest byte.
 inline fn eight_digits(digits: u64) -> Int {
+  claim if every k in 0..8 { byte_of(digits, k) <= 9 } { result == value_of(digits) }
+
   pairs = ((digits *% (1 + (10 << 8))) >> 8) & 0x00ff_00ff_00ff_00ff
   fours = ((pairs *% (1 + (100 << 16))) >> 16) & 0x0000_ffff_0000_ffff
   Int((fours *% (1 + (10_000 << 32))) >> 32)
