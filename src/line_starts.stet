@@ -2,6 +2,7 @@
 part proofs/line_starts
 
 import masks
+import ./bit_counts
 
 const stride = 64
 
@@ -49,7 +50,7 @@ pub simd fn find(text: [u8], from: Size, edit starts: Starts) -> LineCount {
       invariant starts[0] == from and newlines.count_ones() == found - min(i - 1, found)
       invariant is_scanning(text, at, starts, count + min(i - 1, found), newlines)
 
-      proof one_bit_fewer(newlines)
+      proof bit_counts.clearing_leaves_one_fewer(newlines)
       spec before = starts
       starts[count + i] = at + masks.first_set_bit(newlines) + 1
       proof if newlines != 0 {
@@ -64,7 +65,7 @@ pub simd fn find(text: [u8], from: Size, edit starts: Starts) -> LineCount {
       invariant i >= 3 and starts[0] == from and newlines.count_ones() == found - min(i - 1, found)
       invariant is_scanning(text, at, starts, count + min(i - 1, found), newlines)
 
-      proof one_bit_fewer(newlines)
+      proof bit_counts.clearing_leaves_one_fewer(newlines)
       spec before = starts
       starts[count + i] = at + masks.first_set_bit(newlines) + 1
       proof if newlines != 0 {

@@ -2,11 +2,14 @@
 //
 // This only handles the usual spellings. It declines anything else, and never reports a mistake, so
 // the caller has to pass what's declined to the general reader in the sheet module.
-part proofs/quick_numbers
+part proofs/quick_cuts, proofs/quick_numbers
 
 import masks
+import ./bit_counts
 import ./block { Number }
+import ./line_starts { has_no_newline, is_line }
 import ./numeral { Numeral, number_in }
+import ./plain_line { are_cuts, cell_at, have_no_commas, is_plain_cell, is_quoted }
 
 const window = 64
 const word_bytes = 8
@@ -18,31 +21,62 @@ const word_bytes = 8
 // CR. It also declines the last few, so that a whole word can be loaded from any cell.
 pub inline fn cut_line(text: [u8], start: Size, edit starts: [Size]) -> Size? {
   require starts.size >= 2
+  claim if result is some(end) {
+    is_line(text, start, end) and are_cuts(text, starts, start, end)
+  }
 
   width = starts.size - 1
   starts[0] = start
   var at = start, cell_count = 1, quotes_and_returns = 0
   while at + window + word_bytes <= text.size {
+    invariant start <= at and has_no_newline(text, start, at) and starts[0] == start
+    invariant has_cut(text, starts, cell_count, at) and starts[cell_count - 1] <= at
+    invariant quotes_and_returns == marks_in(text, start, at)
+
     bytes = text[at..at + window]
     newlines = masks.bitmask_x64(k => bytes[k] == '\n')
     in_line = (newlines -% 1) & ~newlines
     var commas = masks.bitmask_x64(k => bytes[k] == ',') & in_line
     marks = masks.bitmask_x64(k => (bytes[k] == '"') | (bytes[k] == '\r')) & in_line
     quotes_and_returns += marks.count_ones()
+    spec size = masks.first_set_bit(newlines)
+    proof {
+      mask_ends_at_first_bit(newlines)
+      prove has_no_newline(text, start, at + size) by {
+        prove every k in at..at + size { text[k] != '\n' } by {
+          prove not has_bit(newlines, k - at)
+        }
+      }
+
+      both_masks(masks.bitmask_x64(k => bytes[k] == ','), in_line)
+      both_masks(masks.bitmask_x64(k => (bytes[k] == '"') | (bytes[k] == '\r')), in_line)
+      bit_counts.mask_counts_bytes(marks, text[at..at + size], byte => is_mark(byte))
+      prove quotes_and_returns == marks_in(text, start, at + size)
+    }
 
     if cell_count + commas.count_ones() > width { return none }
     while commas != 0 {
+      invariant starts[0] == start and cell_count + commas.count_ones() <= width
+      invariant is_cutting(text, starts, cell_count, at, size, commas)
+
+      proof bit_counts.clearing_leaves_one_fewer(commas)
+      spec before = starts
       starts[cell_count] = at + masks.first_set_bit(commas) + 1
+      proof first_bit_ends_a_cell(text, before, starts, cell_count, at, size, commas)
       cell_count += 1
       commas = masks.clear_first_set_bit(commas)
     }
 
+    proof no_commas_are_left(text, starts, cell_count, at, size, commas)
     if newlines != 0 {
       newline = at + masks.first_set_bit(newlines)
       if cell_count < width or newline == start { return none }
       returns = Int(text[newline - 1] == '\r')
       starts[width] = newline - returns + 1
       others = quotes_and_returns - returns
+      prove have_no_commas(text, starts, width)
+      prove others == marks_in(text, start, starts[width] - 1)
+      proof quotes_are_counted(text, starts, width)
       if others > 0 and others != 2 * count_quoted(text, starts) { return none }
       return newline + 1
     }
@@ -55,8 +89,13 @@ pub inline fn cut_line(text: [u8], start: Size, edit starts: [Size]) -> Size? {
 
 // Counts the cells that have a quote at each end.
 inline fn count_quoted(text: [u8], starts: [Size]) -> Int {
+  proved require have_no_commas(text, starts, starts.size - 1)
+  claim result == quoted_cells(text, starts, starts.size - 1)
+
   var count = 0
   for i in 1..starts.size {
+    invariant count == quoted_cells(text, starts, i - 1)
+
     (first, last) = (starts[i - 1], starts[i] - 2)
     if text[first] == '"' and first < last and text[last] == '"' { count += 1 }
   }

@@ -19,11 +19,6 @@ spec fn is_scanning(text: [u8], at: Int, starts: Starts, count: Int, newlines: u
     and are_left(newlines, text, at, starts[count])
 }
 
-proof fn one_bit_fewer(mask: u64) {
-  claim masks.clear_first_set_bit(mask).count_ones() == max(mask.count_ones() - 1, 0)
-  claim (mask == 0) == (mask.count_ones() == 0)
-}
-
 proof fn first_bit_ends_a_line(
   text: [u8],
   at: Int,
