@@ -6,35 +6,14 @@ import ./block {
   Assay, Block, Level, Number, Percent, Row, assay_count, first_assay_lane, moisture_lane, ppm,
   row_lanes, spare_lane, wet_lane,
 }
+import ./layout { Layout }
 import ./level_words { LevelWord, LevelWords, no_word, word_bytes }
 import ./line_starts { LineCount, Starts, tile_lines }
+import ./plain_line { cell_at, has_units, have_no_commas }
 import ./quick_cells
 import ./shapes { Cell, Digits, Shapes, max_line_bytes }
 import ./sheet { BadLine }
 import ./tally { LevelId, Tally }
-
-// Which column holds each value. Any other columns are ignored.
-pub data Layout {
-  width: Size,
-  level: Size,
-  wet_kg: Size,
-  moisture: Size,
-  assays: [Size; assay_count],
-}
-
-pub fn Layout.of(header: [u8]) -> Layout {
-  names = sheet.names(header)
-  var layout = Layout {
-    width: names.size,
-    level: sheet.column(names, "level"),
-    wet_kg: sheet.column(names, "wet_kg"),
-    moisture: sheet.column(names, "moisture"),
-    assays: [0; assay_count],
-  }
-
-  for assay in Assay.all { layout.assays[Int(assay)] = sheet.column(names, assay.name) }
-  layout
-}
 
 // What's known of some lines. They go through one short loop for each field.
 type Tile {
@@ -59,6 +38,7 @@ pub type Reader {
   tile: Box<Tile> = Box.of(Tile {}),
   cell_starts: List<Size>,
 }
+  claim @cell_starts.size == @layout.width + 1
   claim every word: LevelWord {
     every id: LevelId {
       if @levels.has(word, id) { @tally.level_by_id.has(id) }
@@ -187,6 +167,12 @@ fn Reader.cell(self, column: Size) -> Cell {
 
 // Returns none if the line is unusual or wrong, and leaves it to `read_line` to say which.
 inline fn quick_block(text: [u8], starts: [Size], layout: Layout) -> (Level, Block)? {
+  proved require starts.size == layout.width + 1 and have_no_commas(text, starts, layout.width)
+  claim if result is some((level, block)) {
+    cells = range_list(0, layout.width).map(i => cell_at(text, starts, i))
+    has_units(cells, layout.level, level.units) and plain_line.has_numbers(cells, layout, block)
+  }
+
   level = try quick_cells.number(text, starts, layout.level)
   wet_kg = try kilograms(try quick_cells.number(text, starts, layout.wet_kg))
   moisture = ppm(try Percent.of(try quick_cells.number(text, starts, layout.moisture)))

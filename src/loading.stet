@@ -2,8 +2,9 @@
 import cores
 import io
 import ./batches { Batch, Batches, Input, Sizes }
-import ./block_file { Layout }
+import ./block_file
 import ./curve { Grades }
+import ./layout { Layout }
 import ./period_file
 import ./pit { Pit }
 import ./schedule { Schedule }

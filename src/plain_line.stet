@@ -1,4 +1,31 @@
 // What the claims mean by a plain line: one whose cells are just what's between its commas.
+import ./block { Block }
+import ./ground { Entry }
+import ./layout { Layout }
+import ./numeral { number_in }
+
+// The line, without its ending, is plain, and its columns have exactly this level and block.
+pub spec fn spells(line: [u8], layout: Layout, entry: Entry) -> Bool {
+  has_block(line.parts(','), layout, entry.block)
+    and has_units(line.parts(','), layout.level, entry.level.units)
+}
+
+pub spec fn has_block(cells: [List<u8>], layout: Layout, block: Block) -> Bool {
+  cells.size == layout.width
+    and (every cell in cells { is_plain_cell(cell) })
+    and has_numbers(cells, layout, block)
+}
+
+pub spec fn has_numbers(cells: [List<u8>], layout: Layout, block: Block) -> Bool {
+  has_units(cells, layout.wet_kg, block.wet_kg * 10_000)
+    and has_units(cells, layout.moisture, block.moisture)
+    and every i, grade in block.grades { has_units(cells, layout.assays[i], grade) }
+}
+
+// The column's number is that many ten-thousandths.
+pub spec fn has_units(cells: [List<u8>], column: Int, units: Int) -> Bool {
+  0 <= column < cells.size and number_in(cells[column]) is some(number) and number.units == units
+}
 
 // The line from `start` up to `end`, which ends in LF or CR LF, has its last cell up to here.
 pub spec fn cells_end(text: [u8], start: Int, end: Int) -> Int {
@@ -42,4 +69,79 @@ pub spec fn are_cuts(text: [u8], starts: [Int], start: Int, end: Int) -> Bool {
       starts[i] > 0 and starts[i] <= text.size and text[starts[i] - 1] == ','
     })
     and every i in 0..width { is_plain_cell(cell_at(text, starts, i)) }
+}
+
+// The cells of the line from `start` up to `end`.
+pub spec fn cells_of(text: [u8], start: Int, end: Int) -> [List<u8>] {
+  without_ending(text, start, end).parts(',')
+}
+
+pub spec fn without_ending(text: [u8], start: Int, end: Int) -> [u8] {
+  if 0 <= start < end <= text.size { text[start..cells_end(text, start, end)] } else { [] }
+}
+
+pub proof fn cuts_give_the_cells(text: [u8], starts: [Int], start: Int, end: Int) {
+  require 0 <= start < end <= text.size, are_cuts(text, starts, start, end)
+
+  spec cells = cells_of(text, start, end)
+  claim cells.size == starts.size - 1
+    and every i, cell in cells { cell == cell_at(text, starts, i) }
+  claim every at in starts { start <= at <= end }
+
+  first_cells(text, starts, starts.size - 1)
+}
+
+proof fn first_cells(text: [u8], starts: [Int], count: Int) {
+  require 1 <= count, have_no_commas(text, starts, count)
+  require every i in 1..count { 0 < starts[i] <= text.size and text[starts[i] - 1] == ',' }
+  decreases count
+  claim starts[0] < starts[count]
+    and every i in 0..count + 1 { starts[0] <= starts[i] <= starts[count] }
+  claim starts[0] < starts[count]
+    and text[starts[0]..starts[count] - 1].parts(',')
+      == range_list(0, count).map(i => cell_at(text, starts, i))
+
+  last = cell_at(text, starts, count - 1)
+  prove not last.has(',')
+  parts_one(last, ',')
+  if count > 1 {
+    first_cells(text, starts, count - 1)
+    earlier = text[starts[0]..starts[count - 1] - 1]
+    prove text[starts[0]..starts[count] - 1] == earlier + [','] + last
+    parts_join(earlier, ',', last)
+  }
+}
+
+// Two lines of one size have the same punctuation, which is any byte below '0'.
+pub spec fn are_alike(text: [u8], start: Int, other: [u8], size: Int) -> Bool {
+  0 <= start
+    and 0 < size <= other.size
+    and start + size <= text.size
+    and every at in 0..size { min(text[start + at], '0') == min(other[at], '0') }
+}
+
+// So they have the same cells in the same places.
+pub proof fn alike_lines_are_cut_alike(
+  text: [u8],
+  starts: [Int],
+  start: Int,
+  other: [u8],
+  size: Int,
+) {
+  require are_alike(text, start, other, size), are_cuts(text, starts, start, start + size)
+
+  spec moved = starts.map(at => at - start)
+  claim are_cuts(other, moved, 0, size)
+
+  cuts_give_the_cells(text, starts, start, start + size)
+  prove every at in start..start + size { min(text[at], '0') == min(other[at - start], '0') }
+  prove have_no_commas(other, moved, starts.size - 1)
+  prove every i in 0..starts.size - 1 { is_plain_cell(cell_at(other, moved, i)) } by {
+    cell = cell_at(text, starts, i)
+    other_cell = cell_at(other, moved, i)
+    prove is_plain_cell(cell)
+    prove cell.size == other_cell.size
+      and every at, byte in cell { min(byte, '0') == min(other_cell[at], '0') }
+    prove is_quoted(cell) == is_quoted(other_cell)
+  }
 }

@@ -28,7 +28,14 @@ pub fn find_column(names: [Text], name: Str) -> Size? {
   names.find_where(each => each == name)
 }
 
+// This column has the name, and no other does.
+pub spec fn is_only(names: [Text], at: Int, name: [u8]) -> Bool {
+  0 <= at < names.size and names[at] == name and names.count(each => each == name) == 1
+}
+
 pub fn column(names: [Text], name: Str) -> Size {
+  claim if succeeds { is_only(names, result, name) }
+
   find_column(names, name) else fail Mistake { message: "there's no column named {name}" }
 }
 
