@@ -13,13 +13,52 @@ pub type Excess = u16 where it < 64
 
 // Returns none if a cell of that size doesn't make a word.
 pub fn excess_bits(size: Int) -> Excess? {
+  claim if result is some(excess) {
+    1 <= size <= word_bytes and excess == 8 * (word_bytes - size)
+  }
+
   if 1 <= size <= word_bytes { u16(8 * (word_bytes - size)) } else { none }
+}
+
+// The word has this cell's bytes, after zeros.
+pub spec fn is_word_of(word: LevelWord, cell: [u8]) -> Bool {
+  zeros = word_bytes - cell.size
+  1 <= cell.size <= word_bytes and cell[0] != 0 and every k in 0..word_bytes {
+    word.le_bytes()[k] == if k < zeros { 0 } else { cell[k - zeros] }
+  }
+}
+
+pub proof fn a_word_has_one_spelling(word: LevelWord, cell: [u8], other: [u8]) {
+  require is_word_of(word, cell), is_word_of(word, other)
+  claim cell == other and word != 0
+
+  prove word.le_bytes()[word_bytes - cell.size] != 0
+    and word.le_bytes()[word_bytes - other.size] != 0
+  prove cell.size == other.size
+  prove every at, byte in cell { byte == other[at] } by {
+    prove byte == word.le_bytes()[word_bytes - cell.size + at]
+  }
 }
 
 pub inline fn word_at(text: [u8], start: Size, excess: Excess) -> LevelWord {
   require start + word_bytes <= text.size
+  claim if excess % 8 == 0 and text[start] != 0 {
+    is_word_of(result, text[start..start + word_bytes - excess / 8])
+  }
 
+  spec loaded = text.load_le64(start)
+  prove every k in 0..word_bytes { loaded.le_bytes()[k] == text[start + k] } by { cases k }
+  proof if excess % 8 == 0 { shifts_whole_bytes(loaded, excess / 8) }
   text.load_le64(start) <<% excess
+}
+
+proof fn shifts_whole_bytes(word: u64, count: Int) {
+  require 0 <= count < word_bytes
+  claim every k in 0..word_bytes {
+    (word <<% (8 * count)).le_bytes()[k] == if k < count { 0 } else { word.le_bytes()[k - count] }
+  } by {
+    cases count, k
+  }
 }
 
 type Slot { word: LevelWord = free, id: LevelId = 0 }

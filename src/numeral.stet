@@ -12,8 +12,51 @@ pub spec fn number_in(cell: [u8]) -> Number? {
 // Where a number is in some text. Its whole part ends at `point`, which is `end` if it has none.
 pub data Numeral { from: Int, point: Int, end: Int }
 
+// Returns none unless the cell is digits with at most one point, and few enough of them.
+pub fn Numeral.find(text: [u8], cell_from: Size, cell_to: Size) -> Numeral? {
+  claim if result is some(found) {
+    found.fills(text, cell_from, cell_to) and found.has_digits(text)
+  }
+
+  number = text[cell_from..cell_to].trim_start()
+  written = number.trim_end()
+  (whole, after_point) = written.cut('.')
+  decimals = after_point else ""
+  if whole.is_empty() or whole.size > 8 or decimals.size > 4 { return none }
+  if not (whole.all(byte => byte.is_digit()) and decimals.all(byte => byte.is_digit())) {
+    return none
+  }
+
+  from = cell_to - number.size
+  prove number == text[from..cell_to] and written == text[from..from + written.size]
+  prove every at in cell_from..from { is_space(text[at]) } by {
+    prove is_space(text[cell_from..cell_to][at - cell_from])
+  }
+
+  prove every at in from + written.size..cell_to { is_space(text[at]) } by {
+    prove is_space(number[at - from])
+  }
+
+  prove every at in from..from + whole.size { '0' <= text[at] <= '9' } by {
+    prove text[at] == whole[at - from]
+  }
+
+  prove every at in from + whole.size + 1..from + written.size { '0' <= text[at] <= '9' } by {
+    prove text[at] == decimals[at - from - whole.size - 1]
+  }
+
+  Numeral { from, point: from + whole.size, end: from + written.size }
+}
+
 // Where the digit is that stands for 10 to the power of `place`, if it's written.
 pub fn Numeral.position(self, place: Int) -> Int? {
+  spec place_at = if place >= 0 { @point - 1 - place } else { @point - place }
+  claim if @from <= place_at < @end {
+    result is some(at) and at == place_at
+  } else {
+    result is none
+  }
+
   at = if place >= 0 { @point - 1 - place } else { @point - place }
   if @from <= at < @end { at } else { none }
 }
@@ -74,4 +117,11 @@ pub proof fn has_its_value(numeral: Numeral, text: [u8], cell_from: Int, cell_to
     with_decimals(numeral, text)
     fraction_is_read(written, whole.size)
   }
+}
+
+pub proof fn no_number_starts_with_a_zero_byte(cell: [u8]) {
+  require cell.size > 0, cell[0] == 0
+  claim number_in(cell) is none
+
+  prove cell.trim().size > 0 and cell.trim()[0] == 0
 }

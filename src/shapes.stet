@@ -8,6 +8,7 @@
 import masks
 import ./block { Row, row_lanes, spare_lane, wet_lane }
 import ./level_words { Excess, LevelWord, no_word, word_bytes }
+import ./numeral { Numeral }
 
 pub const max_line_bytes = 128
 
@@ -129,18 +130,52 @@ inline fn Shapes.read_as(self, slot: Slot, text: [u8], size: Size, edit out: Dig
   level_words.word_at(text, slot.level_start, slot.level_excess)
 }
 
+spec fn are_decimal(digits: Digits) -> Bool {
+  every digit in digits { digit <= 9 }
+}
+
+spec fn four_digits(digits: Digits, at: Int) -> Int {
+  require 0 <= at <= window - 4
+
+  1000 * digits[at] + 100 * digits[at + 1] + 10 * digits[at + 2] + digits[at + 3]
+}
+
+spec fn lane_value(digits: Digits, lane: Int) -> Int {
+  require 0 <= lane < row_lanes
+
+  10_000 * four_digits(digits, 8 * lane) + four_digits(digits, 8 * lane + 4)
+}
+
 // Joins neighboring digits into pairs, fours and then all eight.
 pub inline fn to_row(digits: Digits, edit row: Row) {
+  claim if are_decimal(digits) {
+    every lane in 0..row_lanes { row[lane] == lane_value(digits, lane) }
+  }
+
   var pairs = [i16(0); window / 2], fours = [u8(0); window]
   for k in 0..window / 2 {
     pairs[k] = i16((digits.load_le16(2 * k) *% (1 + (10 << 8))) >> 8)
   }
 
+  prove every k in 0..window / 2 {
+    if are_decimal(digits) { pairs[k] == 10 * digits[2 * k] + digits[2 * k + 1] }
+  } by {
+    cases k
+  }
+
   for k in 0..window / 4 {
+    invariant every j in 0..k {
+      fours.load_le32(4 * j) == pairs[2 * j] * 100 + pairs[2 * j + 1]
+    }
+
     fours.store_le32(4 * k, u32(i32(pairs[2 * k]) * 100 + i32(pairs[2 * k + 1])))
   }
 
   for k in 0..row_lanes {
+    invariant every j in 0..k {
+      row[j] == fours.load_le32(8 * j) * 10_000 + fours.load_le32(8 * j + 4)
+    }
+
     both = fours.load_le64(8 * k)
     row[k] = (both & 0xffff_ffff) * 10_000 + (both >> 32)
   }
@@ -148,6 +183,8 @@ pub inline fn to_row(digits: Digits, edit row: Row) {
 
 // Where a cell is in its line.
 pub data Cell { from: Size, to: Size }
+
+type Numerals = [Numeral; spare_lane]
 
 // Learns the shape of a good line, unless it's known, it's too unusual or there's no room.
 // `numbers` are the cells of a Row's lanes.
@@ -168,9 +205,10 @@ pub simd fn Shapes.learn(
   for cell in numbers { window_start = u16(min(cell.from, window_start)) }
   if numbers.any(cell => cell.to > window_start + window) { return }
 
+  numerals = numerals_in(text, numbers) else return
   var shape = Shape {
     marks: [0; max_line_bytes],
-    picks: picks_for(text, window_start, numbers) else return,
+    picks: picks_for(text[..size], window_start, numerals) else return,
   }
 
   for i, cap in caps_for(size) { shape.marks[i] = min(text[i], cap) }
@@ -183,29 +221,31 @@ pub simd fn Shapes.learn(
 
 // Returns none unless every line of this shape whose digits are within their limits is a block. So
 // a share may have only two digits before its point.
-fn picks_for(text: [u8], start: Size, numbers: [Cell; spare_lane]) -> [u8; window]? {
-  comma = try text[start..start + window].find(',')
-  var picks = [u8(comma); window]
+fn numerals_in(text: [u8], numbers: [Cell; spare_lane]) -> Numerals? {
+  var numerals = [Numeral { from: 0, point: 0, end: 0 }; spare_lane]
   for lane, cell in numbers {
-    number = text[cell.from..cell.to].trim_start()
-    (whole, after_point) = number.trim_end().cut('.')
-    decimals = after_point else ""
-    if whole.is_empty() or whole.size > (if lane == wet_lane { lane_digits } else { 2 }) {
-      return none
-    }
+    numerals[lane] = try Numeral.find(text, cell.from, cell.to)
+    if lane != wet_lane and numerals[lane].point - numerals[lane].from > 2 { return none }
+  }
 
-    if decimals.size > share_places or not (are_digits(whole) and are_digits(decimals)) {
-      return none
-    }
+  numerals
+}
 
-    point = cell.to - number.size + whole.size - start
-    whole_end = (lane + 1) * lane_digits - if lane == wet_lane { 0 } else { share_places }
-    decimals_start = if lane == wet_lane { spare_lane * lane_digits } else { whole_end }
-    for i in 1..=whole.size { picks[whole_end - i] = u8(point - i) }
-    for i in 0..decimals.size { picks[decimals_start + i] = u8(point + 1 + i) }
+// The lane whose number has the kth of the Digits, and the power of ten that the digit stands for.
+fn place_of(k: Size) -> (Size, Int) {
+  (lane, at) = (k / lane_digits, k % lane_digits)
+  if lane == wet_lane { return (lane, lane_digits - 1 - at) }
+  if lane == spare_lane { return (wet_lane, -1 - at) }
+  (lane, lane_digits - share_places - 1 - at)
+}
+
+fn picks_for(line: [u8], start: Size, numerals: Numerals) -> [u8; window]? {
+  comma = try line[start..].first_items(window).find(',')
+  var picks = [u8(comma); window]
+  for k in 0..window {
+    (lane, place) = place_of(k)
+    if numerals[lane].position(place) is some(at) { picks[k] = u8(at - start) }
   }
 
   picks
 }
-
-fn are_digits(bytes: [u8]) -> Bool { bytes.all(byte => byte.is_digit()) }
