@@ -8,8 +8,9 @@ import ./block {
 }
 import ./layout { Layout }
 import ./level_words { LevelWord, LevelWords, no_word, word_bytes }
-import ./line_starts { LineCount, Starts, tile_lines }
-import ./plain_line { cell_at, has_units, have_no_commas }
+import ./line_starts { LineCount, Starts, is_line, tile_lines }
+import ./numeral
+import ./plain_line { are_cuts, cell_at, cells_of, has_units, have_no_commas }
 import ./quick_cells
 import ./shapes { Cell, Digits, Shapes, max_line_bytes }
 import ./sheet { BadLine }
@@ -32,13 +33,13 @@ const misses_per_fresh_start = 1 << 16
 pub type Reader {
   layout: Layout,
   tally: Tally,
-  shapes: Shapes = Shapes.new(),
+  shapes: Shapes,
   levels: LevelWords = LevelWords.new(),
   misses: Int = 0,
   tile: Box<Tile> = Box.of(Tile {}),
   cell_starts: List<Size>,
 }
-  claim @cell_starts.size == @layout.width + 1
+  claim @cell_starts.size == @layout.width + 1 and @shapes.layout == @layout
   claim every word: LevelWord {
     every id: LevelId {
       if @levels.has(word, id) { @tally.level_by_id.has(id) }
@@ -46,7 +47,12 @@ pub type Reader {
   }
 
 pub fn Reader.new(layout: Layout, take tally: Tally) -> Reader {
-  Reader { layout, tally, cell_starts: List.filled(layout.width + 1, 0) }
+  Reader {
+    layout,
+    tally,
+    shapes: Shapes.new(proof_only(layout)),
+    cell_starts: List.filled(layout.width + 1, 0),
+  }
 }
 
 pub fn Reader.into_tally(take self) -> Tally { take @tally }
@@ -122,10 +128,25 @@ simd fn Reader.search(edit self, text: [u8], i: Size) -> Bool {
 }
 
 simd fn Reader.read_slowly(edit self, text: [u8], start: Size, end: Size, line_number: Int) {
-  if quick_cells.cut_line(text, start, edit @cell_starts) is not none
+  if quick_cells.cut_line(text, start, edit @cell_starts) == end
       and quick_block(text, @cell_starts, @layout) is some((level, block)) {
+    proof plain_line.cuts_give_the_cells(text, @cell_starts, start, end)
+    prove cells_of(text, start, end)
+      == range_list(0, @layout.width).map(i => cell_at(text, @cell_starts, i))
     id = @tally.add(level, block)
     if end - start <= max_line_bytes {
+      proof if start + max_line_bytes <= text.size {
+        plain_line.alike_lines_are_cut_alike(
+          text,
+          @cell_starts,
+          start,
+          text[start..start + max_line_bytes],
+          end - start,
+        )
+        prove @cuts() == @cell_starts.map(at => at - start)
+        line_is_the_same_in_its_window(text, start, end)
+      }
+
       @learn(text[start..start + max_line_bytes], end - start, id)
     }
 
@@ -143,8 +164,18 @@ simd fn Reader.read_slowly(edit self, text: [u8], start: Size, end: Size, line_n
 // Learns from the line that the quick reader has just accepted.
 fn Reader.learn(edit self, text: [u8], size: Size, id: LevelId) {
   proved require @tally.level_by_id.has(id)
+  proved require is_line(text, 0, size), are_cuts(text, @cuts(), 0, size)
+  proved require has_units(cells_of(text, 0, size), @layout.level, @tally.level_by_id[id].units)
 
   level = @cell(@layout.level)
+  proof {
+    plain_line.cuts_give_the_cells(text, @cuts(), 0, size)
+    prove cells_of(text, 0, size)[@layout.level] == text[level.from..level.to]
+    if level.from < level.to and text[level.from] == 0 {
+      numeral.no_number_starts_with_a_zero_byte(text[level.from..level.to])
+    }
+  }
+
   excess = level_words.excess_bits(level.to - level.from) else return
   if level.from + word_bytes > text.size { return }
   @levels.add(level_words.word_at(text, level.from, excess), id)
@@ -157,10 +188,15 @@ fn Reader.learn(edit self, text: [u8], size: Size, id: LevelId) {
   numbers[wet_lane] = @cell(@layout.wet_kg)
   numbers[moisture_lane] = @cell(@layout.moisture)
   for i, column in @layout.assays { numbers[first_assay_lane + i] = @cell(column) }
-  @shapes.learn(text, size, level, numbers)
+  @shapes.learn(text, size, level, numbers, proof_only(@cuts()))
 }
 
+// Where the cells of the quick reader's last line start, from the start of that line.
+spec fn Reader.cuts(self) -> [Int] { @cell_starts.map(at => at - (@cell_starts.first() else 0)) }
+
 fn Reader.cell(self, column: Size) -> Cell {
+  claim result.is_column(@cuts(), column)
+
   line_start = @cell_starts[0]
   Cell { from: @cell_starts[column] - line_start, to: @cell_starts[column + 1] - 1 - line_start }
 }
@@ -209,4 +245,15 @@ fn read_kilograms(cell: Str) -> u32? { kilograms(try Number.read(cell)) }
 
 fn kilograms(weight: Number) -> u32? {
   if weight.units % 10_000 == 0 { u32.of(weight.units / 10_000) } else { none }
+}
+
+proof fn line_is_the_same_in_its_window(text: [u8], start: Int, end: Int) {
+  require is_line(text, start, end), end <= start + max_line_bytes <= text.size
+
+  spec from_start = text[start..start + max_line_bytes]
+  claim is_line(from_start, 0, end - start)
+    and cells_of(from_start, 0, end - start) == cells_of(text, start, end)
+
+  prove plain_line.without_ending(from_start, 0, end - start)
+    == plain_line.without_ending(text, start, end)
 }

@@ -5,10 +5,15 @@
 // the same cells in the same places, and a file usually has only a few hundred shapes. Each is
 // learned from a line that the other readers have accepted, and a line of no known shape is left to
 // them. Nothing here reports a mistake.
+part proofs/shapes
+
 import masks
-import ./block { Row, row_lanes, spare_lane, wet_lane }
-import ./level_words { Excess, LevelWord, no_word, word_bytes }
-import ./numeral { Numeral }
+import ./block { Row, block_in, first_assay_lane, moisture_lane, row_lanes, spare_lane, wet_lane }
+import ./layout { Layout }
+import ./level_words { Excess, LevelWord, is_word_of, no_word, word_bytes }
+import ./line_starts { is_line }
+import ./numeral { Numeral, number_in }
+import ./plain_line { are_alike, are_cuts, cell_at, cells_of, has_block, has_units }
 
 pub const max_line_bytes = 128
 
@@ -37,13 +42,16 @@ const all_caps: List<u8> =
 
 inline fn caps_for(size: Size) -> [u8] {
   require size <= max_line_bytes
+  claim result.size == max_line_bytes and every at, cap in result {
+    cap == if at < size { '0' } else { 0 }
+  }
 
   all_caps[max_line_bytes - size..2 * max_line_bytes - size]
 }
 
 // `marks` has the line's capped bytes. `picks` says where in the window each digit is, and points
 // to a comma for a digit that isn't written.
-type Shape { marks: [u8; max_line_bytes], picks: [u8; window] }
+type Shape { marks: [u8; max_line_bytes], picks: [u8; window], lesson: ProofOnly<Lesson> }
 
 type WindowStart = u16 where it <= max_line_bytes - window
 type WordStart = u16 where it <= max_line_bytes - word_bytes
@@ -61,13 +69,38 @@ const max_shapes = 1024
 const slot_bits = 13
 const slot_count = 1 << slot_bits
 
-pub type Shapes { shapes: List<Shape>, slots: List<Slot> } where slots.size == slot_count
+// `layout` has the columns of the file that the shapes are learned from.
+pub type Shapes { shapes: List<Shape>, slots: List<Slot>, pub readonly layout: ProofOnly<Layout> }
+  where slots.size == slot_count
+  claim @shapes.size > 0 and @shapes[0].marks[0] == 0xff
+  claim every slot in @slots { is_known(slot, @shapes, @layout) }
 
-pub fn Shapes.new() -> Shapes {
+// The cells are plain. `word` is their level as it's written, and `row` is their block.
+pub spec fn has_row(cells: [List<u8>], layout: Layout, word: LevelWord, row: Row) -> Bool {
+  has_block(cells, layout, block_in(row))
+    and layout.level < cells.size
+    and is_word_of(word, cells[layout.level])
+}
+
+// The same, of the row that `to_row` makes of the digits.
+pub spec fn has_digits(cells: [List<u8>], layout: Layout, word: LevelWord, digits: Digits) -> Bool {
+  are_decimal(digits) and every row: Row {
+    if joins(row, digits) { has_row(cells, layout, word, row) }
+  }
+}
+
+pub fn Shapes.new(layout: ProofOnly<Layout>) -> Shapes {
+  claim result.layout == layout
+
   var shapes = List<Shape>()
   shapes.reserve(max_shapes)
-  shapes.push(Shape { marks: [0xff; max_line_bytes], picks: [0; window] })
-  Shapes { shapes, slots: List.filled(slot_count, Slot {}) }
+  shapes.push(Shape {
+    marks: [0xff; max_line_bytes],
+    picks: [0; window],
+    lesson: proof_only(Lesson {}),
+  })
+
+  Shapes { shapes, slots: List.filled(slot_count, Slot {}), layout }
 }
 
 pub fn Shapes.is_full(self) -> Bool { @shapes.size == max_shapes }
@@ -90,6 +123,9 @@ inline fn first_slot(text: [u8], size: Size) -> Size {
 // it's written, or `no_word` if the line has to be read some other way, such as by `search`.
 pub inline fn Shapes.read(self, text: [u8], size: Size, edit digits: Digits) -> LevelWord {
   require text.size == max_line_bytes, size <= max_line_bytes
+  claim if result != no_word and is_line(text, 0, size) {
+    has_digits(cells_of(text, 0, size), @layout, result, digits)
+  }
 
   @read_as(@slots[first_slot(text, size)], text, size, edit digits)
 }
@@ -97,6 +133,9 @@ pub inline fn Shapes.read(self, text: [u8], size: Size, edit digits: Digits) -> 
 // Like `read`, but also finds a shape whose first slot was taken.
 pub inline fn Shapes.search(self, text: [u8], size: Size, edit digits: Digits) -> LevelWord {
   require text.size == max_line_bytes, size <= max_line_bytes
+  claim if result != no_word and is_line(text, 0, size) {
+    has_digits(cells_of(text, 0, size), @layout, result, digits)
+  }
 
   var at = first_slot(text, size)
   while @slots[at].shape != 0 {
@@ -110,47 +149,68 @@ pub inline fn Shapes.search(self, text: [u8], size: Size, edit digits: Digits) -
 
 inline fn Shapes.read_as(self, slot: Slot, text: [u8], size: Size, edit out: Digits) -> LevelWord {
   require text.size == max_line_bytes, size <= max_line_bytes
+  proved require is_known(slot, @shapes, @layout)
+  claim if result != no_word and is_line(text, 0, size) {
+    has_digits(cells_of(text, 0, size), @layout, result, out)
+  }
 
   caps = caps_for(size)
   shape = @shapes[slot.shape]
   var bytes = [u8(0); window], digits: Digits = [0; window], wrong = [u8(0); window]
   for k in 0..window { bytes[k] = text[Int(slot.window_start) + k] }
   for k in 0..window {
+    invariant every j in 0..k { digits[j] == picked(text, slot, shape, j) }
+
     digits[k] = bytes[shape.picks[k] % window].saturating_sub('0')
   }
 
   for k in 0..window {
+    invariant every j in 0..k {
+      if wrong[j] == 0 {
+        mark(text, size, j) == shape.marks[j]
+          and mark(text, size, 64 + j) == shape.marks[64 + j]
+          and digits[j] <= digit_limit(j)
+      }
+    }
+
+    prove digit_limits[k] == digit_limit(k) by { cases k }
     wrong[k] = (min(text[k], caps[k]) ^ shape.marks[k])
       | (min(text[64 + k], caps[64 + k]) ^ shape.marks[64 + k])
       | digits[k].saturating_sub(digit_limits[k])
+    proof nothing_is_wrong(
+      min(text[k], caps[k]),
+      shape.marks[k],
+      min(text[64 + k], caps[64 + k]),
+      shape.marks[64 + k],
+      digits[k].saturating_sub(digit_limits[k]),
+    )
+    prove min(text[k], caps[k]) == mark(text, size, k)
+      and min(text[64 + k], caps[64 + k]) == mark(text, size, 64 + k)
   }
 
   if masks.bitmask_x64(k => wrong[k] != 0) != 0 { return no_word }
   for k in 0..window { out[k] = digits[k] }
+  prove every k in 0..window { wrong[k] == 0 }
+  prove every at in 0..max_line_bytes { mark(text, size, at) == shape.marks[at] } by {
+    prove wrong[at % 64] == 0
+  }
+
+  prove wrong[0] == 0 and slot.shape != 0
+  proof if is_line(text, 0, size) { fitting_line_is_read(slot, shape, @layout, text, size, out) }
   level_words.word_at(text, slot.level_start, slot.level_excess)
 }
 
-spec fn are_decimal(digits: Digits) -> Bool {
+pub spec fn are_decimal(digits: Digits) -> Bool {
   every digit in digits { digit <= 9 }
 }
 
-spec fn four_digits(digits: Digits, at: Int) -> Int {
-  require 0 <= at <= window - 4
-
-  1000 * digits[at] + 100 * digits[at + 1] + 10 * digits[at + 2] + digits[at + 3]
-}
-
-spec fn lane_value(digits: Digits, lane: Int) -> Int {
-  require 0 <= lane < row_lanes
-
-  10_000 * four_digits(digits, 8 * lane) + four_digits(digits, 8 * lane + 4)
+pub spec fn joins(row: Row, digits: Digits) -> Bool {
+  every lane in 0..row_lanes { row[lane] == lane_value(digits, lane) }
 }
 
 // Joins neighboring digits into pairs, fours and then all eight.
 pub inline fn to_row(digits: Digits, edit row: Row) {
-  claim if are_decimal(digits) {
-    every lane in 0..row_lanes { row[lane] == lane_value(digits, lane) }
-  }
+  claim if are_decimal(digits) { joins(row, digits) }
 
   var pairs = [i16(0); window / 2], fours = [u8(0); window]
   for k in 0..window / 2 {
@@ -184,6 +244,19 @@ pub inline fn to_row(digits: Digits, edit row: Row) {
 // Where a cell is in its line.
 pub data Cell { from: Size, to: Size }
 
+pub spec fn Cell.is_column(self, starts: [Int], column: Int) -> Bool {
+  0 <= column < starts.size - 1 and @from == starts[column] and @to == starts[column + 1] - 1
+}
+
+pub spec fn column_of(layout: Layout, lane: Int) -> Int {
+  if lane == wet_lane { return layout.wet_kg }
+  if first_assay_lane <= lane < spare_lane {
+    layout.assays[lane - first_assay_lane]
+  } else {
+    layout.moisture
+  }
+}
+
 type Numerals = [Numeral; spare_lane]
 
 // Learns the shape of a good line, unless it's known, it's too unusual or there's no room.
@@ -194,8 +267,16 @@ pub simd fn Shapes.learn(
   size: Size,
   level: Cell,
   numbers: [Cell; spare_lane],
+  starts: ProofOnly<List<Int>>,
 ) {
   require text.size == max_line_bytes, size <= max_line_bytes
+  proved require is_line(text, 0, size),
+    are_cuts(text, starts, 0, size),
+    starts.size == @layout.width + 1
+  proved require level.is_column(starts, @layout.level)
+    and level.from < text.size
+    and text[level.from] != 0
+  proved require every lane, cell in numbers { cell.is_column(starts, column_of(@layout, lane)) }
 
   var digits: Digits = [0; window]
   if @is_full() or @search(text, size, edit digits) != no_word { return }
@@ -209,21 +290,39 @@ pub simd fn Shapes.learn(
   var shape = Shape {
     marks: [0; max_line_bytes],
     picks: picks_for(text[..size], window_start, numerals) else return,
+    lesson: proof_only(Lesson { text, size, starts, numerals }),
   }
 
-  for i, cap in caps_for(size) { shape.marks[i] = min(text[i], cap) }
+  spec unmarked = shape
+  for i, cap in caps_for(size) {
+    invariant shape.picks == unmarked.picks and shape.lesson == unmarked.lesson
+    invariant every j in 0..i { shape.marks[j] == mark(text, size, j) }
+
+    shape.marks[i] = min(text[i], cap)
+  }
 
   var at = first_slot(text, size)
   while @slots[at].shape != 0 { at = (at + 1) % slot_count }
-  @slots[at] = Slot { shape: u16(@shapes.size), window_start, level_start, level_excess }
+  slot = Slot { shape: u16(@shapes.size), window_start, level_start, level_excess }
+  prove are_picks(shape.picks, text, size, window_start, numerals)
+  prove is_taught(slot, shape, @layout)
+  @slots[at] = slot
   @shapes.push(shape)
 }
 
 // Returns none unless every line of this shape whose digits are within their limits is a block. So
 // a share may have only two digits before its point.
 fn numerals_in(text: [u8], numbers: [Cell; spare_lane]) -> Numerals? {
+  claim if result is some(numerals) {
+    every lane, cell in numbers { suits_lane(numerals[lane], lane, text, cell.from, cell.to) }
+  }
+
   var numerals = [Numeral { from: 0, point: 0, end: 0 }; spare_lane]
   for lane, cell in numbers {
+    invariant every i in 0..lane {
+      suits_lane(numerals[i], i, text, numbers[i].from, numbers[i].to)
+    }
+
     numerals[lane] = try Numeral.find(text, cell.from, cell.to)
     if lane != wet_lane and numerals[lane].point - numerals[lane].from > 2 { return none }
   }
@@ -233,6 +332,8 @@ fn numerals_in(text: [u8], numbers: [Cell; spare_lane]) -> Numerals? {
 
 // The lane whose number has the kth of the Digits, and the power of ten that the digit stands for.
 fn place_of(k: Size) -> (Size, Int) {
+  claim if k < window { result.0 == digit_lane(k) and result.1 == digit_place(k) }
+
   (lane, at) = (k / lane_digits, k % lane_digits)
   if lane == wet_lane { return (lane, lane_digits - 1 - at) }
   if lane == spare_lane { return (wet_lane, -1 - at) }
@@ -240,9 +341,21 @@ fn place_of(k: Size) -> (Size, Int) {
 }
 
 fn picks_for(line: [u8], start: Size, numerals: Numerals) -> [u8; window]? {
+  proved require every written in numerals {
+    start <= written.from and written.end <= start + window
+  }
+
+  claim if result is some(picks) { are_picks(picks, line, line.size, start, numerals) }
+
   comma = try line[start..].first_items(window).find(',')
   var picks = [u8(comma); window]
   for k in 0..window {
+    invariant every j in 0..k {
+      is_pick(picks[j], line, line.size, start, numerals[digit_lane(j)], digit_place(j))
+    }
+
+    invariant every j in k..window { picks[j] == comma }
+
     (lane, place) = place_of(k)
     if numerals[lane].position(place) is some(at) { picks[k] = u8(at - start) }
   }
