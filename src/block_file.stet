@@ -2,15 +2,20 @@
 //
 // There are three readers. Nearly every line is read by its shape. The rest go to the quick reader,
 // whose lines the shapes are learned from, and what that declines goes to the general one.
+part proofs/block_file
+
 import ./block {
-  Assay, Block, Level, Number, Percent, Row, assay_count, first_assay_lane, moisture_lane, ppm,
-  row_lanes, spare_lane, wet_lane,
+  Assay, Block, Level, Number, Percent, Row, assay_count, block_in, first_assay_lane, moisture_lane,
+  ppm, row_lanes, spare_lane, wet_lane,
 }
+import ./ground { Entry }
 import ./layout { Layout }
-import ./level_words { LevelWord, LevelWords, no_word, word_bytes }
-import ./line_starts { LineCount, Starts, is_line, tile_lines }
-import ./numeral
-import ./plain_line { are_cuts, cell_at, cells_of, has_units, have_no_commas }
+import ./level_words { LevelWord, LevelWords, is_word_of, no_word, word_bytes }
+import ./line_starts { LineCount, Starts, are_lines, has_no_newline, is_line, tile_lines }
+import ./numeral { number_in }
+import ./plain_line {
+  are_cuts, cell_at, cells_of, has_units, have_no_commas, spells, without_ending,
+}
 import ./quick_cells
 import ./shapes { Cell, Digits, Shapes, max_line_bytes }
 import ./sheet { BadLine }
@@ -31,8 +36,8 @@ const misses_per_fresh_start = 1 << 16
 
 // One core's reader, which keeps what it has learned from one piece of the file to the next.
 pub type Reader {
-  layout: Layout,
-  tally: Tally,
+  pub readonly layout: Layout,
+  pub readonly tally: Tally,
   shapes: Shapes,
   levels: LevelWords = LevelWords.new(),
   misses: Int = 0,
@@ -42,7 +47,9 @@ pub type Reader {
   claim @cell_starts.size == @layout.width + 1 and @shapes.layout == @layout
   claim every word: LevelWord {
     every id: LevelId {
-      if @levels.has(word, id) { @tally.level_by_id.has(id) }
+      if @levels.has(word, id) {
+        @tally.level_by_id.get(id) is some(level) and is_spelling_of(word, level)
+      }
     }
   }
 
@@ -57,15 +64,86 @@ pub fn Reader.new(layout: Layout, take tally: Tally) -> Reader {
 
 pub fn Reader.into_tally(take self) -> Tally { take @tally }
 
+// `now` is `earlier` with an entry for each line that isn't blank, in order, and with nothing else.
+pub spec fn has_read(earlier: [Entry], now: [Entry], lines: [List<u8>], layout: Layout) -> Bool {
+  decreases lines.size
+
+  line = lines.last() else return now == earlier
+  others = lines[..lines.size - 1]
+  (is_blank(line, layout) and has_read(earlier, now, others, layout))
+    or (now.last() is some(entry)
+      and is_read_as(line, layout, entry)
+      and has_read(earlier, now[..now.size - 1], others, layout))
+}
+
+// The entry is what the general reader returns, or else just what a plain line spells.
+spec fn is_read_as(line: [u8], layout: Layout, entry: Entry) -> Bool {
+  spells(line, layout, entry)
+    or (line.size <= Size.max_items()
+      and read_line(line, layout) returns some(found)
+      and found == entry)
+}
+
+spec fn is_blank(line: [u8], layout: Layout) -> Bool {
+  line.size <= Size.max_items() and read_line(line, layout) returns none
+}
+
+// The general reader refuses the line at `at`, and all before it have been read.
+pub spec fn has_stopped(
+  earlier: [Entry],
+  now: [Entry],
+  lines: [List<u8>],
+  at: Int,
+  layout: Layout,
+) -> Bool {
+  0 <= at < lines.size
+    and has_read(earlier, now, lines[..at], layout)
+    and is_refused(lines[at], layout)
+}
+
+spec fn is_refused(line: [u8], layout: Layout) -> Bool {
+  line.size <= Size.max_items() and read_line(line, layout) fails _
+}
+
 // Adds the blocks in some whole lines of the file to the tally, and returns the number of lines.
 pub fn Reader.read_lines(edit self, text: [u8], first_line: Int) -> Int {
+  spec lines =
+    whole_lines(if text.is_empty() or text[text.size - 1] == '\n' { text } else { text + ['\n'] })
+  claim if succeeds {
+    result == lines.size and has_read(old @tally.entries, @tally.entries, lines, @layout)
+  }
+
+  claim if fails bad {
+    has_stopped(old @tally.entries, @tally.entries, lines, bad.number - first_line, @layout)
+  }
+
   var line_number = first_line
-  rest = text[@read_tiles(text, edit line_number)..]
+  proof a_prefix_has_the_first_lines(text, ['\n'])
+  spec at_start = @tally.entries
+  done = @read_tiles(text, edit line_number)
+  rest = text[done..]
   if not rest.is_empty() {
     // Vectors are loaded from beyond a line's end, so the last few lines are read from a longer
     // copy.
     ending = if rest.ends_with("\n") { "" } else { "\n" }
-    _ = @read_tiles(concat([rest, ending, [u8(0); 2 * max_line_bytes]]), edit line_number)
+    padded = concat([rest, ending, [u8(0); 2 * max_line_bytes]])
+    spec (ended, before_rest) = (rest + ending.bytes, @tally.entries)
+    proof {
+      prove padded[..ended.size] == ended
+        and has_no_newline(padded, ended.size, padded.size)
+        and padded.size == ended.size + 256
+      prove padded == ended + padded[ended.size..]
+      lines_join(ended, padded[ended.size..])
+      prove whole_lines(padded) == whole_lines(ended)
+      lines_join(text[..done], ended)
+      prove text[..done] + ended == text + ending.bytes
+      prove lines == whole_lines(text[..done]) + whole_lines(ended)
+      reading_goes_on(at_start, before_rest, whole_lines(text[..done]), whole_lines(ended), @layout)
+    }
+
+    _rest_done = @read_tiles(padded, edit line_number)
+    prove ended[ended.size - 1] == '\n' and padded[ended.size - 1] == '\n'
+    prove _rest_done == ended.size
   }
 
   line_number - first_line
@@ -73,16 +151,60 @@ pub fn Reader.read_lines(edit self, text: [u8], first_line: Int) -> Int {
 
 // Reads the lines that are well clear of the end of `text`, and returns where it stopped.
 fn Reader.read_tiles(edit self, text: [u8], edit line_number: Int) -> Size {
+  claim if succeeds {
+    is_line_start(text, result) and has_no_newline(text, result, text.size - 191)
+  }
+
+  claim if succeeds {
+    lines = whole_lines(text[..result])
+    line_number == old line_number + lines.size
+      and has_read(old @tally.entries, @tally.entries, lines, @layout)
+  }
+
+  claim if fails bad {
+    has_stopped(
+      old @tally.entries,
+      @tally.entries,
+      whole_lines(text),
+      bad.number - old line_number,
+      @layout,
+    )
+  }
+
   var at: Size = 0
   loop {
+    invariant is_line_start(text, at)
+      and line_number == old line_number + whole_lines(text[..at]).size
+    invariant has_read(old @tally.entries, @tally.entries, whole_lines(text[..at]), @layout)
+
     count = line_starts.find(text[..max(text.size - max_line_bytes, 0)], at, edit @tile.starts)
     if count == 0 { return at }
+    prove are_lines(text, @tile.starts, count)
     @tile.read_shapes(@shapes, text, count)
 
     var i = 0
     while i < count {
+      invariant 0 <= i <= count and every j in 0..count { @tile.has_read(text, j, @layout) }
+      invariant whole_lines(text[..@tile.starts[i]]).size == whole_lines(text[..at]).size + i
+      invariant has_read(
+        old @tally.entries,
+        @tally.entries,
+        whole_lines(text[..@tile.starts[i]]),
+        @layout,
+      )
+
+      spec (before, from) = (@tally.entries, i)
       i += @add_rows(i, count)
+      proof rows_are_read(old @tally.entries, before, @tally.entries, @tile, text, from, i, @layout)
       if i < count and not @search(text, i) {
+        proof one_more_line(text, @tile.starts[i], @tile.starts[i + 1])
+        proof reading_goes_on(
+          old @tally.entries,
+          @tally.entries,
+          whole_lines(text[..@tile.starts[i]]),
+          [without_ending(text, @tile.starts[i], @tile.starts[i + 1])],
+          @layout,
+        )
         @read_slowly(text, @tile.starts[i], @tile.starts[i + 1], line_number + i)
         i += 1
       }
@@ -94,9 +216,27 @@ fn Reader.read_tiles(edit self, text: [u8], edit line_number: Int) -> Size {
 }
 
 simd fn Tile.read_shapes(edit self, known: Shapes, text: [u8], count: LineCount) {
+  proved require are_lines(text, @starts, count)
+  claim @starts == old @starts and every i in 0..count { @has_read(text, i, known.layout) }
+
   for i in 0..count {
+    invariant @starts == old @starts
+    invariant every j in 0..i {
+      @levels[j] == no_word
+        or shapes.has_digits(
+          cells_of(text, @starts[j], @starts[j + 1]),
+          known.layout,
+          @levels[j],
+          @digits[j],
+        )
+    }
+
     start = @starts[i]
     size = @starts[i + 1] - start
+    proof if size <= max_line_bytes and start + max_line_bytes <= text.size {
+      line_is_the_same_in_its_window(text, start, start + size)
+    }
+
     @levels[i] = if 0 <= size <= max_line_bytes {
       known.read(text[start..start + max_line_bytes], size, edit @digits[i])
     } else {
@@ -104,12 +244,18 @@ simd fn Tile.read_shapes(edit self, known: Shapes, text: [u8], count: LineCount)
     }
   }
 
-  for i in 0..count { shapes.to_row(@digits[i], edit @rows[i]) }
+  for i in 0..count {
+    invariant every j in 0..i { @has_read(text, j, known.layout) }
+
+    shapes.to_row(@digits[i], edit @rows[i])
+  }
 }
 
 // Adds the tile's rows up to the first whose shape or level isn't known, and returns how many.
 simd fn Reader.add_rows(edit self, from: Size, to: LineCount) -> Size {
   require from <= to
+  claim result <= to - from
+    and @tile.has_added(old @tally.entries, @tally.entries, from, from + result)
 
   words = @tile.levels[from..to]
   @tally.add_rows(@tile.rows[from..to], i => @levels.find(words[i]))
@@ -117,9 +263,19 @@ simd fn Reader.add_rows(edit self, from: Size, to: LineCount) -> Size {
 
 // Returns true if a longer search has found the shape of a line that had none.
 simd fn Reader.search(edit self, text: [u8], i: Size) -> Bool {
+  proved require i < tile_lines and is_line(text, @tile.starts[i], @tile.starts[i + 1])
+  claim @tile.starts == old @tile.starts
+  claim every j in 0..tile_lines {
+    if (old @tile).has_read(text, j, @layout) { @tile.has_read(text, j, @layout) }
+  }
+
   start = @tile.starts[i]
   size = @tile.starts[i + 1] - start
   if @tile.levels[i] != no_word or size > max_line_bytes { return false }
+
+  proof if start + max_line_bytes <= text.size {
+    line_is_the_same_in_its_window(text, start, start + size)
+  }
 
   @tile.levels[i] = @shapes.search(text[start..start + max_line_bytes], size, edit @tile.digits[i])
   if @tile.levels[i] == no_word { return false }
@@ -128,37 +284,68 @@ simd fn Reader.search(edit self, text: [u8], i: Size) -> Bool {
 }
 
 simd fn Reader.read_slowly(edit self, text: [u8], start: Size, end: Size, line_number: Int) {
-  if quick_cells.cut_line(text, start, edit @cell_starts) == end
-      and quick_block(text, @cell_starts, @layout) is some((level, block)) {
-    proof plain_line.cuts_give_the_cells(text, @cell_starts, start, end)
-    prove cells_of(text, start, end)
-      == range_list(0, @layout.width).map(i => cell_at(text, @cell_starts, i))
-    id = @tally.add(level, block)
-    if end - start <= max_line_bytes {
-      proof if start + max_line_bytes <= text.size {
-        plain_line.alike_lines_are_cut_alike(
-          text,
-          @cell_starts,
-          start,
-          text[start..start + max_line_bytes],
-          end - start,
-        )
-        prove @cuts() == @cell_starts.map(at => at - start)
-        line_is_the_same_in_its_window(text, start, end)
-      }
-
-      @learn(text[start..start + max_line_bytes], end - start, id)
-    }
-
-    return
+  proved require is_line(text, start, end)
+  spec whole = without_ending(text, start, end)
+  claim if succeeds {
+    has_read(old @tally.entries, @tally.entries, [whole], @layout)
   }
 
+  claim if fails bad {
+    bad.number == line_number
+      and is_refused(whole, @layout)
+      and @tally.entries == old @tally.entries
+  }
+
+  if @read_quickly(text, start, end) { return }
   line = text[start..end - 1]
-  found = read_line(line.strip_suffix("\r") else line, @layout) catch e {
+  prove (line.strip_suffix("\r") else line) == whole
+  @read_generally(line.strip_suffix("\r") else line, line_number)
+}
+
+// Returns false if the quick reader declines the line.
+inline fn Reader.read_quickly(edit self, text: [u8], start: Size, end: Size) -> Bool {
+  claim if result {
+    has_read(old @tally.entries, @tally.entries, [without_ending(text, start, end)], @layout)
+  } else {
+    @tally.entries == old @tally.entries
+  }
+
+  if quick_cells.cut_line(text, start, edit @cell_starts) != end { return false }
+  entry = quick_block(text, @cell_starts, @layout) else return false
+  proof plain_line.cuts_give_the_cells(text, @cell_starts, start, end)
+  prove cells_of(text, start, end)
+    == range_list(0, @layout.width).map(i => cell_at(text, @cell_starts, i))
+  prove spells(without_ending(text, start, end), @layout, entry)
+
+  id = @tally.add(entry.level, entry.block)
+  if end - start <= max_line_bytes {
+    head = text[start..start + max_line_bytes]
+    proof {
+      plain_line.alike_lines_are_cut_alike(text, @cell_starts, start, head, end - start)
+      prove @cuts() == @cell_starts.map(at => at - start)
+      line_is_the_same_in_its_window(text, start, end)
+    }
+
+    @learn(head, end - start, id)
+  }
+
+  true
+}
+
+fn Reader.read_generally(edit self, line: [u8], line_number: Int) {
+  claim if succeeds {
+    has_read(old @tally.entries, @tally.entries, [line], @layout)
+  }
+
+  claim if fails bad {
+    bad.number == line_number and is_refused(line, @layout) and @tally.entries == old @tally.entries
+  }
+
+  found = read_line(line, @layout) catch e {
     fail BadLine { number: line_number, message: e.message }
   }
 
-  if found is some((level, block)) { _ = @tally.add(level, block) }
+  if found is some(entry) { _ = @tally.add(entry.level, entry.block) }
 }
 
 // Learns from the line that the quick reader has just accepted.
@@ -178,7 +365,15 @@ fn Reader.learn(edit self, text: [u8], size: Size, id: LevelId) {
 
   excess = level_words.excess_bits(level.to - level.from) else return
   if level.from + word_bytes > text.size { return }
-  @levels.add(level_words.word_at(text, level.from, excess), id)
+  word = level_words.word_at(text, level.from, excess)
+  prove every cell: List<u8> {
+    if is_word_of(word, cell) { cell == text[level.from..level.to] }
+  } by {
+    level_words.a_word_has_one_spelling(word, cell, text[level.from..level.to])
+  }
+
+  prove word == no_word or is_spelling_of(word, @tally.level_by_id[id])
+  @levels.add(word, id)
 
   @misses += 1
   if @misses % misses_per_fresh_start == 0 and @shapes.is_full() { @shapes.forget() }
@@ -202,9 +397,9 @@ fn Reader.cell(self, column: Size) -> Cell {
 }
 
 // Returns none if the line is unusual or wrong, and leaves it to `read_line` to say which.
-inline fn quick_block(text: [u8], starts: [Size], layout: Layout) -> (Level, Block)? {
+inline fn quick_block(text: [u8], starts: [Size], layout: Layout) -> Entry? {
   proved require starts.size == layout.width + 1 and have_no_commas(text, starts, layout.width)
-  claim if result is some((level, block)) {
+  claim if result is some(Entry { level, block }) {
     cells = range_list(0, layout.width).map(i => cell_at(text, starts, i))
     has_units(cells, layout.level, level.units) and plain_line.has_numbers(cells, layout, block)
   }
@@ -218,11 +413,11 @@ inline fn quick_block(text: [u8], starts: [Size], layout: Layout) -> (Level, Blo
     block.grades[i] = ppm(try Percent.of(try quick_cells.number(text, starts, layout.assays[i])))
   }
 
-  (level, block)
+  Entry { level, block }
 }
 
 // Returns none for a blank line.
-fn read_line(line: [u8], layout: Layout) -> (Level, Block)? {
+fn read_line(line: [u8], layout: Layout) -> Entry? {
   row = sheet.cells(line)
   if row.is_empty() { return none }
   sheet.check_width(row, layout.width)
@@ -238,22 +433,11 @@ fn read_line(line: [u8], layout: Layout) -> (Level, Block)? {
     block.grades[i] = ppm(sheet.percent(row[layout.assays[i]], assay.name))
   }
 
-  (level, block)
+  Entry { level, block }
 }
 
 fn read_kilograms(cell: Str) -> u32? { kilograms(try Number.read(cell)) }
 
 fn kilograms(weight: Number) -> u32? {
   if weight.units % 10_000 == 0 { u32.of(weight.units / 10_000) } else { none }
-}
-
-proof fn line_is_the_same_in_its_window(text: [u8], start: Int, end: Int) {
-  require is_line(text, start, end), end <= start + max_line_bytes <= text.size
-
-  spec from_start = text[start..start + max_line_bytes]
-  claim is_line(from_start, 0, end - start)
-    and cells_of(from_start, 0, end - start) == cells_of(text, start, end)
-
-  prove plain_line.without_ending(from_start, 0, end - start)
-    == plain_line.without_ending(text, start, end)
 }

@@ -99,7 +99,7 @@ fn plain_levels(text: [u8], layout: Layout) -> Map<Level, Totals> {
   var levels = Map<Level, List<Block>>()
   for i, line in text.lines() {
     found = read_line(line, layout) catch e { fail BadLine { number: i + 1, message: e.message } }
-    if found is some((level, block)) { levels.get_or_insert(level, []).push(block) }
+    if found is some(Entry { level, block }) { levels.get_or_insert(level, []).push(block) }
   }
 
   Map.of_pairs(levels.map((level, blocks) => (level, plain_totals(blocks))))

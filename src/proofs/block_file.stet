@@ -1,0 +1,162 @@
+// Why reading a tile at a time, in three ways, reads each line once.
+part of block_file
+
+// The lines that have an ending, without it.
+pub spec fn whole_lines(text: [u8]) -> List<List<u8>> {
+  decreases text.size
+
+  end = text.find_or_end('\n') + 1
+  if end > text.size { [] } else { [without_ending(text, 0, end)] + whole_lines(text[end..]) }
+}
+
+spec fn is_line_start(text: [u8], at: Int) -> Bool {
+  at == 0 or (0 < at <= text.size and text[at - 1] == '\n')
+}
+
+spec fn is_spelling_of(word: LevelWord, level: Level) -> Bool {
+  word != no_word and every cell: List<u8> {
+    if is_word_of(word, cell) { number_in(cell) == level }
+  }
+}
+
+// Line i has been left to a slower reader, or has its level's word and its row.
+spec fn Tile.has_read(self, text: [u8], i: Int, layout: Layout) -> Bool {
+  0 <= i < tile_lines
+    and (@levels[i] == no_word
+      or shapes.has_row(cells_of(text, @starts[i], @starts[i + 1]), layout, @levels[i], @rows[i]))
+}
+
+spec fn Tile.has_added(self, earlier: [Entry], now: [Entry], from: Int, to: Int) -> Bool {
+  0 <= from <= to <= tile_lines
+    and now.size == earlier.size + to - from
+    and earlier.is_prefix_of(now)
+    and every i in from..to {
+      entry = now[earlier.size + i - from]
+      is_spelling_of(@levels[i], entry.level) and entry.block == block_in(@rows[i])
+    }
+}
+
+proof fn lines_join(first: [u8], second: [u8]) {
+  require is_line_start(first, first.size)
+  decreases first.size
+  claim whole_lines(first + second) == whole_lines(first) + whole_lines(second)
+
+  if first.size > 0 {
+    end = first.find_or_end('\n') + 1
+    prove (first + second).find_or_end('\n') + 1 == end
+    prove (first + second)[end..] == first[end..] + second
+    prove without_ending(first + second, 0, end) == without_ending(first, 0, end)
+    lines_join(first[end..], second)
+  }
+}
+
+proof fn a_prefix_has_the_first_lines(first: [u8], second: [u8]) {
+  decreases first.size
+  claim whole_lines(first).is_prefix_of(whole_lines(first + second))
+
+  end = first.find_or_end('\n') + 1
+  if end <= first.size {
+    prove (first + second).find_or_end('\n') + 1 == end
+    prove (first + second)[end..] == first[end..] + second
+    prove without_ending(first + second, 0, end) == without_ending(first, 0, end)
+    a_prefix_has_the_first_lines(first[end..], second)
+  }
+}
+
+proof fn one_more_line(text: [u8], start: Int, end: Int) {
+  require is_line_start(text, start), is_line(text, start, end)
+  claim whole_lines(text[..end]) == whole_lines(text[..start]) + [without_ending(text, start, end)]
+  claim whole_lines(text[..end]).is_prefix_of(whole_lines(text))
+
+  line = text[start..end]
+  prove line.find_or_end('\n') == line.size - 1
+  prove whole_lines(line) == [without_ending(text, start, end)]
+  prove text[..end] == text[..start] + line and text == text[..end] + text[end..]
+  lines_join(text[..start], line)
+  a_prefix_has_the_first_lines(text[..end], text[end..])
+}
+
+proof fn line_is_the_same_in_its_window(text: [u8], start: Int, end: Int) {
+  require is_line(text, start, end), end <= start + max_line_bytes <= text.size
+
+  spec from_start = text[start..start + max_line_bytes]
+  claim is_line(from_start, 0, end - start)
+    and cells_of(from_start, 0, end - start) == cells_of(text, start, end)
+
+  prove plain_line.without_ending(from_start, 0, end - start)
+    == plain_line.without_ending(text, start, end)
+}
+
+proof fn readings_join(
+  first: [Entry],
+  second: [Entry],
+  third: [Entry],
+  lines: [List<u8>],
+  more: [List<u8>],
+  layout: Layout,
+) {
+  require has_read(first, second, lines, layout)
+  decreases more.size
+
+  about has_read(first, second, lines, layout), has_read(second, third, more, layout)
+  claim if has_read(second, third, more, layout) { has_read(first, third, lines + more, layout) }
+
+  if more.size > 0 {
+    others = more[..more.size - 1]
+    prove (lines + more)[..(lines + more).size - 1] == lines + others
+    readings_join(first, second, third, lines, others, layout)
+    if third.size > 0 {
+      readings_join(first, second, third[..third.size - 1], lines, others, layout)
+    }
+  }
+}
+
+// Whatever comes of reading some more lines, it comes of reading them all.
+proof fn reading_goes_on(
+  first: [Entry],
+  second: [Entry],
+  lines: [List<u8>],
+  more: [List<u8>],
+  layout: Layout,
+) {
+  require has_read(first, second, lines, layout)
+  claim every at in 0..more.size { (lines + more)[..lines.size + at] == lines + more[..at] }
+}
+
+proof fn rows_are_read(
+  first: [Entry],
+  earlier: [Entry],
+  now: [Entry],
+  tile: Tile,
+  text: [u8],
+  from: Int,
+  to: Int,
+  layout: Layout,
+) {
+  require text.size <= Size.max_items(),
+    tile.has_added(earlier, now, from, to),
+    are_lines(text, tile.starts, to),
+    is_line_start(text, tile.starts[0])
+  require every i in from..to { tile.has_read(text, i, layout) }
+  require tile.starts[from] <= text.size
+    and has_read(first, earlier, whole_lines(text[..tile.starts[from]]), layout)
+  decreases to
+  claim tile.starts[to] <= text.size and is_line_start(text, tile.starts[to])
+  claim tile.starts[to] <= text.size
+    and has_read(first, now, whole_lines(text[..tile.starts[to]]), layout)
+  claim tile.starts[to] <= text.size
+    and whole_lines(text[..tile.starts[to]]).size
+      == whole_lines(text[..tile.starts[from]]).size + to - from
+
+  if from < to {
+    (start, end) = (tile.starts[to - 1], tile.starts[to])
+    rows_are_read(first, earlier, now[..now.size - 1], tile, text, from, to - 1, layout)
+    one_more_line(text, start, end)
+    prove tile.has_read(text, to - 1, layout)
+    prove is_spelling_of(tile.levels[to - 1], now[now.size - 1].level)
+    prove spells(without_ending(text, start, end), layout, now[now.size - 1])
+  } else {
+    prove now == earlier
+    if to > 0 { prove is_line(text, tile.starts[to - 1], tile.starts[to]) }
+  }
+}
