@@ -416,9 +416,53 @@ inline fn quick_block(text: [u8], starts: [Size], layout: Layout) -> Entry? {
   Entry { level, block }
 }
 
+spec fn has_entry(row: [Text], layout: Layout, entry: Entry) -> Bool {
+  row.size == layout.width
+    and says(row, layout.level, entry.level.units)
+    and says(row, layout.wet_kg, entry.block.wet_kg * 10_000)
+    and says(row, layout.moisture, entry.block.moisture)
+    and every i, grade in entry.block.grades { says(row, layout.assays[i], grade) }
+}
+
+spec fn says(row: [Text], column: Int, units: Int) -> Bool {
+  0 <= column < row.size and Number.read(row[column]) is some(number) and number.units == units
+}
+
 // Returns none for a blank line.
 fn read_line(line: [u8], layout: Layout) -> Entry? {
+  // It skips nothing but a line with no cells, and never rounds or guesses at a value.
+  claim if succeeds {
+    if result is some(entry) {
+      has_entry(sheet.cells(line), layout, entry)
+    } else {
+      sheet.cells(line).is_empty()
+    }
+  }
+
+  claim every entry: Entry {
+    if sheet.cells(line) returns row and has_entry(row, layout, entry) {
+      succeeds and result == entry
+    }
+  }
+
+  // It agrees with the fast readers. For a line that isn't bare, that's only tested.
+  claim every entry: Entry {
+    if sheet.is_bare(line) and spells(line, layout, entry) { succeeds and result == entry }
+  }
+
+  prove every entry: Entry {
+    if spells(line, layout, entry) { not line.trim().is_empty() }
+  } by {
+    spelled_line_is_not_blank(line, layout, entry)
+  }
+
   row = sheet.cells(line)
+  prove every entry: Entry {
+    if sheet.is_bare(line) and spells(line, layout, entry) { has_entry(row, layout, entry) }
+  } by {
+    same_cells_have_the_same_entry(line.parts(','), row, layout, entry)
+  }
+
   if row.is_empty() { return none }
   sheet.check_width(row, layout.width)
 

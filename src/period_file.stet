@@ -3,7 +3,7 @@ import ./blend { Bound, Limit }
 import ./block { Number }
 import ./measure { Measure }
 import ./schedule { Period, Schedule }
-import ./sheet { BadLine, Mistake }
+import ./sheet { BadLine, Mistake, is_only }
 
 data LimitColumn { at: Size, bound: Bound, measure: Measure }
 
@@ -15,10 +15,77 @@ data Layout {
   limits: List<LimitColumn>,
 }
 
+// Every column is one of the period's three, or else is the limit that its name says.
+spec fn Layout.is_whole(self) -> Bool {
+  is_only(@names, @period, "period")
+    and is_only(@names, @from_level, "from_level")
+    and is_only(@names, @to_level, "to_level")
+    and (every column in @limits {
+      is_only(@names, column.at, column.bound.name + "_" + column.measure.name)
+    })
+    and every at in 0..@names.size {
+      at == @period
+        or at == @from_level
+        or at == @to_level
+        or any column in @limits { column.at == at }
+    }
+}
+
+// The period has the row's levels, and a limit for each cell that's filled. It has no other limit.
+spec fn is_in_row(period: Period, row: [Text], layout: Layout) -> Bool {
+  row.get(layout.period) == period.name
+    and number_at(row, layout.from_level) is some(from)
+    and number_at(row, layout.to_level) is some(to)
+    and period.bottom == min(from, to)
+    and period.top == max(from, to)
+    and are_in_row(period.limits, row, layout.limits)
+}
+
+spec fn are_in_row(limits: [Limit], row: [Text], columns: [LimitColumn]) -> Bool {
+  (every column in columns {
+    row.get(column.at) is some(cell)
+      and (cell.is_empty() or any limit in limits { is_in_cell(limit, row, column) })
+  })
+    and every limit in limits {
+      any column in columns { is_in_cell(limit, row, column) }
+    }
+}
+
+spec fn is_in_cell(limit: Limit, row: [Text], column: LimitColumn) -> Bool {
+  limit.bound == column.bound
+    and limit.measure == column.measure
+    and number_at(row, column.at) == limit.value
+}
+
+spec fn number_at(row: [Text], at: Int) -> Number? { Number.read(try row.get(at)) }
+
+// There's a period for each of the lines that has cells, in order.
+spec fn are_in_lines(periods: [Period], lines: [List<u8>], layout: Layout) -> Bool {
+  decreases lines.size
+
+  line = lines.last() else return periods.is_empty()
+  others = lines[..lines.size - 1]
+  line.size <= Size.max_items()
+    and sheet.cells(line) returns row
+    and if row.is_empty() {
+      are_in_lines(periods, others, layout)
+    } else {
+      periods.last() is some(period)
+        and is_in_row(period, row, layout)
+        and are_in_lines(periods[..periods.size - 1], others, layout)
+    }
+}
+
 pub fn read(header: [u8], body: [u8]) -> Schedule {
+  claim if succeeds {
+    are_in_lines(result.periods, body.line_list(), Layout.of(header))
+  }
+
   layout = Layout.of(header) catch e { fail BadLine { number: 1, message: e.message } }
   var schedule = Schedule.new()
   for i, line in body.lines() {
+    invariant are_in_lines(schedule.periods, body.line_list()[..i], layout)
+
     add_line(edit schedule, line, layout) catch e {
       fail BadLine { number: i + 2, message: e.message }
     }
@@ -28,6 +95,8 @@ pub fn read(header: [u8], body: [u8]) -> Schedule {
 }
 
 fn Layout.of(header: [u8]) -> Layout {
+  claim if succeeds { result.names == sheet.names(header) and result.is_whole() }
+
   names = sheet.names(header)
   period = sheet.column(names, "period")
   from_level = sheet.column(names, "from_level")
@@ -36,6 +105,14 @@ fn Layout.of(header: [u8]) -> Layout {
   // Ignoring an unknown column would drop a limit whose name is misspelled.
   var limits = List<LimitColumn>()
   for at, name in names {
+    invariant every column in limits {
+      is_only(names, column.at, column.bound.name + "_" + column.measure.name)
+    }
+
+    invariant every i in 0..at {
+      i == period or i == from_level or i == to_level or any column in limits { column.at == i }
+    }
+
     if at == period or at == from_level or at == to_level { continue }
     (bound, measure) = read_limit_name(name) else fail unknown_column(name)
     limits.push(LimitColumn { at: sheet.column(names, name), bound, measure })
@@ -45,6 +122,8 @@ fn Layout.of(header: [u8]) -> Layout {
 }
 
 fn read_limit_name(name: Str) -> (Bound, Measure)? {
+  claim if result is some((bound, measure)) { name == bound.name + "_" + measure.name }
+
   (bound, measure) = name.cut('_')
   (try Bound.from_name(bound), try Measure.from_name(try measure))
 }
@@ -55,6 +134,16 @@ fn unknown_column(name: Str) -> Mistake {
 }
 
 fn add_line(edit schedule: Schedule, line: [u8], layout: Layout) {
+  claim if succeeds {
+    if sheet.cells(line).is_empty() {
+      schedule.periods == old schedule.periods
+    } else {
+      schedule.periods.last() is some(added)
+        and schedule.periods == old schedule.periods + [added]
+        and is_in_row(added, sheet.cells(line), layout)
+    }
+  }
+
   row = sheet.cells(line)
   if row.is_empty() { return }
   sheet.check_width(row, layout.names.size)
@@ -65,7 +154,9 @@ fn add_line(edit schedule: Schedule, line: [u8], layout: Layout) {
   to = sheet.number(row[layout.to_level], "to_level")
 
   var limits = List<Limit>()
-  for column in layout.limits {
+  for done, column in layout.limits {
+    invariant are_in_row(limits, row, layout.limits[..done])
+
     if row[column.at].is_empty() { continue }
     value = read_limit(row[column.at], layout.names[column.at], column.measure)
     limits.push(Limit { bound: column.bound, measure: column.measure, value })

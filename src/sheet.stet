@@ -7,12 +7,30 @@ pub data Mistake { message: Text }
 
 pub data BadLine { number: Int, message: Text }
 
+// It's UTF-8 with no quote, line ending or byte-order mark.
+pub spec fn is_bare(line: [u8]) -> Bool {
+  is_utf8(line)
+    and not (line.has('"') or line.has('\r') or line.has('\n') or line.starts_with("\u{feff}"))
+}
+
 // Returns a line's cells, without the spaces around them. A blank line has none.
 pub fn cells(line: [u8]) -> List<Text> {
+  claim if is_bare(line) and not line.trim().is_empty() {
+    succeeds
+      and result.size == line.parts(',').size
+      and every i, cell in result { cell == line.parts(',')[i].trim() }
+  }
+
   if line.trim().is_empty() { return [] }
 
   // Only a column that isn't used can hold more than ASCII, so its encoding doesn't matter.
   text = line.utf8_lossy()
+  proof if is_bare(line) {
+    parts_one(line, '\n')
+    prove text == line
+    prove csv.is_simple_table(text, ',')
+  }
+
   rows = csv.rows(text, ',') catch e { fail Mistake { message: "{e.kind.message()}" } }
   rows.flatten().map(cell => copy cell.trim())
 }

@@ -160,3 +160,30 @@ proof fn rows_are_read(
     if to > 0 { prove is_line(text, tile.starts[to - 1], tile.starts[to]) }
   }
 }
+
+proof fn spelled_line_is_not_blank(line: [u8], layout: Layout, entry: Entry) {
+  require spells(line, layout, entry)
+  claim not line.trim().is_empty()
+
+  if line.find(',') is some(comma) {
+    prove every n in 0..comma + 1 { spaces_from(line, comma - n) <= comma }
+  } else {
+    parts_one(line, ',')
+  }
+}
+
+proof fn same_cells_have_the_same_entry(
+  cells: [List<u8>],
+  row: [Text],
+  layout: Layout,
+  entry: Entry,
+) {
+  require row.size == cells.size, every i, cell in row { cell == cells[i].trim() }
+  require plain_line.has_block(cells, layout, entry.block),
+    has_units(cells, layout.level, entry.level.units)
+  claim has_entry(row, layout, entry)
+
+  prove every i, cell in row {
+    number_in(cells[i]) is none or Number.read(cell) == number_in(cells[i])
+  }
+}
