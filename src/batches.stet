@@ -34,6 +34,11 @@ pub fn Batches.new(take reader: io.Reader, has_file: Bool, sizes: Sizes) -> Batc
 }
 
 pub fn Batches.next(edit self) -> Batch? {
+  // Each span starts where the last one ended.
+  claim if succeeds and result is some(:span(from, to)) {
+    from == (old @reader).position() and from < to and to == @reader.position()
+  }
+
   span_bytes = @span_bytes else {
     if not @lines.next(() => @reader.next()) { return none }
     return :text(@lines.take_line_with_ending())

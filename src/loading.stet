@@ -15,7 +15,7 @@ import ./tally { Tally }
 pub data BadInput { message: Text }
 
 // What a core keeps from one batch to the next.
-data Workspace { reader: block_file.Reader, buffer: List<u8> = [] }
+data Workspace { reader: block_file.Reader, buffer: List<u8> = [], line_count: Int = 0 }
 
 // The workspaces that no core is using. There are only ever as many as there are cores.
 type Shelf { workspaces: List<Workspace> = [] }
@@ -23,7 +23,10 @@ type Shelf { workspaces: List<Workspace> = [] }
 fn Shelf.borrow(edit self) -> Workspace? { @workspaces.pop() }
 fn Shelf.put_back(edit self, take workspace: Workspace) { @workspaces.push(workspace) }
 
-fn Shelf.take_tallies(edit self) -> List<Tally> {
+// A workspace that had been lost or repeated would silently change the totals.
+fn Shelf.take_tallies(edit self, line_count: Int) -> List<Tally> {
+  require @workspaces.sum(workspace => workspace.line_count) == line_count
+
   var tallies = List<Tally>()
   while @workspaces.pop() is some(workspace) { tallies.push((take workspace.reader).into_tally()) }
   tallies
@@ -36,6 +39,9 @@ type Outcome = lines(Int) | refused(BadLine)
 
 // Each core reads, parses and totals one batch at a time, so the file is never all in memory.
 pub fn read_pit(take input: Input, grades: Grades, sizes: Sizes = Sizes {}) -> Pit {
+  claim if succeeds { result.grades == grades }
+  claim if succeeds { block_file.Reader.read_lines never failed }
+
   Input { name, file, reader } = take input
   var lines = reader
   header = lines.read_line() else fail BadInput { message: "{name} is empty" }
@@ -44,7 +50,7 @@ pub fn read_pit(take input: Input, grades: Grades, sizes: Sizes = Sizes {}) -> P
 
   tallies = with Idle = Shelf {} {
     // Batches end in order, so that the mistake that's reported is the file's first.
-    _ = cores.fold_stream(
+    (last_line, _) = cores.fold_stream(
       Batches.new(lines, file is not none, sizes),
       Batches.next,
       :in_order,
@@ -62,7 +68,7 @@ pub fn read_pit(take input: Input, grades: Grades, sizes: Sizes = Sizes {}) -> P
       },
     )
 
-    Idle.take_tallies()
+    Idle.take_tallies(last_line - 1)
   }
 
   pit = Pit.of(tallies, grades)
@@ -71,6 +77,8 @@ pub fn read_pit(take input: Input, grades: Grades, sizes: Sizes = Sizes {}) -> P
 }
 
 fn Workspace.read(edit self, batch: Batch, file: io.File?, sizes: Sizes) -> Outcome {
+  claim if succeeds and result is :lines(_) { block_file.Reader.read_lines never failed }
+
   var line_count = 0
   batch.each_piece(file, edit @buffer, sizes, piece => {
     line_count += @reader.read_lines(piece, line_count + 1)
@@ -78,6 +86,7 @@ fn Workspace.read(edit self, batch: Batch, file: io.File?, sizes: Sizes) -> Outc
     return :refused(bad)
   }
 
+  @line_count += line_count
   :lines(line_count)
 }
 

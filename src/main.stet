@@ -43,6 +43,16 @@ fn read_pit(blocks: cli.FileOrDash, grades: Grades) -> Pit {
 }
 
 fn run(options: Options) -> Answer {
+  claim if succeeds {
+    loading.read_pit never failed and loading.read_schedule never failed
+  }
+
+  claim if succeeds and result is :plan(_, all_work) {
+    any plan.outcomes(_, _) returned outcomes {
+      all_work == every outcome in outcomes { outcome.choice is not none }
+    }
+  }
+
   grades = Grades { cutoffs: options.cutoffs.cutoffs, stockpile: options.stockpile }
   match options.command {
     :curves(blocks, curves) => :curves(read_pit(blocks, grades), curves)
@@ -58,6 +68,11 @@ fn run(options: Options) -> Answer {
 }
 
 fn main() -> u8 {
+  // No table is printed until all the input has been accepted.
+  claim before io.with_stdout(_) { run returned _ }
+  claim never uses Stdout except [io.with_stdout, cli.read, cli.report]
+  claim if result == 0 { run never returned :plan(_, false) }
+
   options = cli.read<Options>("cutoff") catch e { return cli.report(e) }
   answer = run(options) catch e {
     return match e {
