@@ -228,3 +228,43 @@ test "old shapes make way, if lines of a new one keep coming" {
   _ = reader.read_lines(line_number_as_shape(2000).repeat(100), 1)
   expect reader.misses == misses_per_fresh_start
 }
+
+// The proofs don't say what the CSV library makes of quotes, or of bytes that aren't UTF-8.
+test "it agrees on any short note that's first or last, whether or not its shape is known" {
+  set_time_limit(120s)
+  pieces: List<List<u8>> = [['x'], ['"'], [','], [' '], ['\r'], [0xff], [0xef, 0xbb, 0xbf]]
+  var notes: List<List<u8>> = [[]]
+  for _ in 0..3 {
+    notes = notes.flat_map(note => pieces.map(piece => note + piece)) + [[]]
+  }
+
+  is_first = each(true, false)
+  layout = Layout.of(if is_first { "note,{usual_header}" } else { "{usual_header},note" })
+  numbers = "7,1500,33,1.8125,20,38.5,21,2.5"
+  for note in notes + notes.map(inside => concat(["\"", inside, "\""])) {
+    line = if is_first {
+      concat([note, ",{numbers}\n"])
+    } else {
+      concat(["{numbers},", note, "\n"])
+    }
+
+    expect_same_reading(List.filled(misses_per_lesson + 1, line).flatten(), layout)
+  }
+}
+
+test "shapes that want the same slot are each learned, and aren't mistaken for each other" {
+  lines = ["1,1,1,1.5,1,1,1,1\n", "2,1,1,1,5.1,1,1,1\n", "3,1,1,1,5,1.1,1,1\n"]
+  text = lines.map(lesson).join("") + lines.join("").repeat(5)
+  var reader = new_reader(Layout.of(usual_header))
+  _ = reader.read_lines(text, 1)
+  expect reader.misses == lines.size * misses_per_lesson
+  expect_same_reading(text, Layout.of(usual_header))
+}
+
+test "it agrees wherever the level is, in a line that's about as long as a shape can be" {
+  set_time_limit(120s)
+  (note, level) = ("x".repeat(each(100..=116)), each("5", "-1234.25", "-1234.125"))
+  line = "1,2,3,4,5,6,7,{note},{level}\n"
+  layout = Layout.of("wet_kg,moisture,ni,fe,sio2,mgo,al2o3,note,level")
+  expect_same_after_lesson(line, line.replace("5\n", "6\n") + line, layout)
+}
