@@ -1,5 +1,8 @@
 // These tests run the real main on a simulated machine.
 import server/scenarios { CommandResult, run_command, start_command, write_file }
+import ./block { Block }
+import ./curve { Point }
+import ./plain { plain_points, plain_totals }
 
 const header = "level,wet_kg,moisture,ni,fe,sio2,mgo,al2o3\n"
 
@@ -151,5 +154,126 @@ test "a reader that goes away ends the tool with 141" with scenarios {
     process = start_command("curves blocks.csv")
     process.close_output()
     expect process.wait_for_exit(1m) == 141
+  })
+}
+
+test "ore with no MgO is reported as having no ratio" with scenarios {
+  with_tool(() => {
+    write_file("p.csv", "period,from_level,to_level,max_sio2_mgo\nQ1,5,5,2\n")
+    result = run_command("plan - p.csv --cutoffs 1", input: "{header}5,1000,30,1.5,18,36,0,3\n")
+    expect result.exit_code == 1 and result.stdout.ends_with("1.00  sio2_mgo has no value\n")
+  })
+}
+
+// The proofs stop at the curves and the outcomes. The next tests follow them to what's printed.
+// With so few values, a block often ties with a cutoff, and a blend with a limit.
+type Few = Int where 0 <= it <= 4
+data Sample { level: Few, tonnes: Few, wetness: Few, nickel: Few }
+data Demand { min_ni: Few, max_wet_t: Few? }
+
+fn Sample.block(self) -> Block {
+  Block {
+    wet_kg: u32(@tonnes * 1000),
+    moisture: u32(@wetness * 250_000),
+    grades: [u32(@nickel * 10_000), 10_000, 10_000, 10_000, 10_000],
+  }
+}
+
+fn Sample.line(self) -> Text {
+  "{@level},{@tonnes * 1000},{@wetness * 25},{@nickel},1,1,1,1\n"
+}
+
+fn Demand.is_met_at(self, point: Point) -> Bool {
+  point.ore.dry_mg > 0
+    and point.ore.contents_ng[0] >= point.ore.dry_mg * @min_ni * 10_000
+    and (@max_wet_t is none or (@max_wet_t is some(most) and point.ore.wet_kg <= most * 1000))
+}
+
+fn in_tonnes(kg: i128) -> Text { "{kg / 1000}.{Int(kg % 1000).zero_pad(3)}" }
+
+// A row's cutoff and its three wet masses.
+fn masses_of(point: Point) -> Text {
+  masses = [point.ore.wet_kg, point.stockpile_kg, point.waste_kg].map(in_tonnes).join(" ")
+  "{point.cutoff.text().trim_suffix("00")} {masses}"
+}
+
+fn masses_in(row: Str) -> Text { row.words().list()[..4].join(" ") }
+
+// The lines of each section, after the legend.
+fn sections(output: Str) -> List<List<Text>> {
+  output.split_text("\n\n").map(section => section.lines().map(line => copy line)).split_off(1)
+}
+
+test "each period is printed with the plain version's cutoff" (
+  first: Sample,
+  others: List<Sample>,
+  early: Demand,
+  late: Demand,
+) with scenarios {
+  samples = [first] + others
+  grades = Grades { cutoffs: [1, 2, 3], stockpile: 2 }
+  periods = [("A", 3, 4, early), ("B", 0, 1, late)]
+  with_tool(() => {
+    var schedule = "period,from_level,to_level,min_ni,max_wet_t\n"
+    for (name, bottom, top, demand) in periods {
+      most = if demand.max_wet_t is some(tonnes) { "{tonnes}" } else { "" }
+      schedule.add("{name},{bottom},{top},{demand.min_ni},{most}\n")
+    }
+
+    write_file("p.csv", schedule)
+    result = run_command(
+      "plan - p.csv --cutoffs 1:3:1 --stockpile 2",
+      input: header + samples.map(sample => sample.line()).join(""),
+    )
+    printed = sections(result.stdout)
+
+    var exit_code = 0
+    for i, (name, bottom, top, demand) in periods {
+      mined = samples.filter(sample => bottom <= sample.level <= top).map(sample => sample.block())
+      title = "{name} (levels {top} to {bottom}, {in_tonnes(plain_totals(mined).wet_kg)} t)"
+      if plain_points(mined, grades).first_where(point => demand.is_met_at(point)) is some(point) {
+        expect printed[i][0] == "{title}: cutoff {point.cutoff.units / 10_000}.00% Ni"
+        expect printed[i][2..].map(row => masses_in(row)) == [masses_of(point)]
+      } else {
+        expect printed[i][0] == "{title}: NO WORKABLE CUTOFF"
+        expect printed[i].size == 2 + grades.cutoffs.size
+        exit_code = 1
+      }
+    }
+
+    left = samples.filter(sample => sample.level == 2).map(sample => sample.block())
+    left_line = "Levels in no period ({in_tonnes(plain_totals(left).wet_kg)} t): 2"
+    expect printed[periods.size..].flatten().join("\n")
+      == if left.is_empty() { "" } else { left_line }
+    expect result.exit_code == exit_code
+  })
+}
+
+test "every level is printed once with its own curve, when they take several batches"
+    with scenarios {
+  set_time_limit(120s)
+  grades = Grades { cutoffs: List.filled_by(301, i => Percent.units(100 * i)), stockpile: 1 }
+  ground = List.filled_by(40, i => Block {
+    wet_kg: u32(1000 + i),
+    moisture: 0,
+    grades: [u32(700 * i), 0, 0, 0, 0],
+  })
+
+  var input: Text = header
+  for i, block in ground {
+    input.add("{i % 20},{block.wet_kg},0,{Percent.units(block.grades[0])},0,0,0,0\n")
+  }
+
+  with_tool(() => {
+    printed = sections(run_command("curves - --cutoffs 0:3:0.01", input: input).stdout)
+    parts = List.filled_by(
+      20,
+      i => ("Level {19 - i}", ground[19 - i..20 - i] + ground[39 - i..40 - i]),
+    ) + [("Whole pit", ground)]
+    expect printed.size == parts.size
+    for i, (name, part) in parts {
+      expect printed[i][0] == "{name}: {in_tonnes(plain_totals(part).wet_kg)} t"
+      expect printed[i][2..].map(row => masses_in(row)) == plain_points(part, grades).map(masses_of)
+    }
   })
 }
