@@ -54,6 +54,8 @@ pub type Reader {
   }
 
 pub fn Reader.new(layout: Layout, take tally: Tally) -> Reader {
+  claim result.layout == layout and identical(result.tally, tally)
+
   Reader {
     layout,
     tally,
@@ -62,7 +64,11 @@ pub fn Reader.new(layout: Layout, take tally: Tally) -> Reader {
   }
 }
 
-pub fn Reader.into_tally(take self) -> Tally { take @tally }
+pub fn Reader.into_tally(take self) -> Tally {
+  claim identical(result, @tally)
+
+  take @tally
+}
 
 // `now` is `earlier` with an entry for each line that isn't blank, in order, and with nothing else.
 pub spec fn has_read(earlier: [Entry], now: [Entry], lines: [List<u8>], layout: Layout) -> Bool {

@@ -2,8 +2,9 @@
 import ./block { Percent }
 import ./sheet { read_percent }
 
-// In rising order, with no repeats.
 pub type Candidates { pub readonly cutoffs: List<Percent> }
+  // They're in rising order, with no repeats.
+  claim every i in 1..@cutoffs.size { @cutoffs[i - 1] < @cutoffs[i] }
 
 pub fn Candidates.usual() -> Candidates { Candidates { cutoffs: steps(0.8, 2.4, 0.1) } }
 
@@ -35,9 +36,12 @@ fn read_part(part: Str) -> List<Percent>? {
   }
 }
 
-// It ends at `to` if a step lands there, and otherwise just below it.
 fn steps(from: Percent, to: Percent, step: Percent) -> List<Percent> {
   require from <= to, step > 0
+  claim every i, cutoff in result { cutoff.units == from.units + i * step.units }
+
+  // It ends at `to` if a step lands there, and otherwise just below it.
+  claim result.last() is some(last) and last <= to and to.units < last.units + step.units
 
   List.filled_by((to - from).units / step.units + 1, i => from + step * i)
 }
