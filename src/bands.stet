@@ -53,17 +53,13 @@ pub fn Bands.of(grades: [Ppm]) -> Bands {
     invariant words.size == top / word_grades + 1 and marks_ends(words, floors[..done + 1])
 
     end = floor - 1
-    proof set_one_bit(words[end / word_grades].ends, end % word_grades)
     words[end / word_grades].ends |= u32(1) << (end % word_grades)
   }
 
   var count: u32 = 0
-  proof band_has_its_grades(floors, 0)
   spec marked = words
   for at, edit word in words {
-    invariant words.size == marked.size and every i, each in words { each.ends == marked[i].ends }
     invariant count == band_of(floors, at * word_grades)
-    invariant every i in 0..at { words[i].count == band_of(floors, (i + 1) * word_grades) }
 
     proof bits_count_bands(marked, floors, at, 0)
     count += u32(word.ends.count_ones())
@@ -81,8 +77,6 @@ pub inline fn Bands.find(self, nickel: u64) -> Int {
   grade = Int(min(nickel, @top))
   proof {
     bits_count_bands(@words, @floors, grade / word_grades, grade % word_grades)
-    band_has_its_grades(@floors, grade)
-    band_has_its_grades(@floors, nickel)
   }
 
   word = @words[grade / word_grades]

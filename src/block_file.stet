@@ -125,7 +125,6 @@ pub fn Reader.read_lines(edit self, text: [u8], first_line: Int) -> Int {
 
   var line_number = first_line
   proof a_prefix_has_the_first_lines(text, ['\n'])
-  spec at_start = @tally.entries
   done = @read_tiles(text, edit line_number)
   rest = text[done..]
   if not rest.is_empty() {
@@ -135,16 +134,10 @@ pub fn Reader.read_lines(edit self, text: [u8], first_line: Int) -> Int {
     padded = concat([rest, ending, [u8(0); 2 * max_line_bytes]])
     spec (ended, before_rest) = (rest + ending.bytes, @tally.entries)
     proof {
-      prove padded[..ended.size] == ended
-        and has_no_newline(padded, ended.size, padded.size)
-        and padded.size == ended.size + 256
       prove padded == ended + padded[ended.size..]
       lines_join(ended, padded[ended.size..])
-      prove whole_lines(padded) == whole_lines(ended)
       lines_join(text[..done], ended)
-      prove text[..done] + ended == text + ending.bytes
       prove lines == whole_lines(text[..done]) + whole_lines(ended)
-      reading_goes_on(at_start, before_rest, whole_lines(text[..done]), whole_lines(ended), @layout)
     }
 
     _rest_done = @read_tiles(padded, edit line_number)
@@ -185,13 +178,14 @@ fn Reader.read_tiles(edit self, text: [u8], edit line_number: Int) -> Size {
 
     count = line_starts.find(text[..max(text.size - max_line_bytes, 0)], at, edit @tile.starts)
     if count == 0 { return at }
-    prove are_lines(text, @tile.starts, count)
     @tile.read_shapes(@shapes, text, count)
 
     var i = 0
     while i < count {
       invariant 0 <= i <= count and every j in 0..count { @tile.has_read(text, j, @layout) }
       invariant whole_lines(text[..@tile.starts[i]]).size == whole_lines(text[..at]).size + i
+
+      // The tally has every line before the tile's ith.
       invariant has_read(
         old @tally.entries,
         @tally.entries,
@@ -204,13 +198,6 @@ fn Reader.read_tiles(edit self, text: [u8], edit line_number: Int) -> Size {
       proof rows_are_read(old @tally.entries, before, @tally.entries, @tile, text, from, i, @layout)
       if i < count and not @search(text, i) {
         proof one_more_line(text, @tile.starts[i], @tile.starts[i + 1])
-        proof reading_goes_on(
-          old @tally.entries,
-          @tally.entries,
-          whole_lines(text[..@tile.starts[i]]),
-          [without_ending(text, @tile.starts[i], @tile.starts[i + 1])],
-          @layout,
-        )
         @read_slowly(text, @tile.starts[i], @tile.starts[i + 1], line_number + i)
         i += 1
       }
@@ -226,7 +213,6 @@ simd fn Tile.read_shapes(edit self, known: Shapes, text: [u8], count: LineCount)
   claim @starts == old @starts and every i in 0..count { @has_read(text, i, known.layout) }
 
   for i in 0..count {
-    invariant @starts == old @starts
     invariant every j in 0..i {
       @levels[j] == no_word
         or shapes.has_digits(
@@ -239,9 +225,6 @@ simd fn Tile.read_shapes(edit self, known: Shapes, text: [u8], count: LineCount)
 
     start = @starts[i]
     size = @starts[i + 1] - start
-    proof if size <= max_line_bytes and start + max_line_bytes <= text.size {
-      line_is_the_same_in_its_window(text, start, start + size)
-    }
 
     @levels[i] = if 0 <= size <= max_line_bytes {
       known.read(text[start..start + max_line_bytes], size, edit @digits[i])
@@ -279,10 +262,6 @@ simd fn Reader.search(edit self, text: [u8], i: Size) -> Bool {
   size = @tile.starts[i + 1] - start
   if @tile.levels[i] != no_word or size > max_line_bytes { return false }
 
-  proof if start + max_line_bytes <= text.size {
-    line_is_the_same_in_its_window(text, start, start + size)
-  }
-
   @tile.levels[i] = @shapes.search(text[start..start + max_line_bytes], size, edit @tile.digits[i])
   if @tile.levels[i] == no_word { return false }
   shapes.to_row(@tile.digits[i], edit @tile.rows[i])
@@ -304,7 +283,6 @@ simd fn Reader.read_slowly(edit self, text: [u8], start: Size, end: Size, line_n
 
   if @read_quickly(text, start, end) { return }
   line = text[start..end - 1]
-  prove (line.strip_suffix("\r") else line) == whole
   @read_generally(line.strip_suffix("\r") else line, line_number)
 }
 
@@ -372,13 +350,7 @@ fn Reader.learn(edit self, text: [u8], size: Size, id: LevelId) {
   excess = level_words.excess_bits(level.to - level.from) else return
   if level.from + word_bytes > text.size { return }
   word = level_words.word_at(text, level.from, excess)
-  prove every cell: List<u8> {
-    if is_word_of(word, cell) { cell == text[level.from..level.to] }
-  } by {
-    level_words.a_word_has_one_spelling(word, cell, text[level.from..level.to])
-  }
 
-  prove word == no_word or is_spelling_of(word, @tally.level_by_id[id])
   @levels.add(word, id)
 
   @misses += 1
@@ -454,12 +426,6 @@ fn read_line(line: [u8], layout: Layout) -> Entry? {
   // It agrees with the fast readers. For a line that isn't bare, that's only tested.
   claim every entry: Entry {
     if sheet.is_bare(line) and spells(line, layout, entry) { succeeds and result == entry }
-  }
-
-  prove every entry: Entry {
-    if spells(line, layout, entry) { not line.trim().is_empty() }
-  } by {
-    spelled_line_is_not_blank(line, layout, entry)
   }
 
   row = sheet.cells(line)

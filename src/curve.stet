@@ -80,12 +80,8 @@ pub fn Curve.of(parcels: [Parcel], grades: Grades, blocks: ProofOnly<List<Block>
   for i, cutoff in grades.cutoffs {
     invariant points.size == i
     invariant every j, point in points { point.cutoff == grades.cutoffs[j] }
-    invariant every point in points {
-      divides(point, blocks, grades.stockpile) and adds_up(point, total_kg)
-    }
 
     ore = sums[2 + i]
-    prove every mass in 0..mass_count { ore.mass(mass) == at_or_above(parcels, cutoff.units, mass) }
     prove ore.are_of(reaching(blocks, cutoff.units))
     prove ore.mass(wet_mass) == total_of(reaching(blocks, cutoff.units), wet_mass)
     proof rest_by_subtraction(blocks, cutoff.units, grades.stockpile.units)

@@ -31,13 +31,6 @@ pub spec fn is_word_of(word: LevelWord, cell: [u8]) -> Bool {
 pub proof fn a_word_has_one_spelling(word: LevelWord, cell: [u8], other: [u8]) {
   require is_word_of(word, cell), is_word_of(word, other)
   claim cell == other and word != 0
-
-  prove word.le_bytes()[word_bytes - cell.size] != 0
-    and word.le_bytes()[word_bytes - other.size] != 0
-  prove cell.size == other.size
-  prove every at, byte in cell { byte == other[at] } by {
-    prove byte == word.le_bytes()[word_bytes - cell.size + at]
-  }
 }
 
 pub inline fn word_at(text: [u8], start: Size, excess: Excess) -> LevelWord {
@@ -47,18 +40,8 @@ pub inline fn word_at(text: [u8], start: Size, excess: Excess) -> LevelWord {
   }
 
   spec loaded = text.load_le64(start)
-  prove every k in 0..word_bytes { loaded.le_bytes()[k] == text[start + k] } by { cases k }
-  proof if excess % 8 == 0 { shifts_whole_bytes(loaded, excess / 8) }
+  prove every k in 0..word_bytes { loaded.le_bytes()[k] == text[start + k] }
   text.load_le64(start) <<% excess
-}
-
-proof fn shifts_whole_bytes(word: u64, count: Int) {
-  require 0 <= count < word_bytes
-  claim every k in 0..word_bytes {
-    (word <<% (8 * count)).le_bytes()[k] == if k < count { 0 } else { word.le_bytes()[k - count] }
-  } by {
-    cases count, k
-  }
 }
 
 type Slot { word: LevelWord = free, id: LevelId = 0 }
@@ -119,8 +102,6 @@ pub fn LevelWords.add(edit self, word: LevelWord, id: LevelId) {
   if @count == @slots.size / 4 {
     smaller = replace(edit self, with_shift(@shift - 1))
     for slot in smaller.slots {
-      invariant @only_adds(smaller, word, id)
-
       if slot.word != free { @insert(slot) }
     }
   }

@@ -42,7 +42,6 @@ pub simd fn find(text: [u8], from: Size, edit starts: Starts) -> LineCount {
     bytes = text[at..at + stride]
     var newlines = masks.bitmask_x64(k => bytes[k] == '\n')
     found = newlines.count_ones()
-    prove are_left(newlines, text, at, starts[count])
 
     // A stride seldom has more than two. Storing two regardless saves a branch that's hard to
     // predict.

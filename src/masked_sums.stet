@@ -49,12 +49,10 @@ pub simd fn totals_at_or_above(parcels: [Parcel], grades: [Ppm]) -> List<Totals>
   }
 
   tiles = parcels.chunks(lanes).map(part => Tile.of(part))
-  prove tiles.size == (parcels.size + lanes - 1) / lanes
   prove every i, tile in tiles { tile.holds(tile_part(parcels, i)) }
 
   var richer = List.filled(tiles.size, Totals {})
   for i in reverse 1..tiles.size {
-    invariant richer.size == tiles.size
     invariant every j in max(i - 1, 0)..tiles.size {
       every mass in 0..mass_count {
         richer[j].mass(mass) == at_or_above(after_tile(parcels, j), 0, mass)
@@ -66,7 +64,6 @@ pub simd fn totals_at_or_above(parcels: [Parcel], grades: [Ppm]) -> List<Totals>
       richer[i - 1].mass(mass) == at_or_above(after_tile(parcels, i - 1), 0, mass)
     } by {
       tile_has_its_parcels(tiles[i], tile_part(parcels, i), 0, mass)
-      prove after_tile(parcels, i - 1) == tile_part(parcels, i) + after_tile(parcels, i)
     }
   }
 
@@ -103,8 +100,6 @@ fn Tile.of(parcels: [Parcel]) -> Tile {
 
   var tile = Tile {}
   for lane, parcel in parcels {
-    invariant tile.holds(parcels[..lane])
-
     tile.nickel[lane] = parcel.nickel
     tile.wet_kg.set(lane, parcel.totals.wet_kg)
     tile.dry_mg.set(lane, parcel.totals.dry_mg)

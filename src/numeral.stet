@@ -28,22 +28,6 @@ pub fn Numeral.find(text: [u8], cell_from: Size, cell_to: Size) -> Numeral? {
   }
 
   from = cell_to - number.size
-  prove number == text[from..cell_to] and written == text[from..from + written.size]
-  prove every at in cell_from..from { is_space(text[at]) } by {
-    prove is_space(text[cell_from..cell_to][at - cell_from])
-  }
-
-  prove every at in from + written.size..cell_to { is_space(text[at]) } by {
-    prove is_space(number[at - from])
-  }
-
-  prove every at in from..from + whole.size { '0' <= text[at] <= '9' } by {
-    prove text[at] == whole[at - from]
-  }
-
-  prove every at in from + whole.size + 1..from + written.size { '0' <= text[at] <= '9' } by {
-    prove text[at] == decimals[at - from - whole.size - 1]
-  }
 
   Numeral { from, point: from + whole.size, end: from + written.size }
 }
@@ -105,15 +89,11 @@ pub proof fn has_its_value(numeral: Numeral, text: [u8], cell_from: Int, cell_to
 
   written = text[numeral.from..numeral.end]
   spaces_are_trimmed(text[cell_from..cell_to], numeral.from - cell_from, numeral.end - cell_from)
-  prove text[cell_from..cell_to].trim() == written
-  utf8_ascii(written)
   whole_part(numeral, text)
   if numeral.point == numeral.end {
     integer_is_read(written)
   } else {
     whole = text[numeral.from..numeral.point]
-    decimals = text[numeral.point + 1..numeral.end]
-    prove written[..whole.size] == whole and written[whole.size + 1..] == decimals
     with_decimals(numeral, text)
     fraction_is_read(written, whole.size)
   }

@@ -84,6 +84,7 @@ pub fn read(header: [u8], body: [u8]) -> Schedule {
   layout = Layout.of(header) catch e { fail BadLine { number: 1, message: e.message } }
   var schedule = Schedule.new()
   for i, line in body.lines() {
+    // The schedule has the periods of the lines so far.
     invariant are_in_lines(schedule.periods, body.line_list()[..i], layout)
 
     add_line(edit schedule, line, layout) catch e {
@@ -105,10 +106,6 @@ fn Layout.of(header: [u8]) -> Layout {
   // Ignoring an unknown column would drop a limit whose name is misspelled.
   var limits = List<LimitColumn>()
   for at, name in names {
-    invariant every column in limits {
-      is_only(names, column.at, column.bound.name + "_" + column.measure.name)
-    }
-
     invariant every i in 0..at {
       i == period or i == from_level or i == to_level or any column in limits { column.at == i }
     }

@@ -50,7 +50,6 @@ pub fn Pit.of(take tallies: List<Tally>, grades: Grades) -> Pit {
     }
 
     levels.append(each.levels())
-    prove entries_of(tallies[..done + 1]) == entries_of(tallies[..done]) + each.entries
   }
 
   spec found = levels
@@ -71,7 +70,6 @@ pub fn Pit.curve_of(self, levels: [Level]) -> Curve {
   var parcels = List<Parcel>()
   parcels.reserve(by_band.size)
   for band, totals in by_band {
-    invariant masked_sums.are_in_order(parcels)
     invariant every parcel in parcels { band > 0 and parcel.nickel <= @floors[band - 1] }
     invariant every from, floor in @floors {
       every mass in 0..mass_count {
@@ -136,7 +134,6 @@ fn Pit.totals_by_band(self, levels: [Level]) -> List<Totals> {
       }
     }
 
-    prove entries_of(@tallies[..done + 1]) == entries_of(@tallies[..done]) + each.entries
     prove blocks_in(entries_of(@tallies[..done + 1]), levels)
       == earlier + blocks_in(each.entries, levels)
   }

@@ -102,13 +102,10 @@ proof fn first_cells(text: [u8], starts: [Int], count: Int) {
       == range_list(0, count).map(i => cell_at(text, starts, i))
 
   last = cell_at(text, starts, count - 1)
-  prove not last.has(',')
-  parts_one(last, ',')
   if count > 1 {
     first_cells(text, starts, count - 1)
     earlier = text[starts[0]..starts[count - 1] - 1]
     prove text[starts[0]..starts[count] - 1] == earlier + [','] + last
-    parts_join(earlier, ',', last)
   }
 }
 
@@ -135,13 +132,5 @@ pub proof fn alike_lines_are_cut_alike(
 
   cuts_give_the_cells(text, starts, start, start + size)
   prove every at in start..start + size { min(text[at], '0') == min(other[at - start], '0') }
-  prove have_no_commas(other, moved, starts.size - 1)
-  prove every i in 0..starts.size - 1 { is_plain_cell(cell_at(other, moved, i)) } by {
-    cell = cell_at(text, starts, i)
-    other_cell = cell_at(other, moved, i)
-    prove is_plain_cell(cell)
-    prove cell.size == other_cell.size
-      and every at, byte in cell { min(byte, '0') == min(other_cell[at], '0') }
-    prove is_quoted(cell) == is_quoted(other_cell)
-  }
+  prove every i in 0..starts.size - 1 { is_plain_cell(cell_at(other, moved, i)) }
 }

@@ -91,9 +91,7 @@ pub inline fn Pools.add_rows(edit self, places: [Int], rows: [Row]) {
     if at < rows.size {
       spec fitted = self
       block = Block.of(rows[at])
-      prove block == blocks[at]
       @add_slowly(places[at], block)
-      prove places[at..at + 1] == [places[at]] and blocks[at..at + 1] == [block]
       proof gains_add_up(old self, fitted, self, places, blocks, at, at + 1)
       at += 1
     }
@@ -174,10 +172,12 @@ fn Pools.add_slowly(edit self, place: Int, block: Block) {
     @spill(place, widened(replace(edit @running[place], [0; row_lanes])))
   }
 
+  // Spilling only moves a pool's totals.
+  prove @have_gained(old self, [], [])
   edit running = @running[place]
   amounts = amounts_of(block.row())
   spec before = running
-  prove every k in 0..mass_count { amounts[k] == mass_of(block, k) } by { cases k }
+  prove every k in 0..mass_count { amounts[k] == mass_of(block, k) }
   for k in 0..spare_lane {
     invariant every lane in k..spare_lane {
       running[lane] == before[lane]

@@ -42,14 +42,8 @@ pub inline fn cut_line(text: [u8], start: Size, edit starts: [Size]) -> Size? {
     spec size = masks.first_set_bit(newlines)
     proof {
       mask_ends_at_first_bit(newlines)
-      prove has_no_newline(text, start, at + size) by {
-        prove every k in at..at + size { text[k] != '\n' } by {
-          prove not has_bit(newlines, k - at)
-        }
-      }
+      prove has_no_newline(text, start, at + size)
 
-      both_masks(masks.bitmask_x64(k => bytes[k] == ','), in_line)
-      both_masks(masks.bitmask_x64(k => (bytes[k] == '"') | (bytes[k] == '\r')), in_line)
       bit_counts.mask_counts_bytes(marks, text[at..at + size], byte => is_mark(byte))
       prove quotes_and_returns == marks_in(text, start, at + size)
     }
@@ -75,7 +69,6 @@ pub inline fn cut_line(text: [u8], start: Size, edit starts: [Size]) -> Size? {
       starts[width] = newline - returns + 1
       others = quotes_and_returns - returns
       prove have_no_commas(text, starts, width)
-      prove others == marks_in(text, start, starts[width] - 1)
       proof quotes_are_counted(text, starts, width)
       if others > 0 and others != 2 * count_quoted(text, starts) { return none }
       return newline + 1
@@ -94,8 +87,6 @@ inline fn count_quoted(text: [u8], starts: [Size]) -> Int {
 
   var count = 0
   for i in 1..starts.size {
-    invariant count == quoted_cells(text, starts, i - 1)
-
     (first, last) = (starts[i - 1], starts[i] - 2)
     if text[first] == '"' and first < last and text[last] == '"' { count += 1 }
   }
@@ -112,13 +103,6 @@ pub inline fn number(text: [u8], starts: [Size], column: Size) -> Number? {
 
   start = starts[column]
   size = starts[column + 1] - 1 - start
-  proof if 1 <= size <= word_bytes and start + word_bytes <= text.size {
-    prove every k in 0..word_bytes { byte_of(text.load_le64(start), k) == text[start + k] } by {
-      cases k
-    }
-
-    prove text.load_le64(start).le_bytes()[..size] == text[start..start + size]
-  }
 
   short_number(text.load_le64(start), size) else any_number(text[start..start + size])
 }
@@ -158,7 +142,6 @@ inline fn short_number(word: u64, size: Int) -> Number? {
     return none
   }
 
-  prove 0 <= point < 8 and byte_of(digits, point) == 30 by { cases point }
   prove every k in 0..8 { k == point or byte_of(digits, k) <= 9 } by bits
 
   // The digits before the point move up to take its place.

@@ -159,8 +159,6 @@ inline fn Shapes.read_as(self, slot: Slot, text: [u8], size: Size, edit out: Dig
   var bytes = [u8(0); window], digits: Digits = [0; window], wrong = [u8(0); window]
   for k in 0..window { bytes[k] = text[Int(slot.window_start) + k] }
   for k in 0..window {
-    invariant every j in 0..k { digits[j] == picked(text, slot, shape, j) }
-
     digits[k] = bytes[shape.picks[k] % window].saturating_sub('0')
   }
 
@@ -191,11 +189,8 @@ inline fn Shapes.read_as(self, slot: Slot, text: [u8], size: Size, edit out: Dig
   if masks.bitmask_x64(k => wrong[k] != 0) != 0 { return no_word }
   for k in 0..window { out[k] = digits[k] }
   prove every k in 0..window { wrong[k] == 0 }
-  prove every at in 0..max_line_bytes { mark(text, size, at) == shape.marks[at] } by {
-    prove wrong[at % 64] == 0
-  }
+  prove every at in 0..max_line_bytes { mark(text, size, at) == shape.marks[at] }
 
-  prove wrong[0] == 0 and slot.shape != 0
   proof if is_line(text, 0, size) { fitting_line_is_read(slot, shape, @layout, text, size, out) }
   level_words.word_at(text, slot.level_start, slot.level_excess)
 }
@@ -219,8 +214,6 @@ pub inline fn to_row(digits: Digits, edit row: Row) {
 
   prove every k in 0..window / 2 {
     if are_decimal(digits) { pairs[k] == 10 * digits[2 * k] + digits[2 * k + 1] }
-  } by {
-    cases k
   }
 
   for k in 0..window / 4 {
@@ -232,10 +225,6 @@ pub inline fn to_row(digits: Digits, edit row: Row) {
   }
 
   for k in 0..row_lanes {
-    invariant every j in 0..k {
-      row[j] == fours.load_le32(8 * j) * 10_000 + fours.load_le32(8 * j + 4)
-    }
-
     both = fours.load_le64(8 * k)
     row[k] = (both & 0xffff_ffff) * 10_000 + (both >> 32)
   }
@@ -293,18 +282,11 @@ pub simd fn Shapes.learn(
     lesson: proof_only(Lesson { text, size, starts, numerals }),
   }
 
-  spec unmarked = shape
-  for i, cap in caps_for(size) {
-    invariant shape.picks == unmarked.picks and shape.lesson == unmarked.lesson
-    invariant every j in 0..i { shape.marks[j] == mark(text, size, j) }
-
-    shape.marks[i] = min(text[i], cap)
-  }
+  for i, cap in caps_for(size) { shape.marks[i] = min(text[i], cap) }
 
   var at = first_slot(text, size)
   while @slots[at].shape != 0 { at = (at + 1) % slot_count }
   slot = Slot { shape: u16(@shapes.size), window_start, level_start, level_excess }
-  prove are_picks(shape.picks, text, size, window_start, numerals)
   prove is_taught(slot, shape, @layout)
   @slots[at] = slot
   @shapes.push(shape)
@@ -319,10 +301,6 @@ fn numerals_in(text: [u8], numbers: [Cell; spare_lane]) -> Numerals? {
 
   var numerals = [Numeral { from: 0, point: 0, end: 0 }; spare_lane]
   for lane, cell in numbers {
-    invariant every i in 0..lane {
-      suits_lane(numerals[i], i, text, numbers[i].from, numbers[i].to)
-    }
-
     numerals[lane] = try Numeral.find(text, cell.from, cell.to)
     if lane != wet_lane and numerals[lane].point - numerals[lane].from > 2 { return none }
   }
@@ -350,12 +328,6 @@ fn picks_for(line: [u8], start: Size, numerals: Numerals) -> [u8; window]? {
   comma = try line[start..].first_items(window).find(',')
   var picks = [u8(comma); window]
   for k in 0..window {
-    invariant every j in 0..k {
-      is_pick(picks[j], line, line.size, start, numerals[digit_lane(j)], digit_place(j))
-    }
-
-    invariant every j in k..window { picks[j] == comma }
-
     (lane, place) = place_of(k)
     if numerals[lane].position(place) is some(at) { picks[k] = u8(at - start) }
   }

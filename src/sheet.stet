@@ -25,11 +25,7 @@ pub fn cells(line: [u8]) -> List<Text> {
 
   // Only a column that isn't used can hold more than ASCII, so its encoding doesn't matter.
   text = line.utf8_lossy()
-  proof if is_bare(line) {
-    parts_one(line, '\n')
-    prove text == line
-    prove csv.is_simple_table(text, ',')
-  }
+  proof if is_bare(line) { parts_one(line, '\n') }
 
   rows = csv.rows(text, ',') catch e { fail Mistake { message: "{e.kind.message()}" } }
   rows.flatten().map(cell => copy cell.trim())

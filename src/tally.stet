@@ -110,7 +110,6 @@ pub inline fn Tally.add_rows(edit self, rows: [Row], level_of: fn(Size) -> Level
   var count: Size = 0
   spec var added = List<Entry>()
   while count < rows.size and level_of(count) is some(id) {
-    invariant count <= rows.size and added.size == count
     invariant every i, entry in added {
       level_of(i) is some(its_id)
         and @level_by_id.get(its_id) == entry.level
@@ -121,8 +120,6 @@ pub inline fn Tally.add_rows(edit self, rows: [Row], level_of: fn(Size) -> Level
 
     @places[count] = id + @bands.find(rows[count][nickel_lane])
     spec entry = Entry { level: @level_by_id[id], block: block_in(rows[count]) }
-    prove band_of(@bands.floors, rows[count][nickel_lane])
-      == band_of(@bands.floors, nickel_of(entry.block))
     spec added = added + [entry]
     count += 1
   }

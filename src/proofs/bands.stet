@@ -10,28 +10,10 @@ spec fn marks_ends(words: [Word], floors: [Ppm]) -> Bool {
   }
 }
 
-proof fn set_one_bit(ends: u32, bit: Int) {
-  require 0 <= bit < word_grades
-  claim every other in 0..word_grades {
-    has_bit(ends | (u32(1) << bit), other) == (has_bit(ends, other) or other == bit)
-  }
-}
-
-proof fn one_bit_fewer(ends: u32, bit: Int) {
-  require 0 <= bit < word_grades
-  claim (ends >> bit).count_ones()
-      == Int(has_bit(ends, bit)) + if bit == 31 { 0 } else { (ends >> (bit + 1)).count_ones() } by {
-    cases bit
-  }
-}
-
 proof fn next_grade(floors: [Ppm], grade: Int) {
   require are_rising(floors), grade >= 0
   claim band_of(floors, grade + 1)
     == band_of(floors, grade) + Int(any floor in floors { floor == grade + 1 })
-
-  band_has_its_grades(floors, grade)
-  band_has_its_grades(floors, grade + 1)
 }
 
 // A word's bits, from one of them on, count the bands that end from there to the end of the word.
@@ -44,7 +26,6 @@ proof fn bits_count_bands(words: [Word], floors: [Ppm], at: Int, bit: Int) {
   claim (words[at].ends >> bit).count_ones()
     == band_of(floors, (at + 1) * word_grades) - band_of(floors, at * word_grades + bit)
 
-  one_bit_fewer(words[at].ends, bit)
   next_grade(floors, at * word_grades + bit)
   if bit < 31 { bits_count_bands(words, floors, at, bit + 1) }
 }

@@ -43,9 +43,6 @@ proof fn lines_join(first: [u8], second: [u8]) {
 
   if first.size > 0 {
     end = first.find_or_end('\n') + 1
-    prove (first + second).find_or_end('\n') + 1 == end
-    prove (first + second)[end..] == first[end..] + second
-    prove without_ending(first + second, 0, end) == without_ending(first, 0, end)
     lines_join(first[end..], second)
   }
 }
@@ -55,12 +52,7 @@ proof fn a_prefix_has_the_first_lines(first: [u8], second: [u8]) {
   claim whole_lines(first).is_prefix_of(whole_lines(first + second))
 
   end = first.find_or_end('\n') + 1
-  if end <= first.size {
-    prove (first + second).find_or_end('\n') + 1 == end
-    prove (first + second)[end..] == first[end..] + second
-    prove without_ending(first + second, 0, end) == without_ending(first, 0, end)
-    a_prefix_has_the_first_lines(first[end..], second)
-  }
+  if end <= first.size { a_prefix_has_the_first_lines(first[end..], second) }
 }
 
 proof fn one_more_line(text: [u8], start: Int, end: Int) {
@@ -69,9 +61,6 @@ proof fn one_more_line(text: [u8], start: Int, end: Int) {
   claim whole_lines(text[..end]).is_prefix_of(whole_lines(text))
 
   line = text[start..end]
-  prove line.find_or_end('\n') == line.size - 1
-  prove whole_lines(line) == [without_ending(text, start, end)]
-  prove text[..end] == text[..start] + line and text == text[..end] + text[end..]
   lines_join(text[..start], line)
   a_prefix_has_the_first_lines(text[..end], text[end..])
 }
@@ -82,9 +71,6 @@ proof fn line_is_the_same_in_its_window(text: [u8], start: Int, end: Int) {
   spec from_start = text[start..start + max_line_bytes]
   claim is_line(from_start, 0, end - start)
     and cells_of(from_start, 0, end - start) == cells_of(text, start, end)
-
-  prove plain_line.without_ending(from_start, 0, end - start)
-    == plain_line.without_ending(text, start, end)
 }
 
 proof fn readings_join(
@@ -103,24 +89,11 @@ proof fn readings_join(
 
   if more.size > 0 {
     others = more[..more.size - 1]
-    prove (lines + more)[..(lines + more).size - 1] == lines + others
     readings_join(first, second, third, lines, others, layout)
     if third.size > 0 {
       readings_join(first, second, third[..third.size - 1], lines, others, layout)
     }
   }
-}
-
-// Whatever comes of reading some more lines, it comes of reading them all.
-proof fn reading_goes_on(
-  first: [Entry],
-  second: [Entry],
-  lines: [List<u8>],
-  more: [List<u8>],
-  layout: Layout,
-) {
-  require has_read(first, second, lines, layout)
-  claim every at in 0..more.size { (lines + more)[..lines.size + at] == lines + more[..at] }
 }
 
 proof fn rows_are_read(
@@ -153,22 +126,6 @@ proof fn rows_are_read(
     rows_are_read(first, earlier, now[..now.size - 1], tile, text, from, to - 1, layout)
     one_more_line(text, start, end)
     prove tile.has_read(text, to - 1, layout)
-    prove is_spelling_of(tile.levels[to - 1], now[now.size - 1].level)
-    prove spells(without_ending(text, start, end), layout, now[now.size - 1])
-  } else {
-    prove now == earlier
-    if to > 0 { prove is_line(text, tile.starts[to - 1], tile.starts[to]) }
-  }
-}
-
-proof fn spelled_line_is_not_blank(line: [u8], layout: Layout, entry: Entry) {
-  require spells(line, layout, entry)
-  claim not line.trim().is_empty()
-
-  if line.find(',') is some(comma) {
-    prove every n in 0..comma + 1 { spaces_from(line, comma - n) <= comma }
-  } else {
-    parts_one(line, ',')
   }
 }
 
@@ -182,8 +139,4 @@ proof fn same_cells_have_the_same_entry(
   require plain_line.has_block(cells, layout, entry.block),
     has_units(cells, layout.level, entry.level.units)
   claim has_entry(row, layout, entry)
-
-  prove every i, cell in row {
-    number_in(cells[i]) is none or Number.read(cell) == number_in(cells[i])
-  }
 }

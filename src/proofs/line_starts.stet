@@ -33,17 +33,9 @@ proof fn first_bit_ends_a_line(
   require starts[count + 1] == end, every i in 0..count + 1 { starts[i] == before[i] }
 
   claim is_scanning(text, at, starts, count + 1, masks.clear_first_set_bit(newlines))
-
-  prove every k in max(at, starts[count])..end - 1 { text[k] != '\n' } by {
-    prove not has_bit(newlines, k - at)
-  }
 }
 
 proof fn no_bits_are_left(newlines: u64, text: [u8], at: Int, from: Int) {
   require newlines == 0, are_left(newlines, text, at, from)
   claim has_no_newline(text, max(at, from), at + stride)
-
-  prove every k in max(at, from)..at + stride { text[k] != '\n' } by {
-    prove not has_bit(newlines, k - at)
-  }
 }

@@ -47,12 +47,6 @@ proof fn one_tile_is_masked(parcels: [Parcel], grade: Int, first: Int, mass: Int
   claim at_or_above(parcels, grade, mass)
     == at_or_above(tile_part(parcels, first / lanes), grade, mass)
       + at_or_above(after_tile(parcels, first / lanes), 0, mass)
-
-  tile = first / lanes
-  prove parcels == parcels[..tile * lanes] + tile_part(parcels, tile) + after_tile(parcels, tile)
-  prove at_or_above(parcels[..tile * lanes], grade, mass) == 0
-  prove at_or_above(after_tile(parcels, tile), grade, mass)
-    == at_or_above(after_tile(parcels, tile), 0, mass)
 }
 
 proof fn tile_has_its_parcels(tile: Tile, parcels: [Parcel], grade: Int, mass: Int) {

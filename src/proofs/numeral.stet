@@ -9,9 +9,6 @@ proof fn spaces_are_trimmed(cell: [u8], from: Int, end: Int) {
   require 0 <= from < end <= cell.size, not is_space(cell[from]), not is_space(cell[end - 1])
   require every at, byte in cell { from <= at < end or is_space(byte) }
   claim cell.trim() == cell[from..end]
-
-  prove every n in 0..from + 1 { spaces_from(cell, from - n) == from }
-  prove every at in end..cell.size + 1 { spaces_back(cell, from, at) == end }
 }
 
 proof fn whole_part(numeral: Numeral, text: [u8]) {
@@ -22,13 +19,6 @@ proof fn whole_part(numeral: Numeral, text: [u8]) {
   spec value = value_of_digits(text[numeral.from..numeral.point], 10)
   claim value == numeral.four_digits(text, 0) + 10_000 * numeral.four_digits(text, 4)
     and value < 100_000_000
-
-  prove every end in numeral.from + 1..numeral.point + 1 {
-    value_of_digits(text[numeral.from..end], 10)
-      == 10 * value_of_digits(text[numeral.from..end - 1], 10) + text[end - 1] - '0'
-  }
-
-  cases numeral.point - numeral.from
 }
 
 proof fn with_decimals(numeral: Numeral, text: [u8]) {
@@ -41,18 +31,11 @@ proof fn with_decimals(numeral: Numeral, text: [u8]) {
     == 10_000 * value_of_digits(whole, 10) + numeral.four_digits(text, -4)
   claim value_of_digits(whole + decimals, 10) < 10_000 * (value_of_digits(whole, 10) + 1)
 
-  prove every n in 1..decimals.size + 1 {
-    value_of_digits(whole + decimals[..n], 10)
-      == 10 * value_of_digits(whole + decimals[..n - 1], 10) + text[numeral.point + n] - '0'
-  }
-
-  prove whole + decimals[..0] == whole and decimals[..decimals.size] == decimals
   prove pow10(4) == 10_000
     and pow10(3) == 1000
     and pow10(2) == 100
     and pow10(1) == 10
     and pow10(0) == 1
-  cases decimals.size
 }
 
 proof fn integer_is_read(text: Str) {

@@ -51,7 +51,5 @@ proof fn richer_bands_reach_a_floor(blocks: [Block], floors: [Ppm], from: Int, m
 
   prove every block in blocks {
     (from <= band_of(floors, nickel_of(block)) < floors.size) == (nickel_of(block) >= floors[from])
-  } by {
-    bands.band_has_its_grades(floors, nickel_of(block))
   }
 }

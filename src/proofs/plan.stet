@@ -14,8 +14,6 @@ proof fn nothing_is_mined_twice(schedule: Schedule, entries: [Entry]) {
     rest = entries[..entries.size - 1]
     nothing_is_mined_twice(schedule, rest)
     one_more_block(schedule.periods, rest, last)
-    prove entries == rest + [last]
-    prove schedule.periods.count(period => period.mines(last.level)) <= 1
   }
 }
 

@@ -31,8 +31,6 @@ proof fn carry_stays_in_its_byte(spare: u64, lane: Int) {
   require 0 <= lane < mass_count, carries(spare, lane) < 255
   claim spare + (1 << (8 * lane)) <= u64.max_value() and every other in 0..mass_count {
     carries(spare +% (u64(1) << (8 * lane)), other) == carries(spare, other) + Int(other == lane)
-  } by {
-    cases lane
   }
 }
 

@@ -26,12 +26,6 @@ proof fn mask_ends_at_first_bit(mask: u64) {
   }
 }
 
-proof fn both_masks(first: u64, second: u64) {
-  claim every k in 0..64 {
-    has_bit(first & second, k) == (has_bit(first, k) and has_bit(second, k))
-  }
-}
-
 proof fn first_bit_ends_a_cell(
   text: [u8],
   before: [Int],
@@ -50,10 +44,6 @@ proof fn first_bit_ends_a_cell(
   require starts[count] == next, every i in 0..count { starts[i] == before[i] }
 
   claim is_cutting(text, starts, count + 1, at, size, masks.clear_first_set_bit(commas))
-
-  prove every k in max(at, starts[count - 1])..next - 1 { text[k] != ',' } by {
-    prove not has_bit(commas, k - at)
-  }
 }
 
 proof fn no_commas_are_left(
@@ -66,10 +56,6 @@ proof fn no_commas_are_left(
 ) {
   require commas == 0, is_cutting(text, starts, count, at, size, commas)
   claim has_cut(text, starts, count, at + size)
-
-  prove every k in max(at, starts[count - 1])..at + size { text[k] != ',' } by {
-    prove not has_bit(commas, k - at)
-  }
 }
 
 spec fn is_mark(byte: u8) -> Bool { byte == '"' or byte == '\r' }
@@ -94,17 +80,6 @@ proof fn cell_has_its_quotes(cell: [u8]) {
   spec marks = cell.count(byte => is_mark(byte))
   claim marks >= 2 * Int(is_quoted(cell))
   claim if marks == 2 * Int(is_quoted(cell)) { is_plain_cell(cell) }
-
-  if is_quoted(cell) {
-    inside = cell[1..cell.size - 1]
-    prove cell == ['"'] + inside + ['"']
-    prove marks == 2 + inside.count(byte => is_mark(byte))
-    prove if marks == 2 {
-      every at in 1..cell.size - 1 { not is_mark(cell[at]) }
-    } by {
-      prove every byte in inside { not is_mark(byte) }
-    }
-  }
 }
 
 // Each quoted cell has at least two marks. So if there are no more than that, there's no other.
@@ -121,9 +96,5 @@ proof fn quotes_are_counted(text: [u8], starts: [Int], count: Int) {
 
   last = cell_at(text, starts, count - 1)
   cell_has_its_quotes(last)
-  if count > 1 {
-    quotes_are_counted(text, starts, count - 1)
-    prove text[starts[0]..starts[count] - 1]
-      == text[starts[0]..starts[count - 1] - 1] + [','] + last
-  }
+  if count > 1 { quotes_are_counted(text, starts, count - 1) }
 }

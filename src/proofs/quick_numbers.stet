@@ -66,7 +66,6 @@ proof fn fraction_has_its_value(word: u64, size: Int, shifted: u64, point: Int, 
   flipping_gives_digits(word, size, shifted)
   numeral.has_its_value(written, text, 0, size)
   prove every place in -4..8 { written.digit(text, place) == byte_of(digits, point - place) }
-  cases point
 }
 
 proof fn point_is_dropped(shifted: u64, point: Int) {

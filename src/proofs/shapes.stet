@@ -132,13 +132,6 @@ proof fn lane_is_read(
   claim lane_value(digits, lane) < if lane == wet_lane { 100_000_000 } else { 1_000_000 }
 
   written = numerals[lane]
-  prove every at in 0..size { min(model[at], '0') == min(text[at], '0') }
-  prove written.fills(text, from, to)
-  prove every k in 0..window {
-    if digit_lane(k) == lane { digits[k] == written.digit(text, digit_place(k)) }
-  } by {
-    prove is_pick(shape.picks[k], model, size, slot.window_start, written, digit_place(k))
-  }
 
   prove every place in -4..8 {
     written.digit(text, place)
@@ -149,28 +142,9 @@ proof fn lane_is_read(
       } else {
         0
       }
-  } by {
-    k = if lane != wet_lane {
-      8 * lane + 3 - place
-    } else if place < 0 {
-      55 - place
-    } else {
-      7 - place
-    }
-
-    prove if lane == wet_lane or place < 4 {
-      digit_lane(k) == lane and digit_place(k) == place and digits[k] == written.digit(text, place)
-    }
-  }
-
-  prove every at in written.from..written.end { at == written.point or '0' <= text[at] <= '9' } by {
-    place = if at < written.point { written.point - 1 - at } else { written.point - at }
-    prove at == written.point or 0 <= written.digit(text, place) <= 9
   }
 
   numeral.has_its_value(written, text, from, to)
-  prove every k in 56..60 { digits[k] == 0 }
-  cases lane
 }
 
 proof fn fitting_line_is_read(
@@ -198,16 +172,11 @@ proof fn fitting_line_is_read(
 
   lesson = shape.lesson
   starts = lesson.starts
-  prove shape.marks[lesson.size - 1] == '\n' and mark(text, size, lesson.size - 1) == '\n'
-  prove size == lesson.size
-  prove every at in 0..size { min(lesson.text[at], '0') == min(text[at], '0') } by {
-    prove mark(text, size, at) == shape.marks[at]
-  }
 
+  // The lesson's newline is one of its marks, and a line has only one.
+  prove size == lesson.size
   plain_line.alike_lines_are_cut_alike(lesson.text, starts, 0, text, size)
-  prove starts.map(at => at - 0) == starts
   plain_line.cuts_give_the_cells(text, starts, 0, size)
-  prove every cell in cells { plain_line.is_plain_cell(cell) }
   prove every lane in 0..spare_lane {
     has_units(
       cells,
@@ -228,38 +197,6 @@ proof fn fitting_line_is_read(
       starts[column + 1] - 1,
       digits,
     )
-  }
-
-  prove every row: Row {
-    if joins(row, digits) { has_block(cells, layout, block_in(row)) }
-  } by {
-    prove every lane in 0..spare_lane {
-      has_units(
-        cells,
-        column_of(layout, lane),
-        row[lane] * if lane == wet_lane { 10_000 } else { 1 },
-      ) and row[lane] < if lane == wet_lane { 100_000_000 } else { 1_000_000 }
-    }
-
-    lanes_make_the_block(cells, layout, row)
-  }
-}
-
-proof fn lanes_make_the_block(cells: [List<u8>], layout: Layout, row: Row) {
-  require every lane in 0..spare_lane {
-    has_units(cells, column_of(layout, lane), row[lane] * if lane == wet_lane { 10_000 } else { 1 })
-      and row[lane] < if lane == wet_lane { 100_000_000 } else { 1_000_000 }
-  }
-
-  claim plain_line.has_numbers(cells, layout, block_in(row))
-
-  prove has_units(cells, column_of(layout, wet_lane), row[wet_lane] * 10_000)
-  prove has_units(cells, column_of(layout, moisture_lane), row[moisture_lane])
-  prove every i in 0..5 {
-    has_units(cells, column_of(layout, first_assay_lane + i), row[first_assay_lane + i])
-      and block_in(row).grades[i] == row[first_assay_lane + i]
-  } by {
-    cases i
   }
 }
 

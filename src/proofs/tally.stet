@@ -50,7 +50,6 @@ proof fn sent_to_its_own_pool(
 
   if added.size > 0 {
     last = added.size - 1
-    bands.band_has_its_grades(floors, nickel_of(blocks[last]))
     sent_to_its_own_pool(
       ids,
       floors,
