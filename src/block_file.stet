@@ -70,6 +70,14 @@ pub fn Reader.into_tally(take self) -> Tally {
   take @tally
 }
 
+// The lines that have an ending, without it.
+pub spec fn whole_lines(text: [u8]) -> List<List<u8>> {
+  decreases text.size
+
+  end = text.find_or_end('\n') + 1
+  if end > text.size { [] } else { [without_ending(text, 0, end)] + whole_lines(text[end..]) }
+}
+
 // `now` is `earlier` with an entry for each line that isn't blank, in order, and with nothing else.
 pub spec fn has_read(earlier: [Entry], now: [Entry], lines: [List<u8>], layout: Layout) -> Bool {
   decreases lines.size
@@ -132,7 +140,7 @@ pub fn Reader.read_lines(edit self, text: [u8], first_line: Int) -> Int {
     // copy.
     ending = if rest.ends_with("\n") { "" } else { "\n" }
     padded = concat([rest, ending, [u8(0); 2 * max_line_bytes]])
-    spec (ended, before_rest) = (rest + ending.bytes, @tally.entries)
+    spec ended = rest + ending.bytes
     proof {
       prove padded == ended + padded[ended.size..]
       lines_join(ended, padded[ended.size..])
@@ -140,9 +148,9 @@ pub fn Reader.read_lines(edit self, text: [u8], first_line: Int) -> Int {
       prove lines == whole_lines(text[..done]) + whole_lines(ended)
     }
 
-    _rest_done = @read_tiles(padded, edit line_number)
+    _stop = @read_tiles(padded, edit line_number)
     prove ended[ended.size - 1] == '\n' and padded[ended.size - 1] == '\n'
-    prove _rest_done == ended.size
+    prove _stop == ended.size
   }
 
   line_number - first_line
@@ -151,7 +159,7 @@ pub fn Reader.read_lines(edit self, text: [u8], first_line: Int) -> Int {
 // Reads the lines that are well clear of the end of `text`, and returns where it stopped.
 fn Reader.read_tiles(edit self, text: [u8], edit line_number: Int) -> Size {
   claim if succeeds {
-    is_line_start(text, result) and has_no_newline(text, result, text.size - 191)
+    is_line_start(text, result) and has_no_newline(text, result, text.size - unread_bytes)
   }
 
   claim if succeeds {
@@ -182,7 +190,7 @@ fn Reader.read_tiles(edit self, text: [u8], edit line_number: Int) -> Size {
 
     var i = 0
     while i < count {
-      invariant 0 <= i <= count and every j in 0..count { @tile.has_read(text, j, @layout) }
+      invariant 0 <= i <= count and every j in 0..count { @tile.has_line(text, j, @layout) }
       invariant whole_lines(text[..@tile.starts[i]]).size == whole_lines(text[..at]).size + i
 
       // The tally has every line before the tile's ith.
@@ -210,7 +218,7 @@ fn Reader.read_tiles(edit self, text: [u8], edit line_number: Int) -> Size {
 
 simd fn Tile.read_shapes(edit self, known: Shapes, text: [u8], count: LineCount) {
   proved require are_lines(text, @starts, count)
-  claim @starts == old @starts and every i in 0..count { @has_read(text, i, known.layout) }
+  claim @starts == old @starts and every i in 0..count { @has_line(text, i, known.layout) }
 
   for i in 0..count {
     invariant every j in 0..i {
@@ -234,7 +242,7 @@ simd fn Tile.read_shapes(edit self, known: Shapes, text: [u8], count: LineCount)
   }
 
   for i in 0..count {
-    invariant every j in 0..i { @has_read(text, j, known.layout) }
+    invariant every j in 0..i { @has_line(text, j, known.layout) }
 
     shapes.to_row(@digits[i], edit @rows[i])
   }
@@ -255,7 +263,7 @@ simd fn Reader.search(edit self, text: [u8], i: Size) -> Bool {
   proved require i < tile_lines and is_line(text, @tile.starts[i], @tile.starts[i + 1])
   claim @tile.starts == old @tile.starts
   claim every j in 0..tile_lines {
-    if (old @tile).has_read(text, j, @layout) { @tile.has_read(text, j, @layout) }
+    if (old @tile).has_line(text, j, @layout) { @tile.has_line(text, j, @layout) }
   }
 
   start = @tile.starts[i]
@@ -417,6 +425,7 @@ fn read_line(line: [u8], layout: Layout) -> Entry? {
     }
   }
 
+  // It accepts any line whose cells are a block's.
   claim every entry: Entry {
     if sheet.cells(line) returns row and has_entry(row, layout, entry) {
       succeeds and result == entry

@@ -28,11 +28,6 @@ pub spec fn is_word_of(word: LevelWord, cell: [u8]) -> Bool {
   }
 }
 
-pub proof fn a_word_has_one_spelling(word: LevelWord, cell: [u8], other: [u8]) {
-  require is_word_of(word, cell), is_word_of(word, other)
-  claim cell == other and word != 0
-}
-
 pub inline fn word_at(text: [u8], start: Size, excess: Excess) -> LevelWord {
   require start + word_bytes <= text.size
   claim if excess % 8 == 0 and text[start] != 0 {

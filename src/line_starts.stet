@@ -4,7 +4,7 @@ part proofs/line_starts
 import masks
 import ./bit_counts
 
-const stride = 64
+pub const stride = 64
 
 // Few enough that all that's worked out for a tile stays in the first-level cache.
 pub const tile_lines = 64

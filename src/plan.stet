@@ -3,9 +3,9 @@ part proofs/plan
 
 import parallel
 import ./blend { feeds_plant }
-import ./block { Block, Level }
+import ./block { Block }
 import ./curve { Curve, Point }
-import ./ground { Entry, blocks_in, mass_of, total_of, wet_mass }
+import ./ground { Entry, total_of, wet_mass }
 import ./pit { Pit }
 import ./schedule { Period, Schedule }
 

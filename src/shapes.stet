@@ -8,12 +8,12 @@
 part proofs/shapes
 
 import masks
-import ./block { Row, block_in, first_assay_lane, moisture_lane, row_lanes, spare_lane, wet_lane }
+import ./block { Row, block_in, first_assay_lane, row_lanes, spare_lane, wet_lane }
 import ./layout { Layout }
 import ./level_words { Excess, LevelWord, is_word_of, no_word, word_bytes }
 import ./line_starts { is_line }
 import ./numeral { Numeral, number_in }
-import ./plain_line { are_alike, are_cuts, cell_at, cells_of, has_block, has_units }
+import ./plain_line { are_alike, are_cuts, cells_of, has_block, has_units }
 
 pub const max_line_bytes = 128
 

@@ -1,13 +1,8 @@
 // Why reading a tile at a time, in three ways, reads each line once.
 part of block_file
 
-// The lines that have an ending, without it.
-pub spec fn whole_lines(text: [u8]) -> List<List<u8>> {
-  decreases text.size
-
-  end = text.find_or_end('\n') + 1
-  if end > text.size { [] } else { [without_ending(text, 0, end)] + whole_lines(text[end..]) }
-}
+// How near the end of a text a line may end, and still be left unread.
+const unread_bytes = max_line_bytes + line_starts.stride - 1
 
 spec fn is_line_start(text: [u8], at: Int) -> Bool {
   at == 0 or (0 < at <= text.size and text[at - 1] == '\n')
@@ -20,7 +15,7 @@ spec fn is_spelling_of(word: LevelWord, level: Level) -> Bool {
 }
 
 // Line i has been left to a slower reader, or has its level's word and its row.
-spec fn Tile.has_read(self, text: [u8], i: Int, layout: Layout) -> Bool {
+spec fn Tile.has_line(self, text: [u8], i: Int, layout: Layout) -> Bool {
   0 <= i < tile_lines
     and (@levels[i] == no_word
       or shapes.has_row(cells_of(text, @starts[i], @starts[i + 1]), layout, @levels[i], @rows[i]))
@@ -110,7 +105,7 @@ proof fn rows_are_read(
     tile.has_added(earlier, now, from, to),
     are_lines(text, tile.starts, to),
     is_line_start(text, tile.starts[0])
-  require every i in from..to { tile.has_read(text, i, layout) }
+  require every i in from..to { tile.has_line(text, i, layout) }
   require tile.starts[from] <= text.size
     and has_read(first, earlier, whole_lines(text[..tile.starts[from]]), layout)
   decreases to
@@ -125,7 +120,7 @@ proof fn rows_are_read(
     (start, end) = (tile.starts[to - 1], tile.starts[to])
     rows_are_read(first, earlier, now[..now.size - 1], tile, text, from, to - 1, layout)
     one_more_line(text, start, end)
-    prove tile.has_read(text, to - 1, layout)
+    prove tile.has_line(text, to - 1, layout)
   }
 }
 
