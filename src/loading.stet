@@ -91,6 +91,10 @@ fn Workspace.read(edit self, batch: Batch, file: io.File?, sizes: Sizes) -> Outc
 }
 
 pub fn read_schedule(name: Str, take reader: io.Reader) -> Schedule {
+  claim if succeeds {
+    period_file.read never failed and period_file.read returned result
+  }
+
   header = reader.read_line() else fail BadInput { message: "{name} is empty" }
   body = reader.read_all()
   schedule = period_file.read(header, body) catch e { fail at_line(name, e.number, e.message) }
