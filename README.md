@@ -76,21 +76,59 @@ decimals, since lines with the same punctuation are read the same way. Any other
 answer, and can take about six times as long.
 
 ## What's proved
-- At every cutoff of every curve, ore, stockpile and waste add up to the curve's total, to the
-  kilogram. That each has the right blocks is only tested.
-- Given a period's totals, the recommended cutoff has some ore and meets every limit exactly, with
-  grades as shares of the dry mass. No lower candidate does. There's no recommendation just when no
-  candidate works. Gathering those totals from the period's levels is only tested.
+The proofs are about runs that finish. They don't rule out a panic or an endless loop. What they
+mean by a total is in src/ground.stet, and by a plain line in src/plain_line.stet.
+
+**Totals.** Given the blocks that the cores have read:
+- A curve has one point for each candidate. At each, the ore, stockpile and waste are exactly what
+  you'd get by sending its levels' blocks one at a time to where they belong. That covers finding a
+  block's band, the vector additions with their carries and spills, joining the cores' tallies and
+  the masked sums.
+- The three add up to the weight of those blocks, to the kilogram, and none is negative.
+- The mass of nickel and of each impurity is each block's grade times its dry mass, so water changes
+  none of them.
+- The pit's levels are just those that have blocks, from the highest down, and the candidates are in
+  rising order with no repeats.
+
+**Plans.**
+- Each period is planned with its own limits, from all the blocks of its levels and no others.
+- The recommended cutoff has some ore and meets every limit exactly, with grades as shares of the
+  dry mass. No lower candidate does. There's no recommendation just when no candidate works, and the
+  exit code then isn't 0.
 - No level is in two periods, and a period is refused for that only if its range of levels overlaps
-  an earlier one's.
+  an earlier one's. The periods' ore together is never more than the pit's weight.
+
+**Reading.**
+- Given a piece of the block file, a core adds one block for each line that has any cells, and
+  nothing else. Or else it stops at a line that the general reader refuses, having read all before
+  it, and knows that line's place in the piece.
+- The general reader accepts just the lines whose cells make a block, and takes each value exactly
+  from the column with its name.
+- The two fast readers only take a line that has the header's number of cells between its commas,
+  and no quotes except around a whole cell. Its level and block are exactly the numbers in its
+  columns. That is the general reader's block too, if the line is UTF-8 with no quotes or byte-order
+  mark.
+- If the periods are accepted, each line that has any cells is a period, with its levels, a limit
+  for each limit's cell that's filled, and no other. Every column is known and used.
+- If a block's line or the periods are refused, no table is printed.
+
+## What's checked on every run
+A failure of one of these is a bug, and stops the run with a panic.
+- The cores' tallies have the bands of the run's grades, and account for as many lines as were read.
+- No 128-bit total overflows. That would take over a trillion blocks of the greatest weight.
 
 ## What's only tested
-- The totals by band and the masked vector sums, in which each grade is weighted by dry mass, match
-  a plain version that adds one block at a time.
-- The two fast CSV readers agree with the general one, every line is read once however the file is
-  shared among the cores, and bad input is refused with its line number.
-- The printed tables and exit codes. Five million blocks go through the built program, and every
-  figure in their curves is compared with a reference in exact fractions.
-
-The 128-bit totals are checked for overflow at run time. That would take over a trillion blocks of
-the greatest weight.
+- Cutting the file into pieces of whole lines, handing each to one core, and turning a place in a
+  piece into the file's line number. That includes reporting the first mistake when there are
+  several. All that's proved there is that a span starts where the last one ended.
+- Splitting a line into cells when it has quotes, a stray CR, a byte-order mark or bytes that aren't
+  UTF-8, and that the fast readers agree with the general one on such lines.
+- That a header's case is ignored, that valid headers and periods are accepted, that a limit out of
+  its range isn't, and the words of each refusal.
+- Reading the options, and passing them and the two files on to the parts above.
+- All that's printed: which curve goes under which title, the division and rounding of each figure,
+  the reasons why a cutoff fails, and the other exit codes. Generated plans are compared with a
+  plain version. Five million blocks go through the built program, and every figure in their curves
+  is compared with a reference in exact fractions.
+- That usual lines do take the fast readers. A reader that declined every line would keep the
+  claims.
