@@ -1,4 +1,6 @@
 // These tests run the real main on a simulated machine.
+import sim
+import tasks
 import server/scenarios { CommandResult, run_command, start_command, write_file }
 import ./block { Block }
 import ./curve { Point }
@@ -275,5 +277,38 @@ test "every level is printed once with its own curve, when they take several bat
       expect printed[i][0] == "{name}: {in_tonnes(plain_totals(part).wet_kg)} t"
       expect printed[i][2..].map(row => masses_in(row)) == plain_points(part, grades).map(masses_of)
     }
+  })
+}
+
+// Blank lines set the two rows so far apart that they take separate reads.
+fn far_apart(heading: Str, first: Str, second: Str) -> Text {
+  "{heading}{first}\n{"{" ".repeat(99)}\n".repeat(50)}{second}\n"
+}
+
+fn two_blocks(wet_kg: Int) -> Text {
+  far_apart(header, "1,{wet_kg},0,1,1,1,1,1", "2,{wet_kg},0,1,1,1,1,1")
+}
+
+// Saves `text` over a file just before the command's nth file operation. Returns none if it has
+// fewer.
+fn run_and_save(command: Str, n: Int, name: Str, text: Str) -> CommandResult? {
+  (result, saved) = sim.pause_at_file_operation(
+    n,
+    1m,
+    () => run_command(command),
+    _ => {
+      _ = tasks.sleep(1s)
+      write_file(name, text)
+    },
+  )
+
+  if saved is none { none } else { result }
+}
+
+test "blocks that are saved over during a run aren't mixed with the old ones" with scenarios {
+  with_tool(() => {
+    write_file("b.csv", two_blocks(1000))
+    result = run_and_save("curves b.csv", each(1..=12), "b.csv", two_blocks(2000)) else return
+    expect not result.stdout.contains("Whole pit: 3.000 t")
   })
 }
