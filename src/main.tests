@@ -312,3 +312,41 @@ test "blocks that are saved over during a run aren't mixed with the old ones" wi
     expect not result.stdout.contains("Whole pit: 3.000 t")
   })
 }
+
+fn two_periods(max_wet_t: Int) -> Text {
+  far_apart("period,from_level,to_level,max_wet_t\n", "A,1,1,{max_wet_t}", "B,2,2,{max_wet_t}")
+}
+
+test "whenever either file is saved over, a plan is of one whole version or is refused"
+    with scenarios {
+  set_time_limit(120s)
+
+  // The new version is shorter, as long, longer, or the old one with another row.
+  (name, text) = each(
+    ("b.csv", two_blocks(200)),
+    ("b.csv", two_blocks(20_000)),
+    ("b.csv", two_blocks(2_000_000)),
+    ("b.csv", two_blocks(50_000) + "3,1,0,1,1,1,1,1\n"),
+    ("p.csv", two_periods(2)),
+    ("p.csv", two_periods(90)),
+    ("p.csv", two_periods(9000)),
+    ("p.csv", two_periods(10) + "C,3,3,1\n"),
+  )
+  most_operations = 20
+  n = each(1..=most_operations)
+  command = "plan b.csv p.csv --cutoffs 1"
+  with_tool(() => {
+    write_file("b.csv", two_blocks(50_000))
+    write_file("p.csv", two_periods(10))
+    earlier = run_command(command)
+    during = run_and_save(command, n, name, text) else return
+    later = run_command(command)
+    expect n < most_operations and earlier != later
+
+    if during.exit_code == 2 {
+      expect during.stdout == "" and during.stderr.contains(name)
+    } else {
+      expect during == earlier or during == later
+    }
+  })
+}
