@@ -38,5 +38,7 @@ SPEC.md is a brief, so these were decided without the owner.
 - Blank lines, spaces around a cell and the case of a column's name are ignored.
 - An empty cell or a marker such as -99 in a block is a mistake. A block's grades aren't checked
   against each other, so they may add up to more than 100%.
+- A file whose size or modification time changes while it's being read is bad input, even if it has
+  only grown. One that's replaced by a rename is read as it was.
 - A file with no blocks or no periods is refused. After any bad input, only the first mistake is
   reported, and no table is printed.

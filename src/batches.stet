@@ -7,16 +7,6 @@ import system
 // which should stay in its cache between being read and being parsed.
 pub data Sizes { span: Size = 4 << 20, piece: Size = 128 << 10 } where span > 0, piece > 0
 
-// `reader` reads `file`, if there is one. A pipe on standard input has none.
-pub data Input { name: Text, file: io.File?, reader: io.Reader }
-
-// Opens standard input if there's no path.
-pub fn Input.open(name: Str, path: Path?) -> Input {
-  file = if path is some(named) { io.open(named) } else { io.open_stdin() }
-  reader = if file is some(opened) { opened.reader() } else { io.stdin() }
-  Input { name, file, reader }
-}
-
 // Copying out of the system's cache takes as long as parsing, so each core reads its own spans of
 // a large file. Other input can only be read in order.
 pub type Batch = span(from: Size, to: Size) | text(List<u8>)
@@ -53,7 +43,7 @@ pub fn Batches.next(edit self) -> Batch? {
 // Passes the batch to `f` in pieces of whole lines.
 pub fn Batch.each_piece<E>(
   self,
-  file: io.File?,
+  file: read io.File?,
   edit buffer: List<u8>,
   sizes: Sizes,
   f: fn([u8]) fails E | io.Error,

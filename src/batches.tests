@@ -2,7 +2,7 @@ import system { FakeDisk }
 
 with Fs, Disk, FileInfo, FileControl = FakeDisk.new()
 
-fn pieces(file: io.File?, take batches: Batches, sizes: Sizes) -> List<Text> {
+fn pieces(file: read io.File?, take batches: Batches, sizes: Sizes) -> List<Text> {
   var found = List<Text>(), buffer = List<u8>()
   while batches.next() is some(batch) {
     batch.each_piece(file, edit buffer, sizes, piece => found.push(piece.utf8_lossy()))
@@ -18,9 +18,9 @@ test "pieces are whole lines, and together they're the file" (
 ) {
   text = widths.map(width => "x".repeat(width % 40)).join("\n")
   io.save("blocks", text)
-  input = Input.open("blocks", "blocks")
+  file = io.open("blocks")
   sizes = Sizes { span: Int(span) + 1, piece: piece % 50 + 1 }
-  found = pieces(input.file, Batches.new(take input.reader, each(true, false), sizes), sizes)
+  found = pieces(file, Batches.new(file.reader(), each(true, false), sizes), sizes)
   expect found.join("") == text
   expect found.first_items(max(found.size - 1, 0)).all(each => each.ends_with("\n"))
 }

@@ -1,9 +1,10 @@
 // Reads the input files, and says where a mistake is.
 import cores
 import io
-import ./batches { Batch, Batches, Input, Sizes }
+import ./batches { Batch, Batches, Sizes }
 import ./block_file
 import ./curve { Grades }
+import ./inputs { Input }
 import ./layout { Layout }
 import ./period_file
 import ./pit { Pit }
@@ -76,7 +77,7 @@ pub fn read_pit(take input: Input, grades: Grades, sizes: Sizes = Sizes {}) -> P
   pit
 }
 
-fn Workspace.read(edit self, batch: Batch, file: io.File?, sizes: Sizes) -> Outcome {
+fn Workspace.read(edit self, batch: Batch, file: read io.File?, sizes: Sizes) -> Outcome {
   claim if succeeds and result is :lines(_) { block_file.Reader.read_lines never failed }
 
   var line_count = 0
@@ -90,13 +91,14 @@ fn Workspace.read(edit self, batch: Batch, file: io.File?, sizes: Sizes) -> Outc
   :lines(line_count)
 }
 
-pub fn read_schedule(name: Str, take reader: io.Reader) -> Schedule {
+pub fn read_schedule(take input: Input) -> Schedule {
   claim if succeeds {
     period_file.read never failed and period_file.read returned result
   }
 
-  header = reader.read_line() else fail BadInput { message: "{name} is empty" }
-  body = reader.read_all()
+  name = input.name
+  header = input.reader.read_line() else fail BadInput { message: "{name} is empty" }
+  body = (take input.reader).read_all()
   schedule = period_file.read(header, body) catch e { fail at_line(name, e.number, e.message) }
   if schedule.periods.is_empty() { fail BadInput { message: "{name} has no periods" } }
   schedule

@@ -6,10 +6,14 @@ with Fs, Disk, FileInfo, FileControl = FakeDisk.new()
 
 const grades = Grades { cutoffs: [0.0001, 1, 50], stockpile: 0.5 }
 
+fn read_saved(sizes: Sizes) -> Pit {
+  inputs.with_input("blocks", "blocks", (take input) => read_pit(input, grades, sizes))
+}
+
 fn read_in_batches(lines: [Text], batch_bytes: Size) -> Pit {
   io.save("blocks", "level,wet_kg,moisture,ni,fe,sio2,mgo,al2o3\n{lines.join("\n")}")
   sizes = each(Sizes { span: batch_bytes, piece: 20 }, Sizes { piece: batch_bytes })
-  read_pit(Input.open("blocks", "blocks"), grades, sizes)
+  read_saved(sizes)
 }
 
 fn line_of(level: Int, block: Block) -> Text {
@@ -42,12 +46,7 @@ test "cores that take turns in any order count every block once, or fail with th
   lines = List.filled_by(blocks.size, i => line_of(i % 3, blocks[i]))
   io.save("blocks", "level,wet_kg,moisture,ni,fe,sio2,mgo,al2o3\n{lines.join("\n")}")
   simulate(() => {
-    pit = read_pit(Input.open("blocks", "blocks"), grades, Sizes {
-      span: 300,
-      piece: 128,
-    }) catch io.Error(_) {
-      return
-    }
+    pit = read_saved(Sizes { span: 300, piece: 128 }) catch io.Error(_) { return }
 
     expect pit.curve_of(pit.levels).points == plain_points(blocks, grades)
   })

@@ -2,10 +2,10 @@
 import cli
 import io
 import system
-import ./batches { Input }
 import ./block { Percent }
 import ./candidates { Candidates }
 import ./curve { Grades }
+import ./inputs { with_input }
 import ./loading { BadInput }
 import ./pit { Pit }
 import ./plan
@@ -39,7 +39,7 @@ type Answer = curves(Pit, CurveOptions) | plan(text: Text, all_work: Bool)
 
 fn read_pit(blocks: cli.FileOrDash, grades: Grades) -> Pit {
   name: Text = if blocks.file() is some(file) { file.text() } else { "standard input" }
-  loading.read_pit(Input.open(name, blocks.path()), grades)
+  with_input(name, blocks.path(), (take input) => loading.read_pit(input, grades))
 }
 
 fn run(options: Options) -> Answer {
@@ -58,7 +58,8 @@ fn run(options: Options) -> Answer {
     :curves(blocks, curves) => :curves(read_pit(blocks, grades), curves)
     :plan(blocks, periods) => {
       // The small file goes first, so that a mistake in it is found at once.
-      schedule = loading.read_schedule(periods.text(), io.reader(periods.path()))
+      schedule =
+        with_input(periods.text(), periods.path(), (take input) => loading.read_schedule(input))
       pit = read_pit(blocks, grades)
       outcomes = plan.outcomes(pit, schedule)
       all_work = outcomes.all(outcome => outcome.choice is not none)

@@ -310,6 +310,7 @@ test "blocks that are saved over during a run aren't mixed with the old ones" wi
     write_file("b.csv", two_blocks(1000))
     result = run_and_save("curves b.csv", each(1..=12), "b.csv", two_blocks(2000)) else return
     expect not result.stdout.contains("Whole pit: 3.000 t")
+    expect result.exit_code == 0 or result == refused("\"b.csv\": it has changed since it was read")
   })
 }
 

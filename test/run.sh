@@ -22,6 +22,13 @@ printf 'level,wet_kg,moisture,ni,fe,sio2,mgo,al2o3\n5,1500,30,1.8,18,36,20,3\n' 
 expect_exit 0 "$PROGRAM" curves blocks.csv
 expect_text out 'Whole pit: 1.500 t'
 
+# A pipe that's opened by name has no size or time to watch for changes.
+expect_exit 0 sh -c 'cat blocks.csv | "$PROGRAM" curves /dev/stdin'
+expect_text out 'Whole pit: 1.500 t'
+
+expect_exit 0 "$PROGRAM" curves - < blocks.csv
+expect_text out 'Whole pit: 1.500 t'
+
 expect_exit 2 "$PROGRAM" curves missing
 expect_text err 'no such file or folder'
 
