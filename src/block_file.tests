@@ -55,6 +55,12 @@ test "columns are found by name, and others are ignored" {
   expect levels == Map.of_pairs([(7, plain_totals([sample]))])
 }
 
+test "spaces around a quoted cell are ignored, like those around any other" {
+  layout = Layout.of("level, rock, wet_kg, moisture, ni, fe, sio2, mgo, al2o3")
+  levels = read_levels("7, \"soft, red\", 1500, 33, 1.8125, 20, 38.5, 21, \"2.5\" \n", layout)
+  expect levels == Map.of_pairs([(7, plain_totals([sample]))])
+}
+
 test "each needed column has to be there once" {
   expect Layout.of("level,wet_kg,moisture,ni,fe,sio2,mgo") fails Mistake {
     message: "there's no column named al2o3",
