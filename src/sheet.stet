@@ -23,12 +23,19 @@ pub fn cells(line: [u8]) -> List<Text> {
 
   if line.trim().is_empty() { return [] }
 
-  // Only a column that isn't used can hold more than ASCII, so its encoding doesn't matter.
+  // Numbers are ASCII, so the encoding only matters to how a period's name is printed.
   text = line.utf8_lossy()
   proof if is_bare(line) { parts_one(line, '\n') }
 
-  rows = csv.rows(text, ',') catch e { fail Mistake { message: "{e.kind.message()}" } }
+  rows = rows_in(text) catch e { fail Mistake { message: "{e.kind.message()}" } }
   rows.flatten().map(cell => copy cell.trim())
+}
+
+// Strict CSV has no spaces around a quoted cell. Dropping them takes a pass that few lines need.
+fn rows_in(text: Str) -> List<List<Text>> {
+  csv.rows(text, ',') catch _ {
+    csv.rows(csv.repair(text, ',', csv.Leniency { trim_around_quotes: true }), ',')
+  }
 }
 
 // Returns the names of the columns, in lower case.
