@@ -110,7 +110,8 @@ mean by a total is in src/ground.stet, and by a plain line in src/plain_line.ste
   mark.
 - If the periods are accepted, each line that has any cells is a period, with its levels, a limit
   for each limit's cell that's filled, and no other. Every column is known and used.
-- If a block's line or the periods are refused, no table is printed.
+- If a block's line or the periods are refused, a read fails, or a file is seen to have changed, no
+  table is printed. The exit code then isn't 0, nor is it if the tables couldn't be written.
 
 ## What's checked on every run
 A failure of one of these is a bug, and stops the run with a panic.
@@ -120,15 +121,16 @@ A failure of one of these is a bug, and stops the run with a panic.
 ## What's only tested
 - Cutting the file into pieces of whole lines, handing each to one core, and turning a place in a
   piece into the file's line number. That includes reporting the first mistake when there are
-  several. All that's proved there is that a span starts where the last one ended.
+  several. All that's proved of the cuts is that a span starts where the last one ended.
+- Seeing that a file has changed or become shorter during a run.
 - Splitting a line into cells when it has quotes, a stray CR, a byte-order mark or bytes that aren't
   UTF-8, and that the fast readers agree with the general one on such lines.
 - That a header's case is ignored, that valid headers and periods are accepted, that a limit out of
   its range isn't, and the words of each refusal.
 - Reading the options, and passing them and the two files on to the parts above.
 - All that's printed: which curve goes under which title, the division and rounding of each figure,
-  the reasons why a cutoff fails, and the other exit codes. Generated plans are compared with a
-  plain version. Five million blocks go through the built program, and every figure in their curves
-  is compared with a reference in exact fractions.
+  the reasons why a cutoff fails, and which exit code each failure has. Generated plans are compared
+  with a plain version. Five million blocks go through the built program, and every figure in their
+  curves is compared with a reference in exact fractions.
 - That usual lines do take the fast readers. A reader that declined every line would keep the
   claims.

@@ -29,6 +29,13 @@ pub fn Batches.next(edit self) -> Batch? {
     from == (old @reader).position() and from < to and to == @reader.position()
   }
 
+  // A read that fails is never taken for the end of the file.
+  claim if succeeds {
+    io.Reader.next never failed
+      and io.Reader.seek never failed
+      and io.Reader.read_until never failed
+  }
+
   span_bytes = @span_bytes else {
     if not @lines.next(() => @reader.next()) { return none }
     return :text(@lines.take_line_with_ending())

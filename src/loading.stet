@@ -42,6 +42,9 @@ type Outcome = lines(Int) | refused(BadLine)
 pub fn read_pit(take input: Input, grades: Grades, sizes: Sizes = Sizes {}) -> Pit {
   claim if succeeds { result.grades == grades }
   claim if succeeds { block_file.Reader.read_lines never failed }
+  claim if succeeds {
+    io.Reader.read_line never failed and Batches.next never failed and Workspace.read never failed
+  }
 
   Input { name, file, reader } = take input
   var lines = reader
@@ -79,6 +82,7 @@ pub fn read_pit(take input: Input, grades: Grades, sizes: Sizes = Sizes {}) -> P
 
 fn Workspace.read(edit self, batch: Batch, file: read io.File?, sizes: Sizes) -> Outcome {
   claim if succeeds and result is :lines(_) { block_file.Reader.read_lines never failed }
+  claim if succeeds { io.File.read_at never failed }
 
   var line_count = 0
   batch.each_piece(file, edit @buffer, sizes, piece => {
@@ -94,6 +98,10 @@ fn Workspace.read(edit self, batch: Batch, file: read io.File?, sizes: Sizes) ->
 pub fn read_schedule(take input: Input) -> Schedule {
   claim if succeeds {
     period_file.read never failed and period_file.read returned result
+  }
+
+  claim if succeeds {
+    io.Reader.read_line never failed and io.Reader.read_all never failed
   }
 
   name = input.name

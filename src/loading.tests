@@ -41,13 +41,17 @@ test "the first bad line is the one that's reported, whichever batch finishes fi
 }
 
 test "cores that take turns in any order count every block once, or fail with the disk" {
-  blocks =
-    List.filled_by(60, i => Block { wet_kg: u32(1000 + i), moisture: 1, grades: [u32(i * 500); 5] })
+  blocks = List.filled_by(100, i => Block {
+    wet_kg: u32(1000 + i),
+    moisture: 1,
+    grades: [u32(i * 500); 5],
+  })
+
   lines = List.filled_by(blocks.size, i => line_of(i % 3, blocks[i]))
   io.save("blocks", "level,wet_kg,moisture,ni,fe,sio2,mgo,al2o3\n{lines.join("\n")}")
+  sizes = each(Sizes { span: 300, piece: 128 }, Sizes { piece: 128 })
   simulate(() => {
-    pit = read_saved(Sizes { span: 300, piece: 128 }) catch io.Error(_) { return }
-
+    pit = read_saved(sizes) catch io.Error(_) { return }
     expect pit.curve_of(pit.levels).points == plain_points(blocks, grades)
   })
 }

@@ -47,6 +47,7 @@ fn run(options: Options) -> Answer {
     loading.read_pit never failed and loading.read_schedule never failed
   }
 
+  claim if succeeds { io.File.fail_if_changed never failed }
   claim if succeeds and result is :plan(_, all_work) {
     any plan.outcomes(_, _) returned outcomes {
       all_work == every outcome in outcomes { outcome.choice is not none }
@@ -72,7 +73,10 @@ fn main() -> u8 {
   // No table is printed until all the input has been accepted.
   claim before io.with_stdout(_) { run returned _ }
   claim never uses Stdout except [io.with_stdout, cli.read, cli.report]
+
+  // An exit code of 0 hides no unworkable period, bad input or lost output.
   claim if result == 0 { run never returned :plan(_, false) }
+  claim if result == 0 { run never failed and io.with_stdout never failed }
 
   options = cli.read<Options>("cutoff") catch e { return cli.report(e) }
   answer = run(options) catch e {

@@ -21,6 +21,9 @@ pub fn cells(line: [u8]) -> List<Text> {
       and every i, cell in result { cell == line.parts(',')[i].trim() }
   }
 
+  // A line that isn't CSV is never passed off as a blank one.
+  claim if succeeds { rows_in never failed }
+
   if line.trim().is_empty() { return [] }
 
   // Numbers are ASCII, so the encoding only matters to how a period's name is printed.

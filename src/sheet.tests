@@ -26,3 +26,10 @@ test "a line with a stray quote is refused, and never skipped or cut at a guess"
   (before, after) = (each("", " ", "1,", "1, "), each("", " ", ",2", " ,2"))
   expect cells("{before}{cell}{after}") fails Mistake { .. }
 }
+
+test "a short line has no cells only if it's blank" {
+  var line = List<u8>()
+  for _ in 0..each(0..=4) { line.push(each<u8>('1', '"', ',', ' ', '\r', 0, 0xff)) }
+  row = cells(line) catch _ { return }
+  expect row.is_empty() == line.all(byte => byte is ' ' | '\r')
+}
