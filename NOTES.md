@@ -13,6 +13,19 @@ SPEC.md is a brief, so these were decided without the owner.
 5. **Do the masked SIMD sums have to visit every block?** No. Blocks are first pooled by level and by
    the band of grades between two cutoffs, and the masked sums total those pools at each cutoff. The
    totals are the same, and masking every block at every cutoff is several times slower.
+6. **May a recommended cutoff be below the stockpile grade?** Yes. With the defaults, a period with
+   loose limits gets 0.8%, which feeds the plant ground that isn't worth stockpiling at 1%. The
+   alternative is to pass over such candidates.
+7. **Are numbers ever written the Indonesian way?** It's assumed not: a point is always a decimal
+   point. So a limit of `2.000` is 2 t, and `--cutoffs 1,5` is the two cutoffs 1% and 5%. The
+   alternative is an option for decimal commas and semicolons.
+8. **Must a file's last line have an ending?** No, as is usual for CSV. So a file or a pipe that was
+   cut off inside its last cell is accepted with what's left of that cell. Requiring an ending would
+   catch that, though not a cut between lines.
+9. **What does an option that's given twice mean?** The last one counts, so `--cutoffs 1.5 --cutoffs
+   2` tries only 2%. The alternatives are to join them or to refuse.
+10. **Must periods' names be distinct, and in UTF-8?** No. A name may be repeated, and a byte that
+    isn't UTF-8 is printed as a replacement character. The alternative is to refuse the file.
 
 ## Rules that must always hold
 1. At every cutoff, ore, stockpile and waste add up to the total, to the kilogram.

@@ -38,7 +38,7 @@ A block is ore if its nickel is at or above the cutoff. Otherwise it's stockpile
 or above the stockpile grade, and waste if not.
 
 The exit code is 1 if a period has no workable cutoff, 2 for bad input, and 3 if the output couldn't
-be written.
+be written. It's 141 if whatever reads the output stops early, as `head` does.
 
 ## The files
 Both are CSV with a header on the first line, and one row on each line after it. Columns may come in
@@ -73,7 +73,8 @@ they don't depend on the order of the blocks or the number of cores.
 
 Lines are read fastest if they have up to 128 bytes and their numbers have a fixed count of
 decimals, since lines with the same punctuation are read the same way. Any other line gives the same
-answer, and can take about six times as long.
+answer, and can take five to ten times as long. One with a quoted number, a comma inside quotes or
+zeros past the fourth decimal can take 20 to 40 times as long.
 
 ## What's proved
 The proofs are about runs that finish. They don't rule out a panic or an endless loop. What they
