@@ -1,46 +1,30 @@
 # Notes
 
 ## Open questions about the spec
-SPEC.md is a brief, so these were decided without the owner.
-
-1. **Which cutoff is recommended when several work?** The lowest, since it sends the plant the most
-   nickel and leaves the least behind.
-2. **What does a period mine?** All of a range of levels. Two periods can't share a level.
-3. **What is stockpile?** Ground below the cutoff, but at or above a stockpile grade that the
-   planner gives. It is never fed back to the plant in a later period.
-4. **Which impurities and blend limits matter?** Fe, SiO2, MgO and Al2O3. A period may have a
-   minimum and a maximum for each of them, and for nickel, moisture, tonnage and the SiO2/MgO ratio.
-5. **Do the masked SIMD sums have to visit every block?** No. Blocks are first pooled by level and by
-   the band of grades between two cutoffs, and the masked sums total those pools at each cutoff. The
-   totals are the same, and masking every block at every cutoff is several times slower.
-6. **May a recommended cutoff be below the stockpile grade?** Yes. With the defaults, a period with
-   loose limits gets 0.8%, which feeds the plant ground that isn't worth stockpiling at 1%. The
-   alternative is to pass over such candidates.
-7. **Are numbers ever written the Indonesian way?** It's assumed not: a point is always a decimal
-   point. So a limit of `2.000` is 2 t, and `--cutoffs 1,5` is the two cutoffs 1% and 5%. The
-   alternative is an option for decimal commas and semicolons.
-8. **Must a file's last line have an ending?** No, as is usual for CSV. So a file or a pipe that was
-   cut off inside its last cell is accepted with what's left of that cell. Requiring an ending would
-   catch that, though not a cut between lines.
-9. **What does an option that's given twice mean?** The last one counts, so `--cutoffs 1.5 --cutoffs
-   2` tries only 2%. The alternatives are to join them or to refuse.
-10. **Must periods' names be distinct, and in UTF-8?** No. A name may be repeated, and a byte that
-    isn't UTF-8 is printed as a replacement character. The alternative is to refuse the file.
+1. **Can the opening stock overlap the pit?** It's taken on trust as other ground, even if it has the
+   pit's level numbers or is the very same file, since blocks have no identity to compare. The
+   alternative is to refuse an opening file that is also the block file.
+2. **May the opening file have no blocks?** No, since it's read as strictly as the block file. With
+   no stock on hand, leave `--opening` out. The alternative is to accept a header alone.
 
 ## Rules that must always hold
 1. At every cutoff, ore, stockpile and waste add up to the total, to the kilogram.
-2. The fast totals are exactly the ones that I'd get by adding up the blocks one at a time.
+2. The fast totals, a feed's included, are exactly the ones that I'd get by adding up the blocks one
+   at a time.
 3. Grades are weighted by dry mass, so water never changes a grade.
-4. A recommended cutoff meets every blend limit of its period, with no help from rounding.
+4. A recommended feed meets every blend limit of its period, with no help from rounding. The feed is
+   the period's ore, plus any lots that it reclaims.
 5. A period is reported as having no workable cutoff when none of the candidates works, and only
-   then.
-6. No ground is promised to the plant twice.
+   then. With `--reclaim`, that's with any number of lots from the front of its queue.
+6. No ground is promised to the plant twice, and none is reclaimed before it's stockpiled.
 7. A block or a limit that can't be read stops the run. It is never skipped or guessed at.
+8. With `--reclaim`, the opening stock plus all that workable periods mine equals their feed, their
+   waste and the stockpile that's left, to the kilogram.
 
 ## Other rules
 - A value that's exactly at a limit meets it.
-- A cutoff whose ore has no dry mass never works, even in a period with no limits. So a period whose
-  levels have no blocks is reported as having no workable cutoff.
+- A feed with no dry mass never works, even in a period with no limits, and its reason is `no ore`.
+  So a period whose levels have no blocks has no workable cutoff, unless it can live on lots.
 - Ore with no MgO has no SiO2/MgO ratio, and breaks any limit on it.
 - A period whose minimum is above its maximum is accepted, and has no workable cutoff.
 - A blend's moisture is its water as a share of its wet mass.
@@ -54,4 +38,22 @@ SPEC.md is a brief, so these were decided without the owner.
 - A file whose size or modification time changes while it's being read is bad input, even if it has
   only grown. One that's replaced by a rename is read as it was.
 - A file with no blocks or no periods is refused. After any bad input, only the first mistake is
-  reported, and no table is printed.
+  reported, and no table is printed. The periods are read first, then the opening stock, and then
+  the blocks.
+- A file's last line needs no ending, so input that was cut off inside its last cell is accepted.
+- Periods' names may repeat, and a byte in one that isn't UTF-8 is printed as a replacement
+  character. A lot's age goes by its period's place in the file, and not by its name.
+- A period can't reclaim its own stockpile. A lot that's all water still queues, and counts as a lot.
+- `--opening -` is bad input. A pipe or a device that's given by its name is read like any file.
+- An unworkable period's levels stay unmined, and aren't listed as being in no period.
+
+## Rules of `--reclaim`
+- Periods run in the file's order. A workable one leaves its stockpile as lots, one for each level and
+  grade band that weighs anything. An unworkable one mines, adds and reclaims nothing.
+- All the blocks of `--opening FILE` become lots, whatever their grade. It needs `--reclaim`.
+- Lots queue by highest band, then oldest, then highest level, and are taken whole from the front.
+- The recommendation has the fewest lots with which any candidate works, and then the lowest cutoff.
+- A period with both level cells empty mines nothing. One empty cell is bad input.
+- An unworkable period's reasons are for the fewest lots that give the feed dry mass and meet
+  `min_wet_t` and `min_dry_t`, or for all the lots if no number does.
+- Every period ends with the stockpile's balance.
