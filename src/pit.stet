@@ -65,6 +65,18 @@ pub fn Pit.curve_of(self, levels: [Level]) -> Curve {
   proved require have_no_repeats(levels)
   claim result.blocks == blocks_in(@entries(), levels), result.grades == @grades
 
+  Curve.of(@parcels_of(levels), @grades, proof_only(blocks_in(@entries(), levels)))
+}
+
+// Returns a parcel for each band that weighs anything in these levels, from the leanest up. Its
+// nickel is where the band starts.
+pub fn Pit.parcels_of(self, levels: [Level]) -> List<Parcel> {
+  proved require have_no_repeats(levels)
+  claim masked_sums.are_in_order(result)
+  claim every floor in @floors {
+    curve.stand_for(result, blocks_in(@entries(), levels), floor)
+  }
+
   by_band = @totals_by_band(levels)
   spec blocks = blocks_in(@entries(), levels)
   var parcels = List<Parcel>()
@@ -101,7 +113,7 @@ pub fn Pit.curve_of(self, levels: [Level]) -> Curve {
     }
   }
 
-  Curve.of(parcels, @grades, proof_only(blocks))
+  parcels
 }
 
 // Joins the cores' tallies.
