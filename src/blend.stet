@@ -58,12 +58,12 @@ pub fn Limit.is_met_by(self, ore: Totals) -> Bool {
   }
 }
 
-pub fn has_ore(point: Point) -> Bool { point.ore.dry_mg > 0 }
+pub fn has_dry_mass(ore: Totals) -> Bool { ore.dry_mg > 0 }
 
-fn is_workable(point: Point, limits: [Limit]) -> Bool {
-  claim result == feeds_plant(point.ore, limits)
+pub fn is_workable(ore: Totals, limits: [Limit]) -> Bool {
+  claim result == feeds_plant(ore, limits)
 
-  has_ore(point) and limits.all(limit => limit.is_met_by(point.ore))
+  has_dry_mass(ore) and limits.all(limit => limit.is_met_by(ore))
 }
 
 // Returns the lowest cutoff that works, which is the one that sends the plant the most nickel.
@@ -73,5 +73,5 @@ pub fn recommend(points: [Point], limits: [Limit]) -> Point? {
     if feeds_plant(point.ore, limits) { result is some(chosen) and chosen.cutoff <= point.cutoff }
   }
 
-  points.filter(point => is_workable(point, limits)).min_by(point => point.cutoff)
+  points.filter(point => is_workable(point.ore, limits)).min_by(point => point.cutoff)
 }

@@ -65,7 +65,7 @@ test "no workable cutoff would have sent more nickel" (
 ) {
   points = unpooled_curve(blocks, grades).points
   best = recommend(points, limits) else return
-  for point in points.filter(point => is_workable(point, limits)) {
+  for point in points.filter(point => is_workable(point.ore, limits)) {
     expect point.ore.content_ng(:ni) <= best.ore.content_ng(:ni)
   }
 }

@@ -87,7 +87,7 @@ fn level_range(period: Period) -> Text {
 }
 
 fn objections(point: Point, limits: [Limit]) -> Text {
-  if not blend.has_ore(point) { return "no ore" }
+  if not blend.has_dry_mass(point.ore) { return "no ore" }
   broken = limits.filter(limit => not limit.is_met_by(point.ore))
   broken.map(limit => objection(point.ore, limit)).join("; ")
 }
