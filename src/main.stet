@@ -9,6 +9,7 @@ import ./inputs { with_input }
 import ./loading { BadInput }
 import ./pit { Pit }
 import ./plan
+import ./reclaim
 import ./report
 
 // Totals a nickel pit's ore at many cutoff grades, and finds the one that suits the plant.
@@ -20,10 +21,15 @@ data Options {
 
 type Command =
   | curves(blocks: cli.FileOrDash, CurveOptions)  // print each level's tonnage curve, and the pit's
-  | plan(blocks: cli.FileOrDash, periods: cli.File)  // recommend a cutoff for each period
+  // recommend a cutoff for each period
+  | plan(blocks: cli.FileOrDash, periods: cli.File, PlanOptions)
 
 data CurveOptions {
   contained: Bool,  // show the tonnes of nickel and each impurity, in place of their grades
+}
+
+data PlanOptions {
+  reclaim: Bool,  // let a period feed the plant from what earlier ones stockpiled
 }
 
 Options is cli.Cli {
@@ -57,11 +63,17 @@ fn run(options: Options) -> Answer {
   grades = Grades { cutoffs: options.cutoffs.cutoffs, stockpile: options.stockpile }
   match options.command {
     :curves(blocks, curves) => :curves(read_pit(blocks, grades), curves)
-    :plan(blocks, periods) => {
+    :plan(blocks, periods, planning) => {
       // The small file goes first, so that a mistake in it is found at once.
       schedule =
         with_input(periods.text(), periods.path(), (take input) => loading.read_schedule(input))
       pit = read_pit(blocks, grades)
+      if planning.reclaim {
+        outcomes = reclaim.outcomes(pit, schedule)
+        all_work = outcomes.all(outcome => outcome.verdict is :workable(_, _))
+        return :plan(report.with_reclaiming(pit, schedule, outcomes), all_work)
+      }
+
       outcomes = plan.outcomes(pit, schedule)
       all_work = outcomes.all(outcome => outcome.choice is not none)
       :plan(report.recommendations(pit, schedule, outcomes), all_work)

@@ -351,3 +351,109 @@ test "whenever either file is saved over, a plan is of one whole version or is r
     }
   })
 }
+
+// The rest are about --reclaim.
+fn run_plan(options: Str, ground: Str, periods: Str) -> CommandResult {
+  write_file("b.csv", ground)
+  write_file("p.csv", periods)
+  run_command("plan b.csv p.csv {options}")
+}
+
+test "a period that's short of tonnes reclaims what an earlier one stockpiled" with scenarios {
+  ground = """
+    level,wet_kg,moisture,ni,fe,sio2,mgo,al2o3
+    30,2000000,30,2,18,38,20,2
+    30,1000000,40,1.6,24,32,16,3
+    30,1000000,30,1.2,30,24,12,5
+    30,500000,20,0.5,8,41,36,1
+    20,1000000,30,2.1,16,40,22,2
+    20,500000,30,1.1,12,42,28,1
+
+    """
+  periods = """
+    period,from_level,to_level,min_dry_t,max_dry_t,min_ni
+    Q1,30,30,1200,1500,1.8
+    Q2,20,20,1200,1500,1.8
+
+    """
+  expected = """
+    Ore, stockpile and waste are in wet tonnes. Stockpile has at least 1% Ni.
+
+    Q1 (level 30, 4500.000 t): cutoff 1.80% Ni
+    cutoff %     ore t  stockpile t  waste t  dry ore t    Ni t  H2O %   Ni %   Fe %  SiO2 %  MgO %  Al2O3 %  SiO2/MgO
+        1.80  2000.000     2000.000  500.000   1400.000  28.000  30.00  2.000  18.00   38.00  20.00     2.00      1.90
+    Stockpile: 0.000 + 2000.000 added - 0.000 reclaimed = 2000.000 t at 1.385% Ni
+
+    Q2 (level 20, 1500.000 t): cutoff 1.20% Ni
+    cutoff %     ore t  stockpile t  waste t  dry ore t    Ni t  H2O %   Ni %   Fe %  SiO2 %  MgO %  Al2O3 %  SiO2/MgO
+        1.20  1000.000      500.000    0.000    700.000  14.700  30.00  2.100  16.00   40.00  22.00     2.00      1.82
+    Reclaim Q1 level 30 from 1.50% Ni: 1000.000 t
+      feed t  dry feed t    Ni t  H2O %   Ni %   Fe %  SiO2 %  MgO %  Al2O3 %  SiO2/MgO
+    2000.000    1300.000  24.300  35.00  1.869  19.69   36.31  19.23     2.46      1.89
+    Stockpile: 2000.000 + 500.000 added - 1000.000 reclaimed = 1500.000 t at 1.167% Ni
+
+    """
+  with_tool(() => {
+    expect run_plan("--reclaim --cutoffs 1.2,1.5,1.8", ground, periods)
+      == CommandResult { stdout: expected }
+  })
+}
+
+test "an unworkable period says how many lots it tried, and leaves the stockpile alone"
+    with scenarios {
+  ground = """
+    level,wet_kg,moisture,ni,fe,sio2,mgo,al2o3
+    30,1000000,20,2,18,38,20,2
+    30,500000,20,1.7,45,8,2,9
+    30,500000,20,1.4,15,40,24,2
+    20,500000,20,2,18,38,20,2
+    20,250000,20,1.3,18,38,20,2
+    10,500000,20,2,18,38,20,2
+    5,700000,20,1.9,18,38,20,2
+
+    """
+  periods = """
+    period,from_level,to_level,min_dry_t,max_fe
+    Q1,30,30,800,20
+    Q2,20,20,800,22
+    Q3,10,10,800,32
+
+    """
+  expected = """
+    Ore, stockpile and waste are in wet tonnes. Stockpile has at least 1.125% Ni.
+
+    Q1 (level 30, 2000.000 t): cutoff 1.80% Ni
+    cutoff %     ore t  stockpile t  waste t  dry ore t    Ni t  H2O %   Ni %   Fe %  SiO2 %  MgO %  Al2O3 %  SiO2/MgO
+        1.80  1000.000     1000.000    0.000    800.000  16.000  20.00  2.000  18.00   38.00  20.00     2.00      1.90
+    Stockpile: 0.000 + 1000.000 added - 0.000 reclaimed = 1000.000 t at 1.550% Ni
+
+    Q2 (level 20, 750.000 t): NO WORKABLE CUTOFF
+    cutoff %  lots  why not
+        1.25     1  fe 28.80 > 22
+        1.50     1  fe 31.50 > 22
+        1.80     1  fe 31.50 > 22
+    Stockpile: 1000.000 + 0.000 added - 0.000 reclaimed = 1000.000 t at 1.550% Ni
+
+    Q3 (level 10, 500.000 t): cutoff 1.25% Ni
+    cutoff %    ore t  stockpile t  waste t  dry ore t   Ni t  H2O %   Ni %   Fe %  SiO2 %  MgO %  Al2O3 %  SiO2/MgO
+        1.25  500.000        0.000    0.000    400.000  8.000  20.00  2.000  18.00   38.00  20.00     2.00      1.90
+    Reclaim Q1 level 30 from 1.50% Ni: 500.000 t
+      feed t  dry feed t    Ni t  H2O %   Ni %   Fe %  SiO2 %  MgO %  Al2O3 %  SiO2/MgO
+    1000.000     800.000  14.800  20.00  1.850  31.50   23.00  11.00     5.50      2.09
+    Stockpile: 1000.000 + 0.000 added - 500.000 reclaimed = 500.000 t at 1.400% Ni
+
+    Levels in no period (700.000 t): 5
+
+    """
+  with_tool(() => {
+    expect run_plan("--reclaim --cutoffs 1.25,1.5,1.8 --stockpile 1.125", ground, periods)
+      == CommandResult { exit_code: 1, stdout: expected }
+  })
+}
+
+test "curves has no --reclaim" with scenarios {
+  with_tool(() => {
+    expect run_command("curves blocks.csv --reclaim")
+      == refused("unknown option --reclaim (see --help)")
+  })
+}

@@ -7,15 +7,20 @@ import ./aligned { Table }
 import ./blend { Limit }
 import ./block { Assay, Number }
 import ./curve { Curve, Point }
+import ./feed { Feed }
+import ./lots { Lot }
 import ./measure { Fraction, Measure, contained_tonnes, tonnes }
 import ./pit { Pit }
 import ./plan { Outcome }
+import ./reclaim { Balance }
 import ./schedule { Period, Schedule }
 import ./totals { Totals }
 
-type Column = cutoff | stockpile | waste | measure(Measure) | contained(Assay)
+type Column = cutoff | stockpile | waste | feed | dry_feed | measure(Measure) | contained(Assay)
 
 const mass_columns: List<Column> = [:cutoff, :measure(:wet_t), :stockpile, :waste, :measure(:dry_t)]
+
+const feed_columns: List<Column> = [:feed, :dry_feed]
 
 const grade_columns: List<Column> = [
   :contained(:ni),
@@ -52,8 +57,19 @@ pub fn write_curves<E>(pit: Pit, contained: Bool, write: fn([u8]) fails E) {
 
 // Returns each period's cutoff, or else what's wrong with each of its candidates.
 pub fn recommendations(pit: Pit, schedule: Schedule, outcomes: [Outcome]) -> Text {
+  plan_text(pit, schedule, outcomes.map(period_section))
+}
+
+// The same, with what each period reclaims and what it leaves on the stockpile.
+pub fn with_reclaiming(pit: Pit, schedule: Schedule, outcomes: [reclaim.Outcome]) -> Text {
+  sections =
+    outcomes.map(outcome => reclaim_section(outcome, schedule) + balance_line(outcome.balance))
+  plan_text(pit, schedule, sections)
+}
+
+fn plan_text(pit: Pit, schedule: Schedule, sections: [Text]) -> Text {
   var text = legend(pit)
-  for outcome in outcomes { text.add(period_section(outcome)) }
+  for section in sections { text.add(section) }
 
   unmined = pit.levels.filter(level => not schedule.mines(level))
   if not unmined.is_empty() {
@@ -65,31 +81,80 @@ pub fn recommendations(pit: Pit, schedule: Schedule, outcomes: [Outcome]) -> Tex
 }
 
 fn period_section(outcome: Outcome) -> Text {
-  period = outcome.period
-  name = printf.replace_control_chars(period.name)
-  title = "\n{name} ({level_range(period)}, {wet(outcome.curve.total_kg)} t)"
-  if outcome.choice is some(chosen) {
-    figures = point_table([chosen], mass_columns + grade_columns)
-    return "{title}: cutoff {cutoff_text(chosen.cutoff)}% Ni\n{figures}"
-  }
+  title = period_title(outcome.period, outcome.curve)
+  if outcome.choice is some(chosen) { return ore_section(title, chosen) }
 
   var rows: List<List<Text>> = [[heading(:cutoff), "why not"]]
   for point in outcome.curve.points {
-    rows.push([cutoff_text(point.cutoff), objections(point, period.limits)])
+    rows.push([cutoff_text(point.cutoff), objections(point.ore, outcome.period.limits)])
   }
 
-  "{title}: NO WORKABLE CUTOFF\n{unicode.format_table(rows, [:right, :left])}"
+  unworkable_section(title, rows, [:right, :left])
 }
+
+fn reclaim_section(outcome: reclaim.Outcome, schedule: Schedule) -> Text {
+  title = period_title(outcome.period, outcome.curve)
+  match outcome.verdict {
+    :workable(feed, reclaimed) => {
+      var text = ore_section(title, feed.point)
+      for lot in reclaimed { text.add(lot_line(lot, schedule)) }
+      if not reclaimed.is_empty() { text.add(feed_table(feed)) }
+      text
+    }
+    :unworkable(tried) => {
+      var rows: List<List<Text>> = [[heading(:cutoff), "lots", "why not"]]
+      for feed in tried {
+        reasons = objections(feed.totals, outcome.period.limits)
+        rows.push([cutoff_text(feed.point.cutoff), "{feed.lot_count}", reasons])
+      }
+
+      unworkable_section(title, rows, [:right, :right, :left])
+    }
+  }
+}
+
+fn ore_section(title: Str, chosen: Point) -> Text {
+  figures = point_table([chosen], mass_columns + grade_columns)
+  "{title}: cutoff {cutoff_text(chosen.cutoff)}% Ni\n{figures}"
+}
+
+fn unworkable_section(title: Str, rows: [List<Text>], alignments: [unicode.Align]) -> Text {
+  "{title}: NO WORKABLE CUTOFF\n{unicode.format_table(rows, alignments)}"
+}
+
+fn lot_line(lot: Lot, schedule: Schedule) -> Text {
+  source: Text = if lot.period is some(at) { period_name(schedule.periods[at]) } else { "opening" }
+  band = cutoff_text(Number.units(lot.band))
+  "Reclaim {source} level {short(lot.level)} from {band}% Ni: {wet(lot.totals.wet_kg)} t\n"
+}
+
+// The feed stands in for the ore, so that it's rounded and aligned the same way.
+fn feed_table(feed: Feed) -> Text {
+  point_table([Point { ..feed.point, ore: feed.totals }], feed_columns + grade_columns)
+}
+
+fn balance_line(balance: Balance) -> Text {
+  changes = "+ {wet(balance.added_kg)} added - {wet(balance.reclaimed_kg)} reclaimed"
+  sum = "Stockpile: {wet(balance.start_kg)} {changes} = {wet(balance.left.wet_kg)} t"
+  grade = Measure.ni.of(balance.left) else return "{sum}\n"
+  "{sum} at {grade.to_fixed(Measure.ni.places)}% Ni\n"
+}
+
+fn period_title(period: Period, curve: Curve) -> Text {
+  "\n{period_name(period)} ({level_range(period)}, {wet(curve.total_kg)} t)"
+}
+
+fn period_name(period: Period) -> Text { printf.replace_control_chars(period.name) }
 
 fn level_range(period: Period) -> Text {
   if period.top == period.bottom { return "level {short(period.top)}" }
   "levels {short(period.top)} to {short(period.bottom)}"
 }
 
-fn objections(point: Point, limits: [Limit]) -> Text {
-  if not blend.has_dry_mass(point.ore) { return "no ore" }
-  broken = limits.filter(limit => not limit.is_met_by(point.ore))
-  broken.map(limit => objection(point.ore, limit)).join("; ")
+fn objections(ore: Totals, limits: [Limit]) -> Text {
+  if not blend.has_dry_mass(ore) { return "no ore" }
+  broken = limits.filter(limit => not limit.is_met_by(ore))
+  broken.map(limit => objection(ore, limit)).join("; ")
 }
 
 fn objection(ore: Totals, limit: Limit) -> Text {
@@ -130,6 +195,8 @@ fn heading(column: Column) -> Text {
     :cutoff => "cutoff %"
     :stockpile => "stockpile t"
     :waste => "waste t"
+    :feed => "feed t"
+    :dry_feed => "dry feed t"
     :measure(measure) => measure.heading
     :contained(assay) => "{assay.symbol} t"
   }
@@ -140,6 +207,8 @@ inline fn write_cell(edit out: List<u8>, column: Column, point: Point) {
     :cutoff => return out.extend(cutoff_text(point.cutoff))
     :stockpile => (tonnes(point.stockpile_kg), tonne_places)
     :waste => (tonnes(point.waste_kg), tonne_places)
+    :feed => (Measure.wet_t.of(point.ore), tonne_places)
+    :dry_feed => (Measure.dry_t.of(point.ore), tonne_places)
     :measure(measure) => (measure.of(point.ore), measure.places)
     :contained(assay) => (contained_tonnes(point.ore, assay), tonne_places)
   }
