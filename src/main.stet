@@ -29,8 +29,11 @@ data CurveOptions {
 }
 
 data PlanOptions {
-  reclaim: Bool,  // let a period feed the plant from what earlier ones stockpiled
-}
+  reclaim: Bool,       // let a period feed the plant from what earlier ones stockpiled
+  opening: cli.File?,  // the stock that's already on hand, as a block file
+} where reclaim or opening is none, "--opening needs --reclaim"
+
+PlanOptions is cli.Cli { opening as "--opening FILE" }
 
 Options is cli.Cli {
   cutoffs as "--cutoffs GRADES", stockpile as "--stockpile GRADE", command as "COMMAND"
@@ -46,6 +49,11 @@ type Answer = curves(Pit, CurveOptions) | plan(text: Text, all_work: Bool)
 fn read_pit(blocks: cli.FileOrDash, grades: Grades) -> Pit {
   name: Text = if blocks.file() is some(file) { file.text() } else { "standard input" }
   with_input(name, blocks.path(), (take input) => loading.read_pit(input, grades))
+}
+
+fn read_opening(opening: cli.File?, grades: Grades) -> Pit? {
+  file = try opening
+  with_input(file.text(), file.path(), (take input) => loading.read_pit(input, grades))
 }
 
 fn run(options: Options) -> Answer {
@@ -64,12 +72,13 @@ fn run(options: Options) -> Answer {
   match options.command {
     :curves(blocks, curves) => :curves(read_pit(blocks, grades), curves)
     :plan(blocks, periods, planning) => {
-      // The small file goes first, so that a mistake in it is found at once.
+      // The small files go first, so that a mistake in one is found at once.
       schedule =
         with_input(periods.text(), periods.path(), (take input) => loading.read_schedule(input))
+      opening = read_opening(planning.opening, grades)
       pit = read_pit(blocks, grades)
       if planning.reclaim {
-        outcomes = reclaim.outcomes(pit, schedule)
+        outcomes = reclaim.outcomes(pit, schedule, opening)
         all_work = outcomes.all(outcome => outcome.verdict is :workable(_, _))
         return :plan(report.with_reclaiming(pit, schedule, outcomes), all_work)
       }

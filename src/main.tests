@@ -353,7 +353,8 @@ test "whenever either file is saved over, a plan is of one whole version or is r
 }
 
 // The rest are about --reclaim.
-fn run_plan(options: Str, ground: Str, periods: Str) -> CommandResult {
+fn run_plan(options: Str, ground: Str, periods: Str, opening: Str = "") -> CommandResult {
+  write_file("o.csv", opening)
   write_file("b.csv", ground)
   write_file("p.csv", periods)
   run_command("plan b.csv p.csv {options}")
@@ -455,5 +456,94 @@ test "curves has no --reclaim" with scenarios {
   with_tool(() => {
     expect run_command("curves blocks.csv --reclaim")
       == refused("unknown option --reclaim (see --help)")
+  })
+}
+
+test "the opening stock is reclaimed by level within a band, and weighted by dry mass"
+    with scenarios {
+  ground = """
+    level,wet_kg,moisture,ni,fe,sio2,mgo,al2o3
+    10,1000000,50,2,20,36,18,3
+    10,500000,0,1.2,20,36,18,3
+    5,1000000,50,2,20,36,18,3
+
+    """
+  periods = """
+    period,from_level,to_level,min_dry_t,min_ni
+    Q1,10,10,1000,1.8
+    Q2,5,5,,
+
+    """
+  opening = """
+    level,wet_kg,moisture,ni,fe,sio2,mgo,al2o3
+    2,625000,20,1.6,20,36,18,3
+    1,8000000,0,1.899,20,36,18,3
+
+    """
+  expected = """
+    Ore, stockpile and waste are in wet tonnes. Stockpile has at least 1% Ni.
+
+    Q1 (level 10, 1500.000 t): cutoff 1.40% Ni
+    cutoff %     ore t  stockpile t  waste t  dry ore t    Ni t  H2O %   Ni %   Fe %  SiO2 %  MgO %  Al2O3 %  SiO2/MgO
+        1.40  1000.000      500.000    0.000    500.000  10.000  50.00  2.000  20.00   36.00  18.00     3.00      2.00
+    Reclaim opening level 2 from 1.40% Ni: 625.000 t
+      feed t  dry feed t    Ni t  H2O %   Ni %   Fe %  SiO2 %  MgO %  Al2O3 %  SiO2/MgO
+    1625.000    1000.000  18.000  38.46  1.800  20.00   36.00  18.00     3.00      2.00
+    Stockpile: 8625.000 + 500.000 added - 625.000 reclaimed = 8500.000 t at 1.858% Ni
+
+    Q2 (level 5, 1000.000 t): cutoff 1.10% Ni
+    cutoff %     ore t  stockpile t  waste t  dry ore t    Ni t  H2O %   Ni %   Fe %  SiO2 %  MgO %  Al2O3 %  SiO2/MgO
+        1.10  1000.000        0.000    0.000    500.000  10.000  50.00  2.000  20.00   36.00  18.00     3.00      2.00
+    Stockpile: 8500.000 + 0.000 added - 0.000 reclaimed = 8500.000 t at 1.858% Ni
+
+    """
+  with_tool(() => {
+    expect run_plan("--reclaim --cutoffs 1.1,1.4,1.9 --opening o.csv", ground, periods, opening)
+      == CommandResult { stdout: expected }
+  })
+}
+
+const one_period = "period,from_level,to_level\nQ1,5,5\n"
+
+test "opening stock of any grade is kept, and a stockpile with no dry mass has no grade"
+    with scenarios {
+  (opening, balance) = each(
+    ("1,1000,0,0,0,0,0,0\n1,3000,0,100,0,0,0,0", "4.000 t at 75.000% Ni"),
+    ("1,4000,100,2,0,0,0,0", "4.000 t"),
+  )
+  with_tool(() => {
+    result = run_plan("--reclaim --opening o.csv", blocks, one_period, header + opening)
+    expect result.stdout.contains("Stockpile: 4.000 + 0.000 added - 0.000 reclaimed = {balance}\n")
+  })
+}
+
+test "the opening stock needs --reclaim, and is read as strictly as the blocks" with scenarios {
+  with_tool(() => {
+    expect run_plan("--opening o.csv", blocks, one_period, blocks)
+      == refused("--opening needs --reclaim (see --help)")
+
+    options = "--reclaim --opening o.csv"
+    expect run_plan(options, blocks, one_period, "") == refused("o.csv is empty")
+    expect run_plan(options, blocks, one_period, header) == refused("o.csv has no blocks")
+    marked = "{header}1,400000,30,1.55,20,36,18,3\n1,400000,30,-99,20,36,18,3\n"
+    expect run_plan(options, blocks, one_period, marked)
+      == refused("o.csv, line 3: ni is \"-99\", but must be from 0 to 100, with up to 4 decimals")
+    expect run_plan("--reclaim --opening x", blocks, one_period)
+      == refused("\"x\": no such file or folder")
+
+    piped = run_command("plan b.csv p.csv --reclaim --opening -", input: blocks)
+    expect piped.exit_code == 2 and piped.stdout == "" and piped.stderr.contains("--opening")
+  })
+}
+
+test "opening stock that's saved over during a run isn't mixed with the old" with scenarios {
+  with_tool(() => {
+    write_file("p.csv", one_period)
+    write_file("o.csv", two_blocks(1000))
+    command = "plan blocks.csv p.csv --reclaim --opening o.csv"
+    result = run_and_save(command, each(1..=20), "o.csv", two_blocks(2000)) else return
+    expect result.stdout.contains("Stockpile: 2.000 +")
+      or result.stdout.contains("Stockpile: 4.000 +")
+      or result == refused("\"o.csv\": it has changed since it was read")
   })
 }

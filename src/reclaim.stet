@@ -1,5 +1,5 @@
 // A plan in which each period may feed the plant from what earlier ones stockpiled.
-import ./block { ppm }
+import ./block { ppm, whole_ppm }
 import ./curve { Curve }
 import ./feed { Feed }
 import ./lots { Lot, lots_in, total }
@@ -23,8 +23,15 @@ pub type Outcome {
   pub readonly balance: Balance,
 }
 
-pub fn outcomes(pit: Pit, schedule: Schedule) -> List<Outcome> {
+// `opening` is the stock that's already on hand. It has to have been read at the pit's grades.
+pub fn outcomes(pit: Pit, schedule: Schedule, opening: Pit?) -> List<Outcome> {
+  require if opening is some(stock) { stock.grades == pit.grades }
+
   var stockpile = Stockpile.new(), all = List<Outcome>()
+  if opening is some(stock) {
+    stockpile.add(lots_in(stock, stock.levels, 0, whole_ppm + 1, none))
+  }
+
   for position, period in schedule.periods {
     all.push(run_period(pit, period, position, edit stockpile))
   }
