@@ -95,7 +95,7 @@ fn Workspace.read(edit self, batch: Batch, file: read io.File?, sizes: Sizes) ->
   :lines(line_count)
 }
 
-pub fn read_schedule(take input: Input) -> Schedule {
+pub fn read_schedule(take input: Input, may_reclaim: Bool) -> Schedule {
   claim if succeeds {
     period_file.read never failed and period_file.read returned result
   }
@@ -107,7 +107,10 @@ pub fn read_schedule(take input: Input) -> Schedule {
   name = input.name
   header = input.reader.read_line() else fail BadInput { message: "{name} is empty" }
   body = (take input.reader).read_all()
-  schedule = period_file.read(header, body) catch e { fail at_line(name, e.number, e.message) }
+  schedule = period_file.read(header, body, may_reclaim) catch e {
+    fail at_line(name, e.number, e.message)
+  }
+
   if schedule.periods.is_empty() { fail BadInput { message: "{name} has no periods" } }
   schedule
 }

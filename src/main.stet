@@ -73,8 +73,11 @@ fn run(options: Options) -> Answer {
     :curves(blocks, curves) => :curves(read_pit(blocks, grades), curves)
     :plan(blocks, periods, planning) => {
       // The small files go first, so that a mistake in one is found at once.
-      schedule =
-        with_input(periods.text(), periods.path(), (take input) => loading.read_schedule(input))
+      schedule = with_input(
+        periods.text(),
+        periods.path(),
+        (take input) => loading.read_schedule(input, planning.reclaim),
+      )
       opening = read_opening(planning.opening, grades)
       pit = read_pit(blocks, grades)
       if planning.reclaim {

@@ -547,3 +547,90 @@ test "opening stock that's saved over during a run isn't mixed with the old" wit
       or result == refused("\"o.csv\": it has changed since it was read")
   })
 }
+
+test "a period that mines nothing lives on the stockpile, while that lasts" with scenarios {
+  ground = """
+    level,wet_kg,moisture,ni,fe,sio2,mgo,al2o3
+    30,1000000,30,2,18,38,20,2
+    30,100000,30,1.5,20,36,18,3
+    25,200000,30,1.7999,20,36,18,3
+    25,0,30,1.3,20,36,18,3
+    25,50000,30,1,30,24,12,5
+    25,70000,30,0.9999,30,24,12,5
+    40,1000000,30,2,18,38,20,2
+    40,300000,30,1.6,20,36,18,3
+
+    """
+  periods = """
+    period,from_level,to_level,min_wet_t,max_wet_t
+    Q1,25,30,1000,1000
+    Q2,40,40,1000,1000
+    Q3,,,1010,
+    Q4,,,100,
+    Q5,,,80,
+    Q6,,,,
+
+    """
+  opening = """
+    level,wet_kg,moisture,ni,fe,sio2,mgo,al2o3
+    1,400000,30,1.55,20,36,18,3
+    1,30000,30,0.6,40,10,4,8
+    2,10000,30,2.5,15,40,22,1
+
+    """
+  expected = """
+    Ore, stockpile and waste are in wet tonnes. Stockpile has at least 1% Ni.
+
+    Q1 (levels 30 to 25, 1420.000 t): cutoff 1.80% Ni
+    cutoff %     ore t  stockpile t  waste t  dry ore t    Ni t  H2O %   Ni %   Fe %  SiO2 %  MgO %  Al2O3 %  SiO2/MgO
+        1.80  1000.000      350.000   70.000    700.000  14.000  30.00  2.000  18.00   38.00  20.00     2.00      1.90
+    Stockpile: 440.000 + 350.000 added - 0.000 reclaimed = 790.000 t at 1.548% Ni
+
+    Q2 (level 40, 1300.000 t): cutoff 1.80% Ni
+    cutoff %     ore t  stockpile t  waste t  dry ore t    Ni t  H2O %   Ni %   Fe %  SiO2 %  MgO %  Al2O3 %  SiO2/MgO
+        1.80  1000.000      300.000    0.000    700.000  14.000  30.00  2.000  18.00   38.00  20.00     2.00      1.90
+    Stockpile: 790.000 + 300.000 added - 0.000 reclaimed = 1090.000 t at 1.562% Ni
+
+    Q3 (no mining): stockpile only
+    Reclaim opening level 2 from 1.80% Ni: 10.000 t
+    Reclaim opening level 1 from 1.50% Ni: 400.000 t
+    Reclaim Q1 level 30 from 1.50% Ni: 100.000 t
+    Reclaim Q1 level 25 from 1.50% Ni: 200.000 t
+    Reclaim Q2 level 40 from 1.50% Ni: 300.000 t
+      feed t  dry feed t    Ni t  H2O %   Ni %   Fe %  SiO2 %  MgO %  Al2O3 %  SiO2/MgO
+    1010.000     707.000  11.445  30.00  1.619  19.95   36.04  18.04     2.98      2.00
+    Stockpile: 1090.000 + 0.000 added - 1010.000 reclaimed = 80.000 t at 0.850% Ni
+
+    Q4 (no mining): NO WORKABLE CUTOFF
+    cutoff %  lots  why not
+           -     2  wet_t 80.000 < 100
+    Stockpile: 80.000 + 0.000 added - 0.000 reclaimed = 80.000 t at 0.850% Ni
+
+    Q5 (no mining): stockpile only
+    Reclaim Q1 level 25 from 1.00% Ni: 50.000 t
+    Reclaim opening level 1 from 0.00% Ni: 30.000 t
+    feed t  dry feed t   Ni t  H2O %   Ni %   Fe %  SiO2 %  MgO %  Al2O3 %  SiO2/MgO
+    80.000      56.000  0.476  30.00  0.850  33.75   18.75   9.00     6.13      2.08
+    Stockpile: 80.000 + 0.000 added - 80.000 reclaimed = 0.000 t
+
+    Q6 (no mining): NO WORKABLE CUTOFF
+    cutoff %  lots  why not
+           -     0  no ore
+    Stockpile: 0.000 + 0.000 added - 0.000 reclaimed = 0.000 t
+
+    """
+  with_tool(() => {
+    expect run_plan("--reclaim --cutoffs 1.2,1.5,1.8 --opening o.csv", ground, periods, opening)
+      == CommandResult { exit_code: 1, stdout: expected }
+  })
+}
+
+test "one empty level cell is bad input, and so are two without --reclaim" with scenarios {
+  (options, row, column) =
+    each(("--reclaim", "Q2,20,,1200", "to_level"), ("", "Q2,,,500", "from_level"))
+  periods = "period,from_level,to_level,min_dry_t\nQ1,30,30,1200\n{row}\n"
+  with_tool(() => {
+    expect run_plan(options, blocks, periods)
+      == refused("p.csv, line 3: {column} is \"\", but must be a number with up to 4 decimals")
+  })
+}

@@ -2,7 +2,7 @@
 import ./blend { Bound, Limit }
 import ./block { Number }
 import ./measure { Measure }
-import ./schedule { Period, Schedule }
+import ./schedule { Levels, Period, Schedule }
 import ./sheet { BadLine, Mistake, is_only }
 
 data LimitColumn { at: Size, bound: Bound, measure: Measure }
@@ -34,11 +34,16 @@ spec fn Layout.is_whole(self) -> Bool {
 // The period has the row's levels, and a limit for each cell that's filled. It has no other limit.
 spec fn is_in_row(period: Period, row: [Text], layout: Layout) -> Bool {
   row.get(layout.period) == period.name
-    and number_at(row, layout.from_level) is some(from)
-    and number_at(row, layout.to_level) is some(to)
-    and period.bottom == min(from, to)
-    and period.top == max(from, to)
+    and are_its_levels(period.levels, row, layout)
     and are_in_row(period.limits, row, layout.limits)
+}
+
+spec fn are_its_levels(levels: Levels?, row: [Text], layout: Layout) -> Bool {
+  range = levels else return row.get(layout.from_level) == "" and row.get(layout.to_level) == ""
+  number_at(row, layout.from_level) is some(from)
+    and number_at(row, layout.to_level) is some(to)
+    and range.bottom == min(from, to)
+    and range.top == max(from, to)
 }
 
 spec fn are_in_row(limits: [Limit], row: [Text], columns: [LimitColumn]) -> Bool {
@@ -76,9 +81,14 @@ spec fn are_in_lines(periods: [Period], lines: [List<u8>], layout: Layout) -> Bo
     }
 }
 
-pub fn read(header: [u8], body: [u8]) -> Schedule {
+// Only a plan that may reclaim can have a period that mines nothing.
+pub fn read(header: [u8], body: [u8], may_reclaim: Bool = false) -> Schedule {
   claim if succeeds {
     are_in_lines(result.periods, body.line_list(), Layout.of(header))
+  }
+
+  claim if succeeds and not may_reclaim {
+    every period in result.periods { period.levels is not none }
   }
 
   layout = Layout.of(header) catch e { fail BadLine { number: 1, message: e.message } }
@@ -87,7 +97,7 @@ pub fn read(header: [u8], body: [u8]) -> Schedule {
     // The schedule has the periods of the lines so far.
     invariant are_in_lines(schedule.periods, body.line_list()[..i], layout)
 
-    add_line(edit schedule, line, layout) catch e {
+    add_line(edit schedule, line, layout, may_reclaim) catch e {
       fail BadLine { number: i + 2, message: e.message }
     }
   }
@@ -130,7 +140,7 @@ fn unknown_column(name: Str) -> Mistake {
   Mistake { message: "the column \"{name}\" isn't min_ or max_ followed by one of {measures}" }
 }
 
-fn add_line(edit schedule: Schedule, line: [u8], layout: Layout) {
+fn add_line(edit schedule: Schedule, line: [u8], layout: Layout, may_reclaim: Bool) {
   claim if succeeds {
     if sheet.cells(line).is_empty() {
       schedule.periods == old schedule.periods
@@ -138,6 +148,7 @@ fn add_line(edit schedule: Schedule, line: [u8], layout: Layout) {
       schedule.periods.last() is some(added)
         and schedule.periods == old schedule.periods + [added]
         and is_in_row(added, sheet.cells(line), layout)
+        and (may_reclaim or added.levels is not none)
     }
   }
 
@@ -147,8 +158,7 @@ fn add_line(edit schedule: Schedule, line: [u8], layout: Layout) {
 
   name = row[layout.period]
   if name.is_empty() { fail Mistake { message: "the period has no name" } }
-  from = sheet.number(row[layout.from_level], "from_level")
-  to = sheet.number(row[layout.to_level], "to_level")
+  levels = read_levels(row[layout.from_level], row[layout.to_level], may_reclaim)
 
   var limits = List<Limit>()
   for done, column in layout.limits {
@@ -159,9 +169,16 @@ fn add_line(edit schedule: Schedule, line: [u8], layout: Layout) {
     limits.push(Limit { bound: column.bound, measure: column.measure, value })
   }
 
-  schedule.add(Period { name, bottom: min(from, to), top: max(from, to), limits }) catch e {
+  schedule.add(Period { name, levels, limits }) catch e {
     fail Mistake { message: "{name} shares a level with {e.earlier}" }
   }
+}
+
+fn read_levels(from_cell: Str, to_cell: Str, may_reclaim: Bool) -> Levels? {
+  if may_reclaim and from_cell.is_empty() and to_cell.is_empty() { return none }
+  from = sheet.number(from_cell, "from_level")
+  to = sheet.number(to_cell, "to_level")
+  Levels { bottom: min(from, to), top: max(from, to) }
 }
 
 fn read_limit(cell: Str, name: Str, measure: Measure) -> Number {

@@ -1,8 +1,8 @@
 const fixed = "period,from_level,to_level"
 
 // Returns what's said about a file.
-fn refusal(header: Str, body: Str) -> Text {
-  _ = read(header, body) catch e { return "{e.number}: {e.message}" }
+fn refusal(header: Str, body: Str, may_reclaim: Bool = false) -> Text {
+  _ = read(header, body, may_reclaim) catch e { return "{e.number}: {e.message}" }
   "accepted"
 }
 
@@ -13,8 +13,8 @@ test "a period has its levels in either order, and a limit for each cell that's 
     Limit { bound: :min, measure: :ni, value: 1.75 },
   ]
   expect schedule.periods == [
-    Period { name: "Q1", bottom: 10.5, top: 20, limits },
-    Period { name: "Q2, wet", bottom: -5, top: 10, limits: [] },
+    Period { name: "Q1", levels: Levels { bottom: 10.5, top: 20 }, limits },
+    Period { name: "Q2, wet", levels: Levels { bottom: -5, top: 10 }, limits: [] },
   ]
 }
 
@@ -39,6 +39,14 @@ test "a period needs a name and levels" {
   expect refusal("period,from_level", "") == "1: there's no column named to_level"
   expect refusal(fixed, ",1,2") == "2: the period has no name"
   expect refusal(fixed, "Q1,1,").starts_with("2: to_level is \"\"")
+}
+
+test "with reclaiming, a period may leave out both levels, but not one" {
+  expect read(fixed, "Q1,,\nQ2,-5,5\nQ3, ,\"\"", may_reclaim: true).periods.map(each => each.levels)
+    == [none, Levels { bottom: -5, top: 5 }, none]
+  expect refusal(fixed, "Q1,1,", may_reclaim: true).starts_with("2: to_level is \"\"")
+  expect refusal(fixed, "Q1,,1", may_reclaim: true).starts_with("2: from_level is \"\"")
+  expect refusal(fixed, ",,", may_reclaim: true) == "2: the period has no name"
 }
 
 test "two periods can't share a level" {

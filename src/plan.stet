@@ -28,7 +28,8 @@ pub type Outcome {
 
 // The blocks of both of a period's end levels, and of all between.
 spec fn mined_in(period: Period, entries: [Entry]) -> [Block] {
-  entries.filter(entry => period.bottom <= entry.level <= period.top).map(entry => entry.block)
+  levels = period.levels else return []
+  entries.filter(entry => levels.bottom <= entry.level <= levels.top).map(entry => entry.block)
 }
 
 spec fn Outcome.is_for(self, period: Period, pit: Pit) -> Bool {
@@ -71,7 +72,7 @@ fn outcome(pit: Pit, period: Period) -> Outcome {
   curve = pit.curve_where(level => period.mines(level))
   prove every entry in pit.entries() {
     pit.levels.filter(level => period.mines(level)).has(entry.level)
-      == (period.bottom <= entry.level <= period.top)
+      == (period.levels is some(levels) and levels.bottom <= entry.level <= levels.top)
   }
 
   prove curve.blocks == mined_in(period, pit.entries())

@@ -13,7 +13,7 @@ import ./measure { Fraction, Measure, contained_tonnes, tonnes }
 import ./pit { Pit }
 import ./plan { Outcome }
 import ./reclaim { Balance }
-import ./schedule { Period, Schedule }
+import ./schedule { Levels, Period, Schedule }
 import ./totals { Totals }
 
 type Column = cutoff | stockpile | waste | feed | dry_feed | measure(Measure) | contained(Assay)
@@ -94,18 +94,26 @@ fn period_section(outcome: Outcome) -> Text {
 
 fn reclaim_section(outcome: reclaim.Outcome, schedule: Schedule) -> Text {
   title = period_title(outcome.period, outcome.curve)
+  is_mining = outcome.period.levels is not none
   match outcome.verdict {
     :workable(feed, reclaimed) => {
-      var text = ore_section(title, feed.point)
+      var text = if is_mining {
+        ore_section(title, feed.point)
+      } else {
+        "{title}: stockpile only\n"
+      }
+
       for lot in reclaimed { text.add(lot_line(lot, schedule)) }
       if not reclaimed.is_empty() { text.add(feed_table(feed)) }
       text
     }
     :unworkable(tried) => {
       var rows: List<List<Text>> = [[heading(:cutoff), "lots", "why not"]]
-      for feed in tried {
-        reasons = objections(feed.totals, outcome.period.limits)
-        rows.push([cutoff_text(feed.point.cutoff), "{feed.lot_count}", reasons])
+
+      // With no ore, every candidate has the same feed.
+      for feed in if is_mining { tried[..] } else { tried[..1] } {
+        cutoff: Text = if is_mining { cutoff_text(feed.point.cutoff) } else { "-" }
+        rows.push([cutoff, "{feed.lot_count}", objections(feed.totals, outcome.period.limits)])
       }
 
       unworkable_section(title, rows, [:right, :right, :left])
@@ -141,14 +149,15 @@ fn balance_line(balance: Balance) -> Text {
 }
 
 fn period_title(period: Period, curve: Curve) -> Text {
-  "\n{period_name(period)} ({level_range(period)}, {wet(curve.total_kg)} t)"
+  levels = period.levels else return "\n{period_name(period)} (no mining)"
+  "\n{period_name(period)} ({level_range(levels)}, {wet(curve.total_kg)} t)"
 }
 
 fn period_name(period: Period) -> Text { printf.replace_control_chars(period.name) }
 
-fn level_range(period: Period) -> Text {
-  if period.top == period.bottom { return "level {short(period.top)}" }
-  "levels {short(period.top)} to {short(period.bottom)}"
+fn level_range(levels: Levels) -> Text {
+  if levels.top == levels.bottom { return "level {short(levels.top)}" }
+  "levels {short(levels.top)} to {short(levels.bottom)}"
 }
 
 fn objections(ore: Totals, limits: [Limit]) -> Text {
