@@ -63,8 +63,14 @@ fn run(options: Options) -> Answer {
 
   claim if succeeds { io.File.fail_if_changed never failed }
   claim if succeeds and result is :plan(_, all_work) {
-    any plan.outcomes(_, _) returned outcomes {
-      all_work == every outcome in outcomes { outcome.choice is not none }
+    if options.command is :plan(_, _, planning) and planning.reclaim {
+      any reclaim.outcomes(_, _, _) returned outcomes {
+        all_work == every outcome in outcomes { outcome.verdict is :workable(_, _) }
+      }
+    } else {
+      any plan.outcomes(_, _) returned outcomes {
+        all_work == every outcome in outcomes { outcome.choice is not none }
+      }
     }
   }
 
