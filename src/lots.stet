@@ -1,5 +1,6 @@
 // Divides stockpiled ground into lots, one for each level and grade band.
 import ./block { Level, Ppm }
+import ./ground { mass_count }
 import ./pit { Pit }
 import ./totals { Totals }
 
@@ -26,8 +27,18 @@ pub fn lots_in(pit: Pit, levels: [Level], from: Ppm, below: Int, period: Size?) 
   lots
 }
 
+// One mass of some lots together, as the ground module numbers them.
+pub spec fn mass_in(lots: [Lot], mass: Int) -> Int { lots.sum(lot => lot.totals.mass(mass)) }
+
 pub fn total(lots: [Lot]) -> Totals {
+  claim every mass in 0..mass_count { result.mass(mass) == mass_in(lots, mass) }
+
   var totals = Totals {}
-  for lot in lots { totals.add(lot.totals) }
+  for done, lot in lots {
+    invariant every mass in 0..mass_count { totals.mass(mass) == mass_in(lots[..done], mass) }
+
+    totals.add(lot.totals)
+  }
+
   totals
 }
