@@ -41,6 +41,7 @@ pub proof fn band_has_its_grades(floors: [Ppm], nickel: Int) {
 // Starts a band at each of `grades`, which may be in any order.
 pub fn Bands.of(grades: [Ppm]) -> Bands {
   claim every grade in grades { result.floors.has(grade) }
+  claim every floor in result.floors { floor == 0 or grades.has(floor) }
 
   var floors: List<Ppm> = [0] + grades
   floors.sort_by_int(floor => floor)

@@ -13,8 +13,24 @@ pub spec fn Grades.are_among(self, floors: [Ppm]) -> Bool {
   floors.has(ppm(@stockpile)) and every cutoff in @cutoffs { floors.has(ppm(cutoff)) }
 }
 
+pub spec fn Grades.start_a_band_at(self, grade: Int) -> Bool {
+  grade == 0 or grade == @stockpile.units or any cutoff in @cutoffs { grade == cutoff.units }
+}
+
+// The band that starts at `start` ends just below the next of the grades.
+pub spec fn Grades.band_has(self, start: Int, nickel: Int) -> Bool {
+  start <= nickel
+    and not start < @stockpile.units <= nickel
+    and every cutoff in @cutoffs { not start < cutoff.units <= nickel }
+}
+
+pub spec fn Grades.in_band(self, blocks: [Block], start: Int) -> [Block] {
+  blocks.filter(block => @band_has(start, nickel_of(block)))
+}
+
 pub fn Grades.bands(self) -> Bands {
   claim @are_among(result.floors)
+  claim every floor in result.floors { @start_a_band_at(floor) }
 
   Bands.of(([@stockpile] + @cutoffs).map(ppm))
 }

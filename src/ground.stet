@@ -40,6 +40,10 @@ pub spec fn reaching(blocks: [Block], grade: Int) -> [Block] {
   blocks.filter(block => nickel_of(block) >= grade)
 }
 
+pub spec fn between(blocks: [Block], from: Int, below: Int) -> [Block] {
+  blocks.filter(block => from <= nickel_of(block) < below)
+}
+
 pub spec fn blocks_in(entries: [Entry], levels: [Level]) -> [Block] {
   entries.filter(entry => levels.has(entry.level)).map(entry => entry.block)
 }

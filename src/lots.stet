@@ -1,7 +1,11 @@
 // Divides stockpiled ground into lots, one for each level and grade band.
-import ./block { Level, Ppm }
-import ./ground { mass_count }
-import ./pit { Pit }
+part proofs/lots
+
+import ./block { Block, Level, Ppm, whole_ppm }
+import ./curve { Grades, stand_for }
+import ./ground { Entry, between, blocks_in, mass_count, reaching, total_of }
+import ./masked_sums { Parcel, at_or_above }
+import ./pit { Pit, have_no_repeats, is_band }
 import ./totals { Totals }
 
 pub data Lot {
@@ -11,19 +15,86 @@ pub data Lot {
   totals: Totals,
 }
 
+// It has all the blocks of its level and band, and weighs something.
+pub spec fn Lot.is_in(self, pit: Pit) -> Bool {
+  is_band(Parcel { nickel: @band, totals: @totals }, blocks_in(pit.entries(), [@level]), pit.grades)
+}
+
+// No two lots have the same period, level and band.
+pub spec fn are_distinct(lots: [Lot]) -> Bool {
+  every period: Size?, level: Level, band: Ppm { count_at(lots, period, level, band) <= 1 }
+}
+
+pub spec fn count_at(lots: [Lot], period: Size?, level: Level, band: Ppm) -> Int {
+  lots.count(lot => lot.period == period and lot.level == level and lot.band == band)
+}
+
+// These lots have each of the blocks of some levels and grades once, and no other.
+pub spec fn are_lots_of(
+  lots: [Lot],
+  pit: Pit,
+  levels: [Level],
+  from: Int,
+  below: Int,
+  period: Size?,
+) -> Bool {
+  are_distinct(lots)
+    and (every lot in lots {
+      lot.is_in(pit) and lot.period == period and levels.has(lot.level) and from <= lot.band < below
+    })
+    and every mass in 0..mass_count {
+      mass_in(lots, mass) == total_of(between(blocks_in(pit.entries(), levels), from, below), mass)
+    }
+}
+
 // Returns the lots of these levels, in the bands that start from `from` to just below `below`.
 pub fn lots_in(pit: Pit, levels: [Level], from: Ppm, below: Int, period: Size?) -> List<Lot> {
+  proved require have_no_repeats(levels), splits_no_band(pit.grades, from, below)
+  claim are_lots_of(result, pit, levels, from, below, period)
+
   var lots = List<Lot>()
-  for level in levels {
-    kept = pit.parcels_of([level]).filter(parcel => from <= parcel.nickel < below)
-    lots.append(kept.map(parcel => Lot {
-      period,
-      level,
-      band: parcel.nickel,
-      totals: parcel.totals,
-    }))
+  for done, level in levels {
+    invariant are_lots_of(lots, pit, levels[..done], from, below, period)
+
+    more = lots_in_level(pit, level, from, below, period)
+    proof one_more_level(lots, more, pit, levels[..done], level, from, below, period)
+    prove levels[..done + 1] == levels[..done] + [level]
+    lots.append(more)
   }
 
+  lots
+}
+
+pub spec fn splits_no_band(grades: Grades, from: Int, below: Int) -> Bool {
+  grades.start_a_band_at(from) and (grades.start_a_band_at(below) or below > whole_ppm)
+}
+
+fn lots_in_level(pit: Pit, level: Level, from: Ppm, below: Int, period: Size?) -> List<Lot> {
+  proved require splits_no_band(pit.grades, from, below)
+  claim are_lots_of(result, pit, [level], from, below, period)
+
+  parcels = pit.parcels_of([level])
+  kept = parcels.filter(parcel => from <= parcel.nickel < below)
+  lots = kept.map(parcel => Lot { period, level, band: parcel.nickel, totals: parcel.totals })
+  spec blocks = blocks_in(pit.entries(), [level])
+  prove stand_for(parcels, blocks, from)
+  prove stand_for(parcels, blocks, below) by {
+    if below > whole_ppm { nothing_is_richer(parcels, blocks, below) }
+  }
+
+  prove every mass in 0..mass_count {
+    mass_in(lots, mass) == total_of(between(blocks, from, below), mass)
+  } by {
+    prove mass_in(lots, mass) == kept.sum(parcel => parcel.totals.mass(mass))
+    parcels_between(parcels, from, below, mass)
+    blocks_between(blocks, from, below, mass)
+  }
+
+  prove every j in 0..lots.size {
+    every i in 0..j { lots[i].band < lots[j].band }
+  }
+
+  prove are_distinct(lots) by { rising_bands_are_distinct(lots) }
   lots
 }
 

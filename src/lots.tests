@@ -1,5 +1,3 @@
-import ./block { Block, whole_ppm }
-import ./curve { Grades }
 import ./plain { plain_totals }
 import ./tally { Tally }
 

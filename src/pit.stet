@@ -24,6 +24,7 @@ pub type Pit {
     every i in 0..j { @levels[i] > @levels[j] }
   }
   claim bands.are_rising(@floors) and @grades.are_among(@floors)
+  claim every floor in @floors { @grades.start_a_band_at(floor) }
   claim every each in @tallies { each.bands.floors == @floors }
 
 pub spec fn entries_of(tallies: [Tally]) -> [Entry] { tallies.flat_map(each => each.entries) }
@@ -68,24 +69,46 @@ pub fn Pit.curve_of(self, levels: [Level]) -> Curve {
   Curve.of(@parcels_of(levels), @grades, proof_only(blocks_in(@entries(), levels)))
 }
 
+pub spec fn are_apart(parcels: [Parcel]) -> Bool {
+  every j in 0..parcels.size {
+    every i in 0..j { parcels[i].nickel < parcels[j].nickel }
+  }
+}
+
+// The parcel has all of these blocks that are in one band, and weighs something.
+pub spec fn is_band(parcel: Parcel, blocks: [Block], grades: Grades) -> Bool {
+  grades.start_a_band_at(parcel.nickel)
+    and parcel.totals.wet_kg > 0
+    and parcel.totals.are_of(grades.in_band(blocks, parcel.nickel))
+}
+
 // Returns a parcel for each band that weighs anything in these levels, from the leanest up. Its
 // nickel is where the band starts.
 pub fn Pit.parcels_of(self, levels: [Level]) -> List<Parcel> {
   proved require have_no_repeats(levels)
-  claim masked_sums.are_in_order(result)
-  claim every floor in @floors {
-    curve.stand_for(result, blocks_in(@entries(), levels), floor)
-  }
+  spec blocks = blocks_in(@entries(), levels)
+  claim are_apart(result)
+  claim every parcel in result { is_band(parcel, blocks, @grades) }
+  claim every floor in @floors { curve.stand_for(result, blocks, floor) }
 
   by_band = @totals_by_band(levels)
-  spec blocks = blocks_in(@entries(), levels)
   var parcels = List<Parcel>()
   parcels.reserve(by_band.size)
   for band, totals in by_band {
     invariant every parcel in parcels { band > 0 and parcel.nickel <= @floors[band - 1] }
+    invariant are_apart(parcels)
+    invariant every parcel in parcels { is_band(parcel, blocks, @grades) }
     invariant every from, floor in @floors {
       every mass in 0..mass_count {
         at_or_above(parcels, floor, mass) == in_bands(blocks, @floors, from, band, mass)
+      }
+    }
+
+    prove totals.are_of(@grades.in_band(blocks, @floors[band])) by {
+      prove every mass in 0..mass_count {
+        totals.mass(mass) == total_of(@grades.in_band(blocks, @floors[band]), mass)
+      } by {
+        band_is_between_grades(blocks, @floors, @grades, band, mass)
       }
     }
 

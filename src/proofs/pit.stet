@@ -53,3 +53,23 @@ proof fn richer_bands_reach_a_floor(blocks: [Block], floors: [Ppm], from: Int, m
     (from <= band_of(floors, nickel_of(block)) < floors.size) == (nickel_of(block) >= floors[from])
   }
 }
+
+proof fn band_is_between_grades(
+  blocks: [Block],
+  floors: [Ppm],
+  grades: Grades,
+  band: Int,
+  mass: Int,
+) {
+  require bands.are_rising(floors), grades.are_among(floors), 0 <= band < floors.size
+  require every floor in floors { grades.start_a_band_at(floor) }
+  claim in_bands(blocks, floors, band, band + 1, mass)
+    == total_of(grades.in_band(blocks, floors[band]), mass)
+
+  prove every block in blocks {
+    (band_of(floors, nickel_of(block)) == band) == grades.band_has(floors[band], nickel_of(block))
+  } by {
+    bands.band_has_its_grades(floors, nickel_of(block))
+    if band + 1 < floors.size { prove grades.start_a_band_at(floors[band + 1]) }
+  }
+}
