@@ -5,7 +5,7 @@ import parallel
 import ./blend { feeds_plant }
 import ./block { Block }
 import ./curve { Curve, Point }
-import ./ground { Entry, total_of, wet_mass }
+import ./ground { Entry, blocks_in, total_of, wet_mass }
 import ./pit { Pit }
 import ./schedule { Period, Schedule }
 
@@ -27,7 +27,7 @@ pub type Outcome {
   }
 
 // The blocks of both of a period's end levels, and of all between.
-spec fn mined_in(period: Period, entries: [Entry]) -> [Block] {
+pub spec fn mined_in(period: Period, entries: [Entry]) -> [Block] {
   levels = period.levels else return []
   entries.filter(entry => levels.bottom <= entry.level <= levels.top).map(entry => entry.block)
 }
@@ -70,11 +70,16 @@ fn outcome(pit: Pit, period: Period) -> Outcome {
   claim result.promised_kg() <= mined_kg(period, pit.entries())
 
   curve = pit.curve_where(level => period.mines(level))
+  proof levels_have_its_blocks(pit, period)
+  Outcome { period, curve, choice: blend.recommend(curve.points, period.limits) }
+}
+
+pub proof fn levels_have_its_blocks(pit: Pit, period: Period) {
+  claim blocks_in(pit.entries(), pit.levels.filter(level => period.mines(level)))
+    == mined_in(period, pit.entries())
+
   prove every entry in pit.entries() {
     pit.levels.filter(level => period.mines(level)).has(entry.level)
       == (period.levels is some(levels) and levels.bottom <= entry.level <= levels.top)
   }
-
-  prove curve.blocks == mined_in(period, pit.entries())
-  Outcome { period, curve, choice: blend.recommend(curve.points, period.limits) }
 }

@@ -1,6 +1,6 @@
 // Compares plans with a plain version, which keeps every block and tries every feed.
 import ./blend { Limit }
-import ./block { Block, Level, Number, Percent, Ppm }
+import ./block { Block, Number, Percent }
 import ./curve { Grades }
 import ./ground { Entry }
 import ./plain { plain_totals }

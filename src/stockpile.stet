@@ -2,10 +2,26 @@
 import ./lots { Lot }
 
 pub type Stockpile { pub readonly queue: List<Lot> = [] }
+  claim is_in_order(@queue)
+
+pub spec fn is_in_order(queue: [Lot]) -> Bool {
+  every j in 0..queue.size {
+    every i in 0..j { may_precede(queue[i], queue[j]) }
+  }
+}
+
+spec fn may_precede(lot: Lot, later: Lot) -> Bool {
+  is_older = later.period is some(its) and if lot.period is some(own) { own < its } else { true }
+  lot.band > later.band
+    or (lot.band == later.band and is_older)
+    or (lot.band == later.band and lot.period == later.period and lot.level >= later.level)
+}
 
 pub fn Stockpile.new() -> Stockpile { Stockpile {} }
 
 pub fn Stockpile.add(edit self, take lots: List<Lot>) {
+  claim is_permutation(@queue, old @queue + old lots)
+
   @queue.append(lots)
   @queue.sort_with(goes_before)
 }
@@ -13,6 +29,7 @@ pub fn Stockpile.add(edit self, take lots: List<Lot>) {
 // Takes lots from the front.
 pub fn Stockpile.reclaim(edit self, count: Size) -> List<Lot> {
   require count <= @queue.size
+  claim result == (old @queue)[..count] and @queue == (old @queue)[count..]
 
   rest = @queue.split_off(count)
   replace(edit @queue, rest)
