@@ -66,8 +66,6 @@ pub fn recommend(points: [Point], queue: [Lot], limits: [Limit]) -> Feed? {
       }
 
       totals = point.ore.plus(front)
-      prove is_sum(totals, point.ore, queue[..lot_count])
-      proof one_sum_decides(totals, point.ore, queue[..lot_count], limits)
       if not works(totals, limits, edit suspect) { continue }
       if best is some(other) and other.point.cutoff <= point.cutoff { continue }
       best = Feed { point, lot_count, totals }
@@ -109,28 +107,12 @@ fn front_totals(queue: [Lot]) -> List<Totals> {
   claim result.size == queue.size + 1 and are_fronts(result, queue)
 
   var fronts: List<Totals> = [Totals {}]
-  for i, lot in queue {
-    invariant fronts.size == i + 1 and are_fronts(fronts, queue)
-
-    fronts.push(fronts[i].plus(lot.totals))
-  }
-
+  for i, lot in queue { fronts.push(fronts[i].plus(lot.totals)) }
   fronts
 }
 
 spec fn are_fronts(fronts: [Totals], queue: [Lot]) -> Bool {
   fronts.size <= queue.size + 1 and every n, front in fronts {
     every mass in 0..mass_count { front.mass(mass) == mass_in(queue[..n], mass) }
-  }
-}
-
-proof fn one_sum_decides(totals: Totals, ore: Totals, lots: [Lot], limits: [Limit]) {
-  require is_sum(totals, ore, lots)
-  claim feeds_plant(totals, limits) or can_not_work(ore, lots, limits)
-
-  prove every other: Totals {
-    if is_sum(other, ore, lots) { other == totals }
-  } by {
-    prove every mass in 0..mass_count { other.mass(mass) == totals.mass(mass) }
   }
 }

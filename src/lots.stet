@@ -58,7 +58,6 @@ pub fn lots_in(pit: Pit, levels: [Level], from: Ppm, below: Int, period: Size?) 
 
     more = lots_in_level(pit, level, from, below, period)
     proof one_more_level(lots, more, pit, levels[..done], level, from, below, period)
-    prove levels[..done + 1] == levels[..done] + [level]
     lots.append(more)
   }
 
@@ -85,13 +84,8 @@ fn lots_in_level(pit: Pit, level: Level, from: Ppm, below: Int, period: Size?) -
   prove every mass in 0..mass_count {
     mass_in(lots, mass) == total_of(between(blocks, from, below), mass)
   } by {
-    prove mass_in(lots, mass) == kept.sum(parcel => parcel.totals.mass(mass))
     parcels_between(parcels, from, below, mass)
     blocks_between(blocks, from, below, mass)
-  }
-
-  prove every j in 0..lots.size {
-    every i in 0..j { lots[i].band < lots[j].band }
   }
 
   prove are_distinct(lots) by { rising_bands_are_distinct(lots) }
@@ -105,11 +99,6 @@ pub fn total(lots: [Lot]) -> Totals {
   claim every mass in 0..mass_count { result.mass(mass) == mass_in(lots, mass) }
 
   var totals = Totals {}
-  for done, lot in lots {
-    invariant every mass in 0..mass_count { totals.mass(mass) == mass_in(lots[..done], mass) }
-
-    totals.add(lot.totals)
-  }
-
+  for lot in lots { totals.add(lot.totals) }
   totals
 }

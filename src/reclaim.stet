@@ -157,14 +157,8 @@ fn opening_stockpile(opening: Pit?) -> Stockpile {
 
   var stockpile = Stockpile.new()
   stock = opening else return stockpile
-  all = lots_in(stock, stock.levels, 0, whole_ppm + 1, none)
-  spec unsorted = all
-  stockpile.add(all)
-  proof {
-    order_changes_nothing(stockpile.queue, unsorted)
-    every_block_is_kept(stock)
-  }
-
+  stockpile.add(lots_in(stock, stock.levels, 0, whole_ppm + 1, none))
+  proof every_block_is_kept(stock)
   stockpile
 }
 

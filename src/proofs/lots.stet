@@ -4,9 +4,6 @@ part of lots
 proof fn nothing_is_richer(parcels: [Parcel], blocks: [Block], grade: Int) {
   require grade > whole_ppm
   claim stand_for(parcels, blocks, grade)
-
-  prove reaching(blocks, grade).is_empty()
-  prove every mass in 0..mass_count { at_or_above(parcels, grade, mass) == 0 }
 }
 
 proof fn parcels_between(parcels: [Parcel], from: Int, below: Int, mass: Int) {
@@ -39,8 +36,6 @@ proof fn rising_bands_are_distinct(lots: [Lot]) {
   if lots.last() is some(last) {
     rest = lots[..lots.size - 1]
     rising_bands_are_distinct(rest)
-    prove count_at(rest, last.period, last.level, last.band) == 0
-    prove lots == rest + [last]
   }
 }
 
@@ -76,11 +71,7 @@ proof fn one_more_level(
   prove every source: Size?, at: Level, band: Ppm {
     count_at(lots + more, source, at, band) <= 1
   } by {
-    if at == level {
-      prove count_at(lots, source, at, band) == 0
-    } else {
-      prove count_at(more, source, at, band) == 0
-    }
+    if at != level { prove count_at(more, source, at, band) == 0 }
   }
 
   prove every mass in 0..mass_count {

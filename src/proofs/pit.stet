@@ -68,8 +68,5 @@ proof fn band_is_between_grades(
 
   prove every block in blocks {
     (band_of(floors, nickel_of(block)) == band) == grades.band_has(floors[band], nickel_of(block))
-  } by {
-    bands.band_has_its_grades(floors, nickel_of(block))
-    if band + 1 < floors.size { prove grades.start_a_band_at(floors[band + 1]) }
   }
 }

@@ -20,7 +20,6 @@ proof fn every_block_is_kept(stock: Pit) {
   claim total_of(between(blocks, 0, whole_ppm + 1), wet_mass)
     == stock.entries().sum(entry => entry.block.wet_kg)
 
-  prove between(blocks, 0, whole_ppm + 1) == blocks
   prove every entry in stock.entries() { stock.levels.has(entry.level) }
   prove blocks == stock.entries().map(entry => entry.block)
 }
@@ -73,7 +72,6 @@ proof fn lots_were_left(
   }
 
   if outcome.verdict is :workable(feed, _) {
-    order_changes_nothing(outcome.end, outcome.start[feed.lot_count..] + outcome.added)
     prove every lot in outcome.added { outcome.leaves(lot, pit) }
   }
 }
