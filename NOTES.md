@@ -44,16 +44,6 @@
 - Periods' names may repeat, and a byte in one that isn't UTF-8 is printed as a replacement
   character. A lot's age goes by its period's place in the file, and not by its name.
 - A period can't reclaim its own stockpile. A lot that's all water still queues, and counts as a lot.
-- `--opening -` is bad input. A pipe or a device that's given by its name is read like any file.
+- `--opening -` is bad input. A pipe or a device that's given by its name, even /dev/stdin, is read
+  like any file.
 - An unworkable period's levels stay unmined, and aren't listed as being in no period.
-
-## Rules of `--reclaim`
-- Periods run in the file's order. A workable one leaves its stockpile as lots, one for each level and
-  grade band that weighs anything. An unworkable one mines, adds and reclaims nothing.
-- All the blocks of `--opening FILE` become lots, whatever their grade. It needs `--reclaim`.
-- Lots queue by highest band, then oldest, then highest level, and are taken whole from the front.
-- The recommendation has the fewest lots with which any candidate works, and then the lowest cutoff.
-- A period with both level cells empty mines nothing. One empty cell is bad input.
-- An unworkable period's reasons are for the fewest lots that give the feed dry mass and meet
-  `min_wet_t` and `min_dry_t`, or for all the lots if no number does.
-- Every period ends with the stockpile's balance.

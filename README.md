@@ -33,18 +33,55 @@ a cutoff for each period that meets the plant's blend limits. Build it with
 | `--cutoffs GRADES` | The candidates, in % Ni: grades and `FROM:TO:STEP` ranges, as in `0.9,1.2:2:0.05` | `0.8:2.4:0.1` |
 | `--stockpile GRADE` | The lowest % Ni that's worth stockpiling | `1` |
 | `--contained` | For `curves`: the tonnes of nickel and each impurity, in place of their grades | |
+| `--reclaim` | For `plan`: let a period feed the plant from what earlier ones stockpiled | |
+| `--opening FILE` | With `--reclaim`: the stock that's already on hand, as a block file. It can't be `-` | no stock |
+
+If an option is repeated, its last value counts. In options and in files, a point is always a decimal
+point: a limit of `2.000` is 2 t, and `--cutoffs 1,5` is the two cutoffs 1% and 5%.
 
 A block is ore if its nickel is at or above the cutoff. Otherwise it's stockpile if its nickel is at
-or above the stockpile grade, and waste if not.
+or above the stockpile grade, and waste if not. A cutoff may be below the stockpile grade. Then the
+plant gets ground that wouldn't be worth stockpiling, and nothing is stockpiled.
 
 The exit code is 1 if a period has no workable cutoff, 2 for bad input, and 3 if the output couldn't
 be written. It's 141 if whatever reads the output stops early, as `head` does.
 
+## Reclaiming the stockpile
+With `--reclaim`, periods run in the file's order, and each may top up its ore from the stockpile:
+
+    $ out/cutoff plan examples/blocks.csv examples/short_periods.csv --cutoffs 1.2:1.8:0.3 --reclaim | tail -n +8
+    2027-Q2 (level 110, 5065.935 t): cutoff 1.50% Ni
+    cutoff %     ore t  stockpile t   waste t  dry ore t    Ni t  H2O %   Ni %   Fe %  SiO2 %  MgO %  Al2O3 %  SiO2/MgO
+        1.50  2299.540     1204.315  1562.080   1596.302  30.087  30.58  1.885  13.82   41.61  25.89     1.35      1.61
+    Reclaim 2027-Q1 level 120 from 1.20% Ni: 2019.540 t
+      feed t  dry feed t    Ni t  H2O %   Ni %   Fe %  SiO2 %  MgO %  Al2O3 %  SiO2/MgO
+    4319.080    2854.776  47.304  33.90  1.657  24.95   30.18  16.64     3.91      1.81
+    Stockpile: 4092.410 + 1204.315 added - 2019.540 reclaimed = 3277.185 t at 1.206% Ni
+
+    2027-Q3 (no mining): NO WORKABLE CUTOFF
+    cutoff %  lots  why not
+           -     3  dry_t 2197.685 < 3000
+    Stockpile: 3277.185 + 0.000 added - 0.000 reclaimed = 3277.185 t at 1.206% Ni
+
+- **Lots.** A workable period leaves its stockpile to later periods as lots, one for each level and
+  grade band that weighs anything. A band starts at 0, the stockpile grade or a candidate, and ends
+  just below the next of these. All the blocks of `--opening` become lots, whatever their grade.
+- **The queue.** Lots queue by highest band, then oldest (opening first), then highest level. A
+  period takes whole lots from the front, and skips none.
+- **The choice.** A period's feed is its ore plus its lots. The feed must have dry mass and meet every
+  limit. The plan has the fewest lots with which any candidate works, and then the lowest such
+  candidate.
+- **An unworkable period** mines, adds and reclaims nothing. Its `lots` column has the fewest lots
+  that give each candidate's feed dry mass and meet `min_wet_t` and `min_dry_t`, or all the lots if no
+  number does. The reasons are that feed's.
+- **The balance** that ends each period is in wet tonnes.
+
 ## The files
-Both are CSV with a header on the first line, and one row on each line after it. Columns may come in
+All are CSV with a header on the first line, and one row on each line after it. Columns may come in
 any order. Numbers have up to four decimals, and one with more is refused, not rounded.
 
-**Blocks** (`-` reads standard input). Other columns, such as coordinates, are ignored.
+**Blocks** (`-` reads standard input). Other columns, such as coordinates, are ignored. The opening
+stock has the same columns.
 
 | Column | Meaning |
 |-|-|
@@ -58,8 +95,8 @@ any order. Numbers have up to four decimals, and one with more is refused, not r
 | Column | Meaning |
 |-|-|
 | `period` | Its name |
-| `from_level`, `to_level` | It mines both of these levels and all between. Two periods can't share a level |
-| `min_…`, `max_…` | Limits on its ore, for any of `wet_t`, `dry_t`, `moisture`, `ni`, `fe`, `sio2`, `mgo`, `al2o3` and the ratio `sio2_mgo`. An empty cell sets no limit |
+| `from_level`, `to_level` | It mines both of these levels and all between. Two periods can't share a level. With `--reclaim`, leave both empty for a period that mines nothing |
+| `min_…`, `max_…` | Limits on its feed (its ore, and any lots), for any of `wet_t`, `dry_t`, `moisture`, `ni`, `fe`, `sio2`, `mgo`, `al2o3` and the ratio `sio2_mgo`. An empty cell sets no limit |
 
 ## Speed
 On four cores with AVX-512, twenty million blocks (1.3 GB already in the system's cache, 60 levels)
@@ -70,6 +107,10 @@ Each block is added once, to its level's total for the band of grades between tw
 cutoffs. Masked vector sums then total the bands at each cutoff. So more cutoffs hardly slow the
 reading, and memory grows with levels times cutoffs times cores. All totals are whole numbers, so
 they don't depend on the order of the blocks or the number of cores.
+
+`--reclaim` tries each candidate with each number of lots until one works, so a period that fails
+costs candidates times lots. With those blocks, 201 candidates and twelve periods of which half
+fail, a run takes about 0.5 s and 16 MB, or 1 s and 35 MB with 12,000 opening lots as well.
 
 Lines are read fastest if they have up to 128 bytes and their numbers have a fixed count of
 decimals, since lines with the same punctuation are read the same way. Any other line gives the same
@@ -92,12 +133,27 @@ mean by a total is in src/ground.stet, and by a plain line in src/plain_line.ste
   rising order with no repeats.
 
 **Plans.**
-- Each period is planned with its own limits, from all the blocks of its levels and no others.
-- The recommended cutoff has some ore and meets every limit exactly, with grades as shares of the
-  dry mass. No lower candidate does. There's no recommendation just when no candidate works, and the
-  exit code then isn't 0.
+- Each period is planned with its own limits, and mines all the blocks of its levels and no others.
+- Without `--reclaim`, the recommended cutoff has some ore and meets every limit exactly, with grades
+  as shares of the dry mass. No lower candidate does. There's no recommendation just when no
+  candidate works, and the exit code then isn't 0.
 - No level is in two periods, and a period is refused for that only if its range of levels overlaps
-  an earlier one's. The periods' ore together is never more than the pit's weight.
+  an earlier one's. Without `--reclaim`, the periods' ore together is never more than the pit's
+  weight.
+
+**Reclaiming.**
+- A lot's figures are those of the blocks of its level and band, added one at a time. The first
+  period's queue has all the opening stock. Each later one has what the last period didn't take, plus
+  the ground that it stockpiled, in the order given above. An unworkable period changes nothing.
+- A recommended feed is exactly a candidate's ore plus lots from the front of the queue. It has dry
+  mass and meets every limit exactly. No candidate works with fewer lots, and no lower one with as
+  many.
+- A period is unworkable just when no candidate works with any number of lots from the front, and the
+  exit code then isn't 0.
+- No lot is reclaimed twice. Each is opening stock, or ground that an earlier workable period mined,
+  from the stockpile grade to just below its cutoff.
+- The opening stock plus all that workable periods mine equals their feed, their waste and the
+  stockpile that's left, to the kilogram. Each period's balance weighs the right lots, and adds up.
 
 **Reading.**
 - Given a piece of the block file, a core adds one block for each line that has any cells, and
@@ -110,13 +166,15 @@ mean by a total is in src/ground.stet, and by a plain line in src/plain_line.ste
   columns. That is the general reader's block too, if the line is UTF-8 with no quotes or byte-order
   mark.
 - If the periods are accepted, each line that has any cells is a period, with its levels, a limit
-  for each limit's cell that's filled, and no other. Every column is known and used.
+  for each limit's cell that's filled, and no other. Every column is known and used. A period has no
+  levels just if both of those cells are empty.
 - If a block's line or the periods are refused, a read fails, or a file is seen to have changed, no
   table is printed. The exit code then isn't 0, nor is it if the tables couldn't be written.
 
 ## What's checked on every run
 A failure of one of these is a bug, and stops the run with a panic.
 - The cores' tallies have the bands of the run's grades, and account for as many lines as were read.
+- The opening stock was read at the same grades as the pit.
 - No 128-bit total overflows. That would take over a trillion blocks of the greatest weight.
 
 ## What's only tested
@@ -128,10 +186,13 @@ A failure of one of these is a bug, and stops the run with a panic.
   UTF-8, and that the fast readers agree with the general one on such lines.
 - That a header's case is ignored, that valid headers and periods are accepted, that a limit out of
   its range isn't, and the words of each refusal.
-- Reading the options, and passing them and the two files on to the parts above.
+- Reading the options, and passing them and the files on to the parts above. That includes refusing
+  `--opening` or a period with no levels when there's no `--reclaim`.
+- Which feeds an unworkable period's `lots` column and reasons are about.
 - All that's printed: which curve goes under which title, the division and rounding of each figure,
   the reasons why a cutoff fails, and which exit code each failure has. Generated plans are compared
   with a plain version. Five million blocks go through the built program, and every figure in their
-  curves is compared with a reference in exact fractions.
+  curves is compared with a reference in exact fractions. So is the whole of a plan that reclaims,
+  for twenty million blocks.
 - That usual lines do take the fast readers. A reader that declined every line would keep the
   claims.
