@@ -1,14 +1,13 @@
 # Notes
 
 ## Open questions about the spec
-1. **Can the opening stock overlap the pit?** It's taken on trust as other ground, even if it has the
-   pit's level numbers or is the very same file, since blocks have no identity to compare. The
-   alternative is to refuse an opening file that is also the block file.
-2. **May the opening file have no blocks?** No, since it's read as strictly as the block file. With
-   no stock on hand, leave `--opening` out. The alternative is to accept a header alone.
+1. **Must a row still add up to its title in whole tonnes?** Yes, since rule 1 outranks the ticket's
+   rounding to the nearest. So 2.500 t of ore and 2.500 t of waste print as 3 and 2 under a title of
+   5 t. The alternative is to round each figure by itself, which gives 3 and 3 under the same title.
 
 ## Rules that must always hold
-1. At every cutoff, ore, stockpile and waste add up to the total, to the kilogram.
+1. At every cutoff, ore, stockpile and waste add up to the total, to the kilogram. In whole tonnes,
+   they add up to the total that's printed.
 2. The fast totals, a feed's included, are exactly the ones that I'd get by adding up the blocks one
    at a time.
 3. Grades are weighted by dry mass, so water never changes a grade.
@@ -20,6 +19,8 @@
 7. A block or a limit that can't be read stops the run. It is never skipped or guessed at.
 8. With `--reclaim`, the opening stock plus all that workable periods mine equals their feed, their
    waste and the stockpile that's left, to the kilogram.
+9. A printed tonnage is less than a tonne from the exact one.
+10. `--whole-tonnes` changes no grade.
 
 ## Other rules
 - A value that's exactly at a limit meets it.
@@ -30,16 +31,21 @@
 - A blend's moisture is its water as a share of its wet mass.
 - Levels are printed from the highest number down, cutoffs in rising order, and periods in the
   file's order. `plan` ends by listing the levels that are in no period.
-- Wet tonnes are printed exactly. Other figures are rounded to the nearest, except that one that
-  breaks a limit is rounded away from that limit. A grade of no ore is printed as `-`.
+- Without `--whole-tonnes`, wet tonnes are printed exactly. Other figures are rounded to the nearest,
+  except that one that breaks a limit is rounded away from that limit. A grade of no ore is printed
+  as `-`.
+- With `--whole-tonnes`, each tonnage is rounded from its exact mass to the nearest, and a half goes
+  up. If a row then misses its title, its stockpile or its waste is rounded the other way: whichever
+  ends nearer to its exact mass, or the stockpile in a tie.
 - Blank lines, spaces around a cell and the case of a column's name are ignored.
 - An empty cell or a marker such as -99 in a block is a mistake. A block's grades aren't checked
   against each other, so they may add up to more than 100%.
 - A file whose size or modification time changes while it's being read is bad input, even if it has
   only grown. One that's replaced by a rename is read as it was.
-- A file with no blocks or no periods is refused. After any bad input, only the first mistake is
-  reported, and no table is printed. The periods are read first, then the opening stock, and then
-  the blocks.
+- A file with no blocks or no periods is refused, and that includes the opening stock. After any bad
+  input, only the first mistake is reported, and no table is printed. The periods are read first,
+  then the opening stock, and then the blocks.
+- The opening stock is trusted to be other ground than the pit, even if it's the very same file.
 - A file's last line needs no ending, so input that was cut off inside its last cell is accepted.
 - Periods' names may repeat, and a byte in one that isn't UTF-8 is printed as a replacement
   character. A lot's age goes by its period's place in the file, and not by its name.
