@@ -46,12 +46,23 @@ fn fraction(numerator: i128, denominator: i128) -> Fraction? {
   if denominator > 0 { Fraction { numerator, denominator } } else { none }
 }
 
+// With no places, there's no point either.
 pub fn Fraction.to_fixed(self, places: Int, rounding: Round = :half_up) -> Text {
-  require @numerator >= 0, 1 <= places <= 4
+  require @numerator >= 0, 0 <= places <= 4
 
   var digits = List<u8>()
   @write_fixed(edit digits, places, rounding)
   digits.into_text() else panic("digits are ASCII")
+}
+
+// The value times `scale`, as a whole number.
+pub inline fn Fraction.scaled(self, scale: Int, rounding: Round) -> i128 {
+  // It's the nearest to the exact value, and a half goes up.
+  claim if @numerator >= 0 and scale > 0 and rounding == :half_up {
+    -@denominator < 2 * (result * @denominator - @numerator * scale) <= @denominator
+  }
+
+  (@numerator * scale).div_round(@denominator, rounding) else panic("the denominator is positive")
 }
 
 const scales = [1, 10, 100, 1000, 10_000]
@@ -63,11 +74,10 @@ pub inline fn Fraction.write_fixed(
   places: Int,
   rounding: Round = :half_up,
 ) {
-  require @numerator >= 0, 1 <= places <= 4
+  require @numerator >= 0, 0 <= places <= 4
 
   scale = scales[places]
-  rounded =
-    (@numerator * scale).div_round(@denominator, rounding) else panic("the denominator is positive")
+  rounded = @scaled(scale, rounding)
   if rounded < scale {
     out.extend("0000".bytes[..places + 1 - digit_count(Int(rounded))])
   }
@@ -77,6 +87,8 @@ pub inline fn Fraction.write_fixed(
   } else {
     out.extend("{rounded}")
   }
+
+  if places == 0 { return }
 
   out.push('.')
   for i in reverse out.size - places..out.size { out.swap(i - 1, i) }

@@ -32,14 +32,21 @@ test "printing rounds to the nearest" {
   expect Fraction { numerator: 9995, denominator: 1000 }.to_fixed(2) == "10.00"
 }
 
+test "with no places, it prints a whole number" {
+  expect [0, 499, 500, 2500, 999_500, 1_010_100, 1_032_900].map(kg => tonnes(kg).to_fixed(0))
+    == ["0", "0", "1", "3", "1000", "1010", "1033"]
+  expect Fraction { numerator: 24_996, denominator: 10_000 }.to_fixed(0) == "2"
+}
+
 fn plain_fixed(value: Fraction, places: Int, rounding: Round) -> Text {
   scale = 10.pow(places)
   rounded = (value.numerator * scale).div_round(value.denominator, rounding) else panic("positive")
+  if places == 0 { return "{rounded}" }
   "{rounded / scale}.{Int(rounded % scale).zero_pad(places)}"
 }
 
 test "it prints the plain version's digits, at any size" (top: u64, shift: u8, bottom: u32) {
   value = Fraction { numerator: (i128(top) << 40) >> (shift % 110), denominator: i128(bottom) + 1 }
-  (places, rounding) = (each(1..=4), each<Round>(:half_up, :floor, :ceiling))
+  (places, rounding) = (each(0..=4), each<Round>(:half_up, :floor, :ceiling))
   expect value.to_fixed(places, rounding) == plain_fixed(value, places, rounding)
 }
