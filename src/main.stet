@@ -25,7 +25,8 @@ type Command =
   | plan(blocks: cli.FileOrDash, periods: cli.File, PlanOptions)
 
 data CurveOptions {
-  contained: Bool,  // show the tonnes of nickel and each impurity, in place of their grades
+  contained: Bool,     // show the tonnes of nickel and each impurity, in place of their grades
+  whole_tonnes: Bool,  // round every tonnage to a whole number, keeping each row's total
 }
 
 data PlanOptions {
@@ -117,7 +118,7 @@ fn main() -> u8 {
   }
 
   io.with_stdout(add => match answer {
-    :curves(pit, curves) => report.write_curves(pit, curves.contained, add)
+    :curves(pit, curves) => report.write_curves(pit, curves.contained, curves.whole_tonnes, add)
     :plan(text, _) => add(text)
   }) catch e {
     return io.report(exit_lost_output, "cutoff: the output is incomplete: {e}")

@@ -352,7 +352,7 @@ test "whenever either file is saved over, a plan is of one whole version or is r
   })
 }
 
-// The rest are about --reclaim.
+// The next tests are about --reclaim.
 fn run_plan(options: Str, ground: Str, periods: Str, opening: Str = "") -> CommandResult {
   write_file("o.csv", opening)
   write_file("b.csv", ground)
@@ -632,5 +632,209 @@ test "one empty level cell is bad input, and so are two without --reclaim" with 
   with_tool(() => {
     expect run_plan(options, blocks, periods)
       == refused("p.csv, line 3: {column} is \"\", but must be a number with up to 4 decimals")
+  })
+}
+
+// The rest are about --whole-tonnes.
+const two_benches = """
+  level,wet_kg,moisture,ni,fe,sio2,mgo,al2o3
+  120,1010100,38.2,0.82,47.1,5.2,1.1,11.4
+  120,1032900,37.5,1.08,45.3,7.9,1.8,9.6
+  120,998150,39,1.57,42.8,11.4,3.2,8.1
+  115,1040080,36.1,1.31,38.9,15.2,4.8,7.2
+  115,1087860,34.6,1.94,18.7,39.1,21.3,2.2
+
+  """
+
+fn run_curves(options: Str, ground: Str) -> CommandResult {
+  write_file("b.csv", ground)
+  run_command("curves b.csv {options}")
+}
+
+test "--whole-tonnes rounds the titles and every column of tonnes" with scenarios {
+  expected = """
+    Ore, stockpile and waste are in wet tonnes. Stockpile has at least 1% Ni.
+
+    Level 120: 3041 t
+    cutoff %  ore t  stockpile t  waste t  dry ore t  Ni t  H2O %   Ni %   Fe %  SiO2 %  MgO %  Al2O3 %  SiO2/MgO
+        1.20    998         1033     1010        609    10  39.00  1.570  42.80   11.40   3.20     8.10      3.56
+        1.50    998         1033     1010        609    10  39.00  1.570  42.80   11.40   3.20     8.10      3.56
+        1.80      0         2031     1010          0     0      -      -      -       -      -        -         -
+
+    Level 115: 2128 t
+    cutoff %  ore t  stockpile t  waste t  dry ore t  Ni t  H2O %   Ni %   Fe %  SiO2 %  MgO %  Al2O3 %  SiO2/MgO
+        1.20   2128            0        0       1376    23  35.33  1.636  28.46   27.56  13.33     4.61      2.07
+        1.50   1088         1040        0        711    14  34.60  1.940  18.70   39.10  21.30     2.20      1.84
+        1.80   1088         1040        0        711    14  34.60  1.940  18.70   39.10  21.30     2.20      1.84
+
+    Whole pit: 5169 t
+    cutoff %  ore t  stockpile t  waste t  dry ore t  Ni t  H2O %   Ni %   Fe %  SiO2 %  MgO %  Al2O3 %  SiO2/MgO
+        1.20   3126         1033     1010       1985    32  36.50  1.616  32.86   22.60  10.22     5.68      2.21
+        1.50   2086         2073     1010       1320    23  36.71  1.769  29.81   26.33  12.95     4.92      2.03
+        1.80   1088         3071     1010        711    14  34.60  1.940  18.70   39.10  21.30     2.20      1.84
+
+    """
+  with_tool(() => {
+    expect run_curves("--cutoffs 1.2,1.5,1.8 --whole-tonnes", two_benches)
+      == CommandResult { stdout: expected }
+  })
+}
+
+test "it rounds contained tonnes too" with scenarios {
+  expected = """
+    Ore, stockpile and waste are in wet tonnes. Stockpile has at least 0.5% Ni.
+
+    Level 120: 3041 t
+    cutoff %  ore t  stockpile t  waste t  dry ore t  Ni t  Fe t  SiO2 t  MgO t  Al2O3 t
+        1.20    998         2043        0        609    10   261      69     19       49
+        1.80      0         3041        0          0     0     0       0      0        0
+
+    Level 115: 2128 t
+    cutoff %  ore t  stockpile t  waste t  dry ore t  Ni t  Fe t  SiO2 t  MgO t  Al2O3 t
+        1.20   2128            0        0       1376    23   392     379    183       64
+        1.80   1088         1040        0        711    14   133     278    152       16
+
+    Whole pit: 5169 t
+    cutoff %  ore t  stockpile t  waste t  dry ore t  Ni t  Fe t  SiO2 t  MgO t  Al2O3 t
+        1.20   3126         2043        0       1985    32   652     449    203      113
+        1.80   1088         4081        0        711    14   133     278    152       16
+
+    """
+  with_tool(() => {
+    expect run_curves("--cutoffs 1.2,1.8 --stockpile 0.5 --contained --whole-tonnes", two_benches)
+      == CommandResult { stdout: expected }
+  })
+}
+
+test "half a tonne rounds up" with scenarios {
+  ground = "{header}10,2500,0,20,20,40,20,0\n"
+  expected = """
+    Ore, stockpile and waste are in wet tonnes. Stockpile has at least 1% Ni.
+
+    Level 10: 3 t
+    cutoff %  ore t  stockpile t  waste t  dry ore t  Ni t  H2O %    Ni %   Fe %  SiO2 %  MgO %  Al2O3 %  SiO2/MgO
+        1.50      3            0        0          3     1   0.00  20.000  20.00   40.00  20.00     0.00      2.00
+       25.00      0            3        0          0     0      -       -      -       -      -        -         -
+
+    Whole pit: 3 t
+    cutoff %  ore t  stockpile t  waste t  dry ore t  Ni t  H2O %    Ni %   Fe %  SiO2 %  MgO %  Al2O3 %  SiO2/MgO
+        1.50      3            0        0          3     1   0.00  20.000  20.00   40.00  20.00     0.00      2.00
+       25.00      0            3        0          0     0      -       -      -       -      -        -         -
+
+    """
+  with_tool(() => {
+    expect run_curves("--cutoffs 1.5,25 --whole-tonnes", ground)
+      == CommandResult { stdout: expected }
+  })
+}
+
+test "a little ore that prints as 0 still shows its grades" with scenarios {
+  ground = "{header}10,400,30,1.8,18,39,22,2\n10,2000,10,0.4,7,41,37,1\n"
+  expected = """
+    Ore, stockpile and waste are in wet tonnes. Stockpile has at least 1% Ni.
+
+    Level 10: 2 t
+    cutoff %  ore t  stockpile t  waste t  dry ore t  Ni t  H2O %   Ni %   Fe %  SiO2 %  MgO %  Al2O3 %  SiO2/MgO
+        1.50      0            0        2          0     0  30.00  1.800  18.00   39.00  22.00     2.00      1.77
+
+    Whole pit: 2 t
+    cutoff %  ore t  stockpile t  waste t  dry ore t  Ni t  H2O %   Ni %   Fe %  SiO2 %  MgO %  Al2O3 %  SiO2/MgO
+        1.50      0            0        2          0     0  30.00  1.800  18.00   39.00  22.00     2.00      1.77
+
+    """
+  with_tool(() => {
+    expect run_command("curves - --cutoffs 1.5 --whole-tonnes", input: ground)
+      == CommandResult { stdout: expected }
+  })
+}
+
+test "rounding starts from the exact mass, and not from three decimals" with scenarios {
+  ground = "{header}10,5000,50.008,1.6,20,40,20,2\n"
+  expected = """
+    Ore, stockpile and waste are in wet tonnes. Stockpile has at least 1% Ni.
+
+    Level 10: 5 t
+    cutoff %  ore t  stockpile t  waste t  dry ore t  Ni t  H2O %   Ni %   Fe %  SiO2 %  MgO %  Al2O3 %  SiO2/MgO
+        1.50      5            0        0          2     0  50.01  1.600  20.00   40.00  20.00     2.00      2.00
+
+    Whole pit: 5 t
+    cutoff %  ore t  stockpile t  waste t  dry ore t  Ni t  H2O %   Ni %   Fe %  SiO2 %  MgO %  Al2O3 %  SiO2/MgO
+        1.50      5            0        0          2     0  50.01  1.600  20.00   40.00  20.00     2.00      2.00
+
+    """
+  with_tool(() => {
+    expect run_curves("--cutoffs 1.5 --whole-tonnes", ground) == CommandResult { stdout: expected }
+  })
+}
+
+test "large tonnages have no separators" with scenarios {
+  ground = """
+    level,wet_kg,moisture,ni,fe,sio2,mgo,al2o3
+    10,4294967295,30,1.8,18,39,22,2
+    10,4294966900,35,1.2,40,10,3,8
+    10,4000000000,12,0.4,7,41,37,1
+
+    """
+  expected = """
+    Ore, stockpile and waste are in wet tonnes. Stockpile has at least 1% Ni.
+
+    Level 10: 12589934 t
+    cutoff %    ore t  stockpile t  waste t  dry ore t   Ni t  H2O %   Ni %   Fe %  SiO2 %  MgO %  Al2O3 %  SiO2/MgO
+        1.00  8589934            0  4000000    5798206  87617  32.50  1.511  28.59   25.04  12.85     4.89      1.95
+        1.50  4294967      4294967  4000000    3006477  54117  30.00  1.800  18.00   39.00  22.00     2.00      1.77
+        2.00        0      8589934  4000000          0      0      -      -      -       -      -        -         -
+
+    Whole pit: 12589934 t
+    cutoff %    ore t  stockpile t  waste t  dry ore t   Ni t  H2O %   Ni %   Fe %  SiO2 %  MgO %  Al2O3 %  SiO2/MgO
+        1.00  8589934            0  4000000    5798206  87617  32.50  1.511  28.59   25.04  12.85     4.89      1.95
+        1.50  4294967      4294967  4000000    3006477  54117  30.00  1.800  18.00   39.00  22.00     2.00      1.77
+        2.00        0      8589934  4000000          0      0      -      -      -       -      -        -         -
+
+    """
+  with_tool(() => {
+    expect run_curves("--cutoffs 1,1.5,2 --whole-tonnes", ground)
+      == CommandResult { stdout: expected }
+  })
+}
+
+test "without the option, half a tonne is printed exactly" with scenarios {
+  ground = "{header}10,2500,0,20,20,40,20,0\n"
+  expected = """
+    Ore, stockpile and waste are in wet tonnes. Stockpile has at least 1% Ni.
+
+    Level 10: 2.500 t
+    cutoff %  ore t  stockpile t  waste t  dry ore t   Ni t  H2O %    Ni %   Fe %  SiO2 %  MgO %  Al2O3 %  SiO2/MgO
+        1.50  2.500        0.000    0.000      2.500  0.500   0.00  20.000  20.00   40.00  20.00     0.00      2.00
+
+    Whole pit: 2.500 t
+    cutoff %  ore t  stockpile t  waste t  dry ore t   Ni t  H2O %    Ni %   Fe %  SiO2 %  MgO %  Al2O3 %  SiO2/MgO
+        1.50  2.500        0.000    0.000      2.500  0.500   0.00  20.000  20.00   40.00  20.00     0.00      2.00
+
+    """
+  with_tool(() => {
+    expect run_curves("--cutoffs 1.5", ground) == CommandResult { stdout: expected }
+  })
+}
+
+test "a row adds up to its title, even if its nearest tonnes don't" with scenarios {
+  ground = "{header}10,2500,0,20,20,40,20,0\n10,2500,0,0.5,20,40,20,0\n"
+  expected = """
+    Whole pit: 5 t
+    cutoff %  ore t  stockpile t  waste t  dry ore t  Ni t  Fe t  SiO2 t  MgO t  Al2O3 t
+        1.50      3            0        2          3     1     1       1      1        0
+       25.00      0            2        3          0     0     0       0      0        0
+
+    """
+  with_tool(() => {
+    expect run_curves("--cutoffs 1.5,25 --contained --whole-tonnes", ground).stdout
+      .ends_with(expected)
+  })
+}
+
+test "curves has --whole-tonnes in its help, and plan refuses it" with scenarios {
+  with_tool(() => {
+    expect run_command("curves --help").stdout.contains("--whole-tonnes")
+    expect run_plan("--whole-tonnes", two_benches, "period,from_level,to_level\nQ1,120,115\n")
+      == refused("unknown option --whole-tonnes (see --help)")
   })
 }

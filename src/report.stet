@@ -15,8 +15,15 @@ import ./plan { Outcome }
 import ./reclaim { Balance }
 import ./schedule { Levels, Period, Schedule }
 import ./totals { Totals }
+import ./whole_tonnes
 
 type Column = cutoff | stockpile | waste | feed | dry_feed | measure(Measure) | contained(Assay)
+
+// Three decimals of a tonne show every kilogram.
+table Precision | places: Int {
+  kilogram      | 3
+  tonne         | 0
+}
 
 const mass_columns: List<Column> = [:cutoff, :measure(:wet_t), :stockpile, :waste, :measure(:dry_t)]
 
@@ -38,7 +45,8 @@ const rows_per_batch = 1024
 
 // Writes a table for each level, and one for the whole pit. With `contained`, they have the tonnes
 // of each assay in place of its grade.
-pub fn write_curves<E>(pit: Pit, contained: Bool, write: fn([u8]) fails E) {
+pub fn write_curves<E>(pit: Pit, contained: Bool, in_whole_tonnes: Bool, write: fn([u8]) fails E) {
+  precision: Precision = if in_whole_tonnes { :tonne } else { :kilogram }
   columns = mass_columns
     + if contained { Assay.all.map(assay => Column.contained(assay)) } else { grade_columns }
 
@@ -47,12 +55,12 @@ pub fn write_curves<E>(pit: Pit, contained: Bool, write: fn([u8]) fails E) {
   for levels in pit.levels.chunks(levels_per_batch) {
     tables = parallel.map(
       levels,
-      level => curve_table("Level {short(level)}", pit.curve_of([level]), columns),
+      level => curve_table("Level {short(level)}", pit.curve_of([level]), columns, precision),
     )
     for text in tables { write(text) }
   }
 
-  write(curve_table("Whole pit", pit.curve_of(pit.levels), columns))
+  write(curve_table("Whole pit", pit.curve_of(pit.levels), columns, precision))
 }
 
 // Returns each period's cutoff, or else what's wrong with each of its candidates.
@@ -183,16 +191,17 @@ fn legend(pit: Pit) -> Text {
   "Ore, stockpile and waste are in wet tonnes. Stockpile has at least {short(pit.grades.stockpile)}% Ni.\n"
 }
 
-fn curve_table(title: Str, curve: Curve, columns: [Column]) -> Text {
-  "\n{title}: {wet(curve.total_kg)} t\n{point_table(curve.points, columns)}"
+fn curve_table(title: Str, curve: Curve, columns: [Column], precision: Precision) -> Text {
+  "\n{title}: {wet(curve.total_kg, precision)} t\n{point_table(curve.points, columns, precision)}"
 }
 
-fn point_table(points: [Point], columns: [Column]) -> Text {
+fn point_table(points: [Point], columns: [Column], precision: Precision = :kilogram) -> Text {
   var figures = Table.new(columns.size)
   for column in columns { figures.add((edit out) => out.extend(heading(column))) }
-  for point in points {
+  for exact in points {
+    point = if precision is :tonne { whole_tonnes.balanced(exact) } else { exact }
     for column in columns {
-      figures.add((edit out) => write_cell(edit out, column, point))
+      figures.add((edit out) => write_cell(edit out, column, point, precision.places))
     }
   }
 
@@ -211,13 +220,13 @@ fn heading(column: Column) -> Text {
   }
 }
 
-inline fn write_cell(edit out: List<u8>, column: Column, point: Point) {
+inline fn write_cell(edit out: List<u8>, column: Column, point: Point, tonne_places: Int) {
   (value, places): (Fraction?, Int) = match column {
     :cutoff => return out.extend(cutoff_text(point.cutoff))
     :stockpile => (tonnes(point.stockpile_kg), tonne_places)
     :waste => (tonnes(point.waste_kg), tonne_places)
-    :feed => (Measure.wet_t.of(point.ore), tonne_places)
-    :dry_feed => (Measure.dry_t.of(point.ore), tonne_places)
+    :feed | :measure(:wet_t) => (Measure.wet_t.of(point.ore), tonne_places)
+    :dry_feed | :measure(:dry_t) => (Measure.dry_t.of(point.ore), tonne_places)
     :measure(measure) => (measure.of(point.ore), measure.places)
     :contained(assay) => (contained_tonnes(point.ore, assay), tonne_places)
   }
@@ -225,10 +234,7 @@ inline fn write_cell(edit out: List<u8>, column: Column, point: Point) {
   if value is some(known) { known.write_fixed(edit out, places) } else { out.push('-') }
 }
 
-// Three decimals show every kilogram.
-const tonne_places = 3
-
-fn wet(kg: i128) -> Text { tonnes(kg).to_fixed(tonne_places) }
+fn wet(kg: i128, precision: Precision = :kilogram) -> Text { tonnes(kg).to_fixed(precision.places) }
 
 fn short(number: Number) -> Text { number.text().without_trailing_zeros() }
 
