@@ -838,3 +838,40 @@ test "curves has --whole-tonnes in its help, and plan refuses it" with scenarios
       == refused("unknown option --whole-tonnes (see --help)")
   })
 }
+
+// Tenths of a tonne often make halves, and rows whose nearest tonnes don't add up.
+type Tenths = Int where 0 <= it <= 30
+
+test "whole tonnes add up, stay within a tonne and change no grade" (
+  tenths: [Tenths; 4],
+  wetness: Few,
+) with scenarios {
+  ground = List.filled_by(4, i => Block {
+    wet_kg: u32(tenths[i] * 100),
+    moisture: u32(wetness * 250_000),
+    grades: [u32(i * 10_000), 10_000, 10_000, 10_000, 10_000],
+  })
+
+  lines = List.filled_by(4, i => "1,{tenths[i] * 100},{wetness * 25},{i},1,1,1,1\n")
+  points = plain_points(ground, Grades { cutoffs: [0, 1, 2, 3, 4], stockpile: 1 })
+  total = (tenths.sum() + 5) / 10
+
+  with_tool(() => {
+    usual = sections(run_curves("--cutoffs 0:4:1", header + lines.join("")).stdout)
+    whole = sections(run_command("curves b.csv --cutoffs 0:4:1 --whole-tonnes").stdout)
+    expect whole.map(section => section[0]) == ["Level 1: {total} t", "Whole pit: {total} t"]
+    for at, section in whole {
+      for i, point in points {
+        (cells, usual_cells) = (section[2 + i].words().list(), usual[at][2 + i].words().list())
+        expect cells[0] == usual_cells[0] and cells[6..] == usual_cells[6..]
+
+        printed = cells[1..4].map(cell => i128(cell.to_int() else panic("a whole number")))
+        exact_kg = [point.ore.wet_kg, point.stockpile_kg, point.waste_kg]
+        nearest = exact_kg.map(kg => (kg + 500) / 1000)
+        expect printed.sum() == total and printed[0] == nearest[0]
+        for j, kg in exact_kg { expect (printed[j] * 1000 - kg).abs() < 1000 }
+        if nearest.sum() == total { expect printed == nearest }
+      }
+    }
+  })
+}

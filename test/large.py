@@ -4,6 +4,8 @@
 The reference here uses Python's exact fractions. A sample of blocks is repeated to make up the
 number, so that the reference only has to add up the sample.
 """
+import itertools
+import math
 import os
 import random
 import subprocess
@@ -40,14 +42,27 @@ def regular_line(block):
 
 def fixed(value, places):
     whole, part = divmod(int(value * 10**places + Fraction(1, 2)), 10**places)
-    return f"{whole}.{part:0{places}}"
+    return f"{whole}.{part:0{places}}" if places else str(whole)
+
+
+def adding_up(ore, stockpile, waste):
+    """Tries each way to round the stockpile and the waste, and takes the closest that adds up."""
+    rest = int(fixed(ore + stockpile + waste, 0)) - int(fixed(ore, 0))
+    ways = itertools.product(*((math.floor(mass), math.ceil(mass)) for mass in (stockpile, waste)))
+    return ore, *min(
+        (way for way in ways if sum(way) == rest),
+        key=lambda way: (
+            abs(way[0] - stockpile) + abs(way[1] - waste),
+            way[1] != int(fixed(waste, 0)),
+        ),
+    )
 
 
 def tonnes(blocks):
     return Fraction(sum(block[1] for block in blocks) * REPEATS, 1000)
 
 
-def row(blocks, cutoff):
+def row(blocks, cutoff, places=3):
     ore = [block for block in blocks if block[3] >= cutoff]
     stockpile = [block for block in blocks if STOCKPILE <= block[3] < cutoff]
     waste = [block for block in blocks if block[3] < min(cutoff, STOCKPILE)]
@@ -56,9 +71,10 @@ def row(blocks, cutoff):
     ni, fe, sio2, mgo, al2o3 = (
         Fraction(sum(mg * block[i] for mg, block in zip(dry_mg, ore)), 10**15) for i in range(3, 8)
     )
+    wet = (tonnes(ore), tonnes(stockpile), tonnes(waste))
     return [
         fixed(Fraction(cutoff, 10_000), 2),
-        *(fixed(mass, 3) for mass in (tonnes(ore), tonnes(stockpile), tonnes(waste), dry, ni)),
+        *(fixed(mass, places) for mass in (*(wet if places else adding_up(*wet)), dry, ni)),
         fixed(100 - 100 * dry / tonnes(ore), 2),
         fixed(100 * ni / dry, 3),
         *(fixed(100 * impurity / dry, 2) for impurity in (fe, sio2, mgo, al2o3)),
@@ -94,6 +110,12 @@ for found, (name, blocks) in zip(sections(output), parts + [("Whole pit", sample
 with open("blocks.csv", "wb") as file:
     file.write(text)
 assert run(["curves", "blocks.csv"], b"") == (0, output, "")
+
+code, whole, errors = run(["curves", "blocks.csv", "--whole-tonnes"], b"")
+assert (code, errors) == (0, ""), errors
+for found, (name, blocks) in zip(sections(whole), parts + [("Whole pit", sample)], strict=True):
+    expected = (f"{name}: {fixed(tonnes(blocks), 0)} t", [row(blocks, c, 0) for c in CUTOFFS])
+    assert found == expected, (found, expected)
 
 by_level = sorted(sample, key=lambda block: block[0])
 with open("regular.csv", "wb") as file:
