@@ -33,6 +33,7 @@ a cutoff for each period that meets the plant's blend limits. Build it with
 | `--cutoffs GRADES` | The candidates, in % Ni: grades and `FROM:TO:STEP` ranges, as in `0.9,1.2:2:0.05` | `0.8:2.4:0.1` |
 | `--stockpile GRADE` | The lowest % Ni that's worth stockpiling | `1` |
 | `--contained` | For `curves`: the tonnes of nickel and each impurity, in place of their grades | |
+| `--whole-tonnes` | For `curves`: every tonnage as a whole number | three decimals |
 | `--reclaim` | For `plan`: let a period feed the plant from what earlier ones stockpiled | |
 | `--opening FILE` | With `--reclaim`: the stock that's already on hand, as a block file. It can't be `-` | no stock |
 
@@ -45,6 +46,24 @@ plant gets ground that wouldn't be worth stockpiling, and nothing is stockpiled.
 
 The exit code is 1 if a period has no workable cutoff, 2 for bad input, and 3 if the output couldn't
 be written. It's 141 if whatever reads the output stops early, as `head` does.
+
+## Whole tonnes
+`curves --whole-tonnes` prints every tonnage as a whole number, for reserve reports. Cutoffs, moisture,
+grades and the ratio stay as they are, even for a little ore that prints as 0.
+
+    $ out/cutoff curves examples/blocks.csv --cutoffs 1.2,1.5 --whole-tonnes | sed -n 3,6p
+    Level 120: 4063 t
+    cutoff %  ore t  stockpile t  waste t  dry ore t  Ni t  H2O %   Ni %   Fe %  SiO2 %  MgO %  Al2O3 %  SiO2/MgO
+        1.20   2020         1033     1010       1258    17  37.69  1.368  39.08   15.68   4.90     7.17      3.20
+        1.50      0         3052     1011          0     0      -      -      -       -      -        -         -
+
+Each tonnage is rounded from its exact mass to the nearest tonne, and a half goes up. There's one
+exception, so that ore, stockpile and waste always add up to the table's title. If a row would be a
+tonne out, its stockpile or its waste is rounded the other way, whichever is nearer to a half. It's
+still less than a tonne from its exact mass. That's why the same 1010.400 t of waste is 1010 and then
+1011 above.
+
+Each table is rounded by itself, so the levels' figures may not add up to the whole pit's.
 
 ## Reclaiming the stockpile
 With `--reclaim`, periods run in the file's order, and each may top up its ore from the stockpile:
@@ -76,12 +95,16 @@ With `--reclaim`, periods run in the file's order, and each may top up its ore f
   number does. The reasons are that feed's.
 - **The balance** that ends each period is in wet tonnes.
 
+**Make sure that the opening stock is other ground than the pit. Nothing checks this.** A block that's
+in both files is counted twice, and can be promised to the plant twice, even if you give the very same
+file for both.
+
 ## The files
 All are CSV with a header on the first line, and one row on each line after it. Columns may come in
 any order. Numbers have up to four decimals, and one with more is refused, not rounded.
 
 **Blocks** (`-` reads standard input). Other columns, such as coordinates, are ignored. The opening
-stock has the same columns.
+stock has the same columns. A file with no blocks is refused, so with no stock, leave `--opening` out.
 
 | Column | Meaning |
 |-|-|
@@ -131,6 +154,13 @@ mean by a total is in src/ground.stet, and by a plain line in src/plain_line.ste
   none of them.
 - The pit's levels are just those that have blocks, from the highest down, and the candidates are in
   rising order with no repeats.
+
+**Whole tonnes.** This is about the numbers before they're printed.
+- Rounding an exact mass gives the nearest tonne, and a half goes up.
+- A row's rounded stockpile and waste, with its nearest tonne of ore, add up to the nearest tonne of
+  its total. Neither is negative, or as much as a tonne from its exact mass. Both are the nearest
+  tonne whenever that adds up.
+- Rounding a row leaves its cutoff, and the totals that its grades come from, as they were.
 
 **Plans.**
 - Each period is planned with its own limits, and mines all the blocks of its levels and no others.
@@ -189,10 +219,11 @@ A failure of one of these is a bug, and stops the run with a panic.
 - Reading the options, and passing them and the files on to the parts above. That includes refusing
   `--opening` or a period with no levels when there's no `--reclaim`.
 - Which feeds an unworkable period's `lots` column and reasons are about.
-- All that's printed: which curve goes under which title, the division and rounding of each figure,
-  the reasons why a cutoff fails, and which exit code each failure has. Generated plans are compared
-  with a plain version. Five million blocks go through the built program, and every figure in their
-  curves is compared with a reference in exact fractions. So is the whole of a plan that reclaims,
-  for twenty million blocks.
+- Which of the stockpile and the waste is rounded the other way under `--whole-tonnes`.
+- All that's printed: which curve goes under which title, each figure's units, decimals and digits,
+  the reasons why a cutoff fails, and which exit code each failure has. Generated plans and curves in
+  whole tonnes are compared with a plain version. Five million blocks go through the built program,
+  and every figure in their curves, with and without `--whole-tonnes`, is compared with a reference
+  in exact fractions. So is the whole of a plan that reclaims, for twenty million blocks.
 - That usual lines do take the fast readers. A reader that declined every line would keep the
   claims.
