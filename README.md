@@ -141,32 +141,32 @@ answer, and can take five to ten times as long. One with a quoted number, a comm
 zeros past the fourth decimal can take 20 to 40 times as long.
 
 ## What's proved
-The proofs are about runs that finish. They don't rule out a panic or an endless loop. What they
-mean by a total is in src/ground.stet, and by a plain line in src/plain_line.stet.
+The proofs are about runs that finish. They don't rule out a panic, an endless loop or running out of
+memory. They start from the blocks and options as they were read, and end at the numbers before
+they're printed. Reading is partly proved, and printing is only tested.
 
-**Totals.** Given the blocks that the cores have read:
-- A curve has one point for each candidate. At each, the ore, stockpile and waste are exactly what
-  you'd get by sending its levels' blocks one at a time to where they belong. That covers finding a
-  block's band, the vector additions with their carries and spills, joining the cores' tallies and
-  the masked sums.
+**Totals.**
+- A curve has one row for each candidate. In each, the ore, stockpile and waste are exactly what
+  you'd get by sending its levels' blocks one at a time to where they belong.
 - The three add up to the weight of those blocks, to the kilogram, and none is negative.
 - The mass of nickel and of each impurity is each block's grade times its dry mass, so water changes
   none of them.
 - The pit's levels are just those that have blocks, from the highest down, and the candidates are in
   rising order with no repeats.
 
-**Whole tonnes.** This is about the numbers before they're printed.
-- Rounding an exact mass gives the nearest tonne, and a half goes up.
-- A row's rounded stockpile and waste, with its nearest tonne of ore, add up to the nearest tonne of
-  its total. Neither is negative, or as much as a tonne from its exact mass. Both are the nearest
-  tonne whenever that adds up.
+**Whole tonnes.**
+- Rounding an exact tonnage gives the nearest tonne, and a half goes up. Converting dry ore, nickel
+  and impurities to tonnes beforehand is only tested.
+- A rounded row's ore, stockpile and waste add up to its rounded total.
+- Its stockpile and waste are never negative, and are less than a tonne from their exact masses. Both
+  are the nearest tonne whenever that makes the row add up.
 - Rounding a row leaves its cutoff, and the totals that its grades come from, as they were.
 
 **Plans.**
 - Each period is planned with its own limits, and mines all the blocks of its levels and no others.
-- Without `--reclaim`, the recommended cutoff has some ore and meets every limit exactly, with grades
-  as shares of the dry mass. No lower candidate does. There's no recommendation just when no
-  candidate works, and the exit code then isn't 0.
+- Without `--reclaim`, the recommended cutoff has some ore and meets every limit, with no help from
+  rounding and with grades weighted by dry mass. No lower candidate does. There's no recommendation
+  just when no candidate works, and the exit code then isn't 0.
 - No level is in two periods, and a period is refused for that only if its range of levels overlaps
   an earlier one's. Without `--reclaim`, the periods' ore together is never more than the pit's
   weight.
@@ -176,30 +176,28 @@ mean by a total is in src/ground.stet, and by a plain line in src/plain_line.ste
   period's queue has all the opening stock. Each later one has what the last period didn't take, plus
   the ground that it stockpiled, in the order given above. An unworkable period changes nothing.
 - A recommended feed is exactly a candidate's ore plus lots from the front of the queue. It has dry
-  mass and meets every limit exactly. No candidate works with fewer lots, and no lower one with as
-  many.
+  mass and meets every limit, with no help from rounding. No candidate works with fewer lots, and no
+  lower one with as many.
 - A period is unworkable just when no candidate works with any number of lots from the front, and the
   exit code then isn't 0.
 - No lot is reclaimed twice. Each is opening stock, or ground that an earlier workable period mined,
-  from the stockpile grade to just below its cutoff.
+  from the stockpile grade to just below its cutoff. Ground that's in both the opening stock and the
+  pit can still be fed twice.
 - The opening stock plus all that workable periods mine equals their feed, their waste and the
   stockpile that's left, to the kilogram. Each period's balance weighs the right lots, and adds up.
 
-**Reading.**
-- Given a piece of the block file, a core adds one block for each line that has any cells, and
-  nothing else. Or else it stops at a line that the general reader refuses, having read all before
-  it, and knows that line's place in the piece.
-- The general reader accepts just the lines whose cells make a block, and takes each value exactly
-  from the column with its name.
-- The two fast readers only take a line that has the header's number of cells between its commas,
-  and no quotes except around a whole cell. Its level and block are exactly the numbers in its
-  columns. That is the general reader's block too, if the line is UTF-8 with no quotes or byte-order
-  mark.
-- If the periods are accepted, each line that has any cells is a period, with its levels, a limit
-  for each limit's cell that's filled, and no other. Every column is known and used. A period has no
-  levels just if both of those cells are empty.
-- If a block's line or the periods are refused, a read fails, or a file is seen to have changed, no
-  table is printed. The exit code then isn't 0, nor is it if the tables couldn't be written.
+**Reading.** The block file is cut into pieces, which are read side by side. The first three rules are
+proved for plain lines: those in UTF-8 with no quote, stray CR or byte-order mark. For other lines,
+they're only tested.
+- In each piece, every line that isn't blank is counted as one block, and nothing else is counted. Or
+  else reading stops at the piece's first bad line.
+- A line is accepted just when its cells make a block. Each value comes from the column with its
+  name, and is never rounded or guessed at.
+- If the periods are accepted, each line that isn't blank is a period, with just the levels and limits
+  that are written in it. No column is ignored.
+- If a block's line or the periods are refused, a read of an open file fails, or a file is seen to have
+  changed, no table is printed and the exit code isn't 0.
+- The exit code isn't 0 if the tables couldn't be written.
 
 ## What's checked on every run
 A failure of one of these is a bug, and stops the run with a panic.
@@ -208,12 +206,11 @@ A failure of one of these is a bug, and stops the run with a panic.
 - No 128-bit total overflows. That would take over a trillion blocks of the greatest weight.
 
 ## What's only tested
-- Cutting the file into pieces of whole lines, handing each to one core, and turning a place in a
-  piece into the file's line number. That includes reporting the first mistake when there are
-  several. All that's proved of the cuts is that a span starts where the last one ended.
+- That every line of the block file is in just one piece, and that each piece is read once.
+- That the mistake that's reported is the file's first, and has the right line number.
+- That the run stops if a file can't be opened, the opening stock included.
 - Seeing that a file has changed or become shorter during a run.
-- Splitting a line into cells when it has quotes, a stray CR, a byte-order mark or bytes that aren't
-  UTF-8, and that the fast readers agree with the general one on such lines.
+- That a line that isn't plain, such as one with quotes, is read rightly or refused, and never skipped.
 - That a header's case is ignored, that valid headers and periods are accepted, that a limit out of
   its range isn't, and the words of each refusal.
 - Reading the options, and passing them and the files on to the parts above. That includes refusing
@@ -225,5 +222,4 @@ A failure of one of these is a bug, and stops the run with a panic.
   whole tonnes are compared with a plain version. Five million blocks go through the built program,
   and every figure in their curves, with and without `--whole-tonnes`, is compared with a reference
   in exact fractions. So is the whole of a plan that reclaims, for twenty million blocks.
-- That usual lines do take the fast readers. A reader that declined every line would keep the
-  claims.
+- That usual lines are read the fastest way.
