@@ -1,5 +1,63 @@
 # Reviews
 
+## 2027-01-07, second review, at 3dca279
+I looked where the review below didn't, and found one minor bug, in refusing a damaged file. I found no
+wrong figure and no panic. The code hasn't changed since that review, so its bug is still open.
+
+### Bug: refusing a damaged block file takes gigabytes, and can print a 5 GB message
+**Input.** A file of the usual size whose tail is zeros, as an interrupted copy or download can leave:
+
+    head -c -2 examples/blocks.csv > broken.csv
+    truncate -s 1300MB broken.csv
+    out/cutoff curves broken.csv 2> message.txt
+
+**Right answer.** A message that a planner can read, naming line 13, in seconds and in little memory.
+README.md gives 0.2 s and 4 MB for a good file of this size, and says that memory grows with levels
+times cutoffs times cores.
+
+**What it did.** It exited with 2 and named the right line, but took 48 s and 11 GB. The message was one
+line of 5.2 GB, `al2o3 is "0.\x00\x00…`, so on a terminal the line number would scroll away.
+
+| Input | Time | Peak memory | Message |
+|-|-|-|-|
+| As above | 48 s | 11,160 MB | 5.2 GB |
+| The same, with `-s 100MB` | 4 s | 861 MB | 400 MB |
+| The same, with `-s 1MB` | at once | small | 4 MB |
+| 1.3 GB, with the zeros starting after a whole line | 6 s | 4,963 MB | short |
+| Twenty million good blocks whose lines end in CR alone, as in a Macintosh CSV | 12 to 18 s | 5,192 MB | short |
+
+### For the owner to decide
+The first two give a wrong plan with exit code 0, and neither README.md nor NOTES.md warns of them.
+1. **A block file that's cut off between lines is taken for the whole pit,** even when a level that a
+   period names is missing. Take one period, of levels 120 to 110, with a `max_dry_t` of 6000. The first
+   nine lines of examples/blocks.csv have no level 110. They print `levels 120 to 110` and a cutoff of
+   0.80%, which in the real pit sends 7866.559 dry tonnes. The whole file gives 1.30%. Should `plan` say
+   when a period's first or last level has no blocks?
+2. **Blocks that are in the file twice count twice,** as when overlapping exports are joined. With the
+   rows of examples/blocks.csv doubled, 2027-Q1 of examples/periods.csv gets 1.60%, which really gives
+   1459.828 dry tonnes against a minimum of 2000. README.md only warns of this for the opening stock.
+3. **A blank line above the header is refused with the wrong reason.** The message is `line 1: there's
+   no column named level`, though there is one. NOTES.md says that blank lines are ignored, while
+   README.md wants the header on the first line. Files with semicolons or in UTF-16 get the same message.
+
+### What I tried
+- About 50 odd command lines: malformed grades and ranges, repeated and misplaced options, swapped
+  files, folders, and empty or non-UTF-8 names. Each was read as documented, or refused with exit code 2.
+- Twenty million blocks on eight counts of cores, from 1 to 256. The output was the same.
+- Eight files of 600,000 blocks with shuffled columns, ragged decimals, six spellings of each of up to
+  2,000 levels, and weights that carry past 64 bits. The pit's totals matched exact fractions. The output
+  was the same on 1, 4 and 33 cores, and under valgrind, which has no AVX-512.
+- All 256 values of each byte of one line, placed first and placed after 200 good lines of its shape.
+  All 13,568 gave the same answer or refusal in both places.
+- Four million blocks in nine styles of export, such as all quoted, with exponents, in Latin-1 and with
+  111 columns. All gave the same curves. The slowest, 2.7 GB with a comma in quotes, took 9 s.
+- Huge and oddly written limits, near misses, a ratio of 27 digits, and periods' names with control
+  characters, quotes or other scripts. A plan of 10,000 one-level periods takes 0.2 s, and 100,000 take 27 s.
+- Input from a terminal, a late FIFO, a reset socket and a closed descriptor; one pipe given as two
+  files; non-blocking input and output; signals; and output that's cut one byte short by a size limit.
+
+As the issue asked, I didn't check again what README.md calls proved.
+
 ## 2027-01-07, at 078e234
 I found one bug, which is about memory. I found no wrong figure and no panic.
 
