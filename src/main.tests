@@ -875,3 +875,89 @@ test "whole tonnes add up, stay within a tonne and change no grade" (
     }
   })
 }
+
+// The next tests are about levels that a period names, and that have no blocks.
+const eight_blocks = """
+  level,rock,wet_kg,moisture,ni,fe,sio2,mgo,al2o3
+  120,LIM,1010400,38.2,0.82,47.1,5.2,1.1,11.4
+  120,LIM,1032750,37.5,1.08,45.3,7.9,1.8,9.6
+  120,LIM,998210,39.0,1.27,42.8,11.4,3.2,8.1
+  120,LIM,1021330,36.4,1.46,35.6,19.7,6.5,6.3
+  115,LIM,1040120,36.1,1.31,38.9,15.2,4.8,7.2
+  115,SAP,1102480,33.8,1.58,22.4,36.5,17.9,3.1
+  115,SAP,1087960,34.6,1.94,18.7,39.1,21.3,2.2
+  115,SAP,1115205,32.9,2.21,16.2,40.4,23.0,1.8
+
+  """
+
+test "a plan warns of a level that the export lost, and keeps its cutoff" with scenarios {
+  expected = """
+    Ore, stockpile and waste are in wet tonnes. Stockpile has at least 1% Ni.
+
+    Q1 (levels 120 to 110, 8408.455 t): cutoff 0.80% Ni
+    cutoff %     ore t  stockpile t  waste t  dry ore t    Ni t  H2O %   Ni %   Fe %  SiO2 %  MgO %  Al2O3 %  SiO2/MgO
+        0.80  8408.455        0.000    0.000   5382.677  79.887  35.98  1.484  32.60   22.83  10.52     6.00      2.17
+
+    Warning: periods name levels with no blocks: 110
+
+    """
+  with_tool(() => {
+    expect run_plan("", eight_blocks, "period,from_level,to_level,max_dry_t\nQ1,120,110,6000\n")
+      == CommandResult { stdout: expected }
+  })
+}
+
+test "a weightless block gives a level blocks, and opening stock doesn't" with scenarios {
+  ground = """
+    level,wet_kg,moisture,ni,fe,sio2,mgo,al2o3
+    40,700000,30,1.9,18,38,20,2
+    30,1000000,30,2,18,38,20,2
+    25,0,30,1.3,20,36,18,3
+    10,500000,20,1.6,20,36,18,3
+
+    """
+  periods = """
+    period,from_level,to_level,min_wet_t
+    Q1,-2.50,12.5,500
+    Q2,30,25,1000
+    Q3,20,20,400
+    Q4,,,100
+
+    """
+  opening = "{header}20,400000,30,1.55,20,36,18,3\n"
+  expected = """
+    Ore, stockpile and waste are in wet tonnes. Stockpile has at least 1% Ni.
+
+    Q1 (levels 12.5 to -2.5, 500.000 t): cutoff 1.20% Ni
+    cutoff %    ore t  stockpile t  waste t  dry ore t   Ni t  H2O %   Ni %   Fe %  SiO2 %  MgO %  Al2O3 %  SiO2/MgO
+        1.20  500.000        0.000    0.000    400.000  6.400  20.00  1.600  20.00   36.00  18.00     3.00      2.00
+    Stockpile: 400.000 + 0.000 added - 0.000 reclaimed = 400.000 t at 1.550% Ni
+
+    Q2 (levels 30 to 25, 1000.000 t): cutoff 1.20% Ni
+    cutoff %     ore t  stockpile t  waste t  dry ore t    Ni t  H2O %   Ni %   Fe %  SiO2 %  MgO %  Al2O3 %  SiO2/MgO
+        1.20  1000.000        0.000    0.000    700.000  14.000  30.00  2.000  18.00   38.00  20.00     2.00      1.90
+    Stockpile: 400.000 + 0.000 added - 0.000 reclaimed = 400.000 t at 1.550% Ni
+
+    Q3 (level 20, 0.000 t): cutoff 1.20% Ni
+    cutoff %  ore t  stockpile t  waste t  dry ore t   Ni t  H2O %  Ni %  Fe %  SiO2 %  MgO %  Al2O3 %  SiO2/MgO
+        1.20  0.000        0.000    0.000      0.000  0.000      -     -     -       -      -        -         -
+    Reclaim opening level 20 from 1.50% Ni: 400.000 t
+     feed t  dry feed t   Ni t  H2O %   Ni %   Fe %  SiO2 %  MgO %  Al2O3 %  SiO2/MgO
+    400.000     280.000  4.340  30.00  1.550  20.00   36.00  18.00     3.00      2.00
+    Stockpile: 400.000 + 0.000 added - 400.000 reclaimed = 0.000 t
+
+    Q4 (no mining): NO WORKABLE CUTOFF
+    cutoff %  lots  why not
+           -     0  no ore
+    Stockpile: 0.000 + 0.000 added - 0.000 reclaimed = 0.000 t
+
+    Levels in no period (700.000 t): 40
+
+    Warning: periods name levels with no blocks: 20, 12.5, -2.5
+
+    """
+  with_tool(() => {
+    expect run_plan("--reclaim --opening o.csv --cutoffs 1.2,1.5", ground, periods, opening)
+      == CommandResult { exit_code: 1, stdout: expected }
+  })
+}
