@@ -961,3 +961,36 @@ test "a weightless block gives a level blocks, and opening stock doesn't" with s
       == CommandResult { exit_code: 1, stdout: expected }
   })
 }
+
+test "a plan warns of just those named levels that have no blocks" (
+  first: Sample,
+  others: List<Sample>,
+  ends: List<(Few, Few)>,
+  stock: Sample,
+  is_reclaiming: Bool,
+) with scenarios {
+  samples = [first] + others.first_items(3)
+  var periods = "period,from_level,to_level\n", ranges = List<(Few, Few)>()
+  for (from, to) in ends + [(stock.level, stock.level)] {
+    if ranges.any(((low, high)) => low <= max(from, to) and min(from, to) <= high) { continue }
+    ranges.push((min(from, to), max(from, to)))
+    periods.add("P,{from},{to}.0\n")
+  }
+
+  missing = [4, 3, 2, 1, 0].filter(
+    level => ranges.any(((low, high)) => level == low or level == high)
+      and samples.all(sample => sample.level != level)
+  )
+  listed = missing.map(level => "{level}").join(", ")
+  with_tool(() => {
+    output = run_plan(
+      if is_reclaiming { "--cutoffs 1 --reclaim --opening o.csv" } else { "--cutoffs 1" },
+      header + samples.map(sample => sample.line()).join(""),
+      if is_reclaiming { "{periods}Rest,,\n" } else { periods },
+      header + stock.line(),
+    ).stdout
+    expect output.starts_with("Ore, ")
+    expect output.cut_text("\n\nWarning: ").1
+      == if missing.is_empty() { none } else { "periods name levels with no blocks: {listed}\n" }
+  })
+}
