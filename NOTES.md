@@ -21,6 +21,7 @@
    waste and the stockpile that's left, to the kilogram.
 9. A printed tonnage is less than a tonne from the exact one.
 10. `--whole-tonnes` changes no grade.
+11. A plan warns of just those named levels that have no blocks.
 
 ## Other rules
 - A value that's exactly at a limit meets it.
@@ -30,7 +31,7 @@
 - A period whose minimum is above its maximum is accepted, and has no workable cutoff.
 - A blend's moisture is its water as a share of its wet mass.
 - Levels are printed from the highest number down, cutoffs in rising order, and periods in the
-  file's order. `plan` ends by listing the levels that are in no period.
+  file's order. After them, `plan` lists the levels that are in no period, and then any warning.
 - Without `--whole-tonnes`, wet tonnes are printed exactly. Other figures are rounded to the nearest,
   except that one that breaks a limit is rounded away from that limit. A grade of no ore is printed
   as `-`.

@@ -28,6 +28,14 @@ a cutoff for each period that meets the plant's blend limits. Build it with
         1.50  dry_t 1596.301 < 2000
         1.80  dry_t 772.227 < 2000
 
+If a period's `from_level` or `to_level` has no block in the pit, the plan ends with a line such as
+`Warning: periods name levels with no blocks: 110`. A weightless block counts, and opening stock
+doesn't. The warning changes no cutoff and no exit code.
+
+**Other missing blocks, and repeated ones, go unnoticed.** So make sure that the export is whole, and
+has each block once. One that lacks part of a level, or a level in the middle of a period, gives a
+wrong plan with no warning.
+
 | Option | Meaning | Default |
 |-|-|-|
 | `--cutoffs GRADES` | The candidates, in % Ni: grades and `FROM:TO:STEP` ranges, as in `0.9,1.2:2:0.05` | `0.8:2.4:0.1` |
@@ -170,6 +178,8 @@ they're printed. Reading is partly proved, and printing is only tested.
 - No level is in two periods, and a period is refused for that only if its range of levels overlaps
   an earlier one's. Without `--reclaim`, the periods' ore together is never more than the pit's
   weight.
+- The levels that are found for the warning are just those that a period names and that have no block
+  in the pit, each once and from the highest down.
 
 **Reclaiming.**
 - A lot's figures are those of the blocks of its level and band, added one at a time. The first

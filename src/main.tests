@@ -78,6 +78,8 @@ test "plan recommends a cutoff for a period, and names the levels that are left"
 
     Levels in no period (150.001 t): 10
 
+    Warning: periods name levels with no blocks: 9, 0
+
     """
   with_tool(() => {
     write_file("periods.csv", "period,from_level,to_level,min_ni,min_dry_t\nQ1,0,9,1.7,80\n")
@@ -111,6 +113,8 @@ test "a period with no workable cutoff is reported, and the others are still pla
         1.00  no ore
         2.00  no ore
         3.00  no ore
+
+    Warning: periods name levels with no blocks: 0, -5
 
     """
   with_tool(() => {
@@ -245,8 +249,15 @@ test "each period is printed with the plain version's cutoff" (
 
     left = samples.filter(sample => sample.level == 2).map(sample => sample.block())
     left_line = "Levels in no period ({in_tonnes(plain_totals(left).wet_kg)} t): 2"
-    expect printed[periods.size..].flatten().join("\n")
-      == if left.is_empty() { "" } else { left_line }
+    missing = [4, 3, 1, 0].filter(level => samples.all(sample => sample.level != level))
+    listed = missing.map(level => "{level}").join(", ")
+    var ending = List<List<Text>>()
+    if not left.is_empty() { ending.push([left_line]) }
+    if not missing.is_empty() {
+      ending.push(["Warning: periods name levels with no blocks: {listed}"])
+    }
+
+    expect printed[periods.size..] == ending
     expect result.exit_code == exit_code
   })
 }

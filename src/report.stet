@@ -5,7 +5,7 @@ import printf
 import unicode
 import ./aligned { Table }
 import ./blend { Limit }
-import ./block { Assay, Number }
+import ./block { Assay, Level, Number }
 import ./curve { Curve, Point }
 import ./feed { Feed }
 import ./lots { Lot }
@@ -82,7 +82,12 @@ fn plan_text(pit: Pit, schedule: Schedule, sections: [Text]) -> Text {
   unmined = pit.levels.filter(level => not schedule.mines(level))
   if not unmined.is_empty() {
     left = pit.curve_of(unmined)
-    text.add("\nLevels in no period ({wet(left.total_kg)} t): {unmined.map(short).join(", ")}\n")
+    text.add("\nLevels in no period ({wet(left.total_kg)} t): {level_list(unmined)}\n")
+  }
+
+  missing = plan.missing_levels(pit, schedule)
+  if not missing.is_empty() {
+    text.add("\nWarning: periods name levels with no blocks: {level_list(missing)}\n")
   }
 
   text
@@ -167,6 +172,8 @@ fn level_range(levels: Levels) -> Text {
   if levels.top == levels.bottom { return "level {short(levels.top)}" }
   "levels {short(levels.top)} to {short(levels.bottom)}"
 }
+
+fn level_list(levels: [Level]) -> Text { levels.map(short).join(", ") }
 
 fn objections(ore: Totals, limits: [Limit]) -> Text {
   if not blend.has_dry_mass(ore) { return "no ore" }
