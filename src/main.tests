@@ -646,7 +646,7 @@ test "one empty level cell is bad input, and so are two without --reclaim" with 
   })
 }
 
-// The rest are about --whole-tonnes.
+// The next tests are about --whole-tonnes.
 const two_benches = """
   level,wet_kg,moisture,ni,fe,sio2,mgo,al2o3
   120,1010100,38.2,0.82,47.1,5.2,1.1,11.4
@@ -839,6 +839,85 @@ test "a row adds up to its title, even if its nearest tonnes don't" with scenari
   with_tool(() => {
     expect run_curves("--cutoffs 1.5,25 --contained --whole-tonnes", ground).stdout
       .ends_with(expected)
+  })
+}
+
+test "the same waste prints the same at both cutoffs" with scenarios {
+  ground = eight_blocks + """
+    110,SAP,1130640,31.7,2.05,14.9,41.2,24.6,1.5
+    110,SAP,1168900,29.5,1.73,12.8,42.0,27.1,1.2
+    110,SAP,1204315,26.3,1.22,10.1,42.7,30.8,0.9
+    110,BRK,1562080,12.4,0.41,6.6,41.5,38.2,0.6
+
+    """
+  expected = """
+    Ore, stockpile and waste are in wet tonnes. Stockpile has at least 1% Ni.
+
+    Level 120: 4063 t
+    cutoff %  ore t  stockpile t  waste t  dry ore t  Ni t  H2O %   Ni %   Fe %  SiO2 %  MgO %  Al2O3 %  SiO2/MgO
+        1.20   2020         1032     1011       1258    17  37.69  1.368  39.08   15.68   4.90     7.17      3.20
+        1.50      0         3052     1011          0     0      -      -      -       -      -        -         -
+
+    Level 115: 4346 t
+    cutoff %  ore t  stockpile t  waste t  dry ore t  Ni t  H2O %   Ni %   Fe %  SiO2 %  MgO %  Al2O3 %  SiO2/MgO
+        1.20   4346            0        0       2854    51  34.32  1.772  23.69   33.21  17.03     3.49      1.95
+        1.50   3306         1040        0       2190    42  33.76  1.912  19.08   38.68  20.75     2.36      1.86
+
+    Level 110: 5066 t
+    cutoff %  ore t  stockpile t  waste t  dry ore t  Ni t  H2O %   Ni %   Fe %  SiO2 %  MgO %  Al2O3 %  SiO2/MgO
+        1.20   3504            0     1562       2484    41  29.11  1.647  12.49   42.00  27.64     1.19      1.52
+        1.50   2300         1204     1562       1596    30  30.58  1.885  13.82   41.61  25.89     1.35      1.61
+
+    Whole pit: 13474 t
+    cutoff %  ore t  stockpile t  waste t  dry ore t  Ni t  H2O %   Ni %   Fe %  SiO2 %  MgO %  Al2O3 %  SiO2/MgO
+        1.20   9869         1033     2572       6597   109  33.16  1.648  22.41   33.18  18.72     3.32      1.77
+        1.50   5605         5297     2572       3786    72  32.46  1.901  16.86   39.92  22.92     1.93      1.74
+
+    """
+  with_tool(() => {
+    expect run_curves("--cutoffs 1.2,1.5 --whole-tonnes", ground)
+      == CommandResult { stdout: expected }
+  })
+}
+
+test "it's the ore, the ore plus stockpile, and the total that are rounded" with scenarios {
+  ground = """
+    level,wet_kg,moisture,ni,fe,sio2,mgo,al2o3
+    30,2500,0,2,20,40,20,2
+    30,2500,0,0.5,20,40,20,2
+    20,10400,0,2,20,40,20,2
+    20,10400,0,1.2,20,40,20,2
+    20,10600,0,0.5,20,40,20,2
+
+    """
+  expected = """
+    Ore, stockpile and waste are in wet tonnes. Stockpile has at least 1% Ni.
+
+    Level 30: 5 t
+    cutoff %  ore t  stockpile t  waste t  dry ore t  Ni t  Fe t  SiO2 t  MgO t  Al2O3 t
+        0.40      5            0        0          5     0     1       2      1        0
+        0.80      3            0        2          3     0     1       1      1        0
+        1.50      3            0        2          3     0     1       1      1        0
+        2.50      0            3        2          0     0     0       0      0        0
+
+    Level 20: 31 t
+    cutoff %  ore t  stockpile t  waste t  dry ore t  Ni t  Fe t  SiO2 t  MgO t  Al2O3 t
+        0.40     31            0        0         31     0     6      13      6        1
+        0.80     21            0       10         21     0     4       8      4        0
+        1.50     10           11       10         10     0     2       4      2        0
+        2.50      0           21       10          0     0     0       0      0        0
+
+    Whole pit: 36 t
+    cutoff %  ore t  stockpile t  waste t  dry ore t  Ni t  Fe t  SiO2 t  MgO t  Al2O3 t
+        0.40     36            0        0         36     0     7      15      7        1
+        0.80     23            0       13         23     0     5       9      5        0
+        1.50     13           10       13         13     0     3       5      3        0
+        2.50      0           23       13          0     0     0       0      0        0
+
+    """
+  with_tool(() => {
+    expect run_curves("--cutoffs 0.4,0.8,1.5,2.5 --contained --whole-tonnes", ground)
+      == CommandResult { stdout: expected }
   })
 }
 
