@@ -962,6 +962,12 @@ test "whole tonnes add up, stay within a tonne and change no grade" (
         for j, kg in exact_kg { expect (printed[j] * 1000 - kg).abs() < 1000 }
         if nearest.sum() == total { expect printed == nearest }
       }
+
+      wastes = section[2..].map(row => row.words().list()[3].to_int() else panic("a whole number"))
+      expect wastes.is_sorted()
+      for i in 1..points.size {
+        if points[i].waste_kg == points[i - 1].waste_kg { expect wastes[i] == wastes[i - 1] }
+      }
     }
   })
 }

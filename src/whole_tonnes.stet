@@ -1,5 +1,5 @@
 // Rounds a row of a curve to whole tonnes, so that it still adds up to the curve's rounded total.
-import ./curve { Point }
+import ./curve { Curve, Point }
 import ./measure { tonnes }
 
 // Rounds the stockpile and the waste, which stay in kilograms. The ore is left exact for the sake
@@ -30,6 +30,13 @@ pub fn balanced(point: Point) -> Point {
   if stockpile_error <= waste_error { stockpile_kg += missing_kg } else { waste_kg += missing_kg }
 
   Point { ..point, stockpile_kg, waste_kg }
+}
+
+// In any two rows of a table, the same waste prints the same, and a higher cutoff has no less.
+pub proof fn waste_is_steady(curve: Curve, row: Point, other: Point) {
+  require curve.points.has(row), curve.points.has(other)
+  claim if row.waste_kg == other.waste_kg { balanced(row).waste_kg == balanced(other).waste_kg }
+  claim if row.cutoff <= other.cutoff { balanced(row).waste_kg <= balanced(other).waste_kg }
 }
 
 // This rounds as printing does.
