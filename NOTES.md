@@ -1,9 +1,7 @@
 # Notes
 
 ## Open questions about the spec
-1. **Must a row still add up to its title in whole tonnes?** Yes, since rule 1 outranks the ticket's
-   rounding to the nearest. So 2.500 t of ore and 2.500 t of waste print as 3 and 2 under a title of
-   5 t. The alternative is to round each figure by itself, which gives 3 and 3 under the same title.
+None.
 
 ## Rules that must always hold
 1. At every cutoff, ore, stockpile and waste add up to the total, to the kilogram. In whole tonnes,
@@ -22,6 +20,8 @@
 9. A printed tonnage is less than a tonne from the exact one.
 10. `--whole-tonnes` changes no grade.
 11. A plan warns of just those named levels that have no blocks.
+12. In whole tonnes, the same waste prints the same all down a table, and never falls as the cutoff
+    rises.
 
 ## Other rules
 - A value that's exactly at a limit meets it.
@@ -35,9 +35,6 @@
 - Without `--whole-tonnes`, wet tonnes are printed exactly. Other figures are rounded to the nearest,
   except that one that breaks a limit is rounded away from that limit. A grade of no ore is printed
   as `-`.
-- With `--whole-tonnes`, each tonnage is rounded from its exact mass to the nearest, and a half goes
-  up. If a row then misses its title, its stockpile or its waste is rounded the other way: whichever
-  ends nearer to its exact mass, or the stockpile in a tie.
 - Blank lines, spaces around a cell and the case of a column's name are ignored.
 - An empty cell or a marker such as -99 in a block is a mistake. A block's grades aren't checked
   against each other, so they may add up to more than 100%.

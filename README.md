@@ -62,14 +62,15 @@ grades and the ratio stay as they are, even for a little ore that prints as 0.
     $ out/cutoff curves examples/blocks.csv --cutoffs 1.2,1.5 --whole-tonnes | sed -n 3,6p
     Level 120: 4063 t
     cutoff %  ore t  stockpile t  waste t  dry ore t  Ni t  H2O %   Ni %   Fe %  SiO2 %  MgO %  Al2O3 %  SiO2/MgO
-        1.20   2020         1033     1010       1258    17  37.69  1.368  39.08   15.68   4.90     7.17      3.20
+        1.20   2020         1032     1011       1258    17  37.69  1.368  39.08   15.68   4.90     7.17      3.20
         1.50      0         3052     1011          0     0      -      -      -       -      -        -         -
 
-Each tonnage is rounded from its exact mass to the nearest tonne, and a half goes up. There's one
-exception, so that ore, stockpile and waste always add up to the table's title. If a row would be a
-tonne out, its stockpile or its waste is rounded the other way, whichever is nearer to a half. It's
-still less than a tonne from its exact mass. That's why the same 1010.400 t of waste is 1010 and then
-1011 above.
+Three exact masses are rounded to the nearest tonne, with a half going up: the ore, the ore plus
+stockpile, and the total. The first is printed as ore, the second less the first as stockpile, and the
+third less the second as waste. So a row adds up to its title, the same waste prints the same all down
+a table, and waste never falls as the cutoff rises. Stockpile and waste are less than a tonne from
+their exact masses, but aren't always the nearest: the waste above is 1010.400 t. Every other tonnage
+is the nearest to its exact mass.
 
 Each table is rounded by itself, so the levels' figures may not add up to the whole pit's.
 
@@ -166,8 +167,10 @@ they're printed. Reading is partly proved, and printing is only tested.
 - Rounding an exact tonnage gives the nearest tonne, and a half goes up. Converting dry ore, nickel
   and impurities to tonnes beforehand is only tested.
 - A rounded row's ore, stockpile and waste add up to its rounded total.
-- Its stockpile and waste are never negative, and are less than a tonne from their exact masses. Both
-  are the nearest tonne whenever that makes the row add up.
+- Its stockpile and waste are never negative, and are less than a tonne from their exact masses. Its
+  ore and stockpile add up to the nearest tonne to their exact sum.
+- In any two rows of a curve, the same waste is rounded the same way, and the row with the higher
+  cutoff has no less.
 - Rounding a row leaves its cutoff, and the totals that its grades come from, as they were.
 
 **Plans.**
@@ -226,7 +229,6 @@ A failure of one of these is a bug, and stops the run with a panic.
 - Reading the options, and passing them and the files on to the parts above. That includes refusing
   `--opening` or a period with no levels when there's no `--reclaim`.
 - Which feeds an unworkable period's `lots` column and reasons are about.
-- Which of the stockpile and the waste is rounded the other way under `--whole-tonnes`.
 - All that's printed: which curve goes under which title, each figure's units, decimals and digits,
   the reasons why a cutoff fails, and which exit code each failure has. Generated plans and curves in
   whole tonnes are compared with a plain version. Five million blocks go through the built program,

@@ -833,7 +833,7 @@ test "a row adds up to its title, even if its nearest tonnes don't" with scenari
     Whole pit: 5 t
     cutoff %  ore t  stockpile t  waste t  dry ore t  Ni t  Fe t  SiO2 t  MgO t  Al2O3 t
         1.50      3            0        2          3     1     1       1      1        0
-       25.00      0            2        3          0     0     0       0      0        0
+       25.00      0            3        2          0     0     0       0      0        0
 
     """
   with_tool(() => {
@@ -957,10 +957,9 @@ test "whole tonnes add up, stay within a tonne and change no grade" (
 
         printed = cells[1..4].map(cell => i128(cell.to_int() else panic("a whole number")))
         exact_kg = [point.ore.wet_kg, point.stockpile_kg, point.waste_kg]
-        nearest = exact_kg.map(kg => (kg + 500) / 1000)
-        expect printed.sum() == total and printed[0] == nearest[0]
+        expect printed.sum() == total and printed[0] == (exact_kg[0] + 500) / 1000
         for j, kg in exact_kg { expect (printed[j] * 1000 - kg).abs() < 1000 }
-        if nearest.sum() == total { expect printed == nearest }
+        expect printed[0] + printed[1] == (exact_kg[0] + exact_kg[1] + 500) / 1000
       }
 
       wastes = section[2..].map(row => row.words().list()[3].to_int() else panic("a whole number"))

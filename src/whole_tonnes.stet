@@ -14,22 +14,14 @@ pub fn balanced(point: Point) -> Point {
   claim result.stockpile_kg + result.waste_kg == rest_kg
   claim is_a_rounding_of(result.stockpile_kg, point.stockpile_kg)
   claim is_a_rounding_of(result.waste_kg, point.waste_kg)
+  claim to_nearest(point.ore.wet_kg) + result.stockpile_kg
+    == to_nearest(point.ore.wet_kg + point.stockpile_kg)
 
-  // Both are the nearest, unless the row wouldn't add up.
-  claim if to_nearest(point.stockpile_kg) + to_nearest(point.waste_kg) == rest_kg {
-    result.stockpile_kg == to_nearest(point.stockpile_kg)
-  }
-
-  var stockpile_kg = nearest(point.stockpile_kg), waste_kg = nearest(point.waste_kg)
+  // Rounding running totals leaves the waste the same, however the rest is divided.
+  ore_kg = nearest(point.ore.wet_kg)
+  kept_kg = nearest(point.ore.wet_kg + point.stockpile_kg)
   title_kg = nearest(point.ore.wet_kg + point.stockpile_kg + point.waste_kg)
-
-  // This is a tonne either way, or nothing.
-  missing_kg = title_kg - nearest(point.ore.wet_kg) - stockpile_kg - waste_kg
-  stockpile_error = (stockpile_kg + missing_kg - point.stockpile_kg).abs()
-  waste_error = (waste_kg + missing_kg - point.waste_kg).abs()
-  if stockpile_error <= waste_error { stockpile_kg += missing_kg } else { waste_kg += missing_kg }
-
-  Point { ..point, stockpile_kg, waste_kg }
+  Point { ..point, stockpile_kg: kept_kg - ore_kg, waste_kg: title_kg - kept_kg }
 }
 
 // In any two rows of a table, the same waste prints the same, and a higher cutoff has no less.

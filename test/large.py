@@ -5,7 +5,6 @@ The reference here uses Python's exact fractions. A sample of blocks is repeated
 number, so that the reference only has to add up the sample.
 """
 import itertools
-import math
 import os
 import random
 import subprocess
@@ -46,16 +45,9 @@ def fixed(value, places):
 
 
 def adding_up(ore, stockpile, waste):
-    """Tries each way to round the stockpile and the waste, and takes the closest that adds up."""
-    rest = int(fixed(ore + stockpile + waste, 0)) - int(fixed(ore, 0))
-    ways = itertools.product(*((math.floor(mass), math.ceil(mass)) for mass in (stockpile, waste)))
-    return ore, *min(
-        (way for way in ways if sum(way) == rest),
-        key=lambda way: (
-            abs(way[0] - stockpile) + abs(way[1] - waste),
-            way[1] != int(fixed(waste, 0)),
-        ),
-    )
+    """Rounds the ore, the ore plus stockpile, and the total, and takes their differences."""
+    first, second, third = (int(fixed(t, 0)) for t in itertools.accumulate((ore, stockpile, waste)))
+    return first, second - first, third - second
 
 
 def tonnes(blocks):
