@@ -50,5 +50,40 @@ def a_period_for_each_level():
     assert megabytes < 500, megabytes
 
 
+# What a period may do with the lots on hand: its cells after the name, and the exit code.
+KINDS_OF_PERIOD = {
+    "reclaims a lot": (",,,", 0),
+    "reclaims several": (",,2500,", 0),
+    "mines and reclaims": ("{0},{0},2500,", 0),
+    "adds lots": ("{0},{0},,2", 0),
+    "leaves the lots alone": ("{0},{0},,", 0),
+    "is unworkable": (",,,9", 1),
+}
+
+
+def plan_megabytes(kind, period_count, lot_count):
+    cells, expected_code = KINDS_OF_PERIOD[kind]
+    periods = (f"P,{cells.format(level)}" for level in range(period_count))
+    save("periods.csv", "period,from_level,to_level,min_wet_t,min_ni\n", periods)
+    save("stock.csv", HEADER, lots(lot_count // 2, [100, 200]))
+    code, _, errors, megabytes = run("plan pit.csv periods.csv --reclaim --opening stock.csv --cutoffs 1,2")
+    assert (code, errors) == (expected_code, ""), (kind, code, errors)
+    return megabytes
+
+
+def more_lots_cost_the_same_however_long_the_plan():
+    few_periods, many_periods, few_lots, many_lots = 10, 510, 2000, 12_000
+    save("pit.csv", HEADER, lots(many_periods, [100, 200]))
+    for kind in KINDS_OF_PERIOD:
+        short, long = (
+            plan_megabytes(kind, count, many_lots) - plan_megabytes(kind, count, few_lots)
+            for count in (few_periods, many_periods)
+        )
+
+        # Keeping just four bytes of each lot for each period would take 20 MB.
+        assert long - short < 15, f"a period that {kind}: {short:.0f} MB, then {long:.0f} MB"
+
+
+more_lots_cost_the_same_however_long_the_plan()
 a_period_for_each_level()
 ten_years_on_the_stockpile()
