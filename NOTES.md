@@ -22,6 +22,7 @@ None.
 11. A plan warns of just those named levels that have no blocks.
 12. In whole tonnes, the same waste prints the same all down a table, and never falls as the cutoff
     rises.
+13. Memory doesn't grow with periods times the lots on hand.
 
 ## Other rules
 - A value that's exactly at a limit meets it.

@@ -143,6 +143,8 @@ they don't depend on the order of the blocks or the number of cores.
 `--reclaim` tries each candidate with each number of lots until one works, so a period that fails
 costs candidates times lots. With those blocks, 201 candidates and twelve periods of which half
 fail, a run takes about 0.5 s and 16 MB, or 1 s and 35 MB with 12,000 opening lots as well.
+Memory grows with the lots, and with periods times candidates, but not with periods times lots. So
+3,650 periods that each reclaim one of those lots take about 135 MB.
 
 Lines are read fastest if they have up to 128 bytes and their numbers have a fixed count of
 decimals, since lines with the same punctuation are read the same way. Any other line gives the same
@@ -235,3 +237,4 @@ A failure of one of these is a bug, and stops the run with a panic.
   and every figure in their curves, with and without `--whole-tonnes`, is compared with a reference
   in exact fractions. So is the whole of a plan that reclaims, for twenty million blocks.
 - That usual lines are read the fastest way.
+- The memory that long plans take.

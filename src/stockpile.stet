@@ -31,8 +31,10 @@ pub fn Stockpile.reclaim(edit self, count: Size) -> List<Lot> {
   require count <= @queue.size
   claim result == (old @queue)[..count] and @queue == (old @queue)[count..]
 
-  rest = @queue.split_off(count)
-  replace(edit @queue, rest)
+  // The plan keeps these, so they get a list of their own, without the whole queue's capacity.
+  front = copy @queue[..count]
+  @queue.remove_range(0, count)
+  front
 }
 
 // The highest band goes first, then the oldest, and then the highest level.
