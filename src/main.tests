@@ -1089,3 +1089,14 @@ test "a plan warns of just those named levels that have no blocks" (
       == if missing.is_empty() { none } else { "periods name levels with no blocks: {listed}\n" }
   })
 }
+
+// The next tests are about how much of a file a message shows.
+test "a message shows only the start of a long cell" with scenarios {
+  cell = "0.{"1234567890".repeat(20)}"
+  shown = "\"0.12345678901234567890123456789012345678...\""
+  with_tool(() => {
+    expect run_curves("", "{header}10,1000000,30,1.8,18,39,22,{cell}\n") == refused(
+      "b.csv, line 2: al2o3 is {shown}, but must be from 0 to 100, with up to 4 decimals"
+    )
+  })
+}
