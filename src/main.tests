@@ -1100,3 +1100,47 @@ test "a message shows only the start of a long cell" with scenarios {
     )
   })
 }
+
+// Plans with three good files, but for the one with this name.
+fn run_with_file(name: Str, contents: [u8]) -> CommandResult {
+  write_file("b.csv", blocks)
+  write_file("o.csv", blocks)
+  write_file("p.csv", one_period)
+  write_file(name, contents)
+  run_command("plan b.csv p.csv --reclaim --opening o.csv --cutoffs 1")
+}
+
+// Returns a copy of the file for each of its cells, with a # in that cell's place.
+fn with_each_cell_marked(text: Str) -> List<Text> {
+  rows = text.lines().map(line => line.split(',').map(cell => copy cell))
+  var copies = List<Text>()
+  for at, row in rows {
+    for column in 0..row.size {
+      var marked = copy rows
+      marked[at][column] = "#"
+      copies.push(marked.map(cells => cells.join(",")).join("\n"))
+    }
+  }
+
+  copies
+}
+
+test "whichever cell is long, a message has just its first 40 characters" with scenarios {
+  set_time_limit(120s)
+  (letter, count) = each(("z", 40), ("z", 41), ("é", 40), ("鉱", 500))
+  shown = letter.repeat(40) + if count > 40 { "..." } else { "" }
+
+  // The periods share a level, so that there's a message about their names too.
+  (name, text) = each<(Str, Text)>(
+    (each("b.csv", "o.csv"), "{header}1,1,1,1,1,1,1,1"),
+    ("p.csv", "period,from_level,to_level,min_ni,min_dry_t\nA,1,1,1,1\nB,1,1,1,1"),
+  )
+  with_tool(() => {
+    for marked in with_each_cell_marked(text) {
+      short = run_with_file(name, marked)
+      expect short.exit_code == 2
+      expect run_with_file(name, marked.replace("#", letter.repeat(count)))
+        == CommandResult { ..short, stderr: short.stderr.replace("#", shown) }
+    }
+  })
+}
