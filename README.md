@@ -110,7 +110,8 @@ file for both.
 
 ## The files
 All are CSV with a header on the first line, and one row on each line after it. Columns may come in
-any order. Numbers have up to four decimals, and one with more is refused, not rounded.
+any order. Numbers have up to four decimals, and one with more is refused, not rounded. A message shows
+the first 40 characters of a cell or a name, followed by `...` if there are more.
 
 **Blocks** (`-` reads standard input). Other columns, such as coordinates, are ignored. The opening
 stock has the same columns. A file with no blocks is refused, so with no stock, leave `--opening` out.

@@ -3,7 +3,7 @@ import ./blend { Bound, Limit }
 import ./block { Number }
 import ./measure { Measure }
 import ./schedule { Levels, Period, Schedule }
-import ./sheet { BadLine, Mistake, is_only }
+import ./sheet { BadLine, Mistake, excerpt, is_only }
 
 data LimitColumn { at: Size, bound: Bound, measure: Measure }
 
@@ -137,7 +137,9 @@ fn read_limit_name(name: Str) -> (Bound, Measure)? {
 
 fn unknown_column(name: Str) -> Mistake {
   measures = Measure.all.map(measure => measure.name).join(", ")
-  Mistake { message: "the column \"{name}\" isn't min_ or max_ followed by one of {measures}" }
+  Mistake {
+    message: "the column \"{excerpt(name)}\" isn't min_ or max_ followed by one of {measures}",
+  }
 }
 
 fn add_line(edit schedule: Schedule, line: [u8], layout: Layout, may_reclaim: Bool) {
@@ -170,7 +172,7 @@ fn add_line(edit schedule: Schedule, line: [u8], layout: Layout, may_reclaim: Bo
   }
 
   schedule.add(Period { name, levels, limits }) catch e {
-    fail Mistake { message: "{name} shares a level with {e.earlier}" }
+    fail Mistake { message: "{excerpt(name)} shares a level with {excerpt(e.earlier)}" }
   }
 }
 

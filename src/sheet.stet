@@ -80,5 +80,13 @@ pub fn percent(cell: Str, name: Str) -> Percent {
 pub fn read_percent(text: Str) -> Percent? { Percent.of(try Number.read(text)) }
 
 pub fn misfit(cell: Str, name: Str, wanted: Str) -> Mistake {
-  Mistake { message: "{name} is \"{cell}\", but must be {wanted}" }
+  Mistake { message: "{name} is \"{excerpt(cell)}\", but must be {wanted}" }
+}
+
+const max_shown_chars = 40
+
+// What a message shows of a cell or a name from a file.
+pub fn excerpt(cell: Str) -> Text {
+  start = cell.first_chars(max_shown_chars)
+  if start.size < cell.size { "{start}..." } else { cell }
 }
