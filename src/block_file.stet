@@ -18,7 +18,7 @@ import ./plain_line {
 }
 import ./quick_cells
 import ./shapes { Cell, Digits, Shapes, max_line_bytes }
-import ./sheet { BadLine }
+import ./sheet { BadLine, line_limit }
 import ./tally { LevelId, Tally }
 
 // What's known of some lines. They go through one short loop for each field.
@@ -92,14 +92,13 @@ pub spec fn has_read(earlier: [Entry], now: [Entry], lines: [List<u8>], layout: 
 
 // The entry is what the general reader returns, or else just what a plain line spells.
 spec fn is_read_as(line: [u8], layout: Layout, entry: Entry) -> Bool {
-  spells(line, layout, entry)
-    or (line.size <= Size.max_items()
-      and read_line(line, layout) returns some(found)
-      and found == entry)
+  line.size <= line_limit
+    and (spells(line, layout, entry)
+      or (read_line(line, layout) returns some(found) and found == entry))
 }
 
 spec fn is_blank(line: [u8], layout: Layout) -> Bool {
-  line.size <= Size.max_items() and read_line(line, layout) returns none
+  line.size <= line_limit and read_line(line, layout) returns none
 }
 
 // The general reader refuses the line at `at`, and all before it have been read.

@@ -7,6 +7,9 @@ pub data Mistake { message: Text }
 
 pub data BadLine { number: Int, message: Text }
 
+// The most bytes that a line may have, not counting its ending.
+pub const line_limit = 1_000_000
+
 // It's UTF-8 with no quote, line ending or byte-order mark.
 pub spec fn is_bare(line: [u8]) -> Bool {
   is_utf8(line)
@@ -20,6 +23,8 @@ pub fn cells(line: [u8]) -> List<Text> {
       and result.size == line.parts(',').size
       and every i, cell in result { cell == line.parts(',')[i].trim() }
   }
+
+  claim if succeeds { line.size <= line_limit }
 
   // A line that isn't CSV is never passed off as a blank one.
   claim if succeeds { rows_in never failed }
