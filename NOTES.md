@@ -37,6 +37,10 @@ None.
   except that one that breaks a limit is rounded away from that limit. A grade of no ore is printed
   as `-`.
 - Blank lines, spaces around a cell and the case of a column's name are ignored.
+- A line that's too long is refused for that, even if it's blank or has other mistakes. But if it has a
+  CR outside quotes within the limit, or just after it, it gets the message for CR endings. A byte-order
+  mark doesn't count toward the header's length.
+- The 40 characters that a message shows are Unicode code points. A plan prints a period's whole name.
 - An empty cell or a marker such as -99 in a block is a mistake. A block's grades aren't checked
   against each other, so they may add up to more than 100%.
 - A file whose size or modification time changes while it's being read is bad input, even if it has

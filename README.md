@@ -110,8 +110,11 @@ file for both.
 
 ## The files
 All are CSV with a header on the first line, and one row on each line after it. Columns may come in
-any order. Numbers have up to four decimals, and one with more is refused, not rounded. A message shows
-the first 40 characters of a cell or a name, followed by `...` if there are more.
+any order. Numbers have up to four decimals, and one with more is refused, not rounded.
+
+A line may have up to 1,000,000 bytes, not counting its ending, which is LF or CR LF. A file with a
+longer one is refused there, without reading the rest. A message shows the first 40 characters of a
+cell or a name, followed by `...` if there are more.
 
 **Blocks** (`-` reads standard input). Other columns, such as coordinates, are ignored. The opening
 stock has the same columns. A file with no blocks is refused, so with no stock, leave `--opening` out.
@@ -207,10 +210,12 @@ proved for plain lines: those in UTF-8 with no quote, stray CR or byte-order mar
 they're only tested.
 - In each piece, every line that isn't blank is counted as one block, and nothing else is counted. Or
   else reading stops at the piece's first bad line.
-- A line is accepted just when its cells make a block. Each value comes from the column with its
-  name, and is never rounded or guessed at.
+- A line is accepted just when it's within the limit on bytes and its cells make a block. Each value
+  comes from the column with its name, and is never rounded or guessed at.
 - If the periods are accepted, each line that isn't blank is a period, with just the levels and limits
   that are written in it. No column is ignored.
+- No line of over 1,000,000 bytes is taken for a block, a period or a blank line among them. That a
+  reader which stops early passes on enough of such a line to be refused is only tested.
 - If a block's line or the periods are refused, a read of an open file fails, or a file is seen to have
   changed, no table is printed and the exit code isn't 0.
 - The exit code isn't 0 if the tables couldn't be written.
@@ -223,6 +228,7 @@ A failure of one of these is a bug, and stops the run with a panic.
 
 ## What's only tested
 - That every line of the block file is in just one piece, and that each piece is read once.
+- That the periods' file is divided into lines at the right places.
 - That the mistake that's reported is the file's first, and has the right line number.
 - That the run stops if a file can't be opened, the opening stock included.
 - Seeing that a file has changed or become shorter during a run.
@@ -238,4 +244,4 @@ A failure of one of these is a bug, and stops the run with a panic.
   and every figure in their curves, with and without `--whole-tonnes`, is compared with a reference
   in exact fractions. So is the whole of a plan that reclaims, for twenty million blocks.
 - That usual lines are read the fastest way.
-- The memory that long plans take.
+- The memory that long plans take, and the time and memory that it takes to refuse a long line.

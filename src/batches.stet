@@ -1,7 +1,10 @@
 // Cuts the block file into batches of whole lines, which the cores then read side by side.
+//
+// A line that's too long may be cut short, but only where there's enough of it to be refused.
 import io
 import streams
 import system
+import ./lines { enough_bytes }
 
 // A `span` of a file costs a core one turn at the source. A `piece` is what it holds at a time,
 // which should stay in its cache between being read and being parsed.
@@ -11,40 +14,54 @@ pub data Sizes { span: Size = 4 << 20, piece: Size = 128 << 10 } where span > 0,
 // a large file. Other input can only be read in order.
 pub type Batch = span(from: Size, to: Size) | text(List<u8>)
 
-pub type Batches { reader: io.Reader, span_bytes: Size?, lines: streams.LineReader }
+pub type Batches { source: Source, span_bytes: Size?, batcher: streams.LineReader }
+
+// `tail_bytes` is how much has been read of the last line. The input ends once that's too long.
+type Source { reader: io.Reader, tail_bytes: Int = 0 }
 
 // The batches start wherever `reader` is. They can only be spans if there's a file to read them in.
 pub fn Batches.new(take reader: io.Reader, has_file: Bool, sizes: Sizes) -> Batches {
   is_large_file = has_file and reader.size() is some(size) and size > sizes.span
   Batches {
-    reader,
+    source: Source { reader },
     span_bytes: if is_large_file { sizes.span } else { none },
-    lines: streams.LineReader.new_batching(system.no_limit, 2 * sizes.piece),
+    batcher: streams.LineReader.new_batching(system.no_limit, 2 * sizes.piece),
   }
 }
 
 pub fn Batches.next(edit self) -> Batch? {
   // Each span starts where the last one ended.
   claim if succeeds and result is some(:span(from, to)) {
-    from == (old @reader).position() and from < to and to == @reader.position()
+    from == (old @source).reader.position() and from < to and to == @source.reader.position()
   }
 
   // A read that fails is never taken for the end of the file.
   claim if succeeds {
-    io.Reader.next never failed
-      and io.Reader.seek never failed
-      and io.Reader.read_until never failed
+    io.Reader.next never failed and io.Reader.seek never failed and lines.next never failed
   }
 
-  span_bytes = @span_bytes else {
-    if not @lines.next(() => @reader.next()) { return none }
-    return :text(@lines.take_line_with_ending())
-  }
+  if @span_bytes is some(span_bytes) { return @source.next_span(span_bytes) }
+  if not @batcher.next(() => @source.next_chunk()) { return none }
+  :text(@batcher.take_line_with_ending())
+}
 
+fn Source.next_span(edit self, span_bytes: Size) -> Batch? {
+  if @tail_bytes >= enough_bytes { return none }
   from = @reader.position()
-  if @reader.seek(from + span_bytes - 1) { _ = @reader.read_until('\n') }
+  if @reader.seek(from + span_bytes - 1) { @tail_bytes = lines.next(edit @reader)?.size else 0 }
   to = @reader.position()
   if to > from { :span(from, to) } else { none }
+}
+
+fn Source.next_chunk(edit self) -> List<u8>? {
+  if @tail_bytes >= enough_bytes { return none }
+  chunk = try @reader.next()
+  @tail_bytes = match chunk.find_last('\n') {
+    some(at) => chunk.size - (at + 1)
+    none => @tail_bytes + chunk.size
+  }
+
+  chunk
 }
 
 // Passes the batch to `f` in pieces of whole lines.
@@ -67,6 +84,7 @@ pub fn Batch.each_piece<E>(
 
         // A line that's cut off is read again with the next piece, which grows until it fits.
         end = if at + size == to { size } else { (buffer[..size].find_last('\n') else -1) + 1 }
+        if end == 0 and size >= enough_bytes { return f(buffer[..size]) }
         if end == 0 { piece_bytes *= 2 } else { f(buffer[..end]) }
         at += end
       }

@@ -230,6 +230,10 @@ simd fn Tile.read_shapes(edit self, known: Shapes, text: [u8], count: LineCount)
         )
     }
 
+    invariant every j in 0..i {
+      @levels[j] == no_word or @starts[j + 1] - @starts[j] <= max_line_bytes
+    }
+
     start = @starts[i]
     size = @starts[i + 1] - start
 
@@ -301,6 +305,7 @@ inline fn Reader.read_quickly(edit self, text: [u8], start: Size, end: Size) -> 
     @tally.entries == old @tally.entries
   }
 
+  if end - 1 - start > line_limit { return false }
   if quick_cells.cut_line(text, start, edit @cell_starts) != end { return false }
   entry = quick_block(text, @cell_starts, @layout) else return false
   proof plain_line.cuts_give_the_cells(text, @cell_starts, start, end)
@@ -433,12 +438,16 @@ fn read_line(line: [u8], layout: Layout) -> Entry? {
 
   // It agrees with the fast readers. For a line that isn't bare, that's only tested.
   claim every entry: Entry {
-    if sheet.is_bare(line) and spells(line, layout, entry) { succeeds and result == entry }
+    if sheet.is_bare(line) and line.size <= line_limit and spells(line, layout, entry) {
+      succeeds and result == entry
+    }
   }
 
   row = sheet.cells(line)
   prove every entry: Entry {
-    if sheet.is_bare(line) and spells(line, layout, entry) { has_entry(row, layout, entry) }
+    if sheet.is_bare(line) and line.size <= line_limit and spells(line, layout, entry) {
+      has_entry(row, layout, entry)
+    }
   } by {
     same_cells_have_the_same_entry(line.parts(','), row, layout, entry)
   }

@@ -6,6 +6,7 @@ import ./block_file
 import ./curve { Grades }
 import ./inputs { Input }
 import ./layout { Layout }
+import ./lines
 import ./period_file
 import ./pit { Pit }
 import ./schedule { Schedule }
@@ -43,19 +44,19 @@ pub fn read_pit(take input: Input, grades: Grades, sizes: Sizes = Sizes {}) -> P
   claim if succeeds { result.grades == grades }
   claim if succeeds { block_file.Reader.read_lines never failed }
   claim if succeeds {
-    io.Reader.read_line never failed and Batches.next never failed and Workspace.read never failed
+    lines.next never failed and Batches.next never failed and Workspace.read never failed
   }
 
   Input { name, file, reader } = take input
-  var lines = reader
-  header = lines.read_line() else fail BadInput { message: "{name} is empty" }
+  var rest = reader
+  header = read_header(name, edit rest)
   layout = Layout.of(header) catch e { fail at_line(name, 1, e.message) }
   bands = grades.bands()
 
   tallies = with Idle = Shelf {} {
     // Batches end in order, so that the mistake that's reported is the file's first.
     (last_line, _) = cores.fold_stream(
-      Batches.new(lines, file is not none, sizes),
+      Batches.new(rest, file is not none, sizes),
       Batches.next,
       :in_order,
       1,  // The header is line 1.
@@ -97,22 +98,37 @@ fn Workspace.read(edit self, batch: Batch, file: read io.File?, sizes: Sizes) ->
 
 pub fn read_schedule(take input: Input, may_reclaim: Bool) -> Schedule {
   claim if succeeds {
-    period_file.read never failed and period_file.read returned result
+    period_file.Reader.new never failed
+      and period_file.Reader.read_line never failed
+      and period_file.Reader.into_schedule returned result
   }
 
-  claim if succeeds {
-    io.Reader.read_line never failed and io.Reader.read_all never failed
+  // Every line below the header is passed on, to the end of the file.
+  claim if succeeds { lines.next never failed and last lines.next returned none }
+  claim after read_header returned _ {
+    after lines.next returned some(line) { period_file.Reader.read_line(line: line) called }
   }
 
   name = input.name
-  header = input.reader.read_line() else fail BadInput { message: "{name} is empty" }
-  body = (take input.reader).read_all()
-  schedule = period_file.read(header, body, may_reclaim) catch e {
-    fail at_line(name, e.number, e.message)
+  header = read_header(name, edit input.reader)
+  var periods = period_file.Reader.new(header, may_reclaim) catch e {
+    fail at_line(name, 1, e.message)
   }
 
+  var number = 1
+  while lines.next(edit input.reader) is some(line) {
+    number += 1
+    periods.read_line(line) catch e { fail at_line(name, number, e.message) }
+  }
+
+  schedule = periods.into_schedule()
   if schedule.periods.is_empty() { fail BadInput { message: "{name} has no periods" } }
   schedule
+}
+
+fn read_header(name: Str, edit reader: io.Reader) -> List<u8> {
+  line = lines.next(edit reader) else fail BadInput { message: "{name} is empty" }
+  line.strip_prefix("\u{feff}") else line
 }
 
 fn at_line(name: Str, number: Int, message: Str) -> BadInput {

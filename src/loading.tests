@@ -40,6 +40,15 @@ test "the first bad line is the one that's reported, whichever batch finishes fi
   }
 }
 
+test "a line that's too long is refused by its number, however it's cut short" {
+  set_time_limit(120s)
+  row = "1,1,1,1,1,1,1,1"
+  long = row + " ".repeat(each(1_000_001 - row.size, 1_500_000))
+  expect read_in_batches([row, "", long, "1"], each(20, 1_200_000)) fails BadInput {
+    message: "blocks, line 4: the line has more than 1,000,000 bytes",
+  }
+}
+
 test "cores that take turns in any order count every block once, or fail with the disk" {
   blocks = List.filled_by(100, i => Block {
     wet_kg: u32(1000 + i),

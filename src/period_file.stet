@@ -3,7 +3,7 @@ import ./blend { Bound, Limit }
 import ./block { Number }
 import ./measure { Measure }
 import ./schedule { Levels, Period, Schedule }
-import ./sheet { BadLine, Mistake, excerpt, is_only }
+import ./sheet { Mistake, excerpt, is_only }
 
 data LimitColumn { at: Size, bound: Bound, measure: Measure }
 
@@ -81,28 +81,38 @@ spec fn are_in_lines(periods: [Period], lines: [List<u8>], layout: Layout) -> Bo
     }
 }
 
-// Only a plan that may reclaim can have a period that mines nothing.
-pub fn read(header: [u8], body: [u8], may_reclaim: Bool = false) -> Schedule {
+// Takes a line at a time, so that a damaged file is refused before the rest of it is read. `lines`
+// has those below the header that it has accepted.
+pub type Reader {
+  layout: Layout,
+  may_reclaim: Bool,
+  schedule: Schedule = Schedule.new(),
+  lines: ProofOnly<List<List<u8>>>,
+}
+  claim are_in_lines(@schedule.periods, @lines, @layout)
+  // Only a plan that may reclaim can have a period that mines nothing.
+  claim @may_reclaim or every period in @schedule.periods { period.levels is not none }
+
+pub fn Reader.new(header: [u8], may_reclaim: Bool) -> Reader {
   claim if succeeds {
-    are_in_lines(result.periods, body.line_list(), Layout.of(header))
+    result.layout == Layout.of(header) and result.may_reclaim == may_reclaim and result.lines == []
   }
 
-  claim if succeeds and not may_reclaim {
-    every period in result.periods { period.levels is not none }
-  }
+  Reader { layout: Layout.of(header), may_reclaim, lines: proof_only([]) }
+}
 
-  layout = Layout.of(header) catch e { fail BadLine { number: 1, message: e.message } }
-  var schedule = Schedule.new()
-  for i, line in body.lines() {
-    // The schedule has the periods of the lines so far.
-    invariant are_in_lines(schedule.periods, body.line_list()[..i], layout)
+pub fn Reader.read_line(edit self, line: [u8]) {
+  claim @layout == old @layout and @may_reclaim == old @may_reclaim
+  claim if succeeds { @lines == old @lines + [line] }
 
-    add_line(edit schedule, line, layout, may_reclaim) catch e {
-      fail BadLine { number: i + 2, message: e.message }
-    }
-  }
+  add_line(edit @schedule, line, @layout, @may_reclaim)
+  @lines = proof_only(@lines + [line])
+}
 
-  schedule
+pub fn Reader.into_schedule(take self) -> Schedule {
+  claim result.periods == @schedule.periods
+
+  take @schedule
 }
 
 fn Layout.of(header: [u8]) -> Layout {

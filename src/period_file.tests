@@ -1,5 +1,17 @@
 const fixed = "period,from_level,to_level"
 
+fn read(header: Str, body: Str, may_reclaim: Bool = false) -> Schedule {
+  var reader = Reader.new(header, may_reclaim) catch e {
+    fail sheet.BadLine { number: 1, message: e.message }
+  }
+
+  for i, line in body.lines() {
+    reader.read_line(line) catch e { fail sheet.BadLine { number: i + 2, message: e.message } }
+  }
+
+  reader.into_schedule()
+}
+
 // Returns what's said about a file.
 fn refusal(header: Str, body: Str, may_reclaim: Bool = false) -> Text {
   _ = read(header, body, may_reclaim) catch e { return "{e.number}: {e.message}" }

@@ -18,7 +18,7 @@ pub spec fn is_bare(line: [u8]) -> Bool {
 
 // Returns a line's cells, without the spaces around them. A blank line has none.
 pub fn cells(line: [u8]) -> List<Text> {
-  claim if is_bare(line) and not line.trim().is_empty() {
+  claim if is_bare(line) and line.size <= line_limit and not line.trim().is_empty() {
     succeeds
       and result.size == line.parts(',').size
       and every i, cell in result { cell == line.parts(',')[i].trim() }
@@ -29,6 +29,7 @@ pub fn cells(line: [u8]) -> List<Text> {
   // A line that isn't CSV is never passed off as a blank one.
   claim if succeeds { rows_in never failed }
 
+  check_size(line)
   if line.trim().is_empty() { return [] }
 
   // Numbers are ASCII, so the encoding only matters to how a period's name is printed.
@@ -37,6 +38,30 @@ pub fn cells(line: [u8]) -> List<Text> {
 
   rows = rows_in(text) catch e { fail Mistake { message: "{e.kind.message()}" } }
   rows.flatten().map(cell => copy cell.trim())
+}
+
+// A file with CR endings looks like one long line, but its first mistake is the CR. Only the line's
+// start is looked at, since a reader may have stopped anywhere after that.
+fn check_size(line: [u8]) {
+  claim succeeds == (line.size <= line_limit)
+
+  if line.size <= line_limit { return }
+  if has_stray_cr(line[..line_limit + 1]) {
+    fail Mistake { message: "{csv.ErrorKind.bare_cr.message()}" }
+  }
+
+  fail Mistake { message: "the line has more than {line_limit.with_commas()} bytes" }
+}
+
+// A CR inside quotes is a part of its cell.
+fn has_stray_cr(line: [u8]) -> Bool {
+  var is_quoted = false
+  for byte in line {
+    if byte == '"' { is_quoted = not is_quoted }
+    if byte == '\r' and not is_quoted { return true }
+  }
+
+  false
 }
 
 // Strict CSV has no spaces around a quoted cell. Dropping them takes a pass that few lines need.

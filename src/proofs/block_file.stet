@@ -14,11 +14,17 @@ spec fn is_spelling_of(word: LevelWord, level: Level) -> Bool {
   }
 }
 
-// Line i has been left to a slower reader, or has its level's word and its row.
+// Line i has been left to a slower reader, or is short and has its level's word and its row.
 spec fn Tile.has_line(self, text: [u8], i: Int, layout: Layout) -> Bool {
   0 <= i < tile_lines
     and (@levels[i] == no_word
-      or shapes.has_row(cells_of(text, @starts[i], @starts[i + 1]), layout, @levels[i], @rows[i]))
+      or (@starts[i + 1] - @starts[i] <= max_line_bytes
+        and shapes.has_row(
+          cells_of(text, @starts[i], @starts[i + 1]),
+          layout,
+          @levels[i],
+          @rows[i],
+        )))
 }
 
 spec fn Tile.has_added(self, earlier: [Entry], now: [Entry], from: Int, to: Int) -> Bool {

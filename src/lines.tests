@@ -1,0 +1,30 @@
+import system { FakeDisk }
+
+with Fs, Disk, FileInfo, FileControl = FakeDisk.new()
+
+fn lines_of(text: Str) -> List<List<u8>> {
+  io.save("text", text)
+  var reader = io.reader("text"), found = List<List<u8>>()
+  while next(edit reader) is some(line) { found.push(line) }
+  found
+}
+
+type Part = letter | cr | lf | long
+
+test "lines are the same as if the file were read whole" (parts: List<Part>) {
+  text = parts
+    .map(part => match part {
+      :letter => "x"
+      :cr => "\r"
+      :lf => "\n"
+      :long => "y".repeat(4095)
+    })
+    .join("")
+  expect lines_of(text) == text.bytes.lines().map(line => copy line)
+}
+
+test "a line is only cut short where it's already too long" {
+  longest = "\u{feff}{"x".repeat(line_limit)}"
+  expect lines_of("{longest}\r\nz").map(line => line.size) == [longest.size, 1]
+  expect lines_of("{longest}\rxx")[0].size == enough_bytes
+}
