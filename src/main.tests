@@ -1144,3 +1144,49 @@ test "whichever cell is long, a message has just its first 40 characters" with s
     }
   })
 }
+
+// The rest are about finding the header.
+test "blank lines above the header are ignored, but counted" with scenarios {
+  expected = """
+    Ore, stockpile and waste are in wet tonnes. Stockpile has at least 1% Ni.
+
+    Q1 (level 10, 2000.000 t): cutoff 1.50% Ni
+    cutoff %     ore t  stockpile t  waste t  dry ore t    Ni t  H2O %   Ni %   Fe %  SiO2 %  MgO %  Al2O3 %  SiO2/MgO
+        1.50  1000.000     1000.000    0.000    700.000  12.600  30.00  1.800  18.00   39.00  22.00     2.00      1.77
+
+    """
+  ground = "\n{header}10,1000000,30,1.8,18,39,22,2\n10,1000000,30,1.3,40,10,3,8\n"
+  with_tool(() => {
+    write_file("p.csv", "\u{feff}\r\n  \r\nperiod,from_level,to_level,min_ni\r\nQ1,10,10,1.7\r\n")
+    expect run_command("plan - p.csv --cutoffs 1.2,1.5", input: ground)
+      == CommandResult { stdout: expected }
+    expect run_curves("", "\n{ground.replace("1.3", "-99")}")
+      == refused("b.csv, line 5: ni is \"-99\", but must be from 0 to 100, with up to 4 decimals")
+  })
+}
+
+const wants_commas = "the header has semicolons, but its cells must be separated by commas"
+const wants_utf8 = "the file is in UTF-16, but must be saved as UTF-8"
+
+test "a file with semicolons is asked for commas" with scenarios {
+  with_tool(() => {
+    expect run_curves("", "{header.replace(",", ";")}10;1000000;30;1,8;18;39;22;2\n")
+      == refused("b.csv, line 1: {wants_commas}")
+  })
+}
+
+fn in_utf16(text: Str, is_big_endian: Bool) -> List<u8> {
+  var units = List<u16>(), bytes = List<u8>()
+  units.extend_utf16("\u{feff}{text}")
+  for unit in units {
+    if is_big_endian { bytes.put_be16(unit) } else { bytes.put_le16(unit) }
+  }
+
+  bytes
+}
+
+test "a file in UTF-16 is asked for UTF-8" with scenarios {
+  with_tool(() => {
+    expect run_with_file("b.csv", in_utf16(blocks, false)) == refused("b.csv, line 1: {wants_utf8}")
+  })
+}
