@@ -1190,3 +1190,70 @@ test "a file in UTF-16 is asked for UTF-8" with scenarios {
     expect run_with_file("b.csv", in_utf16(blocks, false)) == refused("b.csv, line 1: {wants_utf8}")
   })
 }
+
+table Blank | line: Str {
+  bare      | "\n"
+  windows   | "\r\n"
+  spaced    | " \t \r\n"
+}
+
+table InputFile | path: Str | text: Str {
+  pit           | "b.csv"   | blocks
+  opening       | "o.csv"   | blocks
+  periods       | "p.csv"   | one_period
+}
+
+test "in any file, blank lines above the header change nothing but line numbers" (
+  file: InputFile,
+  has_mark: Bool,
+  blanks: List<Blank>,
+) with scenarios {
+  top = (if has_mark { "\u{feff}" } else { "" }) + blanks.map(blank => blank.line).join("")
+  with_tool(() => {
+    usual = run_with_file(file.path, file.text)
+    expect usual.exit_code == 0 and run_with_file(file.path, top + file.text) == usual
+    expect run_with_file(file.path, top) == refused("{file.path} is empty")
+    expect run_with_file(file.path, "{top} ") == refused("{file.path} is empty")
+
+    for (text, number) in [("x\n", 1), ("{file.text}\nx\n", file.text.count("\n") + 2)] {
+      message = run_with_file(file.path, text).stderr
+      expect message.starts_with("cutoff: {file.path}, line {number}: ")
+      expect run_with_file(file.path, top + text) == CommandResult {
+        exit_code: 2,
+        stderr: message.replace("line {number}:", "line {number + blanks.size}:"),
+      }
+    }
+  })
+}
+
+test "any file that was saved in the wrong form is told which" with scenarios {
+  set_time_limit(120s)
+  file = each(InputFile.all)
+  (quote, ending) = (each("", "\""), each("\n", "\r\n", "\r"))
+  rows = file.text.lines().map(line => line.split(',').map(cell => "{quote}{cell}{quote}"))
+  with_commas = rows.map(row => row.join(",") + ending).join("")
+  with_semicolons = with_commas.replace(",", ";")
+  at_line_1 = "{file.path}, line 1:"
+  with_tool(() => {
+    expect run_with_file(file.path, in_utf16(each(with_commas, with_semicolons), each(true, false)))
+      == refused("{at_line_1} {wants_utf8}")
+
+    if ending == "\r" {
+      expect run_with_file(file.path, with_commas)
+        == refused("{at_line_1} a CR isn't followed by an LF")
+    } else {
+      expect run_with_file(file.path, with_semicolons) == refused("{at_line_1} {wants_commas}")
+      expect run_with_file(file.path, ending + with_semicolons)
+        == refused("{file.path}, line 2: {wants_commas}")
+    }
+  })
+}
+
+test "a header with commas may have semicolons too, and CR endings are the first thing to mend"
+    with scenarios {
+  with_tool(() => {
+    expect run_curves("", blocks.replace("\n", ",a;b\n")) == run_curves("", blocks)
+    expect run_curves("", blocks.replace(",", ";").replace("\n", "\r"))
+      == refused("b.csv, line 1: a CR isn't followed by an LF")
+  })
+}
