@@ -36,7 +36,10 @@ None.
 - Without `--whole-tonnes`, wet tonnes are printed exactly. Other figures are rounded to the nearest,
   except that one that breaks a limit is rounded away from that limit. A grade of no ore is printed
   as `-`.
-- Blank lines, spaces around a cell and the case of a column's name are ignored.
+- Blank lines, spaces around a cell and the case of a column's name are ignored. Blank lines count in
+  line numbers, even above the header, and a file with nothing else is refused as empty.
+- A file that starts with a UTF-16 byte-order mark is asked for UTF-8, whatever else is wrong with it.
+  A header with semicolons and no comma is asked for commas, unless it's too long or has CR endings.
 - A line that's too long is refused for that, even if it's blank or has other mistakes. But if it has a
   CR outside quotes within the limit, or just after it, it gets the message for CR endings. A byte-order
   mark doesn't count toward the header's length.

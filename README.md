@@ -109,8 +109,9 @@ in both files is counted twice, and can be promised to the plant twice, even if 
 file for both.
 
 ## The files
-All are CSV with a header on the first line, and one row on each line after it. Columns may come in
-any order. Numbers have up to four decimals, and one with more is refused, not rounded.
+All are CSV in UTF-8, with commas between cells. The header is the first line that isn't blank, and
+there's one row on each line after it. Columns may come in any order. Numbers have up to four
+decimals, and one with more is refused, not rounded.
 
 A line may have up to 1,000,000 bytes, not counting its ending, which is LF or CR LF. A file with a
 longer one is refused there, without reading the rest. A message shows the first 40 characters of a
@@ -233,8 +234,8 @@ A failure of one of these is a bug, and stops the run with a panic.
 - That the run stops if a file can't be opened, the opening stock included.
 - Seeing that a file has changed or become shorter during a run.
 - That a line that isn't plain, such as one with quotes, is read rightly or refused, and never skipped.
-- That a header's case is ignored, that valid headers and periods are accepted, that a limit out of
-  its range isn't, and the words of each refusal.
+- That the header is found below blank lines, that its case is ignored, that valid headers and periods
+  are accepted, that a limit out of its range isn't, and the words of each refusal.
 - Reading the options, and passing them and the files on to the parts above. That includes refusing
   `--opening` or a period with no levels when there's no `--reclaim`.
 - Which feeds an unworkable period's `lots` column and reasons are about.

@@ -50,7 +50,7 @@ pub fn read_pit(take input: Input, grades: Grades, sizes: Sizes = Sizes {}) -> P
   Input { name, file, reader } = take input
   var rest = reader
   header = read_header(name, edit rest)
-  layout = Layout.of(header) catch e { fail at_line(name, 1, e.message) }
+  layout = Layout.of(header.line) catch e { fail at_line(name, header.number, e.message) }
   bands = grades.bands()
 
   tallies = with Idle = Shelf {} {
@@ -59,7 +59,7 @@ pub fn read_pit(take input: Input, grades: Grades, sizes: Sizes = Sizes {}) -> P
       Batches.new(rest, file is not none, sizes),
       Batches.next,
       :in_order,
-      1,  // The header is line 1.
+      header.number,
       batch => {
         var workspace = Idle.borrow()
           else Workspace { reader: block_file.Reader.new(layout, Tally.new(bands)) }
@@ -73,7 +73,7 @@ pub fn read_pit(take input: Input, grades: Grades, sizes: Sizes = Sizes {}) -> P
       },
     )
 
-    Idle.take_tallies(last_line - 1)
+    Idle.take_tallies(last_line - header.number)
   }
 
   pit = Pit.of(tallies, grades)
@@ -111,11 +111,11 @@ pub fn read_schedule(take input: Input, may_reclaim: Bool) -> Schedule {
 
   name = input.name
   header = read_header(name, edit input.reader)
-  var periods = period_file.Reader.new(header, may_reclaim) catch e {
-    fail at_line(name, 1, e.message)
+  var periods = period_file.Reader.new(header.line, may_reclaim) catch e {
+    fail at_line(name, header.number, e.message)
   }
 
-  var number = 1
+  var number = header.number
   while lines.next(edit input.reader) is some(line) {
     number += 1
     periods.read_line(line) catch e { fail at_line(name, number, e.message) }
@@ -126,9 +126,23 @@ pub fn read_schedule(take input: Input, may_reclaim: Bool) -> Schedule {
   schedule
 }
 
-fn read_header(name: Str, edit reader: io.Reader) -> List<u8> {
-  line = lines.next(edit reader) else fail BadInput { message: "{name} is empty" }
-  line.strip_prefix("\u{feff}") else line
+data Header { line: List<u8>, number: Int }
+
+// The header is the first line that isn't blank.
+fn read_header(name: Str, edit reader: io.Reader) -> Header {
+  var number = 0
+  while lines.next(edit reader) is some(marked) {
+    number += 1
+    if number == 1 and marked is [0xff, 0xfe, ..] | [0xfe, 0xff, ..] {
+      fail at_line(name, number, "the file is in UTF-16, but must be saved as UTF-8")
+    }
+
+    line = marked.strip_prefix("\u{feff}") else marked
+    sheet.check_size(line) catch e { fail at_line(name, number, e.message) }
+    if not line.trim().is_empty() { return Header { line, number } }
+  }
+
+  fail BadInput { message: "{name} is empty" }
 }
 
 fn at_line(name: Str, number: Int, message: Str) -> BadInput {

@@ -42,7 +42,7 @@ pub fn cells(line: [u8]) -> List<Text> {
 
 // A file with CR endings looks like one long line, but its first mistake is the CR. Only the line's
 // start is looked at, since a reader may have stopped anywhere after that.
-fn check_size(line: [u8]) {
+pub fn check_size(line: [u8]) {
   claim succeeds == (line.size <= line_limit)
 
   if line.size <= line_limit { return }
@@ -72,7 +72,14 @@ fn rows_in(text: Str) -> List<List<Text>> {
 }
 
 // Returns the names of the columns, in lower case.
-pub fn names(header: [u8]) -> List<Text> { cells(header).map(cell => cell.lower_ascii()) }
+pub fn names(header: [u8]) -> List<Text> {
+  // With CR endings, this is more than the header, and it's refused for those.
+  if header.has(';') and not header.has(',') and not has_stray_cr(header) {
+    fail Mistake { message: "the header has semicolons, but its cells must be separated by commas" }
+  }
+
+  cells(header).map(cell => cell.lower_ascii())
+}
 
 pub fn find_column(names: [Text], name: Str) -> Size? {
   if names.count(each => each == name) > 1 {

@@ -67,6 +67,8 @@ def cr_endings(header, row, command):
 def any_size(header, row, command):
     for start, line_number, message in [
         (b"", 1, TOO_LONG),
+        (b"\n\r\n" + b" " * 2 * LIMIT + b"\n" + header + b"\n", 3, TOO_LONG),
+        (b"\xff\xfe", 1, "the file is in UTF-16, but must be saved as UTF-8"),
         (header + b"\n", 2, TOO_LONG),
         (header + b"\n" + b"," * 2 * LIMIT, 2, TOO_LONG),
         (header + b'\n"a quoted \r ends no line', 2, TOO_LONG),
@@ -102,6 +104,7 @@ def the_limit_is_exact(header, row, command):
     for ending in (b"\n", b"\r\n"):
         expect_the_limit(command, b"", header, ending + row)
         expect_the_limit(command, b"\xef\xbb\xbf", header, ending + row)
+        expect_the_limit(command, ending, b"", ending + header + ending + row)
         expect_the_limit(command, header + ending, row, ending + row)
         expect_the_limit(command, header + ending, b"", ending + row)
     expect_the_limit(command, header + b"\n", row, b"")
