@@ -51,6 +51,7 @@ pub fn Bands.of(grades: [Ppm]) -> Bands {
   var words = List.filled(top / word_grades + 1, Word {})
   prove are_rising(floors)
   for done, floor in floors[1..] {
+    // The words mark where each of the bands so far ends.
     invariant words.size == top / word_grades + 1 and marks_ends(words, floors[..done + 1])
 
     end = floor - 1

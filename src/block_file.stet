@@ -148,7 +148,6 @@ pub fn Reader.read_lines(edit self, text: [u8], first_line: Int) -> Int {
     }
 
     _stop = @read_tiles(padded, edit line_number)
-    prove ended[ended.size - 1] == '\n' and padded[ended.size - 1] == '\n'
     prove _stop == ended.size
   }
 

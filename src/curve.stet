@@ -88,14 +88,12 @@ pub fn Curve.of(parcels: [Parcel], grades: Grades, blocks: ProofOnly<List<Block>
   total_kg = sums[0].wet_kg
   worth_keeping_kg = sums[1].wet_kg
 
-  prove total_kg == at_or_above(parcels, 0, wet_mass)
   prove worth_keeping_kg == at_or_above(parcels, grades.stockpile.units, wet_mass)
   prove total_kg == total_of(blocks, wet_mass)
 
   var points = List<Point>()
   for i, cutoff in grades.cutoffs {
     invariant points.size == i
-    invariant every j, point in points { point.cutoff == grades.cutoffs[j] }
 
     ore = sums[2 + i]
     prove ore.are_of(reaching(blocks, cutoff.units))

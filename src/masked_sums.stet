@@ -84,10 +84,7 @@ pub simd fn totals_at_or_above(parcels: [Parcel], grades: [Ppm]) -> List<Totals>
     prove every mass in 0..mass_count {
       totals[i].mass(mass) == at_or_above(parcels, grade, mass)
     } by {
-      if first < parcels.size {
-        tile_has_its_parcels(tiles[first / lanes], tile_part(parcels, first / lanes), grade, mass)
-        one_tile_is_masked(parcels, grade, first, mass)
-      }
+      if first < parcels.size { one_tile_is_masked(parcels, grade, first, mass) }
     }
   }
 

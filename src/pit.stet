@@ -168,9 +168,6 @@ fn Pit.totals_by_band(self, levels: [Level]) -> List<Totals> {
         one_more_level(each.entries, @floors, levels[..at], level, band, mass)
       }
     }
-
-    prove blocks_in(entries_of(@tallies[..done + 1]), levels)
-      == earlier + blocks_in(each.entries, levels)
   }
 
   by_band

@@ -132,5 +132,4 @@ pub proof fn alike_lines_are_cut_alike(
 
   cuts_give_the_cells(text, starts, start, start + size)
   prove every at in start..start + size { min(text[at], '0') == min(other[at - start], '0') }
-  prove every i in 0..starts.size - 1 { is_plain_cell(cell_at(other, moved, i)) }
 }

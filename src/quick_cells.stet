@@ -130,7 +130,6 @@ inline fn short_number(word: u64, size: Int) -> Number? {
   spec shifted = digits
   prove is_shifted(shifted, word, size) by { cases size }
   if non_digits == 0 {
-    prove every k in 0..8 { byte_of(digits, k) <= 9 } by bits
     proof integer_has_its_value(word, size, digits)
     return Number.units(eight_digits(digits) * 10_000)
   }

@@ -189,7 +189,6 @@ inline fn Shapes.read_as(self, slot: Slot, text: [u8], size: Size, edit out: Dig
   if masks.bitmask_x64(k => wrong[k] != 0) != 0 { return no_word }
   for k in 0..window { out[k] = digits[k] }
   prove every k in 0..window { wrong[k] == 0 }
-  prove every at in 0..max_line_bytes { mark(text, size, at) == shape.marks[at] }
 
   proof if is_line(text, 0, size) { fitting_line_is_read(slot, shape, @layout, text, size, out) }
   level_words.word_at(text, slot.level_start, slot.level_excess)

@@ -116,6 +116,7 @@ pub inline fn Tally.add_rows(edit self, rows: [Row], level_of: fn(Size) -> Level
         and entry.block == block_in(rows[i])
     }
 
+    // Each row so far has the place of its level and band.
     invariant every i, entry in added { is_place_of(@places[i], entry, @ids, @bands.floors) }
 
     @places[count] = id + @bands.find(rows[count][nickel_lane])
