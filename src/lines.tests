@@ -11,7 +11,7 @@ fn lines_of(text: Str) -> List<List<u8>> {
 
 type Part = letter | cr | lf | long
 
-test "lines are the same as if the file were read whole" (parts: List<Part>) {
+test "lines are as if the file were read whole, up to the first byte too many" (parts: List<Part>) {
   text = parts
     .map(part => match part {
       :letter => "x"
@@ -20,7 +20,13 @@ test "lines are the same as if the file were read whole" (parts: List<Part>) {
       :long => "y".repeat(4095)
     })
     .join("")
-  expect lines_of(text) == text.bytes.lines().map(line => copy line)
+  (found, whole) = (lines_of(text), text.bytes.lines().map(line => copy line))
+  if whole.find_where(line => line.size > line_limit) is some(at) {
+    expect found[..at] == whole[..at]
+    expect found[at].first_items(line_limit + 1) == whole[at][..line_limit + 1]
+  } else {
+    expect found == whole
+  }
 }
 
 test "a line is only cut short where it's already too long" {
