@@ -1,9 +1,7 @@
 import ./block { Block, Percent, Ppm }
 import ./curve { Grades }
+import ./fixtures { at_least, at_most }
 import ./plain { plain_totals, unpooled_curve }
-
-fn at_least(measure: Measure, value: Number) -> Limit { Limit { bound: :min, measure, value } }
-fn at_most(measure: Measure, value: Number) -> Limit { Limit { bound: :max, measure, value } }
 
 fn dry_block(wet_kg: u32, ni: Ppm, fe: Ppm = 0) -> Block {
   Block { wet_kg, moisture: 0, grades: [ni, fe, 0, 0, 0] }

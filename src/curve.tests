@@ -1,7 +1,7 @@
 import ./block { Block }
-import ./pit { Pit }
+import ./fixtures { pit_of }
+import ./ground { Entry }
 import ./plain { plain_points, plain_totals, unpooled_curve }
-import ./tally { Tally }
 
 // With so few grades, a block often has exactly a cutoff's grade or the stockpile's.
 type Step = Int where 0 <= it <= 4
@@ -11,12 +11,6 @@ fn grade_at(step: Step) -> Percent { Percent.units(step * 5000) }
 fn with_nickel(take block: Block, step: Step) -> Block {
   block.grades[0] = ppm(grade_at(step))
   block
-}
-
-fn tally_of(blocks: [Block], grades: Grades) -> Tally {
-  var tally = Tally.new(grades.bands())
-  for block in blocks { _ = tally.add(0, block) }
-  tally
 }
 
 test "a curve matches the plain version" (blocks: List<Block>, grades: Grades) {
@@ -33,8 +27,8 @@ test "so does one that's added up from two parts, with grades that tie" (
   blocks = ground.map(((block, step)) => with_nickel(block, step))
   grades = Grades { cutoffs: [0, 0.5, 1, 1.5, 2], stockpile: grade_at(stockpile) }
   at = cut % (blocks.size + 1)
-  parts = [tally_of(blocks[..at], grades), tally_of(blocks[at..], grades)]
-  curve = Pit.of(copy parts[..], grades).curve_of([0])
+  entries = blocks.map(block => Entry { level: 0, block })
+  curve = pit_of([entries[..at], entries[at..]], grades).curve_of([0])
   expect curve.total_kg == plain_totals(blocks).wet_kg
   expect curve.points == plain_points(blocks, grades)
 }

@@ -1,10 +1,7 @@
-import ./block { Block, Number, Percent, Ppm }
+import ./block { Block, Percent, Ppm }
 import ./curve { Grades }
-import ./measure { Measure }
+import ./fixtures { at_least, at_most }
 import ./plain { plain_points, plain_totals }
-
-fn at_least(measure: Measure, value: Number) -> Limit { Limit { bound: :min, measure, value } }
-fn at_most(measure: Measure, value: Number) -> Limit { Limit { bound: :max, measure, value } }
 
 fn tonne(ni: Ppm, fe: Ppm = 0, moisture: Ppm = 0) -> Block {
   Block { wet_kg: 1000, moisture, grades: [ni, fe, 0, 0, 0] }

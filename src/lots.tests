@@ -1,5 +1,5 @@
+import ./fixtures { pit_of }
 import ./plain { plain_totals }
-import ./tally { Tally }
 
 const grades = Grades { cutoffs: [1.2, 1.5], stockpile: 1 }
 
@@ -7,20 +7,13 @@ fn block_of(wet_kg: u32, nickel: Ppm, moisture: Ppm = 300_000) -> Block {
   Block { wet_kg, moisture, grades: [nickel, 1, 2, 3, 4] }
 }
 
-// Each block goes to a tally of its own, as if a different core had read it.
-fn pit_of(ground: [(Level, Block)]) -> Pit {
-  tallies = ground.map(((level, block)) => {
-    var tally = Tally.new(grades.bands())
-    _ = tally.add(level, block)
-    tally
-  })
-
-  Pit.of(tallies, grades)
+fn one_block_per_core(ground: [(Level, Block)]) -> Pit {
+  pit_of(ground.map(((level, block)) => List.filled(1, Entry { level, block })), grades)
 }
 
 test "a lot has all the blocks of one level and band" {
   (first, last, next) = (block_of(1, 12_000), block_of(20, 14_999), block_of(300, 15_000))
-  pit = pit_of([(5, first), (5, next), (7, first), (5, last)])
+  pit = one_block_per_core([(5, first), (5, next), (7, first), (5, last)])
   found = lots_in(pit, pit.levels, 0, whole_ppm + 1, 3)
   expect found == [
     Lot { period: 3, level: 7, band: 12_000, totals: plain_totals([first]) },
@@ -31,7 +24,7 @@ test "a lot has all the blocks of one level and band" {
 }
 
 test "only the levels and bands that are asked for become lots" {
-  pit = pit_of([
+  pit = one_block_per_core([
     (5, block_of(1, 9999)),
     (5, block_of(1, 10_000)),
     (5, block_of(1, 15_000)),
@@ -42,6 +35,9 @@ test "only the levels and bands that are asked for become lots" {
 }
 
 test "a band that weighs nothing isn't a lot, but one that's all water is" {
-  pit = pit_of([(5, block_of(0, 10_000)), (5, block_of(1, 12_000, moisture: whole_ppm))])
+  pit = one_block_per_core([
+    (5, block_of(0, 10_000)),
+    (5, block_of(1, 12_000, moisture: whole_ppm)),
+  ])
   expect lots_in(pit, [5], 0, whole_ppm + 1, none).map(lot => lot.band) == [12_000]
 }

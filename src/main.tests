@@ -4,6 +4,7 @@ import tasks
 import server/scenarios { CommandResult, run_command, start_command, write_file }
 import ./block { Block }
 import ./curve { Point }
+import ./fixtures { Few, Sample }
 import ./plain { plain_points, plain_totals }
 
 const header = "level,wet_kg,moisture,ni,fe,sio2,mgo,al2o3\n"
@@ -172,22 +173,7 @@ test "ore with no MgO is reported as having no ratio" with scenarios {
 }
 
 // The proofs stop at the curves and the outcomes. The next tests follow them to what's printed.
-// With so few values, a block often ties with a cutoff, and a blend with a limit.
-type Few = Int where 0 <= it <= 4
-data Sample { level: Few, tonnes: Few, wetness: Few, nickel: Few }
 data Demand { min_ni: Few, max_wet_t: Few? }
-
-fn Sample.block(self) -> Block {
-  Block {
-    wet_kg: u32(@tonnes * 1000),
-    moisture: u32(@wetness * 250_000),
-    grades: [u32(@nickel * 10_000), 10_000, 10_000, 10_000, 10_000],
-  }
-}
-
-fn Sample.line(self) -> Text {
-  "{@level},{@tonnes * 1000},{@wetness * 25},{@nickel},1,1,1,1\n"
-}
 
 fn Demand.is_met_at(self, point: Point) -> Bool {
   point.ore.dry_mg > 0

@@ -1,21 +1,18 @@
 import sim
 import tasks
 import ./block { Block }
+import ./fixtures { pit_of, tally_of }
 import ./plain { plain_points, plain_totals }
 
 type FewLevels = Int where -1 <= it <= 2
 
-fn tally_of(ground: [(FewLevels, Block)], grades: Grades) -> Tally {
-  var tally = Tally.new(grades.bands())
-  for (level, block) in ground { _ = tally.add(Level.units(level), block) }
-  tally
-}
+fn entry_of(level: FewLevels, block: Block) -> Entry { Entry { level: Level.units(level), block } }
 
 test "each block counts once, in its own level, whichever tally it went to" (
   batches: List<List<(FewLevels, Block)>>,
   grades: Grades,
 ) {
-  pit = Pit.of(batches.map(batch => tally_of(batch, grades)), grades)
+  pit = pit_of(batches.map(batch => batch.map(each => entry_of(each.0, each.1))), grades)
   ground = batches.flatten()
   present = [2, 1, 0, -1].filter(level => ground.any(each => each.0 == level))
   expect pit.levels == present.map(level => Level.units(level))

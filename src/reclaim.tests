@@ -2,30 +2,19 @@
 import ./blend { Limit }
 import ./block { Block, Number, Percent }
 import ./curve { Grades }
+import ./fixtures { Few, Sample, at_least, at_most, pit_of }
 import ./ground { Entry }
 import ./plain { plain_totals }
 import ./schedule { Levels }
-import ./tally { Tally }
 
-// With so few values, a block often ties with a cutoff, a blend with a limit, and a lot with a lot.
-type Few = Int where 0 <= it <= 4
-data Sample { level: Few, tonnes: Few, wetness: Few, nickel: Few }
 data Demand { min_wet_t: Few, max_wet_t: Few?, min_ni: Few }
-
-fn Sample.entry(self) -> Entry {
-  grades: [Ppm; 5] = [u32(@nickel * 10_000), u32(@level), 1, 2, 3]
-  block = Block { wet_kg: u32(@tonnes * 1000), moisture: u32(@wetness * 250_000), grades }
-  Entry { level: Level.units(@level), block }
-}
 
 fn Demand.limits(self) -> List<Limit> {
   var limits: List<Limit> = [
-    Limit { bound: :min, measure: :wet_t, value: Number.units(@min_wet_t * 20_000) },
-    Limit { bound: :min, measure: :ni, value: Number.units(@min_ni * 7500) },
+    at_least(:wet_t, Number.units(@min_wet_t * 20_000)),
+    at_least(:ni, Number.units(@min_ni * 7500)),
   ]
-  if @max_wet_t is some(most) {
-    limits.push(Limit { bound: :max, measure: :wet_t, value: Number.units(most * 30_000) })
-  }
+  if @max_wet_t is some(most) { limits.push(at_most(:wet_t, Number.units(most * 30_000))) }
 
   limits
 }
@@ -38,12 +27,6 @@ fn Demand.is_met_by(self, feed: Totals) -> Bool {
   @has_tonnes(feed)
     and feed.contents_ng[0] >= feed.dry_mg * @min_ni * 7500
     and (@max_wet_t is none or (@max_wet_t is some(most) and feed.wet_kg <= most * 3000))
-}
-
-fn pit_of(samples: [Sample], grades: Grades) -> Pit {
-  var tally = Tally.new(grades.bands())
-  for sample in samples { _ = tally.add(sample.entry().level, sample.entry().block) }
-  Pit.of([tally], grades)
 }
 
 // A block on the stockpile. The opening stock's period is -1.
@@ -59,7 +42,7 @@ fn plain_queue(stock: [Stocked], grades: Grades, period_count: Size) -> List<Pla
     starts = [0, grades.stockpile] + grades.cutoffs
     if not starts.any(grade => grade.units == band) { continue }
     for period in -1..period_count {
-      for level in [4, 3, 2, 1, 0].map(level => Level.units(level)) {
+      for level in [4, 3, 2, 1, 0].map(level => Level(level)) {
         blocks = stock.filter(
           each => each.period == period
             and each.entry.level == level
@@ -97,9 +80,7 @@ fn plain_choice(
   none
 }
 
-fn levels(bottom: Int, top: Int) -> Levels? {
-  Levels { bottom: Level.units(bottom), top: Level.units(top) }
-}
+fn levels(bottom: Level, top: Level) -> Levels? { Levels { bottom, top } }
 
 test "a plan matches the plain version, and no kilogram is lost or fed twice" (
   ground: List<Sample>,
@@ -113,12 +94,14 @@ test "a plan matches the plain version, and no kilogram is lost or fed twice" (
     schedule.add(Period { name: "same", levels: range, limits: demands[i].limits() })
   }
 
-  planned = outcomes(pit_of(ground, grades), schedule, pit_of(opening, grades))
-  var stock = opening.map(sample => Stocked { period: -1, entry: sample.entry() })
+  in_pit = ground.map(sample => sample.entry())
+  on_hand = opening.map(sample => sample.entry())
+  planned = outcomes(pit_of([in_pit], grades), schedule, pit_of([on_hand], grades))
+  var stock = on_hand.map(entry => Stocked { period: -1, entry })
   var unspent_kg = plain_totals(blocks_of(stock)).wet_kg
   for i, period in schedule.periods {
     (outcome, demand) = (planned[i], demands[i])
-    mined = ground.map(sample => sample.entry()).filter(entry => period.mines(entry.level))
+    mined = in_pit.filter(entry => period.mines(entry.level))
     queue = plain_queue(stock, grades, i)
     var balance = Balance { start_kg: unspent_kg, left: plain_totals(blocks_of(stock)) }
     choice = plain_choice(mined, grades.cutoffs, queue, demand)
