@@ -1,8 +1,8 @@
 #!/usr/bin/env python3
 """Gives the built program lines that are too long, by name and through a pipe."""
-import os
-import subprocess
 import time
+
+from measured import run
 
 BLOCKS = (b"level,wet_kg,moisture,ni,fe,sio2,mgo,al2o3", b"1,1000,30,1.8,18,39,22,2")
 PERIODS = (b"period,from_level,to_level", b"Q,,")
@@ -25,16 +25,6 @@ def save(name, pieces, size=None):
     with open(name, "wb") as file:
         file.writelines(pieces)
         file.truncate(size)
-
-
-def run(command):
-    """Returns the exit code, the output, the message's start and the peak memory in megabytes."""
-    with open("out", "w+") as out, open("err", "w+") as err:
-        child = subprocess.Popen(command, shell=True, stdout=out, stderr=err)
-        _, status, usage = os.wait4(child.pid, 0)
-        out.seek(0)
-        err.seek(0)
-        return os.waitstatus_to_exitcode(status), out.read(), err.read(300), usage.ru_maxrss / 1000
 
 
 def ways_to_read(command):
