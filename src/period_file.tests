@@ -1,25 +1,30 @@
+import io
+import system { FakeDisk }
+import ./inputs { with_input }
+import ./loading { BadInput, read_schedule }
+
+with Fs, Disk, FileInfo, FileControl = FakeDisk.new()
+
 const fixed = "period,from_level,to_level"
 
-fn read(header: Str, body: Str, may_reclaim: Bool = false) -> Schedule {
-  var reader = Reader.new(header, may_reclaim) catch e {
-    fail sheet.BadLine { number: 1, message: e.message }
-  }
-
-  for i, line in body.lines() {
-    reader.read_line(line) catch e { fail sheet.BadLine { number: i + 2, message: e.message } }
-  }
-
-  reader.into_schedule()
+// Saves a file, and reads it as the program does.
+fn schedule_in(header: Str, body: Str, may_reclaim: Bool = false) -> Schedule {
+  io.save("periods", "{header}\n{body}")
+  with_input("periods", "periods", (take input) => read_schedule(input, may_reclaim))
 }
 
-// Returns what's said about a file.
+// Returns what's said about a file, from the line's number on.
 fn refusal(header: Str, body: Str, may_reclaim: Bool = false) -> Text {
-  _ = read(header, body, may_reclaim) catch e { return "{e.number}: {e.message}" }
+  _ = schedule_in(header, body, may_reclaim) catch BadInput(bad) {
+    return bad.message.trim_prefix("periods, line ")
+  }
+
   "accepted"
 }
 
 test "a period has its levels in either order, and a limit for each cell that's filled" {
-  schedule = read("max_sio2_mgo,{fixed},Min_Ni", "1.9,Q1,20,10.5,1.75\n\n,\"Q2, wet\",-5,10,\n")
+  schedule =
+    schedule_in("max_sio2_mgo,{fixed},Min_Ni", "1.9,Q1,20,10.5,1.75\n\n,\"Q2, wet\",-5,10,\n")
   limits: List<Limit> = [
     Limit { bound: :max, measure: :sio2_mgo, value: 1.9 },
     Limit { bound: :min, measure: :ni, value: 1.75 },
@@ -32,7 +37,7 @@ test "a period has its levels in either order, and a limit for each cell that's 
 
 test "every measure can have both limits" {
   (bound, measure) = (each(Bound.all), each(Measure.all))
-  expect read("{fixed},{bound.name}_{measure.name}", "Q1,1,1,7").periods[0].limits
+  expect schedule_in("{fixed},{bound.name}_{measure.name}", "Q1,1,1,7").periods[0].limits
     == [Limit { bound, measure, value: 7 }]
 }
 
@@ -54,7 +59,8 @@ test "a period needs a name and levels" {
 }
 
 test "with reclaiming, a period may leave out both levels, but not one" {
-  expect read(fixed, "Q1,,\nQ2,-5,5\nQ3, ,\"\"", may_reclaim: true).periods.map(each => each.levels)
+  expect schedule_in(fixed, "Q1,,\nQ2,-5,5\nQ3, ,\"\"", may_reclaim: true).periods
+      .map(each => each.levels)
     == [none, Levels { bottom: -5, top: 5 }, none]
   expect refusal(fixed, "Q1,1,", may_reclaim: true).starts_with("2: to_level is \"\"")
   expect refusal(fixed, "Q1,,1", may_reclaim: true).starts_with("2: from_level is \"\"")
