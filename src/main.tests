@@ -9,7 +9,7 @@ import ./plain { plain_points, plain_totals }
 
 const header = "level,wet_kg,moisture,ni,fe,sio2,mgo,al2o3\n"
 
-const blocks = """
+const four_blocks = """
   level,wet_kg,moisture,ni,fe,sio2,mgo,al2o3
   10,100000,40,1.2,45,8,2,9
   5,100000,20,2,12,40,24,1
@@ -18,8 +18,22 @@ const blocks = """
 
   """
 
+const one_period = "period,from_level,to_level\nQ1,5,5\n"
+
+// The machine starts with good blocks, periods and opening stock.
 fn with_tool(scene: fn()) {
-  scenarios.run(main, autostart: false, files: [("blocks.csv", blocks)], scene)
+  scenarios.run(
+    main,
+    autostart: false,
+    files: [("b.csv", four_blocks), ("p.csv", one_period), ("o.csv", four_blocks)],
+    scene,
+  )
+}
+
+// Saves these files first. The others stay as they are.
+fn run_with(command: Str, files: [(Str, [u8])], input: [u8] = []) -> CommandResult {
+  for (name, contents) in files { write_file(name, contents) }
+  run_command(command, input)
 }
 
 fn refused(message: Str) -> CommandResult {
@@ -47,11 +61,10 @@ test "curves prints a table for each level, and one for the pit" with scenarios 
 
     """
   with_tool(() => {
-    expect run_command("curves blocks.csv --cutoffs 1.505,1.2")
-      == CommandResult { stdout: expected }
+    expect run_command("curves b.csv --cutoffs 1.505,1.2") == CommandResult { stdout: expected }
     expect run_command(
       "curves - --cutoffs 1.505,1.2",
-      input: "\u{feff}{blocks.replace("\n", "\r\n")}",
+      input: "\u{feff}{four_blocks.replace("\n", "\r\n")}",
     ) == CommandResult { stdout: expected }
   })
 }
@@ -64,7 +77,7 @@ test "it can show contained tonnes, and use another stockpile grade" with scenar
 
     """
   with_tool(() => {
-    result = run_command("curves blocks.csv --cutoffs 1.5 --stockpile 0.7 --contained")
+    result = run_command("curves b.csv --cutoffs 1.5 --stockpile 0.7 --contained")
     expect result.stdout.contains(expected)
   })
 }
@@ -83,8 +96,9 @@ test "plan recommends a cutoff for a period, and names the levels that are left"
 
     """
   with_tool(() => {
-    write_file("periods.csv", "period,from_level,to_level,min_ni,min_dry_t\nQ1,0,9,1.7,80\n")
-    expect run_command("plan blocks.csv periods.csv") == CommandResult { stdout: expected }
+    expect run_with("plan b.csv p.csv", [
+      ("p.csv", "period,from_level,to_level,min_ni,min_dry_t\nQ1,0,9,1.7,80\n"),
+    ]) == CommandResult { stdout: expected }
   })
 }
 
@@ -119,21 +133,19 @@ test "a period with no workable cutoff is reported, and the others are still pla
 
     """
   with_tool(() => {
-    write_file("periods.csv", periods)
-    expect run_command("plan blocks.csv periods.csv --cutoffs 1:3:1")
+    expect run_with("plan b.csv p.csv --cutoffs 1:3:1", [("p.csv", periods)])
       == CommandResult { exit_code: 1, stdout: expected }
   })
 }
 
 test "bad periods stop the run before anything is printed" with scenarios {
   with_tool(() => {
-    write_file("p.csv", "")
-    expect run_command("plan blocks.csv p.csv") == refused("p.csv is empty")
-    write_file("p.csv", "period,from_level,to_level\n")
-    expect run_command("plan blocks.csv p.csv") == refused("p.csv has no periods")
-    write_file("p.csv", "period,from_level,to_level\nQ1,10,5\nQ2,5,0\n")
-    expect run_command("plan blocks.csv p.csv")
-      == refused("p.csv, line 3: Q2 shares a level with Q1")
+    expect run_with("plan b.csv p.csv", [("p.csv", "")]) == refused("p.csv is empty")
+    expect run_with("plan b.csv p.csv", [("p.csv", "period,from_level,to_level\n")])
+      == refused("p.csv has no periods")
+    expect run_with("plan b.csv p.csv", [
+      ("p.csv", "period,from_level,to_level\nQ1,10,5\nQ2,5,0\n"),
+    ]) == refused("p.csv, line 3: Q2 shares a level with Q1")
   })
 }
 
@@ -144,21 +156,21 @@ test "bad blocks stop the run before anything is printed" with scenarios {
     expect run_command("curves -", input: header) == refused("standard input has no blocks")
     expect run_command("curves -", input: "level\n1\n")
       == refused("standard input, line 1: there's no column named wet_kg")
-    expect run_command("curves -", input: "{blocks}5,1000,3")
+    expect run_command("curves -", input: "{four_blocks}5,1000,3")
       == refused("standard input, line 6: the header has 8 cells, but this line has 3")
   })
 }
 
 test "so does a bad option" with scenarios {
   with_tool(() => {
-    result = run_command("curves blocks.csv {each("--cutoffs 2:1:0.1", "--stockpile 101")}")
+    result = run_command("curves b.csv {each("--cutoffs 2:1:0.1", "--stockpile 101")}")
     expect result.exit_code == 2 and result.stdout == ""
   })
 }
 
 test "a reader that goes away ends the tool with 141" with scenarios {
   with_tool(() => {
-    process = start_command("curves blocks.csv")
+    process = start_command("curves b.csv")
     process.close_output()
     expect process.wait_for_exit(1m) == 141
   })
@@ -166,8 +178,11 @@ test "a reader that goes away ends the tool with 141" with scenarios {
 
 test "ore with no MgO is reported as having no ratio" with scenarios {
   with_tool(() => {
-    write_file("p.csv", "period,from_level,to_level,max_sio2_mgo\nQ1,5,5,2\n")
-    result = run_command("plan - p.csv --cutoffs 1", input: "{header}5,1000,30,1.5,18,36,0,3\n")
+    result = run_with(
+      "plan - p.csv --cutoffs 1",
+      [("p.csv", "period,from_level,to_level,max_sio2_mgo\nQ1,5,5,2\n")],
+      input: "{header}5,1000,30,1.5,18,36,0,3\n",
+    )
     expect result.exit_code == 1 and result.stdout.ends_with("1.00  sio2_mgo has no value\n")
   })
 }
@@ -212,9 +227,9 @@ test "each period is printed with the plain version's cutoff" (
       schedule.add("{name},{bottom},{top},{demand.min_ni},{most}\n")
     }
 
-    write_file("p.csv", schedule)
-    result = run_command(
+    result = run_with(
       "plan - p.csv --cutoffs 1:3:1 --stockpile 2",
+      [("p.csv", schedule)],
       input: header + samples.map(sample => sample.line()).join(""),
     )
     printed = sections(result.stdout)
@@ -334,9 +349,7 @@ test "whenever either file is saved over, a plan is of one whole version or is r
   n = each(1..=most_operations)
   command = "plan b.csv p.csv --cutoffs 1"
   with_tool(() => {
-    write_file("b.csv", two_blocks(50_000))
-    write_file("p.csv", two_periods(10))
-    earlier = run_command(command)
+    earlier = run_with(command, [("b.csv", two_blocks(50_000)), ("p.csv", two_periods(10))])
     during = run_and_save(command, n, name, text) else return
     later = run_command(command)
     expect n < most_operations and earlier != later
@@ -350,13 +363,6 @@ test "whenever either file is saved over, a plan is of one whole version or is r
 }
 
 // The next tests are about --reclaim.
-fn run_plan(options: Str, ground: Str, periods: Str, opening: Str = "") -> CommandResult {
-  write_file("o.csv", opening)
-  write_file("b.csv", ground)
-  write_file("p.csv", periods)
-  run_command("plan b.csv p.csv {options}")
-}
-
 test "a period that's short of tonnes reclaims what an earlier one stockpiled" with scenarios {
   ground = """
     level,wet_kg,moisture,ni,fe,sio2,mgo,al2o3
@@ -392,8 +398,10 @@ test "a period that's short of tonnes reclaims what an earlier one stockpiled" w
 
     """
   with_tool(() => {
-    expect run_plan("--reclaim --cutoffs 1.2,1.5,1.8", ground, periods)
-      == CommandResult { stdout: expected }
+    expect run_with("plan b.csv p.csv --reclaim --cutoffs 1.2,1.5,1.8", [
+      ("b.csv", ground),
+      ("p.csv", periods),
+    ]) == CommandResult { stdout: expected }
   })
 }
 
@@ -444,15 +452,16 @@ test "an unworkable period says how many lots it tried, and leaves the stockpile
 
     """
   with_tool(() => {
-    expect run_plan("--reclaim --cutoffs 1.25,1.5,1.8 --stockpile 1.125", ground, periods)
-      == CommandResult { exit_code: 1, stdout: expected }
+    expect run_with("plan b.csv p.csv --reclaim --cutoffs 1.25,1.5,1.8 --stockpile 1.125", [
+      ("b.csv", ground),
+      ("p.csv", periods),
+    ]) == CommandResult { exit_code: 1, stdout: expected }
   })
 }
 
 test "curves has no --reclaim" with scenarios {
   with_tool(() => {
-    expect run_command("curves blocks.csv --reclaim")
-      == refused("unknown option --reclaim (see --help)")
+    expect run_command("curves b.csv --reclaim") == refused("unknown option --reclaim (see --help)")
   })
 }
 
@@ -495,12 +504,13 @@ test "the opening stock is reclaimed by level within a band, and weighted by dry
 
     """
   with_tool(() => {
-    expect run_plan("--reclaim --cutoffs 1.1,1.4,1.9 --opening o.csv", ground, periods, opening)
-      == CommandResult { stdout: expected }
+    expect run_with("plan b.csv p.csv --reclaim --cutoffs 1.1,1.4,1.9 --opening o.csv", [
+      ("b.csv", ground),
+      ("p.csv", periods),
+      ("o.csv", opening),
+    ]) == CommandResult { stdout: expected }
   })
 }
-
-const one_period = "period,from_level,to_level\nQ1,5,5\n"
 
 test "opening stock of any grade is kept, and a stockpile with no dry mass has no grade"
     with scenarios {
@@ -509,35 +519,33 @@ test "opening stock of any grade is kept, and a stockpile with no dry mass has n
     ("1,4000,100,2,0,0,0,0", "4.000 t"),
   )
   with_tool(() => {
-    result = run_plan("--reclaim --opening o.csv", blocks, one_period, header + opening)
+    result = run_with("plan b.csv p.csv --reclaim --opening o.csv", [("o.csv", header + opening)])
     expect result.stdout.contains("Stockpile: 4.000 + 0.000 added - 0.000 reclaimed = {balance}\n")
   })
 }
 
 test "the opening stock needs --reclaim, and is read as strictly as the blocks" with scenarios {
   with_tool(() => {
-    expect run_plan("--opening o.csv", blocks, one_period, blocks)
+    expect run_command("plan b.csv p.csv --opening o.csv")
       == refused("--opening needs --reclaim (see --help)")
 
-    options = "--reclaim --opening o.csv"
-    expect run_plan(options, blocks, one_period, "") == refused("o.csv is empty")
-    expect run_plan(options, blocks, one_period, header) == refused("o.csv has no blocks")
+    expect run_with(plan_with_every_file, [("o.csv", "")]) == refused("o.csv is empty")
+    expect run_with(plan_with_every_file, [("o.csv", header)]) == refused("o.csv has no blocks")
     marked = "{header}1,400000,30,1.55,20,36,18,3\n1,400000,30,-99,20,36,18,3\n"
-    expect run_plan(options, blocks, one_period, marked)
+    expect run_with(plan_with_every_file, [("o.csv", marked)])
       == refused("o.csv, line 3: ni is \"-99\", but must be from 0 to 100, with up to 4 decimals")
-    expect run_plan("--reclaim --opening x", blocks, one_period)
+    expect run_command("plan b.csv p.csv --reclaim --opening x")
       == refused("\"x\": no such file or folder")
 
-    piped = run_command("plan b.csv p.csv --reclaim --opening -", input: blocks)
+    piped = run_command("plan b.csv p.csv --reclaim --opening -", input: four_blocks)
     expect piped.exit_code == 2 and piped.stdout == "" and piped.stderr.contains("--opening")
   })
 }
 
 test "opening stock that's saved over during a run isn't mixed with the old" with scenarios {
   with_tool(() => {
-    write_file("p.csv", one_period)
     write_file("o.csv", two_blocks(1000))
-    command = "plan blocks.csv p.csv --reclaim --opening o.csv"
+    command = "plan b.csv p.csv --reclaim --opening o.csv"
     result = run_and_save(command, each(1..=20), "o.csv", two_blocks(2000)) else return
     expect result.stdout.contains("Stockpile: 2.000 +")
       or result.stdout.contains("Stockpile: 4.000 +")
@@ -617,8 +625,11 @@ test "a period that mines nothing lives on the stockpile, while that lasts" with
 
     """
   with_tool(() => {
-    expect run_plan("--reclaim --cutoffs 1.2,1.5,1.8 --opening o.csv", ground, periods, opening)
-      == CommandResult { exit_code: 1, stdout: expected }
+    expect run_with("plan b.csv p.csv --reclaim --cutoffs 1.2,1.5,1.8 --opening o.csv", [
+      ("b.csv", ground),
+      ("p.csv", periods),
+      ("o.csv", opening),
+    ]) == CommandResult { exit_code: 1, stdout: expected }
   })
 }
 
@@ -627,7 +638,7 @@ test "one empty level cell is bad input, and so are two without --reclaim" with 
     each(("--reclaim", "Q2,20,,1200", "to_level"), ("", "Q2,,,500", "from_level"))
   periods = "period,from_level,to_level,min_dry_t\nQ1,30,30,1200\n{row}\n"
   with_tool(() => {
-    expect run_plan(options, blocks, periods)
+    expect run_with("plan b.csv p.csv {options}", [("p.csv", periods)])
       == refused("p.csv, line 3: {column} is \"\", but must be a number with up to 4 decimals")
   })
 }
@@ -642,11 +653,6 @@ const two_benches = """
   115,1087860,34.6,1.94,18.7,39.1,21.3,2.2
 
   """
-
-fn run_curves(options: Str, ground: Str) -> CommandResult {
-  write_file("b.csv", ground)
-  run_command("curves b.csv {options}")
-}
 
 test "--whole-tonnes rounds the titles and every column of tonnes" with scenarios {
   expected = """
@@ -672,7 +678,7 @@ test "--whole-tonnes rounds the titles and every column of tonnes" with scenario
 
     """
   with_tool(() => {
-    expect run_curves("--cutoffs 1.2,1.5,1.8 --whole-tonnes", two_benches)
+    expect run_with("curves b.csv --cutoffs 1.2,1.5,1.8 --whole-tonnes", [("b.csv", two_benches)])
       == CommandResult { stdout: expected }
   })
 }
@@ -698,8 +704,9 @@ test "it rounds contained tonnes too" with scenarios {
 
     """
   with_tool(() => {
-    expect run_curves("--cutoffs 1.2,1.8 --stockpile 0.5 --contained --whole-tonnes", two_benches)
-      == CommandResult { stdout: expected }
+    expect run_with("curves b.csv --cutoffs 1.2,1.8 --stockpile 0.5 --contained --whole-tonnes", [
+      ("b.csv", two_benches),
+    ]) == CommandResult { stdout: expected }
   })
 }
 
@@ -720,7 +727,7 @@ test "half a tonne rounds up" with scenarios {
 
     """
   with_tool(() => {
-    expect run_curves("--cutoffs 1.5,25 --whole-tonnes", ground)
+    expect run_with("curves b.csv --cutoffs 1.5,25 --whole-tonnes", [("b.csv", ground)])
       == CommandResult { stdout: expected }
   })
 }
@@ -760,7 +767,8 @@ test "rounding starts from the exact mass, and not from three decimals" with sce
 
     """
   with_tool(() => {
-    expect run_curves("--cutoffs 1.5 --whole-tonnes", ground) == CommandResult { stdout: expected }
+    expect run_with("curves b.csv --cutoffs 1.5 --whole-tonnes", [("b.csv", ground)])
+      == CommandResult { stdout: expected }
   })
 }
 
@@ -789,7 +797,7 @@ test "large tonnages have no separators" with scenarios {
 
     """
   with_tool(() => {
-    expect run_curves("--cutoffs 1,1.5,2 --whole-tonnes", ground)
+    expect run_with("curves b.csv --cutoffs 1,1.5,2 --whole-tonnes", [("b.csv", ground)])
       == CommandResult { stdout: expected }
   })
 }
@@ -809,7 +817,8 @@ test "without the option, half a tonne is printed exactly" with scenarios {
 
     """
   with_tool(() => {
-    expect run_curves("--cutoffs 1.5", ground) == CommandResult { stdout: expected }
+    expect run_with("curves b.csv --cutoffs 1.5", [("b.csv", ground)])
+      == CommandResult { stdout: expected }
   })
 }
 
@@ -823,8 +832,9 @@ test "a row adds up to its title, even if its nearest tonnes don't" with scenari
 
     """
   with_tool(() => {
-    expect run_curves("--cutoffs 1.5,25 --contained --whole-tonnes", ground).stdout
-      .ends_with(expected)
+    expect run_with("curves b.csv --cutoffs 1.5,25 --contained --whole-tonnes", [
+      ("b.csv", ground),
+    ]).stdout.ends_with(expected)
   })
 }
 
@@ -861,7 +871,7 @@ test "the same waste prints the same at both cutoffs" with scenarios {
 
     """
   with_tool(() => {
-    expect run_curves("--cutoffs 1.2,1.5 --whole-tonnes", ground)
+    expect run_with("curves b.csv --cutoffs 1.2,1.5 --whole-tonnes", [("b.csv", ground)])
       == CommandResult { stdout: expected }
   })
 }
@@ -902,16 +912,19 @@ test "it's the ore, the ore plus stockpile, and the total that are rounded" with
 
     """
   with_tool(() => {
-    expect run_curves("--cutoffs 0.4,0.8,1.5,2.5 --contained --whole-tonnes", ground)
-      == CommandResult { stdout: expected }
+    expect run_with("curves b.csv --cutoffs 0.4,0.8,1.5,2.5 --contained --whole-tonnes", [
+      ("b.csv", ground),
+    ]) == CommandResult { stdout: expected }
   })
 }
 
 test "curves has --whole-tonnes in its help, and plan refuses it" with scenarios {
   with_tool(() => {
     expect run_command("curves --help").stdout.contains("--whole-tonnes")
-    expect run_plan("--whole-tonnes", two_benches, "period,from_level,to_level\nQ1,120,115\n")
-      == refused("unknown option --whole-tonnes (see --help)")
+    expect run_with("plan b.csv p.csv --whole-tonnes", [
+      ("b.csv", two_benches),
+      ("p.csv", "period,from_level,to_level\nQ1,120,115\n"),
+    ]) == refused("unknown option --whole-tonnes (see --help)")
   })
 }
 
@@ -933,7 +946,9 @@ test "whole tonnes add up, stay within a tonne and change no grade" (
   total = (tenths.sum() + 5) / 10
 
   with_tool(() => {
-    usual = sections(run_curves("--cutoffs 0:4:1", header + lines.join("")).stdout)
+    usual = sections(
+      run_with("curves b.csv --cutoffs 0:4:1", [("b.csv", header + lines.join(""))]).stdout
+    )
     whole = sections(run_command("curves b.csv --cutoffs 0:4:1 --whole-tonnes").stdout)
     expect whole.map(section => section[0]) == ["Level 1: {total} t", "Whole pit: {total} t"]
     for at, section in whole {
@@ -983,8 +998,10 @@ test "a plan warns of a level that the export lost, and keeps its cutoff" with s
 
     """
   with_tool(() => {
-    expect run_plan("", eight_blocks, "period,from_level,to_level,max_dry_t\nQ1,120,110,6000\n")
-      == CommandResult { stdout: expected }
+    expect run_with("plan b.csv p.csv", [
+      ("b.csv", eight_blocks),
+      ("p.csv", "period,from_level,to_level,max_dry_t\nQ1,120,110,6000\n"),
+    ]) == CommandResult { stdout: expected }
   })
 }
 
@@ -1038,8 +1055,11 @@ test "a weightless block gives a level blocks, and opening stock doesn't" with s
 
     """
   with_tool(() => {
-    expect run_plan("--reclaim --opening o.csv --cutoffs 1.2,1.5", ground, periods, opening)
-      == CommandResult { exit_code: 1, stdout: expected }
+    expect run_with("plan b.csv p.csv --reclaim --opening o.csv --cutoffs 1.2,1.5", [
+      ("b.csv", ground),
+      ("p.csv", periods),
+      ("o.csv", opening),
+    ]) == CommandResult { exit_code: 1, stdout: expected }
   })
 }
 
@@ -1064,12 +1084,12 @@ test "a plan warns of just those named levels that have no blocks" (
   )
   listed = missing.map(level => "{level}").join(", ")
   with_tool(() => {
-    output = run_plan(
-      if is_reclaiming { "--cutoffs 1 --reclaim --opening o.csv" } else { "--cutoffs 1" },
-      header + samples.map(sample => sample.line()).join(""),
-      if is_reclaiming { "{periods}Rest,,\n" } else { periods },
-      header + stock.line(),
-    ).stdout
+    options = if is_reclaiming { "--cutoffs 1 --reclaim --opening o.csv" } else { "--cutoffs 1" }
+    output = run_with("plan b.csv p.csv {options}", [
+      ("b.csv", header + samples.map(sample => sample.line()).join("")),
+      ("p.csv", if is_reclaiming { "{periods}Rest,,\n" } else { periods }),
+      ("o.csv", header + stock.line()),
+    ]).stdout
     expect output.starts_with("Ore, ")
     expect output.cut_text("\n\nWarning: ").1
       == if missing.is_empty() { none } else { "periods name levels with no blocks: {listed}\n" }
@@ -1081,20 +1101,14 @@ test "a message shows only the start of a long cell" with scenarios {
   cell = "0.{"1234567890".repeat(20)}"
   shown = "\"0.12345678901234567890123456789012345678...\""
   with_tool(() => {
-    expect run_curves("", "{header}10,1000000,30,1.8,18,39,22,{cell}\n") == refused(
-      "b.csv, line 2: al2o3 is {shown}, but must be from 0 to 100, with up to 4 decimals"
-    )
+    expect run_with("curves b.csv", [("b.csv", "{header}10,1000000,30,1.8,18,39,22,{cell}\n")])
+      == refused(
+        "b.csv, line 2: al2o3 is {shown}, but must be from 0 to 100, with up to 4 decimals"
+      )
   })
 }
 
-// Plans with three good files, but for the one with this name.
-fn run_with_file(name: Str, contents: [u8]) -> CommandResult {
-  write_file("b.csv", blocks)
-  write_file("o.csv", blocks)
-  write_file("p.csv", one_period)
-  write_file(name, contents)
-  run_command("plan b.csv p.csv --reclaim --opening o.csv --cutoffs 1")
-}
+const plan_with_every_file = "plan b.csv p.csv --reclaim --opening o.csv --cutoffs 1"
 
 // Returns a copy of the file for each of its cells, with a # in that cell's place.
 fn with_each_cell_marked(text: Str) -> List<Text> {
@@ -1123,9 +1137,9 @@ test "whichever cell is long, a message has just its first 40 characters" with s
   )
   with_tool(() => {
     for marked in with_each_cell_marked(text) {
-      short = run_with_file(name, marked)
+      short = run_with(plan_with_every_file, [(name, marked)])
       expect short.exit_code == 2
-      expect run_with_file(name, marked.replace("#", letter.repeat(count)))
+      expect run_with(plan_with_every_file, [(name, marked.replace("#", letter.repeat(count)))])
         == CommandResult { ..short, stderr: short.stderr.replace("#", shown) }
     }
   })
@@ -1143,10 +1157,12 @@ test "blank lines above the header are ignored, but counted" with scenarios {
     """
   ground = "\n{header}10,1000000,30,1.8,18,39,22,2\n10,1000000,30,1.3,40,10,3,8\n"
   with_tool(() => {
-    write_file("p.csv", "\u{feff}\r\n  \r\nperiod,from_level,to_level,min_ni\r\nQ1,10,10,1.7\r\n")
-    expect run_command("plan - p.csv --cutoffs 1.2,1.5", input: ground)
-      == CommandResult { stdout: expected }
-    expect run_curves("", "\n{ground.replace("1.3", "-99")}")
+    expect run_with(
+      "plan - p.csv --cutoffs 1.2,1.5",
+      [("p.csv", "\u{feff}\r\n  \r\nperiod,from_level,to_level,min_ni\r\nQ1,10,10,1.7\r\n")],
+      input: ground,
+    ) == CommandResult { stdout: expected }
+    expect run_with("curves b.csv", [("b.csv", "\n{ground.replace("1.3", "-99")}")])
       == refused("b.csv, line 5: ni is \"-99\", but must be from 0 to 100, with up to 4 decimals")
   })
 }
@@ -1156,8 +1172,9 @@ const wants_utf8 = "the file is in UTF-16, but must be saved as UTF-8"
 
 test "a file with semicolons is asked for commas" with scenarios {
   with_tool(() => {
-    expect run_curves("", "{header.replace(",", ";")}10;1000000;30;1,8;18;39;22;2\n")
-      == refused("b.csv, line 1: {wants_commas}")
+    expect run_with("curves b.csv", [
+      ("b.csv", "{header.replace(",", ";")}10;1000000;30;1,8;18;39;22;2\n"),
+    ]) == refused("b.csv, line 1: {wants_commas}")
   })
 }
 
@@ -1173,7 +1190,8 @@ fn in_utf16(text: Str, is_big_endian: Bool) -> List<u8> {
 
 test "a file in UTF-16 is asked for UTF-8" with scenarios {
   with_tool(() => {
-    expect run_with_file("b.csv", in_utf16(blocks, false)) == refused("b.csv, line 1: {wants_utf8}")
+    expect run_with(plan_with_every_file, [("b.csv", in_utf16(four_blocks, false))])
+      == refused("b.csv, line 1: {wants_utf8}")
   })
 }
 
@@ -1184,8 +1202,8 @@ table Blank | line: Str {
 }
 
 table InputFile | path: Str | text: Str {
-  pit           | "b.csv"   | blocks
-  opening       | "o.csv"   | blocks
+  pit           | "b.csv"   | four_blocks
+  opening       | "o.csv"   | four_blocks
   periods       | "p.csv"   | one_period
 }
 
@@ -1196,15 +1214,17 @@ test "in any file, blank lines above the header change nothing but line numbers"
 ) with scenarios {
   top = (if has_mark { "\u{feff}" } else { "" }) + blanks.map(blank => blank.line).join("")
   with_tool(() => {
-    usual = run_with_file(file.path, file.text)
-    expect usual.exit_code == 0 and run_with_file(file.path, top + file.text) == usual
-    expect run_with_file(file.path, top) == refused("{file.path} is empty")
-    expect run_with_file(file.path, "{top} ") == refused("{file.path} is empty")
+    usual = run_with(plan_with_every_file, [(file.path, file.text)])
+    expect usual.exit_code == 0
+      and run_with(plan_with_every_file, [(file.path, top + file.text)]) == usual
+    expect run_with(plan_with_every_file, [(file.path, top)]) == refused("{file.path} is empty")
+    expect run_with(plan_with_every_file, [(file.path, "{top} ")])
+      == refused("{file.path} is empty")
 
     for (text, number) in [("x\n", 1), ("{file.text}\nx\n", file.text.count("\n") + 2)] {
-      message = run_with_file(file.path, text).stderr
+      message = run_with(plan_with_every_file, [(file.path, text)]).stderr
       expect message.starts_with("cutoff: {file.path}, line {number}: ")
-      expect run_with_file(file.path, top + text) == CommandResult {
+      expect run_with(plan_with_every_file, [(file.path, top + text)]) == CommandResult {
         exit_code: 2,
         stderr: message.replace("line {number}:", "line {number + blanks.size}:"),
       }
@@ -1221,15 +1241,17 @@ test "any file that was saved in the wrong form is told which" with scenarios {
   with_semicolons = with_commas.replace(",", ";")
   at_line_1 = "{file.path}, line 1:"
   with_tool(() => {
-    expect run_with_file(file.path, in_utf16(each(with_commas, with_semicolons), each(true, false)))
-      == refused("{at_line_1} {wants_utf8}")
+    expect run_with(plan_with_every_file, [
+      (file.path, in_utf16(each(with_commas, with_semicolons), each(true, false))),
+    ]) == refused("{at_line_1} {wants_utf8}")
 
     if ending == "\r" {
-      expect run_with_file(file.path, with_commas)
+      expect run_with(plan_with_every_file, [(file.path, with_commas)])
         == refused("{at_line_1} a CR isn't followed by an LF")
     } else {
-      expect run_with_file(file.path, with_semicolons) == refused("{at_line_1} {wants_commas}")
-      expect run_with_file(file.path, ending + with_semicolons)
+      expect run_with(plan_with_every_file, [(file.path, with_semicolons)])
+        == refused("{at_line_1} {wants_commas}")
+      expect run_with(plan_with_every_file, [(file.path, ending + with_semicolons)])
         == refused("{file.path}, line 2: {wants_commas}")
     }
   })
@@ -1238,8 +1260,9 @@ test "any file that was saved in the wrong form is told which" with scenarios {
 test "a header with commas may have semicolons too, and CR endings are the first thing to mend"
     with scenarios {
   with_tool(() => {
-    expect run_curves("", blocks.replace("\n", ",a;b\n")) == run_curves("", blocks)
-    expect run_curves("", blocks.replace(",", ";").replace("\n", "\r"))
+    usual = run_command("curves b.csv")
+    expect run_with("curves b.csv", [("b.csv", four_blocks.replace("\n", ",a;b\n"))]) == usual
+    expect run_with("curves b.csv", [("b.csv", four_blocks.replace(",", ";").replace("\n", "\r"))])
       == refused("b.csv, line 1: a CR isn't followed by an LF")
   })
 }
