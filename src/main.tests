@@ -2,14 +2,14 @@
 import sim
 import tasks
 import server/scenarios { CommandResult, run_command, start_command, write_file }
-import ./block { Block }
 import ./curve { Point }
 import ./fixtures { Few, Sample }
 import ./plain { plain_points, plain_totals }
+import ./printed { in_tonnes, masses_in, masses_of, sections }
 
-const header = "level,wet_kg,moisture,ni,fe,sio2,mgo,al2o3\n"
+pub const block_header = "level,wet_kg,moisture,ni,fe,sio2,mgo,al2o3\n"
 
-const four_blocks = """
+pub const four_blocks = """
   level,wet_kg,moisture,ni,fe,sio2,mgo,al2o3
   10,100000,40,1.2,45,8,2,9
   5,100000,20,2,12,40,24,1
@@ -18,10 +18,26 @@ const four_blocks = """
 
   """
 
-const one_period = "period,from_level,to_level\nQ1,5,5\n"
+// Levels 120 and 115 of examples/blocks.csv.
+pub const eight_blocks = """
+  level,rock,wet_kg,moisture,ni,fe,sio2,mgo,al2o3
+  120,LIM,1010400,38.2,0.82,47.1,5.2,1.1,11.4
+  120,LIM,1032750,37.5,1.08,45.3,7.9,1.8,9.6
+  120,LIM,998210,39.0,1.27,42.8,11.4,3.2,8.1
+  120,LIM,1021330,36.4,1.46,35.6,19.7,6.5,6.3
+  115,LIM,1040120,36.1,1.31,38.9,15.2,4.8,7.2
+  115,SAP,1102480,33.8,1.58,22.4,36.5,17.9,3.1
+  115,SAP,1087960,34.6,1.94,18.7,39.1,21.3,2.2
+  115,SAP,1115205,32.9,2.21,16.2,40.4,23.0,1.8
+
+  """
+
+pub const one_period = "period,from_level,to_level\nQ1,5,5\n"
+
+pub const plan_with_every_file = "plan b.csv p.csv --reclaim --opening o.csv --cutoffs 1"
 
 // The machine starts with good blocks, periods and opening stock.
-fn with_tool(scene: fn()) {
+pub fn with_tool(scene: fn()) {
   scenarios.run(
     main,
     autostart: false,
@@ -31,55 +47,13 @@ fn with_tool(scene: fn()) {
 }
 
 // Saves these files first. The others stay as they are.
-fn run_with(command: Str, files: [(Str, [u8])], input: [u8] = []) -> CommandResult {
+pub fn run_with(command: Str, files: [(Str, [u8])], input: [u8] = []) -> CommandResult {
   for (name, contents) in files { write_file(name, contents) }
   run_command(command, input)
 }
 
-fn refused(message: Str) -> CommandResult {
+pub fn refused(message: Str) -> CommandResult {
   CommandResult { exit_code: 2, stderr: "cutoff: {message}\n" }
-}
-
-test "curves prints a table for each level, and one for the pit" with scenarios {
-  expected = """
-    Ore, stockpile and waste are in wet tonnes. Stockpile has at least 1% Ni.
-
-    Level 10: 150.001 t
-    cutoff %    ore t  stockpile t  waste t  dry ore t   Ni t  H2O %   Ni %   Fe %  SiO2 %  MgO %  Al2O3 %  SiO2/MgO
-        1.20  100.000        0.000   50.001     60.000  0.720  40.00  1.200  45.00    8.00   2.00     9.00      4.00
-       1.505    0.000      100.000   50.001      0.000  0.000      -      -      -       -      -        -         -
-
-    Level 5: 300.000 t
-    cutoff %    ore t  stockpile t  waste t  dry ore t   Ni t  H2O %   Ni %   Fe %  SiO2 %  MgO %  Al2O3 %  SiO2/MgO
-        1.20  300.000        0.000    0.000    220.000  3.700  26.67  1.682  15.82   37.45  21.45     2.27      1.75
-       1.505  100.000      200.000    0.000     80.000  1.600  20.00  2.000  12.00   40.00  24.00     1.00      1.67
-
-    Whole pit: 450.001 t
-    cutoff %    ore t  stockpile t  waste t  dry ore t   Ni t  H2O %   Ni %   Fe %  SiO2 %  MgO %  Al2O3 %  SiO2/MgO
-        1.20  400.000        0.000   50.001    280.000  4.420  30.00  1.579  22.07   31.14  17.29     3.71      1.80
-       1.505  100.000      300.000   50.001     80.000  1.600  20.00  2.000  12.00   40.00  24.00     1.00      1.67
-
-    """
-  with_tool(() => {
-    expect run_command("curves b.csv --cutoffs 1.505,1.2") == CommandResult { stdout: expected }
-    expect run_command(
-      "curves - --cutoffs 1.505,1.2",
-      input: "\u{feff}{four_blocks.replace("\n", "\r\n")}",
-    ) == CommandResult { stdout: expected }
-  })
-}
-
-test "it can show contained tonnes, and use another stockpile grade" with scenarios {
-  expected = """
-    Whole pit: 450.001 t
-    cutoff %    ore t  stockpile t  waste t  dry ore t   Ni t    Fe t  SiO2 t   MgO t  Al2O3 t
-        1.50  300.000      150.001    0.000    220.000  3.700  34.800  82.400  47.200    5.000
-
-    """
-  with_tool(() => {
-    result = run_command("curves b.csv --cutoffs 1.5 --stockpile 0.7 --contained")
-    expect result.stdout.contains(expected)
-  })
 }
 
 test "plan recommends a cutoff for a period, and names the levels that are left" with scenarios {
@@ -153,7 +127,7 @@ test "bad blocks stop the run before anything is printed" with scenarios {
   with_tool(() => {
     expect run_command("curves x") == refused("\"x\": no such file or folder")
     expect run_command("curves -") == refused("standard input is empty")
-    expect run_command("curves -", input: header) == refused("standard input has no blocks")
+    expect run_command("curves -", input: block_header) == refused("standard input has no blocks")
     expect run_command("curves -", input: "level\n1\n")
       == refused("standard input, line 1: there's no column named wet_kg")
     expect run_command("curves -", input: "{four_blocks}5,1000,3")
@@ -181,34 +155,18 @@ test "ore with no MgO is reported as having no ratio" with scenarios {
     result = run_with(
       "plan - p.csv --cutoffs 1",
       [("p.csv", "period,from_level,to_level,max_sio2_mgo\nQ1,5,5,2\n")],
-      input: "{header}5,1000,30,1.5,18,36,0,3\n",
+      input: "{block_header}5,1000,30,1.5,18,36,0,3\n",
     )
     expect result.exit_code == 1 and result.stdout.ends_with("1.00  sio2_mgo has no value\n")
   })
 }
 
-// The proofs stop at the curves and the outcomes. The next tests follow them to what's printed.
 data Demand { min_ni: Few, max_wet_t: Few? }
 
 fn Demand.is_met_at(self, point: Point) -> Bool {
   point.ore.dry_mg > 0
     and point.ore.contents_ng[0] >= point.ore.dry_mg * @min_ni * 10_000
     and (@max_wet_t is none or (@max_wet_t is some(most) and point.ore.wet_kg <= most * 1000))
-}
-
-fn in_tonnes(kg: i128) -> Text { "{kg / 1000}.{Int(kg % 1000).zero_pad(3)}" }
-
-// A row's cutoff and its three wet masses.
-fn masses_of(point: Point) -> Text {
-  masses = [point.ore.wet_kg, point.stockpile_kg, point.waste_kg].map(in_tonnes).join(" ")
-  "{point.cutoff.text().trim_suffix("00")} {masses}"
-}
-
-fn masses_in(row: Str) -> Text { row.words().list()[..4].join(" ") }
-
-// The lines of each section, after the legend.
-fn sections(output: Str) -> List<List<Text>> {
-  output.split_text("\n\n").map(section => section.lines().map(line => copy line)).split_off(1)
 }
 
 test "each period is printed with the plain version's cutoff" (
@@ -230,7 +188,7 @@ test "each period is printed with the plain version's cutoff" (
     result = run_with(
       "plan - p.csv --cutoffs 1:3:1 --stockpile 2",
       [("p.csv", schedule)],
-      input: header + samples.map(sample => sample.line()).join(""),
+      input: block_header + samples.map(sample => sample.line()).join(""),
     )
     printed = sections(result.stdout)
 
@@ -263,42 +221,13 @@ test "each period is printed with the plain version's cutoff" (
   })
 }
 
-test "every level is printed once with its own curve, when they take several batches"
-    with scenarios {
-  set_time_limit(120s)
-  grades = Grades { cutoffs: List.filled_by(301, i => Percent.units(100 * i)), stockpile: 1 }
-  ground = List.filled_by(40, i => Block {
-    wet_kg: u32(1000 + i),
-    moisture: 0,
-    grades: [u32(700 * i), 0, 0, 0, 0],
-  })
-
-  var input: Text = header
-  for i, block in ground {
-    input.add("{i % 20},{block.wet_kg},0,{Percent.units(block.grades[0])},0,0,0,0\n")
-  }
-
-  with_tool(() => {
-    printed = sections(run_command("curves - --cutoffs 0:3:0.01", input: input).stdout)
-    parts = List.filled_by(
-      20,
-      i => ("Level {19 - i}", ground[19 - i..20 - i] + ground[39 - i..40 - i]),
-    ) + [("Whole pit", ground)]
-    expect printed.size == parts.size
-    for i, (name, part) in parts {
-      expect printed[i][0] == "{name}: {in_tonnes(plain_totals(part).wet_kg)} t"
-      expect printed[i][2..].map(row => masses_in(row)) == plain_points(part, grades).map(masses_of)
-    }
-  })
-}
-
 // Blank lines set the two rows so far apart that they take separate reads.
 fn far_apart(heading: Str, first: Str, second: Str) -> Text {
   "{heading}{first}\n{"{" ".repeat(99)}\n".repeat(50)}{second}\n"
 }
 
 fn two_blocks(wet_kg: Int) -> Text {
-  far_apart(header, "1,{wet_kg},0,1,1,1,1,1", "2,{wet_kg},0,1,1,1,1,1")
+  far_apart(block_header, "1,{wet_kg},0,1,1,1,1,1", "2,{wet_kg},0,1,1,1,1,1")
 }
 
 // Saves `text` over a file just before the command's nth file operation. Returns none if it has
@@ -519,7 +448,8 @@ test "opening stock of any grade is kept, and a stockpile with no dry mass has n
     ("1,4000,100,2,0,0,0,0", "4.000 t"),
   )
   with_tool(() => {
-    result = run_with("plan b.csv p.csv --reclaim --opening o.csv", [("o.csv", header + opening)])
+    result =
+      run_with("plan b.csv p.csv --reclaim --opening o.csv", [("o.csv", block_header + opening)])
     expect result.stdout.contains("Stockpile: 4.000 + 0.000 added - 0.000 reclaimed = {balance}\n")
   })
 }
@@ -530,8 +460,9 @@ test "the opening stock needs --reclaim, and is read as strictly as the blocks" 
       == refused("--opening needs --reclaim (see --help)")
 
     expect run_with(plan_with_every_file, [("o.csv", "")]) == refused("o.csv is empty")
-    expect run_with(plan_with_every_file, [("o.csv", header)]) == refused("o.csv has no blocks")
-    marked = "{header}1,400000,30,1.55,20,36,18,3\n1,400000,30,-99,20,36,18,3\n"
+    expect run_with(plan_with_every_file, [("o.csv", block_header)])
+      == refused("o.csv has no blocks")
+    marked = "{block_header}1,400000,30,1.55,20,36,18,3\n1,400000,30,-99,20,36,18,3\n"
     expect run_with(plan_with_every_file, [("o.csv", marked)])
       == refused("o.csv, line 3: ni is \"-99\", but must be from 0 to 100, with up to 4 decimals")
     expect run_command("plan b.csv p.csv --reclaim --opening x")
@@ -643,349 +574,6 @@ test "one empty level cell is bad input, and so are two without --reclaim" with 
   })
 }
 
-// The next tests are about --whole-tonnes.
-const two_benches = """
-  level,wet_kg,moisture,ni,fe,sio2,mgo,al2o3
-  120,1010100,38.2,0.82,47.1,5.2,1.1,11.4
-  120,1032900,37.5,1.08,45.3,7.9,1.8,9.6
-  120,998150,39,1.57,42.8,11.4,3.2,8.1
-  115,1040080,36.1,1.31,38.9,15.2,4.8,7.2
-  115,1087860,34.6,1.94,18.7,39.1,21.3,2.2
-
-  """
-
-test "--whole-tonnes rounds the titles and every column of tonnes" with scenarios {
-  expected = """
-    Ore, stockpile and waste are in wet tonnes. Stockpile has at least 1% Ni.
-
-    Level 120: 3041 t
-    cutoff %  ore t  stockpile t  waste t  dry ore t  Ni t  H2O %   Ni %   Fe %  SiO2 %  MgO %  Al2O3 %  SiO2/MgO
-        1.20    998         1033     1010        609    10  39.00  1.570  42.80   11.40   3.20     8.10      3.56
-        1.50    998         1033     1010        609    10  39.00  1.570  42.80   11.40   3.20     8.10      3.56
-        1.80      0         2031     1010          0     0      -      -      -       -      -        -         -
-
-    Level 115: 2128 t
-    cutoff %  ore t  stockpile t  waste t  dry ore t  Ni t  H2O %   Ni %   Fe %  SiO2 %  MgO %  Al2O3 %  SiO2/MgO
-        1.20   2128            0        0       1376    23  35.33  1.636  28.46   27.56  13.33     4.61      2.07
-        1.50   1088         1040        0        711    14  34.60  1.940  18.70   39.10  21.30     2.20      1.84
-        1.80   1088         1040        0        711    14  34.60  1.940  18.70   39.10  21.30     2.20      1.84
-
-    Whole pit: 5169 t
-    cutoff %  ore t  stockpile t  waste t  dry ore t  Ni t  H2O %   Ni %   Fe %  SiO2 %  MgO %  Al2O3 %  SiO2/MgO
-        1.20   3126         1033     1010       1985    32  36.50  1.616  32.86   22.60  10.22     5.68      2.21
-        1.50   2086         2073     1010       1320    23  36.71  1.769  29.81   26.33  12.95     4.92      2.03
-        1.80   1088         3071     1010        711    14  34.60  1.940  18.70   39.10  21.30     2.20      1.84
-
-    """
-  with_tool(() => {
-    expect run_with("curves b.csv --cutoffs 1.2,1.5,1.8 --whole-tonnes", [("b.csv", two_benches)])
-      == CommandResult { stdout: expected }
-  })
-}
-
-test "it rounds contained tonnes too" with scenarios {
-  expected = """
-    Ore, stockpile and waste are in wet tonnes. Stockpile has at least 0.5% Ni.
-
-    Level 120: 3041 t
-    cutoff %  ore t  stockpile t  waste t  dry ore t  Ni t  Fe t  SiO2 t  MgO t  Al2O3 t
-        1.20    998         2043        0        609    10   261      69     19       49
-        1.80      0         3041        0          0     0     0       0      0        0
-
-    Level 115: 2128 t
-    cutoff %  ore t  stockpile t  waste t  dry ore t  Ni t  Fe t  SiO2 t  MgO t  Al2O3 t
-        1.20   2128            0        0       1376    23   392     379    183       64
-        1.80   1088         1040        0        711    14   133     278    152       16
-
-    Whole pit: 5169 t
-    cutoff %  ore t  stockpile t  waste t  dry ore t  Ni t  Fe t  SiO2 t  MgO t  Al2O3 t
-        1.20   3126         2043        0       1985    32   652     449    203      113
-        1.80   1088         4081        0        711    14   133     278    152       16
-
-    """
-  with_tool(() => {
-    expect run_with("curves b.csv --cutoffs 1.2,1.8 --stockpile 0.5 --contained --whole-tonnes", [
-      ("b.csv", two_benches),
-    ]) == CommandResult { stdout: expected }
-  })
-}
-
-test "half a tonne rounds up" with scenarios {
-  ground = "{header}10,2500,0,20,20,40,20,0\n"
-  expected = """
-    Ore, stockpile and waste are in wet tonnes. Stockpile has at least 1% Ni.
-
-    Level 10: 3 t
-    cutoff %  ore t  stockpile t  waste t  dry ore t  Ni t  H2O %    Ni %   Fe %  SiO2 %  MgO %  Al2O3 %  SiO2/MgO
-        1.50      3            0        0          3     1   0.00  20.000  20.00   40.00  20.00     0.00      2.00
-       25.00      0            3        0          0     0      -       -      -       -      -        -         -
-
-    Whole pit: 3 t
-    cutoff %  ore t  stockpile t  waste t  dry ore t  Ni t  H2O %    Ni %   Fe %  SiO2 %  MgO %  Al2O3 %  SiO2/MgO
-        1.50      3            0        0          3     1   0.00  20.000  20.00   40.00  20.00     0.00      2.00
-       25.00      0            3        0          0     0      -       -      -       -      -        -         -
-
-    """
-  with_tool(() => {
-    expect run_with("curves b.csv --cutoffs 1.5,25 --whole-tonnes", [("b.csv", ground)])
-      == CommandResult { stdout: expected }
-  })
-}
-
-test "a little ore that prints as 0 still shows its grades" with scenarios {
-  ground = "{header}10,400,30,1.8,18,39,22,2\n10,2000,10,0.4,7,41,37,1\n"
-  expected = """
-    Ore, stockpile and waste are in wet tonnes. Stockpile has at least 1% Ni.
-
-    Level 10: 2 t
-    cutoff %  ore t  stockpile t  waste t  dry ore t  Ni t  H2O %   Ni %   Fe %  SiO2 %  MgO %  Al2O3 %  SiO2/MgO
-        1.50      0            0        2          0     0  30.00  1.800  18.00   39.00  22.00     2.00      1.77
-
-    Whole pit: 2 t
-    cutoff %  ore t  stockpile t  waste t  dry ore t  Ni t  H2O %   Ni %   Fe %  SiO2 %  MgO %  Al2O3 %  SiO2/MgO
-        1.50      0            0        2          0     0  30.00  1.800  18.00   39.00  22.00     2.00      1.77
-
-    """
-  with_tool(() => {
-    expect run_command("curves - --cutoffs 1.5 --whole-tonnes", input: ground)
-      == CommandResult { stdout: expected }
-  })
-}
-
-test "rounding starts from the exact mass, and not from three decimals" with scenarios {
-  ground = "{header}10,5000,50.008,1.6,20,40,20,2\n"
-  expected = """
-    Ore, stockpile and waste are in wet tonnes. Stockpile has at least 1% Ni.
-
-    Level 10: 5 t
-    cutoff %  ore t  stockpile t  waste t  dry ore t  Ni t  H2O %   Ni %   Fe %  SiO2 %  MgO %  Al2O3 %  SiO2/MgO
-        1.50      5            0        0          2     0  50.01  1.600  20.00   40.00  20.00     2.00      2.00
-
-    Whole pit: 5 t
-    cutoff %  ore t  stockpile t  waste t  dry ore t  Ni t  H2O %   Ni %   Fe %  SiO2 %  MgO %  Al2O3 %  SiO2/MgO
-        1.50      5            0        0          2     0  50.01  1.600  20.00   40.00  20.00     2.00      2.00
-
-    """
-  with_tool(() => {
-    expect run_with("curves b.csv --cutoffs 1.5 --whole-tonnes", [("b.csv", ground)])
-      == CommandResult { stdout: expected }
-  })
-}
-
-test "large tonnages have no separators" with scenarios {
-  ground = """
-    level,wet_kg,moisture,ni,fe,sio2,mgo,al2o3
-    10,4294967295,30,1.8,18,39,22,2
-    10,4294966900,35,1.2,40,10,3,8
-    10,4000000000,12,0.4,7,41,37,1
-
-    """
-  expected = """
-    Ore, stockpile and waste are in wet tonnes. Stockpile has at least 1% Ni.
-
-    Level 10: 12589934 t
-    cutoff %    ore t  stockpile t  waste t  dry ore t   Ni t  H2O %   Ni %   Fe %  SiO2 %  MgO %  Al2O3 %  SiO2/MgO
-        1.00  8589934            0  4000000    5798206  87617  32.50  1.511  28.59   25.04  12.85     4.89      1.95
-        1.50  4294967      4294967  4000000    3006477  54117  30.00  1.800  18.00   39.00  22.00     2.00      1.77
-        2.00        0      8589934  4000000          0      0      -      -      -       -      -        -         -
-
-    Whole pit: 12589934 t
-    cutoff %    ore t  stockpile t  waste t  dry ore t   Ni t  H2O %   Ni %   Fe %  SiO2 %  MgO %  Al2O3 %  SiO2/MgO
-        1.00  8589934            0  4000000    5798206  87617  32.50  1.511  28.59   25.04  12.85     4.89      1.95
-        1.50  4294967      4294967  4000000    3006477  54117  30.00  1.800  18.00   39.00  22.00     2.00      1.77
-        2.00        0      8589934  4000000          0      0      -      -      -       -      -        -         -
-
-    """
-  with_tool(() => {
-    expect run_with("curves b.csv --cutoffs 1,1.5,2 --whole-tonnes", [("b.csv", ground)])
-      == CommandResult { stdout: expected }
-  })
-}
-
-test "without the option, half a tonne is printed exactly" with scenarios {
-  ground = "{header}10,2500,0,20,20,40,20,0\n"
-  expected = """
-    Ore, stockpile and waste are in wet tonnes. Stockpile has at least 1% Ni.
-
-    Level 10: 2.500 t
-    cutoff %  ore t  stockpile t  waste t  dry ore t   Ni t  H2O %    Ni %   Fe %  SiO2 %  MgO %  Al2O3 %  SiO2/MgO
-        1.50  2.500        0.000    0.000      2.500  0.500   0.00  20.000  20.00   40.00  20.00     0.00      2.00
-
-    Whole pit: 2.500 t
-    cutoff %  ore t  stockpile t  waste t  dry ore t   Ni t  H2O %    Ni %   Fe %  SiO2 %  MgO %  Al2O3 %  SiO2/MgO
-        1.50  2.500        0.000    0.000      2.500  0.500   0.00  20.000  20.00   40.00  20.00     0.00      2.00
-
-    """
-  with_tool(() => {
-    expect run_with("curves b.csv --cutoffs 1.5", [("b.csv", ground)])
-      == CommandResult { stdout: expected }
-  })
-}
-
-test "a row adds up to its title, even if its nearest tonnes don't" with scenarios {
-  ground = "{header}10,2500,0,20,20,40,20,0\n10,2500,0,0.5,20,40,20,0\n"
-  expected = """
-    Whole pit: 5 t
-    cutoff %  ore t  stockpile t  waste t  dry ore t  Ni t  Fe t  SiO2 t  MgO t  Al2O3 t
-        1.50      3            0        2          3     1     1       1      1        0
-       25.00      0            3        2          0     0     0       0      0        0
-
-    """
-  with_tool(() => {
-    expect run_with("curves b.csv --cutoffs 1.5,25 --contained --whole-tonnes", [
-      ("b.csv", ground),
-    ]).stdout.ends_with(expected)
-  })
-}
-
-test "the same waste prints the same at both cutoffs" with scenarios {
-  ground = eight_blocks + """
-    110,SAP,1130640,31.7,2.05,14.9,41.2,24.6,1.5
-    110,SAP,1168900,29.5,1.73,12.8,42.0,27.1,1.2
-    110,SAP,1204315,26.3,1.22,10.1,42.7,30.8,0.9
-    110,BRK,1562080,12.4,0.41,6.6,41.5,38.2,0.6
-
-    """
-  expected = """
-    Ore, stockpile and waste are in wet tonnes. Stockpile has at least 1% Ni.
-
-    Level 120: 4063 t
-    cutoff %  ore t  stockpile t  waste t  dry ore t  Ni t  H2O %   Ni %   Fe %  SiO2 %  MgO %  Al2O3 %  SiO2/MgO
-        1.20   2020         1032     1011       1258    17  37.69  1.368  39.08   15.68   4.90     7.17      3.20
-        1.50      0         3052     1011          0     0      -      -      -       -      -        -         -
-
-    Level 115: 4346 t
-    cutoff %  ore t  stockpile t  waste t  dry ore t  Ni t  H2O %   Ni %   Fe %  SiO2 %  MgO %  Al2O3 %  SiO2/MgO
-        1.20   4346            0        0       2854    51  34.32  1.772  23.69   33.21  17.03     3.49      1.95
-        1.50   3306         1040        0       2190    42  33.76  1.912  19.08   38.68  20.75     2.36      1.86
-
-    Level 110: 5066 t
-    cutoff %  ore t  stockpile t  waste t  dry ore t  Ni t  H2O %   Ni %   Fe %  SiO2 %  MgO %  Al2O3 %  SiO2/MgO
-        1.20   3504            0     1562       2484    41  29.11  1.647  12.49   42.00  27.64     1.19      1.52
-        1.50   2300         1204     1562       1596    30  30.58  1.885  13.82   41.61  25.89     1.35      1.61
-
-    Whole pit: 13474 t
-    cutoff %  ore t  stockpile t  waste t  dry ore t  Ni t  H2O %   Ni %   Fe %  SiO2 %  MgO %  Al2O3 %  SiO2/MgO
-        1.20   9869         1033     2572       6597   109  33.16  1.648  22.41   33.18  18.72     3.32      1.77
-        1.50   5605         5297     2572       3786    72  32.46  1.901  16.86   39.92  22.92     1.93      1.74
-
-    """
-  with_tool(() => {
-    expect run_with("curves b.csv --cutoffs 1.2,1.5 --whole-tonnes", [("b.csv", ground)])
-      == CommandResult { stdout: expected }
-  })
-}
-
-test "it's the ore, the ore plus stockpile, and the total that are rounded" with scenarios {
-  ground = """
-    level,wet_kg,moisture,ni,fe,sio2,mgo,al2o3
-    30,2500,0,2,20,40,20,2
-    30,2500,0,0.5,20,40,20,2
-    20,10400,0,2,20,40,20,2
-    20,10400,0,1.2,20,40,20,2
-    20,10600,0,0.5,20,40,20,2
-
-    """
-  expected = """
-    Ore, stockpile and waste are in wet tonnes. Stockpile has at least 1% Ni.
-
-    Level 30: 5 t
-    cutoff %  ore t  stockpile t  waste t  dry ore t  Ni t  Fe t  SiO2 t  MgO t  Al2O3 t
-        0.40      5            0        0          5     0     1       2      1        0
-        0.80      3            0        2          3     0     1       1      1        0
-        1.50      3            0        2          3     0     1       1      1        0
-        2.50      0            3        2          0     0     0       0      0        0
-
-    Level 20: 31 t
-    cutoff %  ore t  stockpile t  waste t  dry ore t  Ni t  Fe t  SiO2 t  MgO t  Al2O3 t
-        0.40     31            0        0         31     0     6      13      6        1
-        0.80     21            0       10         21     0     4       8      4        0
-        1.50     10           11       10         10     0     2       4      2        0
-        2.50      0           21       10          0     0     0       0      0        0
-
-    Whole pit: 36 t
-    cutoff %  ore t  stockpile t  waste t  dry ore t  Ni t  Fe t  SiO2 t  MgO t  Al2O3 t
-        0.40     36            0        0         36     0     7      15      7        1
-        0.80     23            0       13         23     0     5       9      5        0
-        1.50     13           10       13         13     0     3       5      3        0
-        2.50      0           23       13          0     0     0       0      0        0
-
-    """
-  with_tool(() => {
-    expect run_with("curves b.csv --cutoffs 0.4,0.8,1.5,2.5 --contained --whole-tonnes", [
-      ("b.csv", ground),
-    ]) == CommandResult { stdout: expected }
-  })
-}
-
-test "curves has --whole-tonnes in its help, and plan refuses it" with scenarios {
-  with_tool(() => {
-    expect run_command("curves --help").stdout.contains("--whole-tonnes")
-    expect run_with("plan b.csv p.csv --whole-tonnes", [
-      ("b.csv", two_benches),
-      ("p.csv", "period,from_level,to_level\nQ1,120,115\n"),
-    ]) == refused("unknown option --whole-tonnes (see --help)")
-  })
-}
-
-// Tenths of a tonne often make halves, and rows whose nearest tonnes don't add up.
-type Tenths = Int where 0 <= it <= 30
-
-test "whole tonnes add up, stay within a tonne and change no grade" (
-  tenths: [Tenths; 4],
-  wetness: Few,
-) with scenarios {
-  ground = List.filled_by(4, i => Block {
-    wet_kg: u32(tenths[i] * 100),
-    moisture: u32(wetness * 250_000),
-    grades: [u32(i * 10_000), 10_000, 10_000, 10_000, 10_000],
-  })
-
-  lines = List.filled_by(4, i => "1,{tenths[i] * 100},{wetness * 25},{i},1,1,1,1\n")
-  points = plain_points(ground, Grades { cutoffs: [0, 1, 2, 3, 4], stockpile: 1 })
-  total = (tenths.sum() + 5) / 10
-
-  with_tool(() => {
-    usual = sections(
-      run_with("curves b.csv --cutoffs 0:4:1", [("b.csv", header + lines.join(""))]).stdout
-    )
-    whole = sections(run_command("curves b.csv --cutoffs 0:4:1 --whole-tonnes").stdout)
-    expect whole.map(section => section[0]) == ["Level 1: {total} t", "Whole pit: {total} t"]
-    for at, section in whole {
-      for i, point in points {
-        (cells, usual_cells) = (section[2 + i].words().list(), usual[at][2 + i].words().list())
-        expect cells[0] == usual_cells[0] and cells[6..] == usual_cells[6..]
-
-        printed = cells[1..4].map(cell => i128(cell.to_int() else panic("a whole number")))
-        exact_kg = [point.ore.wet_kg, point.stockpile_kg, point.waste_kg]
-        expect printed.sum() == total and printed[0] == (exact_kg[0] + 500) / 1000
-        for j, kg in exact_kg { expect (printed[j] * 1000 - kg).abs() < 1000 }
-        expect printed[0] + printed[1] == (exact_kg[0] + exact_kg[1] + 500) / 1000
-      }
-
-      wastes = section[2..].map(row => row.words().list()[3].to_int() else panic("a whole number"))
-      expect wastes.is_sorted()
-      for i in 1..points.size {
-        if points[i].waste_kg == points[i - 1].waste_kg { expect wastes[i] == wastes[i - 1] }
-      }
-    }
-  })
-}
-
-// The next tests are about levels that a period names, and that have no blocks.
-const eight_blocks = """
-  level,rock,wet_kg,moisture,ni,fe,sio2,mgo,al2o3
-  120,LIM,1010400,38.2,0.82,47.1,5.2,1.1,11.4
-  120,LIM,1032750,37.5,1.08,45.3,7.9,1.8,9.6
-  120,LIM,998210,39.0,1.27,42.8,11.4,3.2,8.1
-  120,LIM,1021330,36.4,1.46,35.6,19.7,6.5,6.3
-  115,LIM,1040120,36.1,1.31,38.9,15.2,4.8,7.2
-  115,SAP,1102480,33.8,1.58,22.4,36.5,17.9,3.1
-  115,SAP,1087960,34.6,1.94,18.7,39.1,21.3,2.2
-  115,SAP,1115205,32.9,2.21,16.2,40.4,23.0,1.8
-
-  """
-
 test "a plan warns of a level that the export lost, and keeps its cutoff" with scenarios {
   expected = """
     Ore, stockpile and waste are in wet tonnes. Stockpile has at least 1% Ni.
@@ -1022,7 +610,7 @@ test "a weightless block gives a level blocks, and opening stock doesn't" with s
     Q4,,,100
 
     """
-  opening = "{header}20,400000,30,1.55,20,36,18,3\n"
+  opening = "{block_header}20,400000,30,1.55,20,36,18,3\n"
   expected = """
     Ore, stockpile and waste are in wet tonnes. Stockpile has at least 1% Ni.
 
@@ -1086,9 +674,9 @@ test "a plan warns of just those named levels that have no blocks" (
   with_tool(() => {
     options = if is_reclaiming { "--cutoffs 1 --reclaim --opening o.csv" } else { "--cutoffs 1" }
     output = run_with("plan b.csv p.csv {options}", [
-      ("b.csv", header + samples.map(sample => sample.line()).join("")),
+      ("b.csv", block_header + samples.map(sample => sample.line()).join("")),
       ("p.csv", if is_reclaiming { "{periods}Rest,,\n" } else { periods }),
-      ("o.csv", header + stock.line()),
+      ("o.csv", block_header + stock.line()),
     ]).stdout
     expect output.starts_with("Ore, ")
     expect output.cut_text("\n\nWarning: ").1
@@ -1101,14 +689,14 @@ test "a message shows only the start of a long cell" with scenarios {
   cell = "0.{"1234567890".repeat(20)}"
   shown = "\"0.12345678901234567890123456789012345678...\""
   with_tool(() => {
-    expect run_with("curves b.csv", [("b.csv", "{header}10,1000000,30,1.8,18,39,22,{cell}\n")])
+    expect run_with("curves b.csv", [
+      ("b.csv", "{block_header}10,1000000,30,1.8,18,39,22,{cell}\n"),
+    ])
       == refused(
         "b.csv, line 2: al2o3 is {shown}, but must be from 0 to 100, with up to 4 decimals"
       )
   })
 }
-
-const plan_with_every_file = "plan b.csv p.csv --reclaim --opening o.csv --cutoffs 1"
 
 // Returns a copy of the file for each of its cells, with a # in that cell's place.
 fn with_each_cell_marked(text: Str) -> List<Text> {
@@ -1132,7 +720,7 @@ test "whichever cell is long, a message has just its first 40 characters" with s
 
   // The periods share a level, so that there's a message about their names too.
   (name, text) = each<(Str, Text)>(
-    (each("b.csv", "o.csv"), "{header}1,1,1,1,1,1,1,1"),
+    (each("b.csv", "o.csv"), "{block_header}1,1,1,1,1,1,1,1"),
     ("p.csv", "period,from_level,to_level,min_ni,min_dry_t\nA,1,1,1,1\nB,1,1,1,1"),
   )
   with_tool(() => {
@@ -1155,7 +743,7 @@ test "blank lines above the header are ignored, but counted" with scenarios {
         1.50  1000.000     1000.000    0.000    700.000  12.600  30.00  1.800  18.00   39.00  22.00     2.00      1.77
 
     """
-  ground = "\n{header}10,1000000,30,1.8,18,39,22,2\n10,1000000,30,1.3,40,10,3,8\n"
+  ground = "\n{block_header}10,1000000,30,1.8,18,39,22,2\n10,1000000,30,1.3,40,10,3,8\n"
   with_tool(() => {
     expect run_with(
       "plan - p.csv --cutoffs 1.2,1.5",
@@ -1173,7 +761,7 @@ const wants_utf8 = "the file is in UTF-16, but must be saved as UTF-8"
 test "a file with semicolons is asked for commas" with scenarios {
   with_tool(() => {
     expect run_with("curves b.csv", [
-      ("b.csv", "{header.replace(",", ";")}10;1000000;30;1,8;18;39;22;2\n"),
+      ("b.csv", "{block_header.replace(",", ";")}10;1000000;30;1,8;18;39;22;2\n"),
     ]) == refused("b.csv, line 1: {wants_commas}")
   })
 }
