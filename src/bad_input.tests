@@ -25,6 +25,36 @@ test "bad blocks stop the run before anything is printed" with scenarios {
   })
 }
 
+test "a period that overlaps is told which earlier one it shares a level with" with scenarios {
+  periods = "period,from_level,to_level\nQ1,20,10\nQ2,40,30\nQ3,0,10\n"
+  with_tool(() => {
+    expect run_with("plan b.csv p.csv", [("p.csv", periods)])
+      == refused("p.csv, line 4: Q3 shares a level with Q1")
+  })
+}
+
+const good_row = "10,1000000,30,1.8,18,39,22,2\n"
+
+test "a mistake in the periods is reported before one in the blocks" with scenarios {
+  ground = "{block_header}{good_row}x\n"
+  periods = "period,from_level,to_level,min_nickel\nQ1,10,10,1.7\n"
+  measures = "wet_t, dry_t, moisture, ni, fe, sio2, mgo, al2o3, sio2_mgo"
+  with_tool(() => {
+    expect run_with("plan b.csv p.csv", [("b.csv", ground), ("p.csv", periods)]) == refused(
+      "p.csv, line 1: the column \"min_nickel\" isn't min_ or max_ followed by one of {measures}"
+    )
+  })
+}
+
+test "only a file's first mistake is reported" with scenarios {
+  ground = "{block_header}{good_row}10,1000000,30,1.51234,18,39,22,2\nx\n"
+  with_tool(() => {
+    expect run_with("curves b.csv", [("b.csv", ground)]) == refused(
+      "b.csv, line 3: ni is \"1.51234\", but must be from 0 to 100, with up to 4 decimals"
+    )
+  })
+}
+
 test "a message shows only the start of a long cell" with scenarios {
   cell = "0.{"1234567890".repeat(20)}"
   shown = "\"0.12345678901234567890123456789012345678...\""

@@ -2,7 +2,7 @@ import server/scenarios { CommandResult, run_command }
 import ./block { Block }
 import ./fixtures { pit_of }
 import ./ground { Entry }
-import ./main { block_header, four_blocks, with_tool }
+import ./main { block_header, four_blocks, run_with, with_tool }
 import ./plain { plain_points, plain_totals, unpooled_curve }
 import ./printed { in_tonnes, masses_in, masses_of, sections }
 
@@ -83,6 +83,46 @@ test "it can show contained tonnes, and use another stockpile grade" with scenar
   with_tool(() => {
     result = run_command("curves b.csv --cutoffs 1.5 --stockpile 0.7 --contained")
     expect result.stdout.contains(expected)
+  })
+}
+
+test "curves reads an untidy file, and sorts its cutoffs and drops their repeats" with scenarios {
+  lines = [
+    `Al2O3,rock, MgO,SiO2,Fe,"Ni",moisture,WET_KG,level`,
+    `2,"soft, red",20,40,10,2,50,1000000,-2.5`,
+    "",
+    `4,LIM, 10 ,20,"40",0.900000,20,500000.0,-2.50`,
+    "1,BRK,30,42,8,0.4,10,250001,0",
+  ]
+  expected = """
+    Ore, stockpile and waste are in wet tonnes. Stockpile has at least 1% Ni.
+
+    Level 0: 250.001 t
+    cutoff %  ore t  stockpile t  waste t  dry ore t   Ni t   Fe t  SiO2 t  MgO t  Al2O3 t
+        0.50  0.000        0.000  250.001      0.000  0.000  0.000   0.000  0.000    0.000
+        0.90  0.000        0.000  250.001      0.000  0.000  0.000   0.000  0.000    0.000
+       1.125  0.000        0.000  250.001      0.000  0.000  0.000   0.000  0.000    0.000
+        2.00  0.000        0.000  250.001      0.000  0.000  0.000   0.000  0.000    0.000
+
+    Level -2.5: 1500.000 t
+    cutoff %     ore t  stockpile t  waste t  dry ore t    Ni t     Fe t   SiO2 t    MgO t  Al2O3 t
+        0.50  1500.000        0.000    0.000    900.000  13.600  210.000  280.000  140.000   26.000
+        0.90  1500.000        0.000    0.000    900.000  13.600  210.000  280.000  140.000   26.000
+       1.125  1000.000        0.000  500.000    500.000  10.000   50.000  200.000  100.000   10.000
+        2.00  1000.000        0.000  500.000    500.000  10.000   50.000  200.000  100.000   10.000
+
+    Whole pit: 1750.001 t
+    cutoff %     ore t  stockpile t  waste t  dry ore t    Ni t     Fe t   SiO2 t    MgO t  Al2O3 t
+        0.50  1500.000        0.000  250.001    900.000  13.600  210.000  280.000  140.000   26.000
+        0.90  1500.000        0.000  250.001    900.000  13.600  210.000  280.000  140.000   26.000
+       1.125  1000.000        0.000  750.001    500.000  10.000   50.000  200.000  100.000   10.000
+        2.00  1000.000        0.000  750.001    500.000  10.000   50.000  200.000  100.000   10.000
+
+    """
+  with_tool(() => {
+    expect run_with("curves b.csv --contained --cutoffs 2,0.5:1:0.4,0.9,1.125", [
+      ("b.csv", lines.join("\r\n")),
+    ]) == CommandResult { stdout: expected }
   })
 }
 

@@ -124,3 +124,22 @@ test "a header with commas may have semicolons too, and CR endings are the first
       == refused("b.csv, line 1: a CR isn't followed by an LF")
   })
 }
+
+test "a header with several mistakes is refused for the first in a fixed order" with scenarios {
+  set_time_limit(120s)
+  names = "level;wet_kg;moisture;ni;fe;sio2;mgo;al2o3"
+  padding = " ".repeat(1_000_000)
+  too_long = "the line has more than 1,000,000 bytes"
+  cr_endings = "a CR isn't followed by an LF"
+  (text, message) = each<(List<u8>, Text)>(
+    (concat([[u8(0xff), 0xfe], names, "\r", padding]), wants_utf8),
+    (concat([names, "\r", padding]), cr_endings),
+    (concat([names, padding, "\r"]), too_long),
+    (concat([names, "\r10;1000000;30;1.8;18;39;22;2\r"]), cr_endings),
+    (concat([names, ";\"a \r in quotes\""]), wants_commas),
+    (concat([names, ";a stray \""]), wants_commas),
+  )
+  with_tool(() => {
+    expect run_with("curves b.csv", [("b.csv", text)]) == refused("b.csv, line 1: {message}")
+  })
+}

@@ -73,6 +73,82 @@ test "ore with no MgO is reported as having no ratio" with scenarios {
   })
 }
 
+test "a value at its limit meets it, and a near miss is rounded away from the limit"
+    with scenarios {
+  ground = """
+    level,wet_kg,moisture,ni,fe,sio2,mgo,al2o3
+    20,1000000,0,1.7,20,36,18,3
+    20,1000,0,1.6,21,36,18,3
+    10,2000000,25,1.7,20,36,18,3
+    10,1000000,25,1.3,44,9,3,9
+
+    """
+  periods = """
+    period,from_level,to_level,min_ni,max_fe,min_dry_t,max_moisture
+    Q1,20,20,1.7,20,1000.5,
+    Q2,10,10,1.7,20,1500,25
+
+    """
+  expected = """
+    Ore, stockpile and waste are in wet tonnes. Stockpile has at least 1% Ni.
+
+    Q1 (level 20, 1001.000 t): NO WORKABLE CUTOFF
+    cutoff %  why not
+        1.20  ni 1.699 < 1.7; fe 20.01 > 20
+        1.70  dry_t 1000.000 < 1000.5
+        2.20  no ore
+
+    Q2 (level 10, 3000.000 t): cutoff 1.70% Ni
+    cutoff %     ore t  stockpile t  waste t  dry ore t    Ni t  H2O %   Ni %   Fe %  SiO2 %  MgO %  Al2O3 %  SiO2/MgO
+        1.70  2000.000     1000.000    0.000   1500.000  25.500  25.00  1.700  20.00   36.00  18.00     3.00      2.00
+
+    """
+  with_tool(() => {
+    expect run_with("plan b.csv p.csv --cutoffs 1.2:2.4:0.5", [
+      ("b.csv", ground),
+      ("p.csv", periods),
+    ]) == CommandResult { exit_code: 1, stdout: expected }
+  })
+}
+
+test "a ratio with no value breaks only a limit on it, and limits may contradict each other"
+    with scenarios {
+  ground = """
+    level,wet_kg,moisture,ni,fe,sio2,mgo,al2o3
+    30,1000000,30,1.8,45,8,0,9
+    20,1000000,30,1.8,18,38,20,2
+    10,1000000,30,1.8,45,8,0,9
+
+    """
+  periods = """
+    period,from_level,to_level,max_sio2_mgo,min_wet_t,max_wet_t
+    Q1,30,30,2,,
+    Q2,20,20,1.9,1200,800
+    Q3,10,10,,,
+
+    """
+  expected = """
+    Ore, stockpile and waste are in wet tonnes. Stockpile has at least 1% Ni.
+
+    Q1 (level 30, 1000.000 t): NO WORKABLE CUTOFF
+    cutoff %  why not
+        1.50  sio2_mgo has no value
+
+    Q2 (level 20, 1000.000 t): NO WORKABLE CUTOFF
+    cutoff %  why not
+        1.50  wet_t 1000.000 < 1200; wet_t 1000.000 > 800
+
+    Q3 (level 10, 1000.000 t): cutoff 1.50% Ni
+    cutoff %     ore t  stockpile t  waste t  dry ore t    Ni t  H2O %   Ni %   Fe %  SiO2 %  MgO %  Al2O3 %  SiO2/MgO
+        1.50  1000.000        0.000    0.000    700.000  12.600  30.00  1.800  45.00    8.00   0.00     9.00         -
+
+    """
+  with_tool(() => {
+    expect run_with("plan b.csv p.csv --cutoffs 1.5", [("b.csv", ground), ("p.csv", periods)])
+      == CommandResult { exit_code: 1, stdout: expected }
+  })
+}
+
 data Demand { min_ni: Few, max_wet_t: Few? }
 
 fn Demand.is_met_at(self, point: Point) -> Bool {

@@ -316,6 +316,52 @@ test "a period that mines nothing lives on the stockpile, while that lasts" with
   })
 }
 
+test "a lot's age goes by its period's place in the file, and one that's all water counts"
+    with scenarios {
+  ground = """
+    level,wet_kg,moisture,ni,fe,sio2,mgo,al2o3
+    10,1000000,0,2,20,36,18,3
+    10,100000,100,1.3,20,36,18,3
+    20,1000000,0,2,20,36,18,3
+    20,200000,0,1.4,20,36,18,3
+
+    """
+  periods = """
+    period,from_level,to_level,max_wet_t
+    Z,10,10,1000
+    A,20,20,1000
+    Z,,,
+
+    """
+  expected = """
+    Ore, stockpile and waste are in wet tonnes. Stockpile has at least 1% Ni.
+
+    Z (level 10, 1100.000 t): cutoff 1.50% Ni
+    cutoff %     ore t  stockpile t  waste t  dry ore t    Ni t  H2O %   Ni %   Fe %  SiO2 %  MgO %  Al2O3 %  SiO2/MgO
+        1.50  1000.000      100.000    0.000   1000.000  20.000   0.00  2.000  20.00   36.00  18.00     3.00      2.00
+    Stockpile: 0.000 + 100.000 added - 0.000 reclaimed = 100.000 t
+
+    A (level 20, 1200.000 t): cutoff 1.50% Ni
+    cutoff %     ore t  stockpile t  waste t  dry ore t    Ni t  H2O %   Ni %   Fe %  SiO2 %  MgO %  Al2O3 %  SiO2/MgO
+        1.50  1000.000      200.000    0.000   1000.000  20.000   0.00  2.000  20.00   36.00  18.00     3.00      2.00
+    Stockpile: 100.000 + 200.000 added - 0.000 reclaimed = 300.000 t at 1.400% Ni
+
+    Z (no mining): stockpile only
+    Reclaim Z level 10 from 1.20% Ni: 100.000 t
+    Reclaim A level 20 from 1.20% Ni: 200.000 t
+     feed t  dry feed t   Ni t  H2O %   Ni %   Fe %  SiO2 %  MgO %  Al2O3 %  SiO2/MgO
+    300.000     200.000  2.800  33.33  1.400  20.00   36.00  18.00     3.00      2.00
+    Stockpile: 300.000 + 0.000 added - 300.000 reclaimed = 0.000 t
+
+    """
+  with_tool(() => {
+    expect run_with("plan b.csv p.csv --reclaim --cutoffs 1.2,1.5", [
+      ("b.csv", ground),
+      ("p.csv", periods),
+    ]) == CommandResult { stdout: expected }
+  })
+}
+
 test "one empty level cell is bad input, and so are two without --reclaim" with scenarios {
   (options, row, column) =
     each(("--reclaim", "Q2,20,,1200", "to_level"), ("", "Q2,,,500", "from_level"))
