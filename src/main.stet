@@ -5,6 +5,7 @@ import system
 import ./block { Percent }
 import ./candidates { Candidates }
 import ./curve { Grades }
+import ./figures { Makeup, Precision }
 import ./inputs { with_input }
 import ./loading { BadInput }
 import ./pit { Pit }
@@ -45,7 +46,7 @@ const exit_bad_input: u8 = 2
 const exit_lost_output: u8 = 3
 
 // Curves can be long, so they're worded as they're printed. By then all the input has been checked.
-type Answer = curves(Pit, CurveOptions) | plan(text: Text, all_work: Bool)
+type Answer = curves(Pit, Makeup, Precision) | plan(text: Text, all_work: Bool)
 
 fn read_pit(blocks: cli.FileOrDash, grades: Grades) -> Pit {
   name: Text = if blocks.file() is some(file) { file.text() } else { "standard input" }
@@ -77,7 +78,11 @@ fn run(options: Options) -> Answer {
 
   grades = Grades { cutoffs: options.cutoffs.cutoffs, stockpile: options.stockpile }
   match options.command {
-    :curves(blocks, curves) => :curves(read_pit(blocks, grades), curves)
+    :curves(blocks, curves) => {
+      makeup: Makeup = if curves.contained { :contained } else { :qualities }
+      precision: Precision = if curves.whole_tonnes { :tonne } else { :kilogram }
+      :curves(read_pit(blocks, grades), makeup, precision)
+    }
     :plan(blocks, periods, planning) => {
       // The small files go first, so that a mistake in one is found at once.
       schedule = with_input(
@@ -118,7 +123,7 @@ fn main() -> u8 {
   }
 
   io.with_stdout(add => match answer {
-    :curves(pit, curves) => report.write_curves(pit, curves.contained, curves.whole_tonnes, add)
+    :curves(pit, makeup, precision) => report.write_curves(pit, makeup, precision, add)
     :plan(text, _) => add(text)
   }) catch e {
     return io.report(exit_lost_output, "cutoff: the output is incomplete: {e}")

@@ -2,16 +2,17 @@
 import ./block { Assay }
 import ./totals { Totals }
 
-pub table Measure | heading: Str | places: Int | is_percent: Bool {
-  wet_t           | "ore t"      | 3           | false
-  dry_t           | "dry ore t"  | 3           | false
-  moisture        | "H2O %"      | 2           | true
-  ni              | "Ni %"       | 3           | true
-  fe              | "Fe %"       | 2           | true
-  sio2            | "SiO2 %"     | 2           | true
-  mgo             | "MgO %"      | 2           | true
-  al2o3           | "Al2O3 %"    | 2           | true
-  sio2_mgo        | "SiO2/MgO"   | 2           | false
+// `places` is how many decimals it's printed with, though a table's tonnages go by its Precision.
+pub table Measure | places: Int | is_percent: Bool {
+  wet_t           | 3           | false
+  dry_t           | 3           | false
+  moisture        | 2           | true
+  ni              | 3           | true
+  fe              | 2           | true
+  sio2            | 2           | true
+  mgo             | 2           | true
+  al2o3           | 2           | true
+  sio2_mgo        | 2           | false
 }
 
 pub data Fraction { numerator: i128, denominator: i128 } where denominator > 0
@@ -20,7 +21,7 @@ pub data Fraction { numerator: i128, denominator: i128 } where denominator > 0
 pub fn Measure.of(self, ore: Totals) -> Fraction? {
   match self {
     :wet_t => tonnes(ore.wet_kg)
-    :dry_t => fraction(ore.dry_mg, 1_000_000_000)
+    :dry_t => dry_tonnes(ore)
     :moisture => fraction(ore.wet_kg * 1_000_000 - ore.dry_mg, ore.wet_kg * 10_000)
     :ni => grade(ore, :ni)
     :fe => grade(ore, :fe)
@@ -32,6 +33,10 @@ pub fn Measure.of(self, ore: Totals) -> Fraction? {
 }
 
 pub fn tonnes(kg: i128) -> Fraction { Fraction { numerator: kg, denominator: 1000 } }
+
+pub fn dry_tonnes(ore: Totals) -> Fraction {
+  Fraction { numerator: ore.dry_mg, denominator: 1_000_000_000 }
+}
 
 pub fn contained_tonnes(ore: Totals, assay: Assay) -> Fraction {
   Fraction { numerator: ore.content_ng(assay), denominator: 1_000_000_000_000_000 }

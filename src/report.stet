@@ -3,64 +3,36 @@ import cores
 import parallel
 import printf
 import unicode
-import ./aligned { Table }
 import ./blend { Limit }
-import ./block { Assay, Level, Number }
+import ./block { Level, Number }
 import ./curve { Curve, Point }
-import ./feed { Feed }
+import ./figures {
+  Makeup, Precision, cutoff_heading, cutoff_text, feed_table, legend, point_table, short, wet,
+}
 import ./lots { Lot }
-import ./measure { Fraction, Measure, contained_tonnes, tonnes }
+import ./measure { Measure }
 import ./pit { Pit }
 import ./plan { Outcome }
 import ./reclaim { Balance }
 import ./schedule { Levels, Period, Schedule }
 import ./totals { Totals }
-import ./whole_tonnes
-
-type Column = cutoff | stockpile | waste | feed | dry_feed | measure(Measure) | contained(Assay)
-
-// Three decimals of a tonne show every kilogram.
-table Precision | places: Int {
-  kilogram      | 3
-  tonne         | 0
-}
-
-const mass_columns: List<Column> = [:cutoff, :measure(:wet_t), :stockpile, :waste, :measure(:dry_t)]
-
-const feed_columns: List<Column> = [:feed, :dry_feed]
-
-const grade_columns: List<Column> = [
-  :contained(:ni),
-  :measure(:moisture),
-  :measure(:ni),
-  :measure(:fe),
-  :measure(:sio2),
-  :measure(:mgo),
-  :measure(:al2o3),
-  :measure(:sio2_mgo),
-]
 
 // About how many rows of curves are in memory at a time.
 const rows_per_batch = 1024
 
-// Writes a table for each level, and one for the whole pit. With `contained`, they have the tonnes
-// of each assay in place of its grade.
-pub fn write_curves<E>(pit: Pit, contained: Bool, in_whole_tonnes: Bool, write: fn([u8]) fails E) {
-  precision: Precision = if in_whole_tonnes { :tonne } else { :kilogram }
-  columns = mass_columns
-    + if contained { Assay.all.map(assay => Column.contained(assay)) } else { grade_columns }
-
-  write(legend(pit))
+// Writes a table for each level, and one for the whole pit.
+pub fn write_curves<E>(pit: Pit, makeup: Makeup, precision: Precision, write: fn([u8]) fails E) {
+  write(legend(pit.grades))
   levels_per_batch = max(rows_per_batch / (pit.grades.cutoffs.size + 1), cores.count())
   for levels in pit.levels.chunks(levels_per_batch) {
     tables = parallel.map(
       levels,
-      level => curve_table("Level {short(level)}", pit.curve_of([level]), columns, precision),
+      level => curve_table("Level {short(level)}", pit.curve_of([level]), makeup, precision),
     )
     for text in tables { write(text) }
   }
 
-  write(curve_table("Whole pit", pit.curve_of(pit.levels), columns, precision))
+  write(curve_table("Whole pit", pit.curve_of(pit.levels), makeup, precision))
 }
 
 // Returns each period's cutoff, or else what's wrong with each of its candidates.
@@ -76,7 +48,7 @@ pub fn with_reclaiming(pit: Pit, schedule: Schedule, outcomes: [reclaim.Outcome]
 }
 
 fn plan_text(pit: Pit, schedule: Schedule, sections: [Text]) -> Text {
-  var text = legend(pit)
+  var text = legend(pit.grades)
   for section in sections { text.add(section) }
 
   unmined = pit.levels.filter(level => not schedule.mines(level))
@@ -97,7 +69,7 @@ fn period_section(outcome: Outcome) -> Text {
   title = period_title(outcome.period, outcome.curve)
   if outcome.choice is some(chosen) { return ore_section(title, chosen) }
 
-  var rows: List<List<Text>> = [[heading(:cutoff), "why not"]]
+  var rows: List<List<Text>> = [[cutoff_heading, "why not"]]
   for point in outcome.curve.points {
     rows.push([cutoff_text(point.cutoff), objections(point.ore, outcome.period.limits)])
   }
@@ -117,11 +89,11 @@ fn reclaim_section(outcome: reclaim.Outcome, schedule: Schedule) -> Text {
       }
 
       for lot in reclaimed { text.add(lot_line(lot, schedule)) }
-      if not reclaimed.is_empty() { text.add(feed_table(feed)) }
+      if not reclaimed.is_empty() { text.add(feed_table(feed.totals)) }
       text
     }
     :unworkable(tried) => {
-      var rows: List<List<Text>> = [[heading(:cutoff), "lots", "why not"]]
+      var rows: List<List<Text>> = [[cutoff_heading, "lots", "why not"]]
 
       // With no ore, every candidate has the same feed.
       for feed in if is_mining { tried[..] } else { tried[..1] } {
@@ -135,8 +107,8 @@ fn reclaim_section(outcome: reclaim.Outcome, schedule: Schedule) -> Text {
 }
 
 fn ore_section(title: Str, chosen: Point) -> Text {
-  figures = point_table([chosen], mass_columns + grade_columns)
-  "{title}: cutoff {cutoff_text(chosen.cutoff)}% Ni\n{figures}"
+  row = point_table([chosen], :qualities, :kilogram)
+  "{title}: cutoff {cutoff_text(chosen.cutoff)}% Ni\n{row}"
 }
 
 fn unworkable_section(title: Str, rows: [List<Text>], alignments: [unicode.Align]) -> Text {
@@ -147,11 +119,6 @@ fn lot_line(lot: Lot, schedule: Schedule) -> Text {
   source: Text = if lot.period is some(at) { period_name(schedule.periods[at]) } else { "opening" }
   band = cutoff_text(Number.units(lot.band))
   "Reclaim {source} level {short(lot.level)} from {band}% Ni: {wet(lot.totals.wet_kg)} t\n"
-}
-
-// The feed stands in for the ore, so that it's rounded and aligned the same way.
-fn feed_table(feed: Feed) -> Text {
-  point_table([Point { ..feed.point, ore: feed.totals }], feed_columns + grade_columns)
 }
 
 fn balance_line(balance: Balance) -> Text {
@@ -194,58 +161,6 @@ fn objection(ore: Totals, limit: Limit) -> Text {
   "{measure.name} {comparison} {short(limit.value)}"
 }
 
-fn legend(pit: Pit) -> Text {
-  "Ore, stockpile and waste are in wet tonnes. Stockpile has at least {short(pit.grades.stockpile)}% Ni.\n"
-}
-
-fn curve_table(title: Str, curve: Curve, columns: [Column], precision: Precision) -> Text {
-  "\n{title}: {wet(curve.total_kg, precision)} t\n{point_table(curve.points, columns, precision)}"
-}
-
-fn point_table(points: [Point], columns: [Column], precision: Precision = :kilogram) -> Text {
-  var figures = Table.new(columns.size)
-  for column in columns { figures.add((edit out) => out.extend(heading(column))) }
-  for exact in points {
-    point = if precision is :tonne { whole_tonnes.balanced(exact) } else { exact }
-    for column in columns {
-      figures.add((edit out) => write_cell(edit out, column, point, precision.places))
-    }
-  }
-
-  figures.text()
-}
-
-fn heading(column: Column) -> Text {
-  match column {
-    :cutoff => "cutoff %"
-    :stockpile => "stockpile t"
-    :waste => "waste t"
-    :feed => "feed t"
-    :dry_feed => "dry feed t"
-    :measure(measure) => measure.heading
-    :contained(assay) => "{assay.symbol} t"
-  }
-}
-
-inline fn write_cell(edit out: List<u8>, column: Column, point: Point, tonne_places: Int) {
-  (value, places): (Fraction?, Int) = match column {
-    :cutoff => return out.extend(cutoff_text(point.cutoff))
-    :stockpile => (tonnes(point.stockpile_kg), tonne_places)
-    :waste => (tonnes(point.waste_kg), tonne_places)
-    :feed | :measure(:wet_t) => (Measure.wet_t.of(point.ore), tonne_places)
-    :dry_feed | :measure(:dry_t) => (Measure.dry_t.of(point.ore), tonne_places)
-    :measure(measure) => (measure.of(point.ore), measure.places)
-    :contained(assay) => (contained_tonnes(point.ore, assay), tonne_places)
-  }
-
-  if value is some(known) { known.write_fixed(edit out, places) } else { out.push('-') }
-}
-
-fn wet(kg: i128, precision: Precision = :kilogram) -> Text { tonnes(kg).to_fixed(precision.places) }
-
-fn short(number: Number) -> Text { number.text().without_trailing_zeros() }
-
-// Two decimals, unless the cutoff has more.
-fn cutoff_text(cutoff: Number) -> Text {
-  if cutoff.units % 100 == 0 { cutoff.text().trim_suffix("00") } else { short(cutoff) }
+fn curve_table(title: Str, curve: Curve, makeup: Makeup, precision: Precision) -> Text {
+  "\n{title}: {wet(curve.total_kg, precision)} t\n{point_table(curve.points, makeup, precision)}"
 }
