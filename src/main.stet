@@ -5,13 +5,14 @@ import system
 import ./block { Percent }
 import ./candidates { Candidates }
 import ./curve { Grades }
+import ./curve_report
 import ./figures { Makeup, Precision }
 import ./inputs { with_input }
 import ./loading { BadInput }
 import ./pit { Pit }
 import ./plan
+import ./plan_report
 import ./reclaim
-import ./report
 
 // Totals a nickel pit's ore at many cutoff grades, and finds the one that suits the plant.
 data Options {
@@ -95,12 +96,12 @@ fn run(options: Options) -> Answer {
       if planning.reclaim {
         outcomes = reclaim.outcomes(pit, schedule, opening)
         all_work = outcomes.all(outcome => outcome.verdict is :workable(_, _))
-        return :plan(report.with_reclaiming(pit, schedule, outcomes), all_work)
+        return :plan(plan_report.reclaim_text(pit, schedule, outcomes), all_work)
       }
 
       outcomes = plan.outcomes(pit, schedule)
       all_work = outcomes.all(outcome => outcome.choice is not none)
-      :plan(report.recommendations(pit, schedule, outcomes), all_work)
+      :plan(plan_report.direct_text(pit, schedule, outcomes), all_work)
     }
   }
 }
@@ -123,7 +124,7 @@ fn main() -> u8 {
   }
 
   io.with_stdout(add => match answer {
-    :curves(pit, makeup, precision) => report.write_curves(pit, makeup, precision, add)
+    :curves(pit, makeup, precision) => curve_report.write_all(pit, makeup, precision, add)
     :plan(text, _) => add(text)
   }) catch e {
     return io.report(exit_lost_output, "cutoff: the output is incomplete: {e}")

@@ -1,0 +1,50 @@
+// Words a whole plan: a section for each period, and then the levels that need a second look.
+import ./block { Level }
+import ./figures { cutoff_heading, cutoff_text, legend, short, wet }
+import ./period_report { objections, ore_section, period_title, unworkable_section }
+import ./pit { Pit }
+import ./plan { Outcome }
+import ./reclaim
+import ./reclaim_report
+import ./schedule { Schedule }
+
+pub fn direct_text(pit: Pit, schedule: Schedule, outcomes: [Outcome]) -> Text {
+  plan_text(pit, schedule, outcomes.map(direct_section))
+}
+
+pub fn reclaim_text(pit: Pit, schedule: Schedule, outcomes: [reclaim.Outcome]) -> Text {
+  plan_text(pit, schedule, outcomes.map(outcome => reclaim_report.section(outcome, schedule)))
+}
+
+fn plan_text(pit: Pit, schedule: Schedule, sections: [Text]) -> Text {
+  var text = legend(pit.grades)
+  for section in sections { text.add(section) }
+
+  unmined = pit.levels.filter(level => not schedule.mines(level))
+  if not unmined.is_empty() {
+    left = pit.curve_of(unmined)
+    text.add("\nLevels in no period ({wet(left.total_kg)} t): {level_list(unmined)}\n")
+  }
+
+  missing = plan.missing_levels(pit, schedule)
+  if not missing.is_empty() {
+    text.add("\nWarning: periods name levels with no blocks: {level_list(missing)}\n")
+  }
+
+  text
+}
+
+// Without --reclaim, a period has its cutoff, or else what's wrong with each of its candidates.
+fn direct_section(outcome: Outcome) -> Text {
+  title = period_title(outcome.period, outcome.curve)
+  if outcome.choice is some(chosen) { return ore_section(title, chosen) }
+
+  var rows: List<List<Text>> = [[cutoff_heading, "why not"]]
+  for point in outcome.curve.points {
+    rows.push([cutoff_text(point.cutoff), objections(point.ore, outcome.period.limits)])
+  }
+
+  unworkable_section(title, rows, [:right, :left])
+}
+
+fn level_list(levels: [Level]) -> Text { levels.map(short).join(", ") }
