@@ -5,9 +5,10 @@
 part proofs/block_file
 
 import ./block {
-  Assay, Block, Level, Number, Percent, Row, assay_count, block_in, first_assay_lane, moisture_lane,
-  ppm, row_lanes, spare_lane, wet_lane,
+  Block, Level, Percent, Row, assay_count, block_in, first_assay_lane, moisture_lane, ppm,
+  row_lanes, spare_lane, wet_lane,
 }
+import ./general_reader { kilograms }
 import ./ground { Entry }
 import ./layout { Layout }
 import ./level_words { LevelWord, LevelWords, is_word_of, no_word, word_bytes }
@@ -17,6 +18,10 @@ import ./plain_line {
   are_cuts, cell_at, cells_of, has_units, have_no_commas, spells, without_ending,
 }
 import ./quick_cells
+import ./reading {
+  a_prefix_has_the_first_lines, has_read, has_stopped, is_line_start, is_refused, lines_join,
+  one_more_line, whole_lines,
+}
 import ./shapes { Cell, Digits, Shapes, max_line_bytes }
 import ./sheet { BadLine, line_limit }
 import ./tally { LevelId, Tally }
@@ -68,54 +73,6 @@ pub fn Reader.into_tally(take self) -> Tally {
   claim identical(result, @tally)
 
   take @tally
-}
-
-// The lines that have an ending, without it.
-pub spec fn whole_lines(text: [u8]) -> List<List<u8>> {
-  decreases text.size
-
-  end = text.find_or_end('\n') + 1
-  if end > text.size { [] } else { [without_ending(text, 0, end)] + whole_lines(text[end..]) }
-}
-
-// `now` is `earlier` with an entry for each line that isn't blank, in order, and with nothing else.
-pub spec fn has_read(earlier: [Entry], now: [Entry], lines: [List<u8>], layout: Layout) -> Bool {
-  decreases lines.size
-
-  line = lines.last() else return now == earlier
-  others = lines[..lines.size - 1]
-  (is_blank(line, layout) and has_read(earlier, now, others, layout))
-    or (now.last() is some(entry)
-      and is_read_as(line, layout, entry)
-      and has_read(earlier, now[..now.size - 1], others, layout))
-}
-
-// The entry is what the general reader returns, or else just what a plain line spells.
-spec fn is_read_as(line: [u8], layout: Layout, entry: Entry) -> Bool {
-  line.size <= line_limit
-    and (spells(line, layout, entry)
-      or (read_line(line, layout) returns some(found) and found == entry))
-}
-
-spec fn is_blank(line: [u8], layout: Layout) -> Bool {
-  line.size <= line_limit and read_line(line, layout) returns none
-}
-
-// The general reader refuses the line at `at`, and all before it have been read.
-pub spec fn has_stopped(
-  earlier: [Entry],
-  now: [Entry],
-  lines: [List<u8>],
-  at: Int,
-  layout: Layout,
-) -> Bool {
-  0 <= at < lines.size
-    and has_read(earlier, now, lines[..at], layout)
-    and is_refused(lines[at], layout)
-}
-
-spec fn is_refused(line: [u8], layout: Layout) -> Bool {
-  line.size <= Size.max_items() and read_line(line, layout) fails _
 }
 
 // Adds the blocks in some whole lines of the file to the tally, and returns the number of lines.
@@ -336,7 +293,7 @@ fn Reader.read_generally(edit self, line: [u8], line_number: Int) {
     bad.number == line_number and is_refused(line, @layout) and @tally.entries == old @tally.entries
   }
 
-  found = read_line(line, @layout) catch e {
+  found = general_reader.read_line(line, @layout) catch e {
     fail BadLine { number: line_number, message: e.message }
   }
 
@@ -403,73 +360,4 @@ inline fn quick_block(text: [u8], starts: [Size], layout: Layout) -> Entry? {
   }
 
   Entry { level, block }
-}
-
-spec fn has_entry(row: [Text], layout: Layout, entry: Entry) -> Bool {
-  row.size == layout.width
-    and says(row, layout.level, entry.level.units)
-    and says(row, layout.wet_kg, entry.block.wet_kg * 10_000)
-    and says(row, layout.moisture, entry.block.moisture)
-    and every i, grade in entry.block.grades { says(row, layout.assays[i], grade) }
-}
-
-spec fn says(row: [Text], column: Int, units: Int) -> Bool {
-  0 <= column < row.size and Number.read(row[column]) is some(number) and number.units == units
-}
-
-// Returns none for a blank line.
-fn read_line(line: [u8], layout: Layout) -> Entry? {
-  // It skips nothing but a line with no cells, and never rounds or guesses at a value.
-  claim if succeeds {
-    if result is some(entry) {
-      has_entry(sheet.cells(line), layout, entry)
-    } else {
-      sheet.cells(line).is_empty()
-    }
-  }
-
-  // It accepts any line whose cells are a block's.
-  claim every entry: Entry {
-    if sheet.cells(line) returns row and has_entry(row, layout, entry) {
-      succeeds and result == entry
-    }
-  }
-
-  // It agrees with the fast readers. For a line that isn't bare, that's only tested.
-  claim every entry: Entry {
-    if sheet.is_bare(line) and line.size <= line_limit and spells(line, layout, entry) {
-      succeeds and result == entry
-    }
-  }
-
-  row = sheet.cells(line)
-  prove every entry: Entry {
-    if sheet.is_bare(line) and line.size <= line_limit and spells(line, layout, entry) {
-      has_entry(row, layout, entry)
-    }
-  } by {
-    same_cells_have_the_same_entry(line.parts(','), row, layout, entry)
-  }
-
-  if row.is_empty() { return none }
-  sheet.check_width(row, layout.width)
-
-  level = sheet.number(row[layout.level], "level")
-  weight = row[layout.wet_kg]
-  wet_kg = read_kilograms(weight)
-    else fail sheet.misfit(weight, "wet_kg", "a whole number from 0 to {u32.max_value()}")
-  moisture = ppm(sheet.percent(row[layout.moisture], "moisture"))
-
-  var block = Block { wet_kg, moisture, grades: [0; assay_count] }
-  for i, assay in Assay.all {
-    block.grades[i] = ppm(sheet.percent(row[layout.assays[i]], assay.name))
-  }
-
-  Entry { level, block }
-}
-
-fn read_kilograms(cell: Str) -> u32? { kilograms(try Number.read(cell)) }
-
-fn kilograms(weight: Number) -> u32? {
-  if weight.units % 10_000 == 0 { u32.of(weight.units / 10_000) } else { none }
 }

@@ -49,7 +49,7 @@ test "a line is a block, however it's spelled" {
   expect read_usual(line) == Map.of_pairs([(-2.5, plain_totals([sample]))])
 }
 
-test "columns are found by name, and others are ignored" {
+test "each value is read from its own column, and other columns are ignored" {
   layout = Layout.of("Al2O3,rock,MgO,SiO2, Fe,\"Ni\",moisture,wet_kg,level,rock")
   levels = read_levels("2.5,\"soft, red\",21,38.5,20,1.8125,33,1500,7,\n", layout)
   expect levels == Map.of_pairs([(7, plain_totals([sample]))])
@@ -59,16 +59,6 @@ test "spaces around a quoted cell are ignored, like those around any other" {
   layout = Layout.of("level, rock, wet_kg, moisture, ni, fe, sio2, mgo, al2o3")
   levels = read_levels("7, \"soft, red\", 1500, 33, 1.8125, 20, 38.5, 21, \"2.5\" \n", layout)
   expect levels == Map.of_pairs([(7, plain_totals([sample]))])
-}
-
-test "each needed column has to be there once" {
-  expect Layout.of("level,wet_kg,moisture,ni,fe,sio2,mgo") fails Mistake {
-    message: "there's no column named al2o3",
-  }
-
-  expect Layout.of("{usual_header},NI") fails Mistake {
-    message: "there's more than one column named ni",
-  }
 }
 
 test "blank lines are skipped, but counted" {
@@ -104,7 +94,10 @@ test "so is a line with the wrong cells" {
 fn plain_levels(text: [u8], layout: Layout) -> Map<Level, Totals> {
   var levels = Map<Level, List<Block>>()
   for i, line in text.lines() {
-    found = read_line(line, layout) catch e { fail BadLine { number: i + 1, message: e.message } }
+    found = general_reader.read_line(line, layout) catch e {
+      fail BadLine { number: i + 1, message: e.message }
+    }
+
     if found is some(Entry { level, block }) { levels.get_or_insert(level, []).push(block) }
   }
 

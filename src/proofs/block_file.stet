@@ -4,10 +4,6 @@ part of block_file
 // How near the end of a text a line may end, and still be left unread.
 const unread_bytes = max_line_bytes + line_starts.stride - 1
 
-spec fn is_line_start(text: [u8], at: Int) -> Bool {
-  at == 0 or (0 < at <= text.size and text[at - 1] == '\n')
-}
-
 spec fn is_spelling_of(word: LevelWord, level: Level) -> Bool {
   word != no_word and every cell: List<u8> {
     if is_word_of(word, cell) { number_in(cell) == level }
@@ -37,64 +33,12 @@ spec fn Tile.has_added(self, earlier: [Entry], now: [Entry], from: Int, to: Int)
     }
 }
 
-proof fn lines_join(first: [u8], second: [u8]) {
-  require is_line_start(first, first.size)
-  decreases first.size
-  claim whole_lines(first + second) == whole_lines(first) + whole_lines(second)
-
-  if first.size > 0 {
-    end = first.find_or_end('\n') + 1
-    lines_join(first[end..], second)
-  }
-}
-
-proof fn a_prefix_has_the_first_lines(first: [u8], second: [u8]) {
-  decreases first.size
-  claim whole_lines(first).is_prefix_of(whole_lines(first + second))
-
-  end = first.find_or_end('\n') + 1
-  if end <= first.size { a_prefix_has_the_first_lines(first[end..], second) }
-}
-
-proof fn one_more_line(text: [u8], start: Int, end: Int) {
-  require is_line_start(text, start), is_line(text, start, end)
-  claim whole_lines(text[..end]) == whole_lines(text[..start]) + [without_ending(text, start, end)]
-  claim whole_lines(text[..end]).is_prefix_of(whole_lines(text))
-
-  line = text[start..end]
-  lines_join(text[..start], line)
-  a_prefix_has_the_first_lines(text[..end], text[end..])
-}
-
 proof fn line_is_the_same_in_its_window(text: [u8], start: Int, end: Int) {
   require is_line(text, start, end), end <= start + max_line_bytes <= text.size
 
   spec from_start = text[start..start + max_line_bytes]
   claim is_line(from_start, 0, end - start)
     and cells_of(from_start, 0, end - start) == cells_of(text, start, end)
-}
-
-proof fn readings_join(
-  first: [Entry],
-  second: [Entry],
-  third: [Entry],
-  lines: [List<u8>],
-  more: [List<u8>],
-  layout: Layout,
-) {
-  require has_read(first, second, lines, layout)
-  decreases more.size
-
-  about has_read(first, second, lines, layout), has_read(second, third, more, layout)
-  claim if has_read(second, third, more, layout) { has_read(first, third, lines + more, layout) }
-
-  if more.size > 0 {
-    others = more[..more.size - 1]
-    readings_join(first, second, third, lines, others, layout)
-    if third.size > 0 {
-      readings_join(first, second, third[..third.size - 1], lines, others, layout)
-    }
-  }
 }
 
 proof fn rows_are_read(
@@ -128,16 +72,4 @@ proof fn rows_are_read(
     one_more_line(text, start, end)
     prove tile.has_line(text, to - 1, layout)
   }
-}
-
-proof fn same_cells_have_the_same_entry(
-  cells: [List<u8>],
-  row: [Text],
-  layout: Layout,
-  entry: Entry,
-) {
-  require row.size == cells.size, every i, cell in row { cell == cells[i].trim() }
-  require plain_line.has_block(cells, layout, entry.block),
-    has_units(cells, layout.level, entry.level.units)
-  claim has_entry(row, layout, entry)
 }
