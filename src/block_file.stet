@@ -2,13 +2,13 @@
 //
 // There are three readers. Nearly every line is read by its shape. The rest go to the quick reader,
 // whose lines the shapes are learned from, and what that declines goes to the general one.
-part proofs/block_file
+part learning, proofs/block_file
 
 import ./block {
   Block, Level, Percent, Row, assay_count, block_in, first_assay_lane, moisture_lane, ppm,
   row_lanes, spare_lane, wet_lane,
 }
-import ./general_reader { kilograms }
+import ./general_reader
 import ./ground { Entry }
 import ./layout { Layout }
 import ./level_words { LevelWord, LevelWords, is_word_of, no_word, word_bytes }
@@ -17,7 +17,7 @@ import ./numeral { number_in }
 import ./plain_line {
   are_cuts, cell_at, cells_of, has_units, have_no_commas, spells, without_ending,
 }
-import ./quick_cells
+import ./quick_reader
 import ./reading {
   a_prefix_has_the_first_lines, has_read, has_stopped, is_line_start, is_refused, lines_join,
   one_more_line, whole_lines,
@@ -33,11 +33,6 @@ type Tile {
   levels: [LevelWord; tile_lines] = [no_word; tile_lines],
   starts: Starts = [0; line_starts.starts_size],
 }
-
-// Learning a shape costs more than reading a line, and may come to nothing, so only some of the
-// lines that have none are tried. If there's no room and they keep coming, the old shapes go.
-const misses_per_lesson = 8
-const misses_per_fresh_start = 1 << 16
 
 // One core's reader, which keeps what it has learned from one piece of the file to the next.
 pub type Reader {
@@ -161,7 +156,7 @@ fn Reader.read_tiles(edit self, text: [u8], edit line_number: Int) -> Size {
       proof rows_are_read(old @tally.entries, before, @tally.entries, @tile, text, from, i, @layout)
       if i < count and not @search(text, i) {
         proof one_more_line(text, @tile.starts[i], @tile.starts[i + 1])
-        @read_slowly(text, @tile.starts[i], @tile.starts[i + 1], line_number + i)
+        @read_alone(text, @tile.starts[i], @tile.starts[i + 1], line_number + i)
         i += 1
       }
     }
@@ -235,7 +230,8 @@ simd fn Reader.search(edit self, text: [u8], i: Size) -> Bool {
   true
 }
 
-simd fn Reader.read_slowly(edit self, text: [u8], start: Size, end: Size, line_number: Int) {
+// Reads a line that the tile couldn't, by the quick reader or else by the general one.
+simd fn Reader.read_alone(edit self, text: [u8], start: Size, end: Size, line_number: Int) {
   proved require is_line(text, start, end)
   spec whole = without_ending(text, start, end)
   claim if succeeds {
@@ -248,40 +244,13 @@ simd fn Reader.read_slowly(edit self, text: [u8], start: Size, end: Size, line_n
       and @tally.entries == old @tally.entries
   }
 
-  if @read_quickly(text, start, end) { return }
-  line = text[start..end - 1]
-  @read_generally(line.strip_suffix("\r") else line, line_number)
-}
-
-// Returns false if the quick reader declines the line.
-inline fn Reader.read_quickly(edit self, text: [u8], start: Size, end: Size) -> Bool {
-  claim if result {
-    has_read(old @tally.entries, @tally.entries, [without_ending(text, start, end)], @layout)
+  if quick_reader.read_line(text, start, end, @layout, edit @cell_starts) is some(entry) {
+    id = @tally.add(entry.level, entry.block)
+    @learn_from(text, start, end, id)
   } else {
-    @tally.entries == old @tally.entries
+    line = text[start..end - 1]
+    @read_generally(line.strip_suffix("\r") else line, line_number)
   }
-
-  if end - 1 - start > line_limit { return false }
-  if quick_cells.cut_line(text, start, edit @cell_starts) != end { return false }
-  entry = quick_block(text, @cell_starts, @layout) else return false
-  proof plain_line.cuts_give_the_cells(text, @cell_starts, start, end)
-  prove cells_of(text, start, end)
-    == range_list(0, @layout.width).map(i => cell_at(text, @cell_starts, i))
-  prove spells(without_ending(text, start, end), @layout, entry)
-
-  id = @tally.add(entry.level, entry.block)
-  if end - start <= max_line_bytes {
-    head = text[start..start + max_line_bytes]
-    proof {
-      plain_line.alike_lines_are_cut_alike(text, @cell_starts, start, head, end - start)
-      prove @cuts() == @cell_starts.map(at => at - start)
-      line_is_the_same_in_its_window(text, start, end)
-    }
-
-    @learn(head, end - start, id)
-  }
-
-  true
 }
 
 fn Reader.read_generally(edit self, line: [u8], line_number: Int) {
@@ -298,66 +267,4 @@ fn Reader.read_generally(edit self, line: [u8], line_number: Int) {
   }
 
   if found is some(entry) { _ = @tally.add(entry.level, entry.block) }
-}
-
-// Learns from the line that the quick reader has just accepted.
-fn Reader.learn(edit self, text: [u8], size: Size, id: LevelId) {
-  proved require @tally.level_by_id.has(id)
-  proved require is_line(text, 0, size), are_cuts(text, @cuts(), 0, size)
-  proved require has_units(cells_of(text, 0, size), @layout.level, @tally.level_by_id[id].units)
-
-  level = @cell(@layout.level)
-  proof {
-    plain_line.cuts_give_the_cells(text, @cuts(), 0, size)
-    prove cells_of(text, 0, size)[@layout.level] == text[level.from..level.to]
-    if level.from < level.to and text[level.from] == 0 {
-      numeral.no_number_starts_with_a_zero_byte(text[level.from..level.to])
-    }
-  }
-
-  excess = level_words.excess_bits(level.to - level.from) else return
-  if level.from + word_bytes > text.size { return }
-  word = level_words.word_at(text, level.from, excess)
-
-  @levels.add(word, id)
-
-  @misses += 1
-  if @misses % misses_per_fresh_start == 0 and @shapes.is_full() { @shapes.forget() }
-  if @misses % misses_per_lesson != 0 { return }
-
-  var numbers = [Cell { from: 0, to: 0 }; spare_lane]
-  numbers[wet_lane] = @cell(@layout.wet_kg)
-  numbers[moisture_lane] = @cell(@layout.moisture)
-  for i, column in @layout.assays { numbers[first_assay_lane + i] = @cell(column) }
-  @shapes.learn(text, size, level, numbers, proof_only(@cuts()))
-}
-
-// Where the cells of the quick reader's last line start, from the start of that line.
-spec fn Reader.cuts(self) -> [Int] { @cell_starts.map(at => at - (@cell_starts.first() else 0)) }
-
-fn Reader.cell(self, column: Size) -> Cell {
-  claim result.is_column(@cuts(), column)
-
-  line_start = @cell_starts[0]
-  Cell { from: @cell_starts[column] - line_start, to: @cell_starts[column + 1] - 1 - line_start }
-}
-
-// Returns none if the line is unusual or wrong, and leaves it to `read_line` to say which.
-inline fn quick_block(text: [u8], starts: [Size], layout: Layout) -> Entry? {
-  proved require starts.size == layout.width + 1 and have_no_commas(text, starts, layout.width)
-  claim if result is some(Entry { level, block }) {
-    cells = range_list(0, layout.width).map(i => cell_at(text, starts, i))
-    has_units(cells, layout.level, level.units) and plain_line.has_numbers(cells, layout, block)
-  }
-
-  level = try quick_cells.number(text, starts, layout.level)
-  wet_kg = try kilograms(try quick_cells.number(text, starts, layout.wet_kg))
-  moisture = ppm(try Percent.of(try quick_cells.number(text, starts, layout.moisture)))
-
-  var block = Block { wet_kg, moisture, grades: [0; assay_count] }
-  for i in 0..assay_count {
-    block.grades[i] = ppm(try Percent.of(try quick_cells.number(text, starts, layout.assays[i])))
-  }
-
-  Entry { level, block }
 }
