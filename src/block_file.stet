@@ -1,38 +1,30 @@
 // Reads the block model, a CSV file with a line for each block.
 //
-// There are three readers. Nearly every line is read by its shape. The rest go to the quick reader,
-// whose lines the shapes are learned from, and what that declines goes to the general one.
+// A line goes to the first of three readers that can take it:
+// 1. `tile` reads many lines at once, if their shapes and their levels' spellings are known.
+// 2. `quick_reader` reads a usual line alone. The part `learning` then teaches it to the first.
+// 3. `general_reader` reads any line, or says what's wrong with it.
+//
+// `reading` says what the claims mean by having read a line.
 part learning, proofs/block_file
 
-import ./block {
-  Block, Level, Percent, Row, assay_count, block_in, first_assay_lane, moisture_lane, ppm,
-  row_lanes, spare_lane, wet_lane,
-}
+import ./block { Level, first_assay_lane, moisture_lane, spare_lane, wet_lane }
 import ./general_reader
 import ./ground { Entry }
 import ./layout { Layout }
-import ./level_words { LevelWord, LevelWords, is_word_of, no_word, word_bytes }
-import ./line_starts { LineCount, Starts, are_lines, has_no_newline, is_line, tile_lines }
-import ./numeral { number_in }
-import ./plain_line {
-  are_cuts, cell_at, cells_of, has_units, have_no_commas, spells, without_ending,
-}
+import ./level_words { LevelWord, LevelWords, is_spelling_of, word_bytes }
+import ./line_starts { LineCount, are_lines, has_no_newline, is_line }
+import ./numeral
+import ./plain_line { are_cuts, cells_of, has_units, without_ending }
 import ./quick_reader
 import ./reading {
   a_prefix_has_the_first_lines, has_read, has_stopped, is_line_start, is_refused, lines_join,
   one_more_line, whole_lines,
 }
-import ./shapes { Cell, Digits, Shapes, max_line_bytes }
-import ./sheet { BadLine, line_limit }
+import ./shapes { Cell, Shapes, max_line_bytes }
+import ./sheet { BadLine }
 import ./tally { LevelId, Tally }
-
-// What's known of some lines. They go through one short loop for each field.
-type Tile {
-  digits: [Digits; tile_lines] = [[0; shapes.window]; tile_lines],
-  rows: [Row; tile_lines] = [[0; row_lanes]; tile_lines],
-  levels: [LevelWord; tile_lines] = [no_word; tile_lines],
-  starts: Starts = [0; line_starts.starts_size],
-}
+import ./tile { Tile }
 
 // One core's reader, which keeps what it has learned from one piece of the file to the next.
 pub type Reader {
@@ -154,7 +146,7 @@ fn Reader.read_tiles(edit self, text: [u8], edit line_number: Int) -> Size {
       spec (before, from) = (@tally.entries, i)
       i += @add_rows(i, count)
       proof rows_are_read(old @tally.entries, before, @tally.entries, @tile, text, from, i, @layout)
-      if i < count and not @search(text, i) {
+      if i < count and not @tile.search(@shapes, text, i) {
         proof one_more_line(text, @tile.starts[i], @tile.starts[i + 1])
         @read_alone(text, @tile.starts[i], @tile.starts[i + 1], line_number + i)
         i += 1
@@ -166,42 +158,6 @@ fn Reader.read_tiles(edit self, text: [u8], edit line_number: Int) -> Size {
   }
 }
 
-simd fn Tile.read_shapes(edit self, known: Shapes, text: [u8], count: LineCount) {
-  proved require are_lines(text, @starts, count)
-  claim @starts == old @starts and every i in 0..count { @has_line(text, i, known.layout) }
-
-  for i in 0..count {
-    invariant every j in 0..i {
-      @levels[j] == no_word
-        or shapes.has_digits(
-          cells_of(text, @starts[j], @starts[j + 1]),
-          known.layout,
-          @levels[j],
-          @digits[j],
-        )
-    }
-
-    invariant every j in 0..i {
-      @levels[j] == no_word or @starts[j + 1] - @starts[j] <= max_line_bytes
-    }
-
-    start = @starts[i]
-    size = @starts[i + 1] - start
-
-    @levels[i] = if 0 <= size <= max_line_bytes {
-      known.read(text[start..start + max_line_bytes], size, edit @digits[i])
-    } else {
-      no_word
-    }
-  }
-
-  for i in 0..count {
-    invariant every j in 0..i { @has_line(text, j, known.layout) }
-
-    shapes.to_row(@digits[i], edit @rows[i])
-  }
-}
-
 // Adds the tile's rows up to the first whose shape or level isn't known, and returns how many.
 simd fn Reader.add_rows(edit self, from: Size, to: LineCount) -> Size {
   require from <= to
@@ -210,24 +166,6 @@ simd fn Reader.add_rows(edit self, from: Size, to: LineCount) -> Size {
 
   words = @tile.levels[from..to]
   @tally.add_rows(@tile.rows[from..to], i => @levels.find(words[i]))
-}
-
-// Returns true if a longer search has found the shape of a line that had none.
-simd fn Reader.search(edit self, text: [u8], i: Size) -> Bool {
-  proved require i < tile_lines and is_line(text, @tile.starts[i], @tile.starts[i + 1])
-  claim @tile.starts == old @tile.starts
-  claim every j in 0..tile_lines {
-    if (old @tile).has_line(text, j, @layout) { @tile.has_line(text, j, @layout) }
-  }
-
-  start = @tile.starts[i]
-  size = @tile.starts[i + 1] - start
-  if @tile.levels[i] != no_word or size > max_line_bytes { return false }
-
-  @tile.levels[i] = @shapes.search(text[start..start + max_line_bytes], size, edit @tile.digits[i])
-  if @tile.levels[i] == no_word { return false }
-  shapes.to_row(@tile.digits[i], edit @tile.rows[i])
-  true
 }
 
 // Reads a line that the tile couldn't, by the quick reader or else by the general one.

@@ -1,6 +1,7 @@
 import random
 import sim
 import ./bands { Bands }
+import ./block { Block }
 import ./plain { plain_totals }
 import ./sheet { Mistake }
 import ./totals { Totals }

@@ -1,4 +1,6 @@
 // Finds a level by how it's written, so that each spelling is parsed only once.
+import ./block { Level }
+import ./numeral { number_in }
 import ./tally { LevelId }
 
 // A cell of up to eight bytes, in the top of a word. No number is written as either of these two.
@@ -25,6 +27,13 @@ pub spec fn is_word_of(word: LevelWord, cell: [u8]) -> Bool {
   zeros = word_bytes - cell.size
   1 <= cell.size <= word_bytes and cell[0] != 0 and every k in 0..word_bytes {
     word.le_bytes()[k] == if k < zeros { 0 } else { cell[k - zeros] }
+  }
+}
+
+// The cell that the word stands for is this level.
+pub spec fn is_spelling_of(word: LevelWord, level: Level) -> Bool {
+  word != no_word and every cell: List<u8> {
+    if is_word_of(word, cell) { number_in(cell) == level }
   }
 }
 

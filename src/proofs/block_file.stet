@@ -4,35 +4,6 @@ part of block_file
 // How near the end of a text a line may end, and still be left unread.
 const unread_bytes = max_line_bytes + line_starts.stride - 1
 
-spec fn is_spelling_of(word: LevelWord, level: Level) -> Bool {
-  word != no_word and every cell: List<u8> {
-    if is_word_of(word, cell) { number_in(cell) == level }
-  }
-}
-
-// Line i has been left to a slower reader, or is short and has its level's word and its row.
-spec fn Tile.has_line(self, text: [u8], i: Int, layout: Layout) -> Bool {
-  0 <= i < tile_lines
-    and (@levels[i] == no_word
-      or (@starts[i + 1] - @starts[i] <= max_line_bytes
-        and shapes.has_row(
-          cells_of(text, @starts[i], @starts[i + 1]),
-          layout,
-          @levels[i],
-          @rows[i],
-        )))
-}
-
-spec fn Tile.has_added(self, earlier: [Entry], now: [Entry], from: Int, to: Int) -> Bool {
-  0 <= from <= to <= tile_lines
-    and now.size == earlier.size + to - from
-    and earlier.is_prefix_of(now)
-    and every i in from..to {
-      entry = now[earlier.size + i - from]
-      is_spelling_of(@levels[i], entry.level) and entry.block == block_in(@rows[i])
-    }
-}
-
 proof fn line_is_the_same_in_its_window(text: [u8], start: Int, end: Int) {
   require is_line(text, start, end), end <= start + max_line_bytes <= text.size
 
