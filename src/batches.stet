@@ -4,7 +4,8 @@
 import io
 import streams
 import system
-import ./lines { enough_bytes }
+import ./line_rules { is_enough_to_refuse }
+import ./lines
 
 // A `span` of a file costs a core one turn at the source. A `piece` is what it holds at a time,
 // which should stay in its cache between being read and being parsed.
@@ -16,7 +17,7 @@ pub type Batch = span(from: Size, to: Size) | text(List<u8>)
 
 pub type Batches { source: Source, span_bytes: Size?, batcher: streams.LineReader }
 
-// `tail_bytes` is how much has been read of the last line. The input ends once that's too long.
+// `tail_bytes` is how much has been read of the last line. The input ends once that can be refused.
 type Source { reader: io.Reader, tail_bytes: Int = 0 }
 
 // The batches start wherever `reader` is. They can only be spans if there's a file to read them in.
@@ -46,7 +47,7 @@ pub fn Batches.next(edit self) -> Batch? {
 }
 
 fn Source.next_span(edit self, span_bytes: Size) -> Batch? {
-  if @tail_bytes >= enough_bytes { return none }
+  if is_enough_to_refuse(@tail_bytes) { return none }
   from = @reader.position()
   if @reader.seek(from + span_bytes - 1) { @tail_bytes = lines.next(edit @reader)?.size else 0 }
   to = @reader.position()
@@ -54,7 +55,7 @@ fn Source.next_span(edit self, span_bytes: Size) -> Batch? {
 }
 
 fn Source.next_chunk(edit self) -> List<u8>? {
-  if @tail_bytes >= enough_bytes { return none }
+  if is_enough_to_refuse(@tail_bytes) { return none }
   chunk = try @reader.next()
   @tail_bytes = match chunk.find_last('\n') {
     some(at) => chunk.size - (at + 1)
@@ -82,11 +83,17 @@ pub fn Batch.each_piece<E>(
         buffer.grow_to(size, 0)
         if opened.read_at(at, edit buffer[..size]) < size { fail opened.error(:busy) }
 
-        // A line that's cut off is read again with the next piece, which grows until it fits.
+        // A line that's cut off is read again with the next piece, which grows until the line fits
+        // or can be refused.
         end = if at + size == to { size } else { (buffer[..size].find_last('\n') else -1) + 1 }
-        if end == 0 and size >= enough_bytes { return f(buffer[..size]) }
-        if end == 0 { piece_bytes *= 2 } else { f(buffer[..end]) }
-        at += end
+        if end > 0 {
+          f(buffer[..end])
+          at += end
+        } else if is_enough_to_refuse(size) {
+          return f(buffer[..size])
+        } else {
+          piece_bytes *= 2
+        }
       }
     }
   }

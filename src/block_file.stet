@@ -21,10 +21,11 @@ import ./reading {
   a_prefix_has_the_first_lines, has_read, has_stopped, is_line_start, is_refused, lines_join,
   one_more_line, whole_lines,
 }
-import ./shapes { Cell, Shapes, max_line_bytes }
-import ./sheet { BadLine }
+import ./shapes { Cell, Shapes, max_shape_bytes }
 import ./tally { LevelId, Tally }
 import ./tile { Tile }
+
+pub data BadLine { number: Int, message: Text }
 
 // One core's reader, which keeps what it has learned from one piece of the file to the next.
 pub type Reader {
@@ -82,7 +83,7 @@ pub fn Reader.read_lines(edit self, text: [u8], first_line: Int) -> Int {
     // Vectors are loaded from beyond a line's end, so the last few lines are read from a longer
     // copy.
     ending = if rest.ends_with("\n") { "" } else { "\n" }
-    padded = concat([rest, ending, [u8(0); 2 * max_line_bytes]])
+    padded = concat([rest, ending, [u8(0); 2 * max_shape_bytes]])
     spec ended = rest + ending.bytes
     proof {
       prove padded == ended + padded[ended.size..]
@@ -126,7 +127,7 @@ fn Reader.read_tiles(edit self, text: [u8], edit line_number: Int) -> Size {
       and line_number == old line_number + whole_lines(text[..at]).size
     invariant has_read(old @tally.entries, @tally.entries, whole_lines(text[..at]), @layout)
 
-    count = line_starts.find(text[..max(text.size - max_line_bytes, 0)], at, edit @tile.starts)
+    count = line_starts.find(text[..max(text.size - max_shape_bytes, 0)], at, edit @tile.starts)
     if count == 0 { return at }
     @tile.read_shapes(@shapes, text, count)
 

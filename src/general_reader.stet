@@ -3,8 +3,9 @@
 import ./block { Assay, Block, Number, assay_count, ppm }
 import ./ground { Entry }
 import ./layout { Layout }
+import ./line_rules { line_limit }
 import ./plain_line { has_units, spells }
-import ./sheet { line_limit }
+import ./sheet
 
 spec fn has_entry(row: [Text], layout: Layout, entry: Entry) -> Bool {
   row.size == layout.width

@@ -13,8 +13,8 @@ inline fn Reader.learn_from(edit self, text: [u8], start: Size, end: Size, id: L
   proved require has_units(cells_of(text, start, end), @layout.level, @tally.level_by_id[id].units)
 
   size = end - start
-  if size > max_line_bytes { return }
-  head = text[start..start + max_line_bytes]
+  if size > max_shape_bytes { return }
+  head = text[start..start + max_shape_bytes]
   proof {
     plain_line.alike_lines_are_cut_alike(text, @cell_starts, start, head, size)
     prove @cuts() == @cell_starts.map(at => at - start)

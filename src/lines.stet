@@ -1,10 +1,6 @@
 // Reads a line at a time, and never holds much more of one than a line may have.
 import io
-import ./sheet { line_limit }
-
-// If this many bytes have no LF, their line is too long, even without a byte-order mark and a CR.
-// So a reader can stop there, and pass them on to be refused.
-pub const enough_bytes = line_limit + "\u{feff}\r".size + 1
+import ./line_rules { enough_bytes, is_enough_to_refuse }
 
 // Returns the next line without its LF or CR LF, or just enough of one that's too long.
 pub fn next(edit reader: io.Reader) -> List<u8>? {
@@ -14,7 +10,7 @@ pub fn next(edit reader: io.Reader) -> List<u8>? {
   claim if succeeds { io.Reader.fill never failed }
 
   var size = 0
-  while size < enough_bytes and reader.fill(size + 1) > size {
+  while not is_enough_to_refuse(size) and reader.fill(size + 1) > size {
     seen = reader.buffered().first_items(enough_bytes)
     if seen[size..].find('\n') is some(at) {
       ended = seen[..size + at]

@@ -1,4 +1,5 @@
 import system { FakeDisk }
+import ./line_rules { line_limit }
 
 with Fs, Disk, FileInfo, FileControl = FakeDisk.new()
 

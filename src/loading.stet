@@ -2,15 +2,15 @@
 import cores
 import io
 import ./batches { Batch, Batches, Sizes }
-import ./block_file
+import ./block_file { BadLine }
 import ./curve { Grades }
 import ./inputs { Input }
 import ./layout { Layout }
+import ./line_rules
 import ./lines
 import ./period_file
 import ./pit { Pit }
 import ./schedule { Schedule }
-import ./sheet { BadLine }
 import ./tally { Tally }
 
 // The message names the file.
@@ -133,12 +133,11 @@ fn read_header(name: Str, edit reader: io.Reader) -> Header {
   var number = 0
   while lines.next(edit reader) is some(marked) {
     number += 1
-    if number == 1 and marked is [0xff, 0xfe, ..] | [0xfe, 0xff, ..] {
-      fail at_line(name, number, "the file is in UTF-16, but must be saved as UTF-8")
+    if line_rules.fault_at_top(marked, number == 1) is some(fault) {
+      fail at_line(name, number, fault.message())
     }
 
-    line = marked.strip_prefix("\u{feff}") else marked
-    sheet.check_size(line) catch e { fail at_line(name, number, e.message) }
+    line = line_rules.without_mark(marked)
     if not line.trim().is_empty() { return Header { line, number } }
   }
 

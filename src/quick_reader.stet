@@ -3,12 +3,12 @@ import ./block { Block, Percent, assay_count, ppm }
 import ./general_reader { kilograms }
 import ./ground { Entry }
 import ./layout { Layout }
+import ./line_rules { line_limit }
 import ./line_starts { is_line }
 import ./plain_line {
   are_cuts, cell_at, cells_of, has_units, have_no_commas, spells, without_ending,
 }
 import ./quick_cells
-import ./sheet { line_limit }
 
 // Reads the line from `start` up to `end`, and leaves where its cells start in `cell_starts`.
 // Returns none if the line is unusual or wrong, and leaves it to the general reader to say which.
@@ -27,6 +27,7 @@ pub inline fn read_line(
     is_line(text, start, end) and are_cuts(text, cell_starts, start, end)
   }
 
+  // A line that may be too long is left to the general reader, which knows how to refuse it.
   if end - 1 - start > line_limit { return none }
   if quick_cells.cut_line(text, start, edit cell_starts) != end { return none }
   entry = try entry_in(text, cell_starts, layout)

@@ -4,9 +4,9 @@ part proofs/reading
 import ./general_reader { read_line }
 import ./ground { Entry }
 import ./layout { Layout }
+import ./line_rules { line_limit }
 import ./line_starts { is_line }
 import ./plain_line { spells, without_ending }
-import ./sheet { line_limit }
 
 // The lines that have an ending, without it.
 pub spec fn whole_lines(text: [u8]) -> List<List<u8>> {

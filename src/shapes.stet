@@ -15,7 +15,8 @@ import ./line_starts { is_line }
 import ./numeral { Numeral, number_in }
 import ./plain_line { are_alike, are_cuts, cells_of, has_block, has_units }
 
-pub const max_line_bytes = 128
+// The longest line that can have a shape, with its ending. A longer one goes to the other readers.
+pub const max_shape_bytes = 128
 
 // The numbers, apart from the level, have to be within one window of the line.
 pub const window = 64
@@ -38,23 +39,23 @@ const digit_limits = highest_digits()
 // The lesser of a byte and its cap is the byte itself if it's punctuation, '0' if it isn't, and 0
 // if it's past the end of the line.
 const all_caps: List<u8> =
-  List.filled_by(2 * max_line_bytes, i => if i < max_line_bytes { '0' } else { 0 })
+  List.filled_by(2 * max_shape_bytes, i => if i < max_shape_bytes { '0' } else { 0 })
 
 inline fn caps_for(size: Size) -> [u8] {
-  require size <= max_line_bytes
-  claim result.size == max_line_bytes and every at, cap in result {
+  require size <= max_shape_bytes
+  claim result.size == max_shape_bytes and every at, cap in result {
     cap == if at < size { '0' } else { 0 }
   }
 
-  all_caps[max_line_bytes - size..2 * max_line_bytes - size]
+  all_caps[max_shape_bytes - size..2 * max_shape_bytes - size]
 }
 
 // `marks` has the line's capped bytes. `picks` says where in the window each digit is, and points
 // to a comma for a digit that isn't written.
-type Shape { marks: [u8; max_line_bytes], picks: [u8; window], lesson: ProofOnly<Lesson> }
+type Shape { marks: [u8; max_shape_bytes], picks: [u8; window], lesson: ProofOnly<Lesson> }
 
-type WindowStart = u16 where it <= max_line_bytes - window
-type WordStart = u16 where it <= max_line_bytes - word_bytes
+type WindowStart = u16 where it <= max_shape_bytes - window
+type WordStart = u16 where it <= max_shape_bytes - word_bytes
 
 // Shape 0 fits no line, and marks a free slot.
 type Slot {
@@ -95,7 +96,7 @@ pub fn Shapes.new(layout: ProofOnly<Layout>) -> Shapes {
   var shapes = List<Shape>()
   shapes.reserve(max_shapes)
   shapes.push(Shape {
-    marks: [0xff; max_line_bytes],
+    marks: [0xff; max_shape_bytes],
     picks: [0; window],
     lesson: proof_only(Lesson {}),
   })
@@ -111,7 +112,7 @@ pub fn Shapes.forget(edit self) {
 }
 
 inline fn first_slot(text: [u8], size: Size) -> Size {
-  require text.size == max_line_bytes, size <= max_line_bytes
+  require text.size == max_shape_bytes, size <= max_shape_bytes
 
   caps = caps_for(size)
   head = masks.bitmask_x64(k => text[k] < caps[k])
@@ -122,7 +123,7 @@ inline fn first_slot(text: [u8], size: Size) -> Size {
 // Reads the line of `size` bytes, with its ending, that `text` starts with. Returns its level as
 // it's written, or `no_word` if the line has to be read some other way, such as by `search`.
 pub inline fn Shapes.read(self, text: [u8], size: Size, edit digits: Digits) -> LevelWord {
-  require text.size == max_line_bytes, size <= max_line_bytes
+  require text.size == max_shape_bytes, size <= max_shape_bytes
   claim if result != no_word and is_line(text, 0, size) {
     has_digits(cells_of(text, 0, size), @layout, result, digits)
   }
@@ -132,7 +133,7 @@ pub inline fn Shapes.read(self, text: [u8], size: Size, edit digits: Digits) -> 
 
 // Like `read`, but also finds a shape whose first slot was taken.
 pub inline fn Shapes.search(self, text: [u8], size: Size, edit digits: Digits) -> LevelWord {
-  require text.size == max_line_bytes, size <= max_line_bytes
+  require text.size == max_shape_bytes, size <= max_shape_bytes
   claim if result != no_word and is_line(text, 0, size) {
     has_digits(cells_of(text, 0, size), @layout, result, digits)
   }
@@ -148,7 +149,7 @@ pub inline fn Shapes.search(self, text: [u8], size: Size, edit digits: Digits) -
 }
 
 inline fn Shapes.read_as(self, slot: Slot, text: [u8], size: Size, edit out: Digits) -> LevelWord {
-  require text.size == max_line_bytes, size <= max_line_bytes
+  require text.size == max_shape_bytes, size <= max_shape_bytes
   proved require is_known(slot, @shapes, @layout)
   claim if result != no_word and is_line(text, 0, size) {
     has_digits(cells_of(text, 0, size), @layout, result, out)
@@ -257,7 +258,7 @@ pub simd fn Shapes.learn(
   numbers: [Cell; spare_lane],
   starts: ProofOnly<List<Int>>,
 ) {
-  require text.size == max_line_bytes, size <= max_line_bytes
+  require text.size == max_shape_bytes, size <= max_shape_bytes
   proved require is_line(text, 0, size),
     are_cuts(text, starts, 0, size),
     starts.size == @layout.width + 1
@@ -270,13 +271,13 @@ pub simd fn Shapes.learn(
   if @is_full() or @search(text, size, edit digits) != no_word { return }
   level_start = WordStart.of(level.from) else return
   level_excess = level_words.excess_bits(level.to - level.from) else return
-  var window_start: WindowStart = max_line_bytes - window
+  var window_start: WindowStart = max_shape_bytes - window
   for cell in numbers { window_start = u16(min(cell.from, window_start)) }
   if numbers.any(cell => cell.to > window_start + window) { return }
 
   numerals = numerals_in(text, numbers) else return
   var shape = Shape {
-    marks: [0; max_line_bytes],
+    marks: [0; max_shape_bytes],
     picks: picks_for(text[..size], window_start, numerals) else return,
     lesson: proof_only(Lesson { text, size, starts, numerals }),
   }

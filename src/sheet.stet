@@ -1,14 +1,10 @@
 // What the input files have in common: CSV with a header, and one row on each line.
 import csv
 import ./block { Number, Percent }
+import ./line_rules { line_limit }
 
 // What's wrong with a line, in words for the planner.
 pub data Mistake { message: Text }
-
-pub data BadLine { number: Int, message: Text }
-
-// The most bytes that a line may have, not counting its ending.
-pub const line_limit = 1_000_000
 
 // It's UTF-8 with no quote, line ending or byte-order mark.
 pub spec fn is_bare(line: [u8]) -> Bool {
@@ -29,7 +25,7 @@ pub fn cells(line: [u8]) -> List<Text> {
   // A line that isn't CSV is never passed off as a blank one.
   claim if succeeds { rows_in never failed }
 
-  check_size(line)
+  if line_rules.fault_in(line) is some(fault) { fail Mistake { message: fault.message() } }
   if line.trim().is_empty() { return [] }
 
   // Numbers are ASCII, so the encoding only matters to how a period's name is printed.
@@ -40,30 +36,6 @@ pub fn cells(line: [u8]) -> List<Text> {
   rows.flatten().map(cell => copy cell.trim())
 }
 
-// A file with CR endings looks like one long line, but its first mistake is the CR. Only the line's
-// start is looked at, since a reader may have stopped anywhere after that.
-pub fn check_size(line: [u8]) {
-  claim succeeds == (line.size <= line_limit)
-
-  if line.size <= line_limit { return }
-  if has_stray_cr(line[..line_limit + 1]) {
-    fail Mistake { message: "{csv.ErrorKind.bare_cr.message()}" }
-  }
-
-  fail Mistake { message: "the line has more than {line_limit.with_commas()} bytes" }
-}
-
-// A CR inside quotes is a part of its cell.
-fn has_stray_cr(line: [u8]) -> Bool {
-  var is_quoted = false
-  for byte in line {
-    if byte == '"' { is_quoted = not is_quoted }
-    if byte == '\r' and not is_quoted { return true }
-  }
-
-  false
-}
-
 // Strict CSV has no spaces around a quoted cell. Dropping them takes a pass that few lines need.
 fn rows_in(text: Str) -> List<List<Text>> {
   csv.rows(text, ',') catch _ {
@@ -72,14 +44,7 @@ fn rows_in(text: Str) -> List<List<Text>> {
 }
 
 // Returns the names of the columns, in lower case.
-pub fn names(header: [u8]) -> List<Text> {
-  // With CR endings, this is more than the header, and it's refused for those.
-  if header.has(';') and not header.has(',') and not has_stray_cr(header) {
-    fail Mistake { message: "the header has semicolons, but its cells must be separated by commas" }
-  }
-
-  cells(header).map(cell => cell.lower_ascii())
-}
+pub fn names(header: [u8]) -> List<Text> { cells(header).map(cell => cell.lower_ascii()) }
 
 pub fn find_column(names: [Text], name: Str) -> Size? {
   if names.count(each => each == name) > 1 {

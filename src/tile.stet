@@ -5,7 +5,7 @@ import ./layout { Layout }
 import ./level_words { LevelWord, is_spelling_of, no_word }
 import ./line_starts { LineCount, Starts, are_lines, is_line, tile_lines }
 import ./plain_line { cells_of }
-import ./shapes { Digits, Shapes, max_line_bytes }
+import ./shapes { Digits, Shapes, max_shape_bytes }
 
 // What's known of some lines. They go through one short loop for each field.
 pub data Tile {
@@ -19,7 +19,7 @@ pub data Tile {
 pub spec fn Tile.has_line(self, text: [u8], i: Int, layout: Layout) -> Bool {
   0 <= i < tile_lines
     and (@levels[i] == no_word
-      or (@starts[i + 1] - @starts[i] <= max_line_bytes
+      or (@starts[i + 1] - @starts[i] <= max_shape_bytes
         and shapes.has_row(
           cells_of(text, @starts[i], @starts[i + 1]),
           layout,
@@ -55,14 +55,14 @@ pub simd fn Tile.read_shapes(edit self, known: Shapes, text: [u8], count: LineCo
     }
 
     invariant every j in 0..i {
-      @levels[j] == no_word or @starts[j + 1] - @starts[j] <= max_line_bytes
+      @levels[j] == no_word or @starts[j + 1] - @starts[j] <= max_shape_bytes
     }
 
     start = @starts[i]
     size = @starts[i + 1] - start
 
-    @levels[i] = if 0 <= size <= max_line_bytes {
-      known.read(text[start..start + max_line_bytes], size, edit @digits[i])
+    @levels[i] = if 0 <= size <= max_shape_bytes {
+      known.read(text[start..start + max_shape_bytes], size, edit @digits[i])
     } else {
       no_word
     }
@@ -85,9 +85,9 @@ pub simd fn Tile.search(edit self, known: Shapes, text: [u8], i: Size) -> Bool {
 
   start = @starts[i]
   size = @starts[i + 1] - start
-  if @levels[i] != no_word or size > max_line_bytes { return false }
+  if @levels[i] != no_word or size > max_shape_bytes { return false }
 
-  @levels[i] = known.search(text[start..start + max_line_bytes], size, edit @digits[i])
+  @levels[i] = known.search(text[start..start + max_shape_bytes], size, edit @digits[i])
   if @levels[i] == no_word { return false }
   shapes.to_row(@digits[i], edit @rows[i])
   true

@@ -40,7 +40,7 @@ spec fn mark(text: [u8], size: Int, at: Int) -> Int {
 }
 
 spec fn picked(text: [u8], slot: Slot, shape: Shape, k: Int) -> Int {
-  require text.size == max_line_bytes, 0 <= k < window
+  require text.size == max_shape_bytes, 0 <= k < window
 
   max(text[slot.window_start + shape.picks[k] % window] - '0', 0)
 }
@@ -82,12 +82,12 @@ spec fn are_picks(
 
 spec fn is_taught(slot: Slot, shape: Shape, layout: Layout) -> Bool {
   Lesson { text, size, starts, numerals } = shape.lesson
-  text.size == max_line_bytes
+  text.size == max_shape_bytes
     and is_line(text, 0, size)
     and are_cuts(text, starts, 0, size)
     and starts.size == layout.width + 1
     and layout.level < layout.width
-    and (every at in 0..max_line_bytes { shape.marks[at] == mark(text, size, at) })
+    and (every at in 0..max_shape_bytes { shape.marks[at] == mark(text, size, at) })
     and slot.level_start == starts[layout.level]
     and text[slot.level_start] != 0
     and slot.level_excess == 8 * (word_bytes - (starts[layout.level + 1] - 1 - slot.level_start))
@@ -116,8 +116,8 @@ proof fn lane_is_read(
   to: Int,
   digits: Digits,
 ) {
-  require text.size == max_line_bytes,
-    model.size == max_line_bytes,
+  require text.size == max_shape_bytes,
+    model.size == max_shape_bytes,
     are_alike(model, 0, text, size),
     to <= size
   require 0 <= lane < spare_lane,
@@ -155,8 +155,8 @@ proof fn fitting_line_is_read(
   size: Int,
   digits: Digits,
 ) {
-  require text.size == max_line_bytes, is_line(text, 0, size), is_taught(slot, shape, layout)
-  require every at in 0..max_line_bytes { mark(text, size, at) == shape.marks[at] }
+  require text.size == max_shape_bytes, is_line(text, 0, size), is_taught(slot, shape, layout)
+  require every at in 0..max_shape_bytes { mark(text, size, at) == shape.marks[at] }
   require every k in 0..window {
     digits[k] == picked(text, slot, shape, k) and digits[k] <= digit_limit(k)
   }
