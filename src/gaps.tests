@@ -1,4 +1,3 @@
-// Levels that a period names, and that have no blocks.
 import server/scenarios { CommandResult }
 import ./fixtures { Few, Sample }
 import ./main { block_header, eight_blocks, run_with, with_tool }

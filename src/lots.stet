@@ -8,6 +8,10 @@ import ./masked_sums { Parcel, at_or_above }
 import ./pit { Pit, have_no_repeats, is_band }
 import ./totals { Totals }
 
+// The end of a range of grades that leaves none out. An end is never in its range, and a block can
+// be all nickel, so it's one past the highest grade.
+pub const above_every_grade = whole_ppm + 1
+
 pub data Lot {
   period: Size?,  // the position of the period that left it, or none for the opening stock
   level: Level,
@@ -65,7 +69,7 @@ pub fn lots_in(pit: Pit, levels: [Level], from: Ppm, below: Int, period: Size?) 
 }
 
 pub spec fn splits_no_band(grades: Grades, from: Int, below: Int) -> Bool {
-  grades.start_a_band_at(from) and (grades.start_a_band_at(below) or below > whole_ppm)
+  grades.start_a_band_at(from) and (grades.start_a_band_at(below) or below >= above_every_grade)
 }
 
 fn lots_in_level(pit: Pit, level: Level, from: Ppm, below: Int, period: Size?) -> List<Lot> {
@@ -78,7 +82,7 @@ fn lots_in_level(pit: Pit, level: Level, from: Ppm, below: Int, period: Size?) -
   spec blocks = blocks_in(pit.entries(), [level])
   prove stand_for(parcels, blocks, from)
   prove stand_for(parcels, blocks, below) by {
-    if below > whole_ppm { nothing_is_richer(parcels, blocks, below) }
+    if below >= above_every_grade { nothing_is_richer(parcels, blocks, below) }
   }
 
   prove every mass in 0..mass_count {

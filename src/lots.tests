@@ -14,7 +14,7 @@ fn one_block_per_core(ground: [(Level, Block)]) -> Pit {
 test "a lot has all the blocks of one level and band" {
   (first, last, next) = (block_of(1, 12_000), block_of(20, 14_999), block_of(300, 15_000))
   pit = one_block_per_core([(5, first), (5, next), (7, first), (5, last)])
-  found = lots_in(pit, pit.levels, 0, whole_ppm + 1, 3)
+  found = lots_in(pit, pit.levels, 0, above_every_grade, 3)
   expect found == [
     Lot { period: 3, level: 7, band: 12_000, totals: plain_totals([first]) },
     Lot { period: 3, level: 5, band: 12_000, totals: plain_totals([first, last]) },
@@ -39,5 +39,5 @@ test "a band that weighs nothing isn't a lot, but one that's all water is" {
     (5, block_of(0, 10_000)),
     (5, block_of(1, 12_000, moisture: whole_ppm)),
   ])
-  expect lots_in(pit, [5], 0, whole_ppm + 1, none).map(lot => lot.band) == [12_000]
+  expect lots_in(pit, [5], 0, above_every_grade, none).map(lot => lot.band) == [12_000]
 }

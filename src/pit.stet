@@ -53,12 +53,20 @@ pub fn Pit.of(take tallies: List<Tally>, grades: Grades) -> Pit {
     levels.append(each.levels())
   }
 
-  spec found = levels
+  Pit { grades, levels: highest_first(levels), floors, tallies }
+}
+
+// Returns each of the levels once, in the order that they're printed.
+pub fn highest_first(take levels: List<Level>) -> List<Level> {
+  claim every level: Level { result.has(level) == (old levels).has(level) }
+  claim every j in 0..result.size {
+    every i in 0..j { result[i] > result[j] }
+  }
+
   levels.sort_by_int(level => level.units)
   levels.dedup()
   levels.reverse()
-  prove every level: Level { levels.has(level) == found.has(level) }
-  Pit { grades, levels, floors, tallies }
+  levels
 }
 
 // Returns the curve of some levels together.

@@ -74,44 +74,6 @@ fn outcome(pit: Pit, period: Period) -> Outcome {
   Outcome { period, curve, choice: blend.recommend(curve.points, period.limits) }
 }
 
-// Returns the levels that a period names and that have no blocks, from the highest down.
-pub fn missing_levels(pit: Pit, schedule: Schedule) -> List<Level> {
-  claim every level: Level {
-    result.has(level)
-      == (is_named(level, schedule.periods)
-        and every entry in pit.entries() { entry.level != level })
-  }
-
-  claim every j in 0..result.size {
-    every i in 0..j { result[i] > result[j] }
-  }
-
-  present = Set.of(pit.levels)
-  var missing = List<Level>()
-  for done, period in schedule.periods {
-    invariant every level: Level {
-      missing.has(level) == (is_named(level, schedule.periods[..done]) and not present.has(level))
-    }
-
-    range = period.levels else continue
-    if not present.has(range.top) { missing.push(range.top) }
-    if not present.has(range.bottom) { missing.push(range.bottom) }
-  }
-
-  spec found = missing
-  missing.sort_by_int(level => level.units)
-  missing.dedup()
-  missing.reverse()
-  prove every level: Level { missing.has(level) == found.has(level) }
-  missing
-}
-
-spec fn is_named(level: Level, periods: [Period]) -> Bool {
-  any period in periods {
-    period.levels is some(range) and (level == range.top or level == range.bottom)
-  }
-}
-
 pub proof fn levels_have_its_blocks(pit: Pit, period: Period) {
   claim blocks_in(pit.entries(), pit.levels.filter(level => period.mines(level)))
     == mined_in(period, pit.entries())

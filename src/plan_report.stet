@@ -1,6 +1,7 @@
 // Words a whole plan: a section for each period, and then the levels that need a second look.
 import ./block { Level }
 import ./figures { cutoff_heading, cutoff_text, legend, short, wet }
+import ./gaps
 import ./period_report { objections, ore_section, period_title, unworkable_section }
 import ./pit { Pit }
 import ./plan { Outcome }
@@ -20,13 +21,13 @@ fn plan_text(pit: Pit, schedule: Schedule, sections: [Text]) -> Text {
   var text = legend(pit.grades)
   for section in sections { text.add(section) }
 
-  unmined = pit.levels.filter(level => not schedule.mines(level))
-  if not unmined.is_empty() {
-    left = pit.curve_of(unmined)
-    text.add("\nLevels in no period ({wet(left.total_kg)} t): {level_list(unmined)}\n")
+  unplanned = gaps.unplanned_levels(pit, schedule)
+  if not unplanned.is_empty() {
+    left = pit.curve_of(unplanned)
+    text.add("\nLevels in no period ({wet(left.total_kg)} t): {level_list(unplanned)}\n")
   }
 
-  missing = plan.missing_levels(pit, schedule)
+  missing = gaps.missing_levels(pit, schedule)
   if not missing.is_empty() {
     text.add("\nWarning: periods name levels with no blocks: {level_list(missing)}\n")
   }

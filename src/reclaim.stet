@@ -1,11 +1,13 @@
 // A plan in which each period may feed the plant from what earlier ones stockpiled.
 part proofs/reclaim
 
-import ./block { Level, Ppm, ppm, whole_ppm }
+import ./block { Level, Ppm, ppm }
 import ./curve { Curve }
 import ./feed { Feed, none_works_below }
 import ./ground { between, blocks_in, mass_count, total_of, wet_mass }
-import ./lots { Lot, are_distinct, are_lots_of, count_at, lots_in, mass_in, total }
+import ./lots {
+  Lot, above_every_grade, are_distinct, are_lots_of, count_at, lots_in, mass_in, total,
+}
 import ./pit { Pit }
 import ./plan { mined_in }
 import ./schedule { Period, Schedule }
@@ -74,7 +76,7 @@ spec fn Outcome.is_for(self, period: Period, position: Size, pit: Pit) -> Bool {
 
 spec fn is_all_of(lots: [Lot], opening: Pit?) -> Bool {
   stock = opening else return lots.is_empty()
-  are_lots_of(lots, stock, stock.levels, 0, whole_ppm + 1, none)
+  are_lots_of(lots, stock, stock.levels, 0, above_every_grade, none)
 }
 
 spec fn opening_kg(opening: Pit?) -> Int {
@@ -157,7 +159,7 @@ fn opening_stockpile(opening: Pit?) -> Stockpile {
 
   var stockpile = Stockpile.new()
   stock = opening else return stockpile
-  stockpile.add(lots_in(stock, stock.levels, 0, whole_ppm + 1, none))
+  stockpile.add(lots_in(stock, stock.levels, 0, above_every_grade, none))
   proof every_block_is_kept(stock)
   stockpile
 }

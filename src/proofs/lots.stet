@@ -2,7 +2,7 @@
 part of lots
 
 proof fn nothing_is_richer(parcels: [Parcel], blocks: [Block], grade: Int) {
-  require grade > whole_ppm
+  require grade >= above_every_grade
   claim stand_for(parcels, blocks, grade)
 }
 

@@ -17,7 +17,7 @@ proof fn order_changes_nothing(sorted: [Lot], unsorted: [Lot]) {
 
 proof fn every_block_is_kept(stock: Pit) {
   spec blocks = blocks_in(stock.entries(), stock.levels)
-  claim total_of(between(blocks, 0, whole_ppm + 1), wet_mass)
+  claim total_of(between(blocks, 0, above_every_grade), wet_mass)
     == stock.entries().sum(entry => entry.block.wet_kg)
 
   prove every entry in stock.entries() { stock.levels.has(entry.level) }
