@@ -29,7 +29,7 @@ test "every block counts once, wherever the batches end" (
 ) {
   blocks = [first] + others
   pit = read_in_batches(List.filled_by(blocks.size, i => line_of(i % 3, blocks[i])), Int(size) + 1)
-  expect pit.curve_where(_ => true).points == plain_points(blocks, grades)
+  expect pit.curve_of(pit.levels).points == plain_points(blocks, grades)
 }
 
 test "the first bad line is the one that's reported, whichever batch finishes first" (size: u8) {

@@ -180,7 +180,3 @@ fn Pit.totals_by_band(self, levels: [Level]) -> List<Totals> {
 
   by_band
 }
-
-pub inline fn Pit.curve_where(self, is_chosen: fn(Level) -> Bool) -> Curve {
-  @curve_of(@levels.filter(is_chosen))
-}

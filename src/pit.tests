@@ -22,7 +22,7 @@ test "each block counts once, in its own level, whichever tally it went to" (
   }
 
   upper_blocks = ground.filter(each => each.0 > 0).map(each => each.1)
-  upper = pit.curve_where(level => level > 0)
+  upper = pit.curve_of(pit.levels.filter(level => level > 0))
   expect upper.points == plain_points(upper_blocks, grades)
   expect upper.total_kg == plain_totals(upper_blocks).wet_kg
 }

@@ -3,9 +3,9 @@ part proofs/plan
 
 import parallel
 import ./blend { feeds_plant }
-import ./block { Block, Level }
 import ./curve { Curve, Point }
-import ./ground { Entry, blocks_in, total_of, wet_mass }
+import ./ground { Entry, total_of, wet_mass }
+import ./mining { Mined, mined_in }
 import ./pit { Pit }
 import ./schedule { Period, Schedule }
 
@@ -25,12 +25,6 @@ pub type Outcome {
       not feeds_plant(point.ore, @period.limits)
     }
   }
-
-// The blocks of both of a period's end levels, and of all between.
-pub spec fn mined_in(period: Period, entries: [Entry]) -> [Block] {
-  levels = period.levels else return []
-  entries.filter(entry => levels.bottom <= entry.level <= levels.top).map(entry => entry.block)
-}
 
 spec fn Outcome.is_for(self, period: Period, pit: Pit) -> Bool {
   @period == period
@@ -69,17 +63,6 @@ fn outcome(pit: Pit, period: Period) -> Outcome {
   claim result.is_for(period, pit)
   claim result.promised_kg() <= mined_kg(period, pit.entries())
 
-  curve = pit.curve_where(level => period.mines(level))
-  proof levels_have_its_blocks(pit, period)
+  Mined { curve, .. } = Mined.of(pit, period)
   Outcome { period, curve, choice: blend.recommend(curve.points, period.limits) }
-}
-
-pub proof fn levels_have_its_blocks(pit: Pit, period: Period) {
-  claim blocks_in(pit.entries(), pit.levels.filter(level => period.mines(level)))
-    == mined_in(period, pit.entries())
-
-  prove every entry in pit.entries() {
-    pit.levels.filter(level => period.mines(level)).has(entry.level)
-      == (period.levels is some(levels) and levels.bottom <= entry.level <= levels.top)
-  }
 }

@@ -8,8 +8,8 @@ import ./ground { between, blocks_in, mass_count, total_of, wet_mass }
 import ./lots {
   Lot, above_every_grade, are_distinct, are_lots_of, count_at, lots_in, mass_in, total,
 }
+import ./mining { Mined, mined_in }
 import ./pit { Pit }
-import ./plan { mined_in }
 import ./schedule { Period, Schedule }
 import ./stockpile { Stockpile, is_in_order }
 import ./totals { Totals }
@@ -170,9 +170,7 @@ fn run_period(pit: Pit, period: Period, position: Size, edit stockpile: Stockpil
   claim result.balance.start_kg + result.mined_kg()
     == result.fed_or_dumped_kg() + result.balance.left.wet_kg
 
-  levels = pit.levels.filter(level => period.mines(level))
-  curve = pit.curve_of(levels)
-  proof plan.levels_have_its_blocks(pit, period)
+  Mined { levels, curve } = Mined.of(pit, period)
   start: ProofOnly<List<Lot>> = proof_only(stockpile.queue)
   on_hand = total(stockpile.queue)
   prove on_hand.mass(wet_mass) == on_hand.wet_kg
