@@ -36,8 +36,9 @@ fn Shelf.take_tallies(edit self, line_count: Int) -> List<Tally> {
 
 locked port Idle = Shelf { borrow, put_back, take_tallies }
 
-// A batch doesn't know how many lines came before it, so it counts from its own start.
-type Outcome = lines(Int) | refused(BadLine)
+// How reading a batch ended. It doesn't know how many lines came before it, so it counts from its
+// own start.
+type BatchEnd = lines(Int) | refused(BadLine)
 
 // Each core reads, parses and totals one batch at a time, so the file is never all in memory.
 pub fn read_pit(take input: Input, grades: Grades, sizes: Sizes = Sizes {}) -> Pit {
@@ -63,11 +64,11 @@ pub fn read_pit(take input: Input, grades: Grades, sizes: Sizes = Sizes {}) -> P
       batch => {
         var workspace = Idle.borrow()
           else Workspace { reader: block_file.Reader.new(layout, Tally.new(bands)) }
-        outcome = workspace.read(batch, file, sizes)
+        end = workspace.read(batch, file, sizes)
         Idle.put_back(workspace)
-        outcome
+        end
       },
-      (edit line_count, take outcome) => match outcome {
+      (edit line_count, take end) => match end {
         :lines(count) => line_count += count
         :refused(bad) => fail at_line(name, line_count + bad.number, bad.message)
       },
@@ -81,7 +82,7 @@ pub fn read_pit(take input: Input, grades: Grades, sizes: Sizes = Sizes {}) -> P
   pit
 }
 
-fn Workspace.read(edit self, batch: Batch, file: read io.File?, sizes: Sizes) -> Outcome {
+fn Workspace.read(edit self, batch: Batch, file: read io.File?, sizes: Sizes) -> BatchEnd {
   claim if succeeds and result is :lines(_) { block_file.Reader.read_lines never failed }
   claim if succeeds { io.File.read_at never failed }
 

@@ -6,11 +6,11 @@ import ./block { Percent }
 import ./candidates { Candidates }
 import ./curve { Grades }
 import ./curve_report
+import ./direct
 import ./figures { Makeup, Precision }
 import ./inputs { with_input }
 import ./loading { BadInput }
 import ./pit { Pit }
-import ./plan
 import ./plan_report
 import ./reclaim
 
@@ -67,12 +67,12 @@ fn run(options: Options) -> Answer {
   claim if succeeds { io.File.fail_if_changed never failed }
   claim if succeeds and result is :plan(_, all_work) {
     if options.command is :plan(_, _, planning) and planning.reclaim {
-      any reclaim.outcomes(_, _, _) returned outcomes {
-        all_work == every outcome in outcomes { outcome.verdict is :workable(_, _) }
+      any reclaim.plan_periods(_, _, _) returned plans {
+        all_work == every plan in plans { plan.verdict is :workable(_, _) }
       }
     } else {
-      any plan.outcomes(_, _) returned outcomes {
-        all_work == every outcome in outcomes { outcome.choice is not none }
+      any direct.plan_periods(_, _) returned plans {
+        all_work == every plan in plans { plan.choice is not none }
       }
     }
   }
@@ -94,14 +94,14 @@ fn run(options: Options) -> Answer {
       opening = read_opening(planning.opening, grades)
       pit = read_pit(blocks, grades)
       if planning.reclaim {
-        outcomes = reclaim.outcomes(pit, schedule, opening)
-        all_work = outcomes.all(outcome => outcome.verdict is :workable(_, _))
-        return :plan(plan_report.reclaim_text(pit, schedule, outcomes), all_work)
+        plans = reclaim.plan_periods(pit, schedule, opening)
+        all_work = plans.all(plan => plan.verdict is :workable(_, _))
+        return :plan(plan_report.reclaim_text(pit, schedule, plans), all_work)
       }
 
-      outcomes = plan.outcomes(pit, schedule)
-      all_work = outcomes.all(outcome => outcome.choice is not none)
-      :plan(plan_report.direct_text(pit, schedule, outcomes), all_work)
+      plans = direct.plan_periods(pit, schedule)
+      all_work = plans.all(plan => plan.choice is not none)
+      :plan(plan_report.direct_text(pit, schedule, plans), all_work)
     }
   }
 }

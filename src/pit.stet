@@ -77,7 +77,7 @@ pub fn Pit.curve_of(self, levels: [Level]) -> Curve {
   Curve.of(@parcels_of(levels), @grades, proof_only(blocks_in(@entries(), levels)))
 }
 
-pub spec fn are_apart(parcels: [Parcel]) -> Bool {
+pub spec fn rise_in_nickel(parcels: [Parcel]) -> Bool {
   every j in 0..parcels.size {
     every i in 0..j { parcels[i].nickel < parcels[j].nickel }
   }
@@ -95,7 +95,7 @@ pub spec fn is_band(parcel: Parcel, blocks: [Block], grades: Grades) -> Bool {
 pub fn Pit.parcels_of(self, levels: [Level]) -> List<Parcel> {
   proved require have_no_repeats(levels)
   spec blocks = blocks_in(@entries(), levels)
-  claim are_apart(result)
+  claim rise_in_nickel(result)
   claim every parcel in result { is_band(parcel, blocks, @grades) }
   claim every floor in @floors { curve.stand_for(result, blocks, floor) }
 
@@ -104,7 +104,7 @@ pub fn Pit.parcels_of(self, levels: [Level]) -> List<Parcel> {
   parcels.reserve(by_band.size)
   for band, totals in by_band {
     invariant every parcel in parcels { band > 0 and parcel.nickel <= @floors[band - 1] }
-    invariant are_apart(parcels)
+    invariant rise_in_nickel(parcels)
     invariant every parcel in parcels { is_band(parcel, blocks, @grades) }
     invariant every from, floor in @floors {
       every mass in 0..mass_count {

@@ -1,20 +1,20 @@
 // Words a whole plan: a section for each period, and then the levels that need a second look.
 import ./block { Level }
+import ./direct { DirectPlan }
 import ./figures { cutoff_heading, cutoff_text, legend, short, wet }
 import ./gaps
 import ./period_report { objections, ore_section, period_title, unworkable_section }
 import ./pit { Pit }
-import ./plan { Outcome }
-import ./reclaim
+import ./reclaim { ReclaimPlan }
 import ./reclaim_report
 import ./schedule { Schedule }
 
-pub fn direct_text(pit: Pit, schedule: Schedule, outcomes: [Outcome]) -> Text {
-  plan_text(pit, schedule, outcomes.map(direct_section))
+pub fn direct_text(pit: Pit, schedule: Schedule, plans: [DirectPlan]) -> Text {
+  plan_text(pit, schedule, plans.map(direct_section))
 }
 
-pub fn reclaim_text(pit: Pit, schedule: Schedule, outcomes: [reclaim.Outcome]) -> Text {
-  plan_text(pit, schedule, outcomes.map(outcome => reclaim_report.section(outcome, schedule)))
+pub fn reclaim_text(pit: Pit, schedule: Schedule, plans: [ReclaimPlan]) -> Text {
+  plan_text(pit, schedule, plans.map(plan => reclaim_report.section(plan, schedule)))
 }
 
 fn plan_text(pit: Pit, schedule: Schedule, sections: [Text]) -> Text {
@@ -36,13 +36,13 @@ fn plan_text(pit: Pit, schedule: Schedule, sections: [Text]) -> Text {
 }
 
 // Without --reclaim, a period has its cutoff, or else what's wrong with each of its candidates.
-fn direct_section(outcome: Outcome) -> Text {
-  title = period_title(outcome.period, outcome.curve)
-  if outcome.choice is some(chosen) { return ore_section(title, chosen) }
+fn direct_section(plan: DirectPlan) -> Text {
+  title = period_title(plan.period, plan.curve)
+  if plan.choice is some(chosen) { return ore_section(title, chosen) }
 
   var rows: List<List<Text>> = [[cutoff_heading, "why not"]]
-  for point in outcome.curve.points {
-    rows.push([cutoff_text(point.cutoff), objections(point.ore, outcome.period.limits)])
+  for point in plan.curve.points {
+    rows.push([cutoff_text(point.cutoff), objections(point.ore, plan.period.limits)])
   }
 
   unworkable_section(title, rows, [:right, :left])

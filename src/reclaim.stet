@@ -1,4 +1,4 @@
-// A plan in which each period may feed the plant from what earlier ones stockpiled.
+// The planner with --reclaim, in which a period may also feed the plant from the stockpile.
 part proofs/reclaim
 
 import ./block { Level, Ppm, ppm }
@@ -21,9 +21,9 @@ pub type Verdict =
 // How a period changed the stockpile. The kilograms are wet.
 pub data Balance { start_kg: i128, added_kg: i128 = 0, reclaimed_kg: i128 = 0, left: Totals }
 
-// `curve` has all of the period's levels together. `start` and `end` are the queue that it finds
-// and the one that it leaves.
-pub type Outcome {
+// One period's plan. `curve` has all its levels together. `start` and `end` are the queue that it
+// finds and the one that it leaves.
+pub type ReclaimPlan {
   pub readonly period: Period,
   pub readonly curve: Curve,
   pub readonly verdict: Verdict,
@@ -53,16 +53,16 @@ spec fn reclaimed_by(verdict: Verdict) -> [Lot] {
   if verdict is :workable(_, reclaimed) { reclaimed } else { [] }
 }
 
-spec fn Outcome.mined_kg(self) -> Int {
+spec fn ReclaimPlan.mined_kg(self) -> Int {
   if @verdict is :workable(_, _) { @curve.total_kg } else { 0 }
 }
 
-spec fn Outcome.fed_or_dumped_kg(self) -> Int {
+spec fn ReclaimPlan.fed_or_dumped_kg(self) -> Int {
   if @verdict is :workable(feed, _) { feed.totals.wet_kg + feed.point.waste_kg } else { 0 }
 }
 
 // It's planned from the period's own blocks, and adds the ones that its cutoff stockpiles.
-spec fn Outcome.is_for(self, period: Period, position: Size, pit: Pit) -> Bool {
+spec fn ReclaimPlan.is_for(self, period: Period, position: Size, pit: Pit) -> Bool {
   levels = pit.levels.filter(level => period.mines(level))
   @period == period
     and @curve.grades == pit.grades
@@ -85,12 +85,12 @@ spec fn opening_kg(opening: Pit?) -> Int {
 }
 
 // The lot is opening stock, or ground that one of the first `count` periods mined and didn't feed.
-spec fn was_left(lot: Lot, all: [Outcome], count: Int, pit: Pit, opening: Pit?) -> Bool {
+spec fn was_left(lot: Lot, all: [ReclaimPlan], count: Int, pit: Pit, opening: Pit?) -> Bool {
   at = lot.period else return opening is some(stock) and lot.is_in(stock)
   at < count <= all.size and all[at].leaves(lot, pit)
 }
 
-spec fn Outcome.leaves(self, lot: Lot, pit: Pit) -> Bool {
+spec fn ReclaimPlan.leaves(self, lot: Lot, pit: Pit) -> Bool {
   @verdict is :workable(feed, _)
     and @period.mines(lot.level)
     and pit.grades.stockpile.units <= lot.band < feed.point.cutoff.units
@@ -98,7 +98,7 @@ spec fn Outcome.leaves(self, lot: Lot, pit: Pit) -> Bool {
 }
 
 // `opening` is the stock that's already on hand. It has to have been read at the pit's grades.
-pub fn outcomes(pit: Pit, schedule: Schedule, opening: Pit?) -> List<Outcome> {
+pub fn plan_periods(pit: Pit, schedule: Schedule, opening: Pit?) -> List<ReclaimPlan> {
   require if opening is some(stock) { stock.grades == pit.grades }
 
   claim result.size == schedule.periods.size
@@ -108,8 +108,8 @@ pub fn outcomes(pit: Pit, schedule: Schedule, opening: Pit?) -> List<Outcome> {
 
   // No lot is fed twice, or before it's stockpiled.
   claim are_distinct(all_reclaimed(result))
-  claim every i, outcome in result {
-    every lot in reclaimed_by(outcome.verdict) { was_left(lot, result, i, pit, opening) }
+  claim every i, plan in result {
+    every lot in reclaimed_by(plan.verdict) { was_left(lot, result, i, pit, opening) }
   }
 
   // No kilogram is lost or made up.
@@ -118,7 +118,7 @@ pub fn outcomes(pit: Pit, schedule: Schedule, opening: Pit?) -> List<Outcome> {
       == result.sum(each => each.fed_or_dumped_kg()) + last.balance.left.wet_kg
   }
 
-  var stockpile = opening_stockpile(opening), all = List<Outcome>()
+  var stockpile = opening_stockpile(opening), all = List<ReclaimPlan>()
   for position, period in schedule.periods {
     invariant all.size == position
     invariant every i, each in all { each.is_for(schedule.periods[i], i, pit) }
@@ -138,20 +138,22 @@ pub fn outcomes(pit: Pit, schedule: Schedule, opening: Pit?) -> List<Outcome> {
     invariant opening_kg(opening) + all.sum(each => each.mined_kg())
       == all.sum(each => each.fed_or_dumped_kg()) + mass_in(stockpile.queue, wet_mass)
 
-    outcome = run_period(pit, period, position, edit stockpile)
+    plan = plan_period(pit, period, position, edit stockpile)
     proof {
-      lots_stay_distinct(all_reclaimed(all), outcome, period, position, pit)
-      lots_were_left(all, outcome, period, position, pit, opening)
-      prove all_reclaimed(all + [outcome]) == all_reclaimed(all) + reclaimed_by(outcome.verdict)
+      lots_stay_distinct(all_reclaimed(all), plan, period, position, pit)
+      lots_were_left(all, plan, period, position, pit, opening)
+      prove all_reclaimed(all + [plan]) == all_reclaimed(all) + reclaimed_by(plan.verdict)
     }
 
-    all.push(outcome)
+    all.push(plan)
   }
 
   all
 }
 
-spec fn all_reclaimed(all: [Outcome]) -> [Lot] { all.flat_map(each => reclaimed_by(each.verdict)) }
+spec fn all_reclaimed(all: [ReclaimPlan]) -> [Lot] {
+  all.flat_map(each => reclaimed_by(each.verdict))
+}
 
 fn opening_stockpile(opening: Pit?) -> Stockpile {
   claim is_all_of(result.queue, opening)
@@ -164,7 +166,7 @@ fn opening_stockpile(opening: Pit?) -> Stockpile {
   stockpile
 }
 
-fn run_period(pit: Pit, period: Period, position: Size, edit stockpile: Stockpile) -> Outcome {
+fn plan_period(pit: Pit, period: Period, position: Size, edit stockpile: Stockpile) -> ReclaimPlan {
   claim result.is_for(period, position, pit)
   claim result.start == old stockpile.queue and result.end == stockpile.queue
   claim result.balance.start_kg + result.mined_kg()
@@ -177,7 +179,7 @@ fn run_period(pit: Pit, period: Period, position: Size, edit stockpile: Stockpil
   chosen = feed.recommend(curve.points, stockpile.queue, period.limits) else {
     verdict: Verdict = :unworkable(feed.topped_up(curve.points, stockpile.queue, period.limits))
     balance = Balance { start_kg: on_hand.wet_kg, left: on_hand }
-    return Outcome { period, curve, verdict, balance, start, added: proof_only([]), end: start }
+    return ReclaimPlan { period, curve, verdict, balance, start, added: proof_only([]), end: start }
   }
 
   // Its own lots join the queue last, so that only later periods can take them.
@@ -200,5 +202,5 @@ fn run_period(pit: Pit, period: Period, position: Size, edit stockpile: Stockpil
   prove balance.left.mass(wet_mass) == mass_in(rest, wet_mass) + mass_in(added, wet_mass)
   prove chosen.totals.mass(wet_mass) == chosen.point.ore.wet_kg + balance.reclaimed_kg
   verdict: Verdict = :workable(chosen, reclaimed)
-  Outcome { period, curve, verdict, balance, start, added, end: proof_only(stockpile.queue) }
+  ReclaimPlan { period, curve, verdict, balance, start, added, end: proof_only(stockpile.queue) }
 }

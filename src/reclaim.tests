@@ -99,16 +99,16 @@ test "a plan matches the plain version, and no kilogram is lost or fed twice" (
 
   in_pit = ground.map(sample => sample.entry())
   on_hand = opening.map(sample => sample.entry())
-  planned = outcomes(pit_of([in_pit], grades), schedule, pit_of([on_hand], grades))
+  planned = plan_periods(pit_of([in_pit], grades), schedule, pit_of([on_hand], grades))
   var stock = on_hand.map(entry => Stocked { period: -1, entry })
   var unspent_kg = plain_totals(blocks_of(stock)).wet_kg
   for i, period in schedule.periods {
-    (outcome, demand) = (planned[i], demands[i])
+    (plan, demand) = (planned[i], demands[i])
     mined = in_pit.filter(entry => period.mines(entry.level))
     queue = plain_queue(stock, grades, i)
     var balance = Balance { start_kg: unspent_kg, left: plain_totals(blocks_of(stock)) }
     choice = plain_choice(mined, grades.cutoffs, queue, demand)
-    match outcome.verdict {
+    match plan.verdict {
       :workable(feed, reclaimed) => {
         (count, cutoff) = (feed.lot_count, feed.point.cutoff)
         expect choice == (count, cutoff)
@@ -122,7 +122,7 @@ test "a plan matches the plain version, and no kilogram is lost or fed twice" (
         balance.added_kg = plain_totals(blocks_of(added)).wet_kg
         balance.reclaimed_kg = plain_feed([], cutoff, queue[..count]).wet_kg
         balance.left = plain_totals(blocks_of(stock))
-        unspent_kg += outcome.curve.total_kg - feed.totals.wet_kg - feed.point.waste_kg
+        unspent_kg += plan.curve.total_kg - feed.totals.wet_kg - feed.point.waste_kg
       }
       :unworkable(tried) => {
         expect choice is none and tried.map(feed => feed.point.cutoff) == grades.cutoffs
@@ -136,7 +136,7 @@ test "a plan matches the plain version, and no kilogram is lost or fed twice" (
       }
     }
 
-    expect outcome.balance == balance and outcome.balance.left.wet_kg == unspent_kg
+    expect plan.balance == balance and plan.balance.left.wet_kg == unspent_kg
   }
 }
 

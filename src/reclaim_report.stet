@@ -6,35 +6,35 @@ import ./figures { cutoff_heading, cutoff_text, feed_table, short, wet }
 import ./lots { Lot }
 import ./measure { Measure }
 import ./period_report { objections, ore_section, period_name, period_title, unworkable_section }
-import ./reclaim { Balance, Outcome }
+import ./reclaim { Balance, ReclaimPlan }
 import ./schedule { Schedule }
 
-pub fn section(outcome: Outcome, schedule: Schedule) -> Text {
-  title = period_title(outcome.period, outcome.curve)
-  verdict = if outcome.period.levels is none {
-    stockpile_only_verdict(title, outcome, schedule)
+pub fn section(plan: ReclaimPlan, schedule: Schedule) -> Text {
+  title = period_title(plan.period, plan.curve)
+  verdict = if plan.period.levels is none {
+    stockpile_only_verdict(title, plan, schedule)
   } else {
-    mining_verdict(title, outcome, schedule)
+    mining_verdict(title, plan, schedule)
   }
 
-  verdict + balance_line(outcome.balance)
+  verdict + balance_line(plan.balance)
 }
 
-fn mining_verdict(title: Str, outcome: Outcome, schedule: Schedule) -> Text {
-  match outcome.verdict {
+fn mining_verdict(title: Str, plan: ReclaimPlan, schedule: Schedule) -> Text {
+  match plan.verdict {
     :workable(feed, lots) => ore_section(title, feed.point) + reclaimed_lines(feed, lots, schedule)
     :unworkable(tried) => {
-      limits = outcome.period.limits
+      limits = plan.period.limits
       reasons(title, tried.map(feed => reason_row(cutoff_text(feed.point.cutoff), feed, limits)))
     }
   }
 }
 
-fn stockpile_only_verdict(title: Str, outcome: Outcome, schedule: Schedule) -> Text {
-  match outcome.verdict {
+fn stockpile_only_verdict(title: Str, plan: ReclaimPlan, schedule: Schedule) -> Text {
+  match plan.verdict {
     :workable(feed, lots) => "{title}: stockpile only\n{reclaimed_lines(feed, lots, schedule)}"
     // With no ore, every candidate has the same feed.
-    :unworkable(tried) => reasons(title, [reason_row("-", tried[0], outcome.period.limits)])
+    :unworkable(tried) => reasons(title, [reason_row("-", tried[0], plan.period.limits)])
   }
 }
 

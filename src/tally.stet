@@ -24,7 +24,7 @@ pub type Tally {
 }
   // Each band of each level has the totals of its own blocks.
   claim has_totals(@pools, @ids, @bands.floors, @entries)
-  claim are_apart(@ids, @bands.floors.size, @pools.count())
+  claim share_no_pool(@ids, @bands.floors.size, @pools.count())
   claim every level: Level {
     @ids.has(level) == any entry in @entries { entry.level == level }
   }
@@ -54,7 +54,7 @@ pub inline fn Tally.add(edit self, level: Level, block: Block) -> LevelId {
   id = @ids.get_or_insert(level, @pools.count())
   if id == @pools.count() { @pools.grow_by(@bands.floors.size) }
   prove @ids.get(level) == id
-  prove are_apart(@ids, @bands.floors.size, @pools.count())
+  prove share_no_pool(@ids, @bands.floors.size, @pools.count())
   prove if not (old @ids).has(level) {
     every band in 0..@bands.floors.size {
       every mass in 0..mass_count { pooled(@entries, @bands.floors, level, band, mass) == 0 }

@@ -26,52 +26,52 @@ proof fn every_block_is_kept(stock: Pit) {
 
 proof fn lots_stay_distinct(
   fed: [Lot],
-  outcome: Outcome,
+  plan: ReclaimPlan,
   period: Period,
   position: Size,
   pit: Pit,
 ) {
-  require outcome.is_for(period, position, pit)
-  require are_distinct(fed + outcome.start), are_from_before(fed + outcome.start, position)
+  require plan.is_for(period, position, pit)
+  require are_distinct(fed + plan.start), are_from_before(fed + plan.start, position)
 
-  spec after = fed + reclaimed_by(outcome.verdict) + outcome.end
+  spec after = fed + reclaimed_by(plan.verdict) + plan.end
   claim are_distinct(after), are_from_before(after, position + 1)
 
-  if outcome.verdict is :workable(feed, reclaimed) {
-    rest = outcome.start[feed.lot_count..]
-    order_changes_nothing(outcome.end, rest + outcome.added)
-    prove outcome.start == reclaimed + rest
+  if plan.verdict is :workable(feed, reclaimed) {
+    rest = plan.start[feed.lot_count..]
+    order_changes_nothing(plan.end, rest + plan.added)
+    prove plan.start == reclaimed + rest
     prove every source: Size?, level: Level, band: Ppm {
       count_at(after, source, level, band) <= 1
     } by {
       prove count_at(after, source, level, band)
-        == count_at(fed + outcome.start, source, level, band)
-          + count_at(outcome.added, source, level, band)
+        == count_at(fed + plan.start, source, level, band)
+          + count_at(plan.added, source, level, band)
       if source == position {
-        prove count_at(fed + outcome.start, source, level, band) == 0
+        prove count_at(fed + plan.start, source, level, band) == 0
       } else {
-        prove count_at(outcome.added, source, level, band) == 0
+        prove count_at(plan.added, source, level, band) == 0
       }
     }
   }
 }
 
 proof fn lots_were_left(
-  all: [Outcome],
-  outcome: Outcome,
+  all: [ReclaimPlan],
+  plan: ReclaimPlan,
   period: Period,
   position: Size,
   pit: Pit,
   opening: Pit?,
 ) {
-  require all.size == position, outcome.is_for(period, position, pit)
-  require every lot in outcome.start { was_left(lot, all, position, pit, opening) }
-  claim every lot in outcome.end { was_left(lot, all + [outcome], position + 1, pit, opening) }
-  claim every lot in reclaimed_by(outcome.verdict) {
-    was_left(lot, all + [outcome], position, pit, opening)
+  require all.size == position, plan.is_for(period, position, pit)
+  require every lot in plan.start { was_left(lot, all, position, pit, opening) }
+  claim every lot in plan.end { was_left(lot, all + [plan], position + 1, pit, opening) }
+  claim every lot in reclaimed_by(plan.verdict) {
+    was_left(lot, all + [plan], position, pit, opening)
   }
 
-  if outcome.verdict is :workable(feed, _) {
-    prove every lot in outcome.added { outcome.leaves(lot, pit) }
+  if plan.verdict is :workable(feed, _) {
+    prove every lot in plan.added { plan.leaves(lot, pit) }
   }
 }

@@ -12,7 +12,7 @@ spec fn has_totals(all: Pools, ids: Map<Level, LevelId>, floors: [Ppm], entries:
 }
 
 // No two levels share a pool.
-spec fn are_apart(ids: Map<Level, LevelId>, band_count: Int, pool_count: Int) -> Bool {
+spec fn share_no_pool(ids: Map<Level, LevelId>, band_count: Int, pool_count: Int) -> Bool {
   every level, id in ids {
     id + band_count <= pool_count and every other, other_id in ids {
       other == level or id + band_count <= other_id or other_id + band_count <= id
@@ -36,7 +36,7 @@ proof fn sent_to_its_own_pool(
   mass: Int,
 ) {
   require bands.are_rising(floors),
-    are_apart(ids, floors.size, pool_count),
+    share_no_pool(ids, floors.size, pool_count),
     ids.has(level),
     0 <= band < floors.size
   require places.size == added.size, blocks.size == added.size
@@ -74,7 +74,7 @@ proof fn totals_are_kept(
   places: [Int],
   blocks: [Block],
 ) {
-  require bands.are_rising(floors), are_apart(ids, floors.size, before.count())
+  require bands.are_rising(floors), share_no_pool(ids, floors.size, before.count())
   require has_totals(before, ids, floors, entries), now.have_gained(before, places, blocks)
   require places.size == added.size, blocks.size == added.size
   require every i, entry in added {

@@ -1,5 +1,5 @@
-// A cutoff for each period.
-part proofs/plan
+// The planner without --reclaim, in which each period feeds the plant from its own ore.
+part proofs/direct
 
 import parallel
 import ./blend { feeds_plant }
@@ -9,8 +9,8 @@ import ./mining { Mined, mined_in }
 import ./pit { Pit }
 import ./schedule { Period, Schedule }
 
-// `curve` has all of the period's levels together. `choice` is none if no candidate works.
-pub type Outcome {
+// One period's plan. `curve` has all its levels together. `choice` is none if no candidate works.
+pub type DirectPlan {
   pub readonly period: Period,
   pub readonly curve: Curve,
   pub readonly choice: Point?,
@@ -26,24 +26,24 @@ pub type Outcome {
     }
   }
 
-spec fn Outcome.is_for(self, period: Period, pit: Pit) -> Bool {
+spec fn DirectPlan.is_for(self, period: Period, pit: Pit) -> Bool {
   @period == period
     and @curve.grades == pit.grades
     and @curve.blocks == mined_in(period, pit.entries())
 }
 
-spec fn Outcome.promised_kg(self) -> Int {
+spec fn DirectPlan.promised_kg(self) -> Int {
   if @choice is some(chosen) { chosen.ore.wet_kg } else { 0 }
 }
 
-pub fn outcomes(pit: Pit, schedule: Schedule) -> List<Outcome> {
+pub fn plan_periods(pit: Pit, schedule: Schedule) -> List<DirectPlan> {
   claim result.size == schedule.periods.size
   claim every i, period in schedule.periods { result[i].is_for(period, pit) }
 
   // The plant is never promised more than there is in the pit.
   claim result.sum(each => each.promised_kg()) <= pit.entries().sum(entry => entry.block.wet_kg)
 
-  all = parallel.map(schedule.periods, period => outcome(pit, period))
+  all = parallel.map(schedule.periods, period => plan_period(pit, period))
   prove every i, period in schedule.periods {
     all[i].promised_kg() <= mined_kg(period, pit.entries())
   } by {
@@ -59,10 +59,10 @@ pub fn outcomes(pit: Pit, schedule: Schedule) -> List<Outcome> {
   all
 }
 
-fn outcome(pit: Pit, period: Period) -> Outcome {
+fn plan_period(pit: Pit, period: Period) -> DirectPlan {
   claim result.is_for(period, pit)
   claim result.promised_kg() <= mined_kg(period, pit.entries())
 
   Mined { curve, .. } = Mined.of(pit, period)
-  Outcome { period, curve, choice: blend.recommend(curve.points, period.limits) }
+  DirectPlan { period, curve, choice: blend.recommend(curve.points, period.limits) }
 }

@@ -1,5 +1,5 @@
 // Why periods that share no level can't take more than the pit has.
-part of plan
+part of direct
 
 spec fn mined_kg(period: Period, entries: [Entry]) -> Int {
   total_of(mined_in(period, entries), wet_mass)
