@@ -12,6 +12,7 @@ import ./inputs { with_input }
 import ./loading { BadInput }
 import ./pit { Pit }
 import ./plan_report
+import ./plans { Plans }
 import ./reclaim
 
 // Totals a nickel pit's ore at many cutoff grades, and finds the one that suits the plant.
@@ -93,15 +94,8 @@ fn run(options: Options) -> Answer {
       )
       opening = read_opening(planning.opening, grades)
       pit = read_pit(blocks, grades)
-      if planning.reclaim {
-        plans = reclaim.plan_periods(pit, schedule, opening)
-        all_work = plans.all(plan => plan.verdict is :workable(_, _))
-        return :plan(plan_report.reclaim_text(pit, schedule, plans), all_work)
-      }
-
-      plans = direct.plan_periods(pit, schedule)
-      all_work = plans.all(plan => plan.choice is not none)
-      :plan(plan_report.direct_text(pit, schedule, plans), all_work)
+      plans = Plans.of(pit, schedule, planning.reclaim, opening)
+      :plan(plan_report.text_of(plans, pit, schedule), plans.all_work())
     }
   }
 }

@@ -5,21 +5,16 @@ import ./figures { cutoff_heading, cutoff_text, legend, short, wet }
 import ./gaps
 import ./period_report { objections, ore_section, period_title, unworkable_section }
 import ./pit { Pit }
-import ./reclaim { ReclaimPlan }
+import ./plans { Plans }
 import ./reclaim_report
 import ./schedule { Schedule }
 
-pub fn direct_text(pit: Pit, schedule: Schedule, plans: [DirectPlan]) -> Text {
-  plan_text(pit, schedule, plans.map(direct_section))
-}
-
-pub fn reclaim_text(pit: Pit, schedule: Schedule, plans: [ReclaimPlan]) -> Text {
-  plan_text(pit, schedule, plans.map(plan => reclaim_report.section(plan, schedule)))
-}
-
-fn plan_text(pit: Pit, schedule: Schedule, sections: [Text]) -> Text {
+pub fn text_of(plans: Plans, pit: Pit, schedule: Schedule) -> Text {
   var text = legend(pit.grades)
-  for section in sections { text.add(section) }
+  match plans {
+    :direct(periods) => for plan in periods { text.add(direct_section(plan)) }
+    :reclaiming(periods) => for plan in periods { text.add(reclaim_report.section(plan, schedule)) }
+  }
 
   unplanned = gaps.unplanned_levels(pit, schedule)
   if not unplanned.is_empty() {
