@@ -1,5 +1,5 @@
 import ./block { Block, Percent, Ppm }
-import ./curve { Grades }
+import ./curve { Thresholds }
 import ./fixtures { at_least, at_most }
 import ./plain { plain_totals, unpooled_curve }
 
@@ -9,7 +9,7 @@ fn dry_block(wet_kg: u32, ni: Ppm, fe: Ppm = 0) -> Block {
 
 // The cutoffs are out of order on purpose.
 fn chosen(blocks: [Block], limits: [Limit]) -> Percent? {
-  curve = unpooled_curve(blocks, Grades { cutoffs: [2, 1, 3, 1.5], stockpile: 0 })
+  curve = unpooled_curve(blocks, Thresholds { cutoffs: [2, 1, 3, 1.5], stockpile: 0 })
   recommend(curve.points, limits)?.cutoff
 }
 
@@ -58,10 +58,10 @@ test "the largest limit doesn't overflow" {
 
 test "no workable cutoff would have sent more nickel" (
   blocks: List<Block>,
-  grades: Grades,
+  thresholds: Thresholds,
   limits: List<Limit>,
 ) {
-  points = unpooled_curve(blocks, grades).points
+  points = unpooled_curve(blocks, thresholds).points
   best = recommend(points, limits) else return
   for point in points.filter(point => is_workable(point.ore, limits)) {
     expect point.ore.content_ng(:ni) <= best.ore.content_ng(:ni)

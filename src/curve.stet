@@ -6,29 +6,29 @@ import ./masked_sums { Parcel, at_or_above }
 import ./totals { Totals }
 
 // The nickel grades that decide where a block goes.
-pub data Grades { cutoffs: List<Percent>, stockpile: Percent }
+pub data Thresholds { cutoffs: List<Percent>, stockpile: Percent }
 
 // No grade that decides where a block goes falls inside a band.
-pub spec fn Grades.are_among(self, floors: [Ppm]) -> Bool {
+pub spec fn Thresholds.are_among(self, floors: [Ppm]) -> Bool {
   floors.has(ppm(@stockpile)) and every cutoff in @cutoffs { floors.has(ppm(cutoff)) }
 }
 
-pub spec fn Grades.start_a_band_at(self, grade: Int) -> Bool {
+pub spec fn Thresholds.start_a_band_at(self, grade: Int) -> Bool {
   grade == 0 or grade == @stockpile.units or any cutoff in @cutoffs { grade == cutoff.units }
 }
 
-// The band that starts at `start` ends just below the next of the grades.
-pub spec fn Grades.band_has(self, start: Int, nickel: Int) -> Bool {
+// The band that starts at `start` ends just below the next threshold.
+pub spec fn Thresholds.band_has(self, start: Int, nickel: Int) -> Bool {
   start <= nickel
     and not start < @stockpile.units <= nickel
     and every cutoff in @cutoffs { not start < cutoff.units <= nickel }
 }
 
-pub spec fn Grades.in_band(self, blocks: [Block], start: Int) -> [Block] {
+pub spec fn Thresholds.in_band(self, blocks: [Block], start: Int) -> [Block] {
   blocks.filter(block => @band_has(start, nickel_of(block)))
 }
 
-pub fn Grades.bands(self) -> Bands {
+pub fn Thresholds.bands(self) -> Bands {
   claim @are_among(result.floors)
   claim every floor in result.floors { @start_a_band_at(floor) }
 
@@ -39,17 +39,17 @@ pub fn Grades.bands(self) -> Bands {
 // stockpile, and the remainder is waste.
 pub data Point { cutoff: Percent, ore: Totals, stockpile_kg: i128, waste_kg: i128 }
 
-// `blocks` is the ground that it describes, at `grades`.
+// `blocks` is the ground that it describes, at `thresholds`.
 pub type Curve {
   pub readonly total_kg: i128,
   pub readonly points: List<Point>,
   pub readonly blocks: ProofOnly<List<Block>>,
-  pub readonly grades: ProofOnly<Grades>,
+  pub readonly thresholds: ProofOnly<Thresholds>,
 }
   // There's a point for each candidate, and every block is weighed in the place where it belongs.
-  claim @points.size == @grades.cutoffs.size
-  claim every i, point in @points { point.cutoff == @grades.cutoffs[i] }
-  claim every point in @points { divides(point, @blocks, @grades.stockpile) }
+  claim @points.size == @thresholds.cutoffs.size
+  claim every i, point in @points { point.cutoff == @thresholds.cutoffs[i] }
+  claim every point in @points { divides(point, @blocks, @thresholds.stockpile) }
   // No kilogram is lost or made up.
   claim @total_kg == total_of(@blocks, wet_mass)
   claim every point in @points { adds_up(point, @total_kg) }
@@ -77,29 +77,37 @@ pub spec fn stand_for(parcels: [Parcel], blocks: [Block], grade: Int) -> Bool {
   }
 }
 
-pub fn Curve.of(parcels: [Parcel], grades: Grades, blocks: ProofOnly<List<Block>>) -> Curve {
+pub fn Curve.of(
+  parcels: [Parcel],
+  thresholds: Thresholds,
+  blocks: ProofOnly<List<Block>>,
+) -> Curve {
   proved require masked_sums.are_in_order(parcels)
-  proved require stand_for(parcels, blocks, 0), stand_for(parcels, blocks, grades.stockpile.units)
-  proved require every cutoff in grades.cutoffs { stand_for(parcels, blocks, cutoff.units) }
-  claim result.blocks == blocks, result.grades == grades
+  proved require stand_for(parcels, blocks, 0),
+    stand_for(parcels, blocks, thresholds.stockpile.units)
+  proved require every cutoff in thresholds.cutoffs { stand_for(parcels, blocks, cutoff.units) }
+  claim result.blocks == blocks, result.thresholds == thresholds
 
   // Every block has at least no nickel, so a grade of 0 gives the total.
-  sums = masked_sums.totals_at_or_above(parcels, ([0, grades.stockpile] + grades.cutoffs).map(ppm))
+  sums = masked_sums.totals_at_or_above(
+    parcels,
+    ([0, thresholds.stockpile] + thresholds.cutoffs).map(ppm),
+  )
   total_kg = sums[0].wet_kg
   worth_keeping_kg = sums[1].wet_kg
 
-  prove worth_keeping_kg == at_or_above(parcels, grades.stockpile.units, wet_mass)
+  prove worth_keeping_kg == at_or_above(parcels, thresholds.stockpile.units, wet_mass)
   prove total_kg == total_of(blocks, wet_mass)
 
   var points = List<Point>()
-  for i, cutoff in grades.cutoffs {
+  for i, cutoff in thresholds.cutoffs {
     invariant points.size == i
 
     ore = sums[2 + i]
     prove ore.are_of(reaching(blocks, cutoff.units))
     prove ore.mass(wet_mass) == total_of(reaching(blocks, cutoff.units), wet_mass)
-    proof rest_by_subtraction(blocks, cutoff.units, grades.stockpile.units)
-    kept_kg = if cutoff > grades.stockpile { worth_keeping_kg } else { ore.wet_kg }
+    proof rest_by_subtraction(blocks, cutoff.units, thresholds.stockpile.units)
+    kept_kg = if cutoff > thresholds.stockpile { worth_keeping_kg } else { ore.wet_kg }
     points.push(Point {
       cutoff,
       ore,
@@ -108,7 +116,7 @@ pub fn Curve.of(parcels: [Parcel], grades: Grades, blocks: ProofOnly<List<Block>
     })
   }
 
-  Curve { total_kg, points, blocks, grades: proof_only(grades) }
+  Curve { total_kg, points, blocks, thresholds: proof_only(thresholds) }
 }
 
 proof fn rest_by_subtraction(blocks: [Block], cutoff: Int, stockpile: Int) {

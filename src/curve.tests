@@ -16,10 +16,10 @@ fn with_nickel(take block: Block, step: Step) -> Block {
   block
 }
 
-test "a curve matches the plain version" (blocks: List<Block>, grades: Grades) {
-  curve = unpooled_curve(blocks, grades)
+test "a curve matches the plain version" (blocks: List<Block>, thresholds: Thresholds) {
+  curve = unpooled_curve(blocks, thresholds)
   expect curve.total_kg == plain_totals(blocks).wet_kg
-  expect curve.points == plain_points(blocks, grades)
+  expect curve.points == plain_points(blocks, thresholds)
 }
 
 test "so does one that's added up from two parts, with grades that tie" (
@@ -28,18 +28,19 @@ test "so does one that's added up from two parts, with grades that tie" (
   cut: u8,
 ) {
   blocks = ground.map(((block, step)) => with_nickel(block, step))
-  grades = Grades { cutoffs: [0, 0.5, 1, 1.5, 2], stockpile: grade_at(stockpile) }
+  thresholds = Thresholds { cutoffs: [0, 0.5, 1, 1.5, 2], stockpile: grade_at(stockpile) }
   at = cut % (blocks.size + 1)
   entries = blocks.map(block => Entry { level: 0, block })
-  curve = pit_of([entries[..at], entries[at..]], grades).curve_of([0])
+  curve = pit_of([entries[..at], entries[at..]], thresholds).curve_of([0])
   expect curve.total_kg == plain_totals(blocks).wet_kg
-  expect curve.points == plain_points(blocks, grades)
+  expect curve.points == plain_points(blocks, thresholds)
 }
 
 test "water changes neither the dry mass nor the metal" (block: Block, dry_kg: u16) {
-  grades = Grades { cutoffs: [0], stockpile: 0 }
-  dry = unpooled_curve([Block { ..block, wet_kg: dry_kg, moisture: 0 }], grades)
-  soaked = unpooled_curve([Block { ..block, wet_kg: u32(dry_kg) * 4, moisture: 750_000 }], grades)
+  thresholds = Thresholds { cutoffs: [0], stockpile: 0 }
+  dry = unpooled_curve([Block { ..block, wet_kg: dry_kg, moisture: 0 }], thresholds)
+  soaked =
+    unpooled_curve([Block { ..block, wet_kg: u32(dry_kg) * 4, moisture: 750_000 }], thresholds)
   expect soaked.points[0].ore.dry_mg == dry.points[0].ore.dry_mg
   expect soaked.points[0].ore.contents_ng == dry.points[0].ore.contents_ng
 }
@@ -129,7 +130,11 @@ test "curves reads an untidy file, and sorts its cutoffs and drops their repeats
 test "every level is printed once with its own curve, when they take several batches"
     with scenarios {
   set_time_limit(120s)
-  grades = Grades { cutoffs: List.filled_by(301, i => Percent.units(100 * i)), stockpile: 1 }
+  thresholds = Thresholds {
+    cutoffs: List.filled_by(301, i => Percent.units(100 * i)),
+    stockpile: 1,
+  }
+
   ground = List.filled_by(40, i => Block {
     wet_kg: u32(1000 + i),
     moisture: 0,
@@ -150,7 +155,8 @@ test "every level is printed once with its own curve, when they take several bat
     expect printed.size == parts.size
     for i, (name, part) in parts {
       expect printed[i][0] == "{name}: {in_tonnes(plain_totals(part).wet_kg)} t"
-      expect printed[i][2..].map(row => masses_in(row)) == plain_points(part, grades).map(masses_of)
+      expect printed[i][2..].map(row => masses_in(row))
+        == plain_points(part, thresholds).map(masses_of)
     }
   })
 }

@@ -10,8 +10,8 @@ const rows_per_batch = 1024
 
 // Writes a table for each level, and one for the whole pit.
 pub fn write_all<E>(pit: Pit, makeup: Makeup, precision: Precision, write: fn([u8]) fails E) {
-  write(legend(pit.grades))
-  levels_per_batch = max(rows_per_batch / (pit.grades.cutoffs.size + 1), cores.count())
+  write(legend(pit.thresholds))
+  levels_per_batch = max(rows_per_batch / (pit.thresholds.cutoffs.size + 1), cores.count())
   for levels in pit.levels.chunks(levels_per_batch) {
     tables = parallel.map(
       levels,

@@ -28,7 +28,7 @@ pub type DirectPlan {
 
 spec fn DirectPlan.is_for(self, period: Period, pit: Pit) -> Bool {
   @period == period
-    and @curve.grades == pit.grades
+    and @curve.thresholds == pit.thresholds
     and @curve.blocks == mined_in(period, pit.entries())
 }
 

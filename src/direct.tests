@@ -1,6 +1,6 @@
 // Plans without --reclaim, as they're printed.
 import server/scenarios { CommandResult }
-import ./curve { Grades }
+import ./curve { Thresholds }
 import ./fixtures { Few, Sample }
 import ./main { block_header, run_with, with_tool }
 import ./plain { plain_points, plain_totals }
@@ -164,7 +164,7 @@ test "each period is printed with the plain version's cutoff" (
   late: Demand,
 ) with scenarios {
   samples = [first] + others
-  grades = Grades { cutoffs: [1, 2, 3], stockpile: 2 }
+  thresholds = Thresholds { cutoffs: [1, 2, 3], stockpile: 2 }
   periods = [("A", 3, 4, early), ("B", 0, 1, late)]
   with_tool(() => {
     var schedule = "period,from_level,to_level,min_ni,max_wet_t\n"
@@ -184,12 +184,13 @@ test "each period is printed with the plain version's cutoff" (
     for i, (name, bottom, top, demand) in periods {
       mined = samples.filter(sample => bottom <= sample.level <= top).map(sample => sample.block())
       title = "{name} (levels {top} to {bottom}, {in_tonnes(plain_totals(mined).wet_kg)} t)"
-      if plain_points(mined, grades).first_where(point => demand.is_met_at(point)) is some(point) {
+      if plain_points(mined, thresholds).first_where(point => demand.is_met_at(point))
+          is some(point) {
         expect printed[i][0] == "{title}: cutoff {point.cutoff.units / 10_000}.00% Ni"
         expect printed[i][2..].map(row => masses_in(row)) == [masses_of(point)]
       } else {
         expect printed[i][0] == "{title}: NO WORKABLE CUTOFF"
-        expect printed[i].size == 2 + grades.cutoffs.size
+        expect printed[i].size == 2 + thresholds.cutoffs.size
         exit_code = 1
       }
     }

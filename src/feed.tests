@@ -1,5 +1,5 @@
 import ./block { Block, Percent, Ppm }
-import ./curve { Grades }
+import ./curve { Thresholds }
 import ./fixtures { at_least, at_most }
 import ./plain { plain_points, plain_totals }
 
@@ -9,7 +9,7 @@ fn tonne(ni: Ppm, fe: Ppm = 0, moisture: Ppm = 0) -> Block {
 
 // The cutoffs are out of order on purpose.
 fn points_of(mined: [Block]) -> List<Point> {
-  plain_points(mined, Grades { cutoffs: [2, 1, 3], stockpile: 0 })
+  plain_points(mined, Thresholds { cutoffs: [2, 1, 3], stockpile: 0 })
 }
 
 fn queue_of(stock: [Block]) -> List<Lot> {

@@ -1,7 +1,7 @@
 // How numbers are printed, and the tables of them that curves and plans share.
 import ./aligned { Table }
 import ./block { Assay, Number }
-import ./curve { Grades, Point }
+import ./curve { Thresholds, Point }
 import ./measure { Fraction, Measure, contained_tonnes, dry_tonnes, tonnes }
 import ./totals { Totals }
 import ./whole_tonnes { WholeTonnes }
@@ -28,8 +28,8 @@ const qualities: List<(Measure, Text)> = [
 
 pub const cutoff_heading = "cutoff %"
 
-pub fn legend(grades: Grades) -> Text {
-  "Ore, stockpile and waste are in wet tonnes. Stockpile has at least {short(grades.stockpile)}% Ni.\n"
+pub fn legend(thresholds: Thresholds) -> Text {
+  "Ore, stockpile and waste are in wet tonnes. Stockpile has at least {short(thresholds.stockpile)}% Ni.\n"
 }
 
 pub fn point_table(points: [Point], makeup: Makeup, precision: Precision) -> Text {

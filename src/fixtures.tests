@@ -1,7 +1,7 @@
 // Builds the limits, blocks and pits that several modules' tests need.
 import ./blend { Limit }
 import ./block { Block, Level, Number }
-import ./curve { Grades }
+import ./curve { Thresholds }
 import ./ground { Entry }
 import ./measure { Measure }
 import ./pit { Pit }
@@ -29,13 +29,13 @@ pub fn Sample.line(self) -> Text {
   "{@level},{@tonnes * 1000},{@wetness * 25},{@nickel},{@level},1,2,3\n"
 }
 
-pub fn tally_of(entries: [Entry], grades: Grades) -> Tally {
-  var tally = Tally.new(grades.bands())
+pub fn tally_of(entries: [Entry], thresholds: Thresholds) -> Tally {
+  var tally = Tally.new(thresholds.bands())
   for entry in entries { _ = tally.add(entry.level, entry.block) }
   tally
 }
 
 // Each batch goes to a tally of its own, as if a different core had read it.
-pub fn pit_of(batches: [List<Entry>], grades: Grades) -> Pit {
-  Pit.of(batches.map(batch => tally_of(batch, grades)), grades)
+pub fn pit_of(batches: [List<Entry>], thresholds: Thresholds) -> Pit {
+  Pit.of(batches.map(batch => tally_of(batch, thresholds)), thresholds)
 }

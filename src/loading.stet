@@ -3,7 +3,7 @@ import cores
 import io
 import ./batches { Batch, Batches, Sizes }
 import ./block_file { BadLine }
-import ./curve { Grades }
+import ./curve { Thresholds }
 import ./inputs { Input }
 import ./layout { Layout }
 import ./line_rules
@@ -41,8 +41,8 @@ locked port Idle = Shelf { borrow, put_back, take_tallies }
 type BatchEnd = lines(Int) | refused(BadLine)
 
 // Each core reads, parses and totals one batch at a time, so the file is never all in memory.
-pub fn read_pit(take input: Input, grades: Grades, sizes: Sizes = Sizes {}) -> Pit {
-  claim if succeeds { result.grades == grades }
+pub fn read_pit(take input: Input, thresholds: Thresholds, sizes: Sizes = Sizes {}) -> Pit {
+  claim if succeeds { result.thresholds == thresholds }
   claim if succeeds { block_file.Reader.read_lines never failed }
   claim if succeeds {
     lines.next never failed and Batches.next never failed and Workspace.read never failed
@@ -52,7 +52,7 @@ pub fn read_pit(take input: Input, grades: Grades, sizes: Sizes = Sizes {}) -> P
   var rest = reader
   header = read_header(name, edit rest)
   layout = Layout.of(header.line) catch e { fail at_line(name, header.number, e.message) }
-  bands = grades.bands()
+  bands = thresholds.bands()
 
   tallies = with Idle = Shelf {} {
     // Batches end in order, so that the mistake that's reported is the file's first.
@@ -77,7 +77,7 @@ pub fn read_pit(take input: Input, grades: Grades, sizes: Sizes = Sizes {}) -> P
     Idle.take_tallies(last_line - header.number)
   }
 
-  pit = Pit.of(tallies, grades)
+  pit = Pit.of(tallies, thresholds)
   if pit.levels.is_empty() { fail BadInput { message: "{name} has no blocks" } }
   pit
 }

@@ -4,10 +4,10 @@ import ./plain { plain_points }
 
 with Fs, Disk, FileInfo, FileControl = FakeDisk.new()
 
-const grades = Grades { cutoffs: [0.0001, 1, 50], stockpile: 0.5 }
+const thresholds = Thresholds { cutoffs: [0.0001, 1, 50], stockpile: 0.5 }
 
 fn read_saved(sizes: Sizes) -> Pit {
-  inputs.with_input("blocks", "blocks", (take input) => read_pit(input, grades, sizes))
+  inputs.with_input("blocks", "blocks", (take input) => read_pit(input, thresholds, sizes))
 }
 
 fn read_in_batches(lines: [Text], batch_bytes: Size) -> Pit {
@@ -29,7 +29,7 @@ test "every block counts once, wherever the batches end" (
 ) {
   blocks = [first] + others
   pit = read_in_batches(List.filled_by(blocks.size, i => line_of(i % 3, blocks[i])), Int(size) + 1)
-  expect pit.curve_of(pit.levels).points == plain_points(blocks, grades)
+  expect pit.curve_of(pit.levels).points == plain_points(blocks, thresholds)
 }
 
 test "the first bad line is the one that's reported, whichever batch finishes first" (size: u8) {
@@ -61,6 +61,6 @@ test "cores that take turns in any order count every block once, or fail with th
   sizes = each(Sizes { span: 300, piece: 128 }, Sizes { piece: 128 })
   simulate(() => {
     pit = read_saved(sizes) catch io.Error(_) { return }
-    expect pit.curve_of(pit.levels).points == plain_points(blocks, grades)
+    expect pit.curve_of(pit.levels).points == plain_points(blocks, thresholds)
   })
 }

@@ -2,7 +2,7 @@
 part proofs/lots
 
 import ./block { Block, Level, Ppm, whole_ppm }
-import ./curve { Grades, stand_for }
+import ./curve { Thresholds, stand_for }
 import ./ground { Entry, between, blocks_in, mass_count, reaching, total_of }
 import ./masked_sums { Parcel, at_or_above }
 import ./pit { Pit, have_no_repeats, is_band }
@@ -21,7 +21,11 @@ pub data Lot {
 
 // It has all the blocks of its level and band, and weighs something.
 pub spec fn Lot.is_in(self, pit: Pit) -> Bool {
-  is_band(Parcel { nickel: @band, totals: @totals }, blocks_in(pit.entries(), [@level]), pit.grades)
+  is_band(
+    Parcel { nickel: @band, totals: @totals },
+    blocks_in(pit.entries(), [@level]),
+    pit.thresholds,
+  )
 }
 
 // No two lots have the same period, level and band.
@@ -53,7 +57,7 @@ pub spec fn are_lots_of(
 
 // Returns the lots of these levels, in the bands that start from `from` to just below `below`.
 pub fn lots_in(pit: Pit, levels: [Level], from: Ppm, below: Int, period: Size?) -> List<Lot> {
-  proved require have_no_repeats(levels), splits_no_band(pit.grades, from, below)
+  proved require have_no_repeats(levels), splits_no_band(pit.thresholds, from, below)
   claim are_lots_of(result, pit, levels, from, below, period)
 
   var lots = List<Lot>()
@@ -68,12 +72,13 @@ pub fn lots_in(pit: Pit, levels: [Level], from: Ppm, below: Int, period: Size?) 
   lots
 }
 
-pub spec fn splits_no_band(grades: Grades, from: Int, below: Int) -> Bool {
-  grades.start_a_band_at(from) and (grades.start_a_band_at(below) or below >= above_every_grade)
+pub spec fn splits_no_band(thresholds: Thresholds, from: Int, below: Int) -> Bool {
+  thresholds.start_a_band_at(from)
+    and (thresholds.start_a_band_at(below) or below >= above_every_grade)
 }
 
 fn lots_in_level(pit: Pit, level: Level, from: Ppm, below: Int, period: Size?) -> List<Lot> {
-  proved require splits_no_band(pit.grades, from, below)
+  proved require splits_no_band(pit.thresholds, from, below)
   claim are_lots_of(result, pit, [level], from, below, period)
 
   parcels = pit.parcels_of([level])

@@ -1,14 +1,14 @@
 import ./fixtures { pit_of }
 import ./plain { plain_totals }
 
-const grades = Grades { cutoffs: [1.2, 1.5], stockpile: 1 }
+const thresholds = Thresholds { cutoffs: [1.2, 1.5], stockpile: 1 }
 
 fn block_of(wet_kg: u32, nickel: Ppm, moisture: Ppm = 300_000) -> Block {
   Block { wet_kg, moisture, grades: [nickel, 1, 2, 3, 4] }
 }
 
 fn one_block_per_core(ground: [(Level, Block)]) -> Pit {
-  pit_of(ground.map(((level, block)) => List.filled(1, Entry { level, block })), grades)
+  pit_of(ground.map(((level, block)) => List.filled(1, Entry { level, block })), thresholds)
 }
 
 test "a lot has all the blocks of one level and band" {

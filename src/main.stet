@@ -4,7 +4,7 @@ import io
 import system
 import ./block { Percent }
 import ./candidates { Candidates }
-import ./curve { Grades }
+import ./curve { Thresholds }
 import ./curve_report
 import ./direct
 import ./figures { Makeup, Precision }
@@ -50,14 +50,14 @@ const exit_lost_output: u8 = 3
 // Curves can be long, so they're worded as they're printed. By then all the input has been checked.
 type Answer = curves(Pit, Makeup, Precision) | plan(text: Text, all_work: Bool)
 
-fn read_pit(blocks: cli.FileOrDash, grades: Grades) -> Pit {
+fn read_pit(blocks: cli.FileOrDash, thresholds: Thresholds) -> Pit {
   name: Text = if blocks.file() is some(file) { file.text() } else { "standard input" }
-  with_input(name, blocks.path(), (take input) => loading.read_pit(input, grades))
+  with_input(name, blocks.path(), (take input) => loading.read_pit(input, thresholds))
 }
 
-fn read_opening(opening: cli.File?, grades: Grades) -> Pit? {
+fn read_opening(opening: cli.File?, thresholds: Thresholds) -> Pit? {
   file = try opening
-  with_input(file.text(), file.path(), (take input) => loading.read_pit(input, grades))
+  with_input(file.text(), file.path(), (take input) => loading.read_pit(input, thresholds))
 }
 
 fn run(options: Options) -> Answer {
@@ -78,12 +78,12 @@ fn run(options: Options) -> Answer {
     }
   }
 
-  grades = Grades { cutoffs: options.cutoffs.cutoffs, stockpile: options.stockpile }
+  thresholds = Thresholds { cutoffs: options.cutoffs.cutoffs, stockpile: options.stockpile }
   match options.command {
     :curves(blocks, curves) => {
       makeup: Makeup = if curves.contained { :contained } else { :qualities }
       precision: Precision = if curves.whole_tonnes { :tonne } else { :kilogram }
-      :curves(read_pit(blocks, grades), makeup, precision)
+      :curves(read_pit(blocks, thresholds), makeup, precision)
     }
     :plan(blocks, periods, planning) => {
       // The small files go first, so that a mistake in one is found at once.
@@ -92,8 +92,8 @@ fn run(options: Options) -> Answer {
         periods.path(),
         (take input) => loading.read_schedule(input, planning.reclaim),
       )
-      opening = read_opening(planning.opening, grades)
-      pit = read_pit(blocks, grades)
+      opening = read_opening(planning.opening, thresholds)
+      pit = read_pit(blocks, thresholds)
       plans = Plans.of(pit, schedule, planning.reclaim, opening)
       :plan(plan_report.text_of(plans, pit, schedule), plans.all_work())
     }

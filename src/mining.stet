@@ -16,7 +16,8 @@ pub data Mined { levels: List<Level>, curve: Curve }
 
 pub fn Mined.of(pit: Pit, period: Period) -> Mined {
   claim result.levels == pit.levels.filter(level => period.mines(level))
-  claim result.curve.blocks == mined_in(period, pit.entries()), result.curve.grades == pit.grades
+  claim result.curve.blocks == mined_in(period, pit.entries()),
+    result.curve.thresholds == pit.thresholds
 
   levels = pit.levels.filter(level => period.mines(level))
   curve = pit.curve_of(levels)

@@ -3,7 +3,7 @@ part proofs/pit
 
 import ./bands { band_of }
 import ./block { Block, Level, Ppm }
-import ./curve { Curve, Grades }
+import ./curve { Curve, Thresholds }
 import ./ground { Entry, blocks_in, mass_count, mass_of, nickel_of, reaching, total_of, wet_mass }
 import ./masked_sums { Parcel, at_or_above }
 import ./tally { Tally, pooled }
@@ -11,7 +11,7 @@ import ./totals { Totals }
 
 // A curve is worked out when it's asked for, so the tallies are all that stays in memory.
 pub type Pit {
-  pub readonly grades: Grades,
+  pub readonly thresholds: Thresholds,
   pub readonly levels: List<Level>,
   floors: List<Ppm>,
   tallies: List<Tally>,
@@ -23,8 +23,8 @@ pub type Pit {
   claim every j in 0..@levels.size {
     every i in 0..j { @levels[i] > @levels[j] }
   }
-  claim bands.are_rising(@floors) and @grades.are_among(@floors)
-  claim every floor in @floors { @grades.start_a_band_at(floor) }
+  claim bands.are_rising(@floors) and @thresholds.are_among(@floors)
+  claim every floor in @floors { @thresholds.start_a_band_at(floor) }
   claim every each in @tallies { each.bands.floors == @floors }
 
 pub spec fn entries_of(tallies: [Tally]) -> [Entry] { tallies.flat_map(each => each.entries) }
@@ -38,10 +38,10 @@ pub spec fn have_no_repeats(levels: [Level]) -> Bool {
   }
 }
 
-pub fn Pit.of(take tallies: List<Tally>, grades: Grades) -> Pit {
-  claim result.entries() == entries_of(tallies), result.grades == grades
+pub fn Pit.of(take tallies: List<Tally>, thresholds: Thresholds) -> Pit {
+  claim result.entries() == entries_of(tallies), result.thresholds == thresholds
 
-  floors = grades.bands().floors
+  floors = thresholds.bands().floors
   if tallies.any(each => each.bands.floors != floors) { panic("a tally has other bands") }
 
   var levels = List<Level>()
@@ -53,7 +53,7 @@ pub fn Pit.of(take tallies: List<Tally>, grades: Grades) -> Pit {
     levels.append(each.levels())
   }
 
-  Pit { grades, levels: highest_first(levels), floors, tallies }
+  Pit { thresholds, levels: highest_first(levels), floors, tallies }
 }
 
 // Returns each of the levels once, in the order that they're printed.
@@ -72,9 +72,9 @@ pub fn highest_first(take levels: List<Level>) -> List<Level> {
 // Returns the curve of some levels together.
 pub fn Pit.curve_of(self, levels: [Level]) -> Curve {
   proved require have_no_repeats(levels)
-  claim result.blocks == blocks_in(@entries(), levels), result.grades == @grades
+  claim result.blocks == blocks_in(@entries(), levels), result.thresholds == @thresholds
 
-  Curve.of(@parcels_of(levels), @grades, proof_only(blocks_in(@entries(), levels)))
+  Curve.of(@parcels_of(levels), @thresholds, proof_only(blocks_in(@entries(), levels)))
 }
 
 pub spec fn rise_in_nickel(parcels: [Parcel]) -> Bool {
@@ -84,10 +84,10 @@ pub spec fn rise_in_nickel(parcels: [Parcel]) -> Bool {
 }
 
 // The parcel has all of these blocks that are in one band, and weighs something.
-pub spec fn is_band(parcel: Parcel, blocks: [Block], grades: Grades) -> Bool {
-  grades.start_a_band_at(parcel.nickel)
+pub spec fn is_band(parcel: Parcel, blocks: [Block], thresholds: Thresholds) -> Bool {
+  thresholds.start_a_band_at(parcel.nickel)
     and parcel.totals.wet_kg > 0
-    and parcel.totals.are_of(grades.in_band(blocks, parcel.nickel))
+    and parcel.totals.are_of(thresholds.in_band(blocks, parcel.nickel))
 }
 
 // Returns a parcel for each band that weighs anything in these levels, from the leanest up. Its
@@ -96,7 +96,7 @@ pub fn Pit.parcels_of(self, levels: [Level]) -> List<Parcel> {
   proved require have_no_repeats(levels)
   spec blocks = blocks_in(@entries(), levels)
   claim rise_in_nickel(result)
-  claim every parcel in result { is_band(parcel, blocks, @grades) }
+  claim every parcel in result { is_band(parcel, blocks, @thresholds) }
   claim every floor in @floors { curve.stand_for(result, blocks, floor) }
 
   by_band = @totals_by_band(levels)
@@ -105,18 +105,18 @@ pub fn Pit.parcels_of(self, levels: [Level]) -> List<Parcel> {
   for band, totals in by_band {
     invariant every parcel in parcels { band > 0 and parcel.nickel <= @floors[band - 1] }
     invariant rise_in_nickel(parcels)
-    invariant every parcel in parcels { is_band(parcel, blocks, @grades) }
+    invariant every parcel in parcels { is_band(parcel, blocks, @thresholds) }
     invariant every from, floor in @floors {
       every mass in 0..mass_count {
         at_or_above(parcels, floor, mass) == in_bands(blocks, @floors, from, band, mass)
       }
     }
 
-    prove totals.are_of(@grades.in_band(blocks, @floors[band])) by {
+    prove totals.are_of(@thresholds.in_band(blocks, @floors[band])) by {
       prove every mass in 0..mass_count {
-        totals.mass(mass) == total_of(@grades.in_band(blocks, @floors[band]), mass)
+        totals.mass(mass) == total_of(@thresholds.in_band(blocks, @floors[band]), mass)
       } by {
-        band_is_between_grades(blocks, @floors, @grades, band, mass)
+        band_is_between_thresholds(blocks, @floors, @thresholds, band, mass)
       }
     }
 

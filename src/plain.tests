@@ -1,6 +1,6 @@
 // The plain version, which adds up blocks one at a time. It shares no arithmetic with the program.
 import ./block { Block }
-import ./curve { Curve, Grades, Point }
+import ./curve { Curve, Thresholds, Point }
 import ./masked_sums { Parcel }
 import ./totals { Totals }
 
@@ -24,18 +24,18 @@ pub fn plain_parcels(blocks: [Block]) -> List<Parcel> {
 }
 
 // The program's curve, with no pooling.
-pub fn unpooled_curve(blocks: [Block], grades: Grades) -> Curve {
-  Curve.of(plain_parcels(blocks), grades, proof_only(blocks))
+pub fn unpooled_curve(blocks: [Block], thresholds: Thresholds) -> Curve {
+  Curve.of(plain_parcels(blocks), thresholds, proof_only(blocks))
 }
 
 // Sends each block to one of the three places, and weighs each place by itself.
-pub fn plain_points(blocks: [Block], grades: Grades) -> List<Point> {
-  grades.cutoffs.map(cutoff => {
+pub fn plain_points(blocks: [Block], thresholds: Thresholds) -> List<Point> {
+  thresholds.cutoffs.map(cutoff => {
     var ore = List<Block>(), stockpile_kg: i128 = 0, waste_kg: i128 = 0
     for block in blocks {
       if block.grades[0] >= cutoff.units {
         ore.push(block)
-      } else if block.grades[0] >= grades.stockpile.units {
+      } else if block.grades[0] >= thresholds.stockpile.units {
         stockpile_kg += block.wet_kg
       } else {
         waste_kg += block.wet_kg

@@ -10,7 +10,7 @@ import ./reclaim_report
 import ./schedule { Schedule }
 
 pub fn text_of(plans: Plans, pit: Pit, schedule: Schedule) -> Text {
-  var text = legend(pit.grades)
+  var text = legend(pit.thresholds)
   match plans {
     :direct(periods) => for plan in periods { text.add(direct_section(plan)) }
     :reclaiming(periods) => for plan in periods { text.add(reclaim_report.section(plan, schedule)) }

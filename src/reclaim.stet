@@ -65,11 +65,11 @@ spec fn ReclaimPlan.fed_or_dumped_kg(self) -> Int {
 spec fn ReclaimPlan.is_for(self, period: Period, position: Size, pit: Pit) -> Bool {
   levels = pit.levels.filter(level => period.mines(level))
   @period == period
-    and @curve.grades == pit.grades
+    and @curve.thresholds == pit.thresholds
     and @curve.blocks == mined_in(period, pit.entries())
     and if @verdict is :workable(feed, _) {
       are_lots_of(
-        @added, pit, levels, pit.grades.stockpile.units, feed.point.cutoff.units, position,
+        @added, pit, levels, pit.thresholds.stockpile.units, feed.point.cutoff.units, position,
       )
     }
 }
@@ -93,13 +93,13 @@ spec fn was_left(lot: Lot, all: [ReclaimPlan], count: Int, pit: Pit, opening: Pi
 spec fn ReclaimPlan.leaves(self, lot: Lot, pit: Pit) -> Bool {
   @verdict is :workable(feed, _)
     and @period.mines(lot.level)
-    and pit.grades.stockpile.units <= lot.band < feed.point.cutoff.units
+    and pit.thresholds.stockpile.units <= lot.band < feed.point.cutoff.units
     and lot.is_in(pit)
 }
 
-// `opening` is the stock that's already on hand. It has to have been read at the pit's grades.
+// `opening` is the stock that's already on hand. It must have the pit's thresholds.
 pub fn plan_periods(pit: Pit, schedule: Schedule, opening: Pit?) -> List<ReclaimPlan> {
-  require if opening is some(stock) { stock.grades == pit.grades }
+  require if opening is some(stock) { stock.thresholds == pit.thresholds }
 
   claim result.size == schedule.periods.size
   claim every i, period in schedule.periods { result[i].is_for(period, i, pit) }
@@ -184,7 +184,7 @@ fn plan_period(pit: Pit, period: Period, position: Size, edit stockpile: Stockpi
 
   // Its own lots join the queue last, so that only later periods can take them.
   reclaimed = stockpile.reclaim(chosen.lot_count)
-  kept = lots_in(pit, levels, ppm(pit.grades.stockpile), ppm(chosen.point.cutoff), position)
+  kept = lots_in(pit, levels, ppm(pit.thresholds.stockpile), ppm(chosen.point.cutoff), position)
   added: ProofOnly<List<Lot>> = proof_only(kept)
   spec rest = stockpile.queue
   stockpile.add(kept)

@@ -3,7 +3,7 @@
 import server/scenarios { CommandResult, run_command }
 import ./blend { Limit }
 import ./block { Block, Number, Percent }
-import ./curve { Grades }
+import ./curve { Thresholds }
 import ./fixtures { Few, Sample, at_least, at_most, pit_of }
 import ./ground { Entry }
 import ./main { block_header, four_blocks, plan_with_every_file, refused, run_with, with_tool }
@@ -39,10 +39,10 @@ data PlainLot { lot: Lot, blocks: List<Stocked> }
 fn blocks_of(stock: [Stocked]) -> List<Block> { stock.map(each => each.entry.block) }
 
 // Visits every place in the queue in turn, so it sorts nothing.
-fn plain_queue(stock: [Stocked], grades: Grades, period_count: Size) -> List<PlainLot> {
+fn plain_queue(stock: [Stocked], thresholds: Thresholds, period_count: Size) -> List<PlainLot> {
   var queue = List<PlainLot>(), top = 1_000_001
   for band in [40_000, 30_000, 20_000, 10_000, 0] {
-    starts = [0, grades.stockpile] + grades.cutoffs
+    starts = [0, thresholds.stockpile] + thresholds.cutoffs
     if not starts.any(grade => grade.units == band) { continue }
     for period in -1..period_count {
       for level in [4, 3, 2, 1, 0].map(level => Level(level)) {
@@ -91,7 +91,7 @@ test "a plan matches the plain version, and no kilogram is lost or fed twice" (
   stockpile: Few,
   demands: [Demand; 5],
 ) {
-  grades = Grades { cutoffs: [1, 3, 4], stockpile: Percent.units(stockpile * 10_000) }
+  thresholds = Thresholds { cutoffs: [1, 3, 4], stockpile: Percent.units(stockpile * 10_000) }
   var schedule = Schedule.new()
   for i, range in [levels(1, 2), levels(3, 4), none, levels(0, 0), none] {
     schedule.add(Period { name: "same", levels: range, limits: demands[i].limits() })
@@ -99,15 +99,15 @@ test "a plan matches the plain version, and no kilogram is lost or fed twice" (
 
   in_pit = ground.map(sample => sample.entry())
   on_hand = opening.map(sample => sample.entry())
-  planned = plan_periods(pit_of([in_pit], grades), schedule, pit_of([on_hand], grades))
+  planned = plan_periods(pit_of([in_pit], thresholds), schedule, pit_of([on_hand], thresholds))
   var stock = on_hand.map(entry => Stocked { period: -1, entry })
   var unspent_kg = plain_totals(blocks_of(stock)).wet_kg
   for i, period in schedule.periods {
     (plan, demand) = (planned[i], demands[i])
     mined = in_pit.filter(entry => period.mines(entry.level))
-    queue = plain_queue(stock, grades, i)
+    queue = plain_queue(stock, thresholds, i)
     var balance = Balance { start_kg: unspent_kg, left: plain_totals(blocks_of(stock)) }
-    choice = plain_choice(mined, grades.cutoffs, queue, demand)
+    choice = plain_choice(mined, thresholds.cutoffs, queue, demand)
     match plan.verdict {
       :workable(feed, reclaimed) => {
         (count, cutoff) = (feed.lot_count, feed.point.cutoff)
@@ -116,7 +116,7 @@ test "a plan matches the plain version, and no kilogram is lost or fed twice" (
         expect feed.totals == plain_feed(mined, cutoff, queue[..count])
 
         added = mined
-          .filter(entry => grades.stockpile.units <= entry.block.grades[0] < cutoff.units)
+          .filter(entry => thresholds.stockpile.units <= entry.block.grades[0] < cutoff.units)
           .map(entry => Stocked { period: i, entry })
         stock = queue[count..].flat_map(each => each.blocks) + added
         balance.added_kg = plain_totals(blocks_of(added)).wet_kg
@@ -125,7 +125,7 @@ test "a plan matches the plain version, and no kilogram is lost or fed twice" (
         unspent_kg += plan.curve.total_kg - feed.totals.wet_kg - feed.point.waste_kg
       }
       :unworkable(tried) => {
-        expect choice is none and tried.map(feed => feed.point.cutoff) == grades.cutoffs
+        expect choice is none and tried.map(feed => feed.point.cutoff) == thresholds.cutoffs
         for feed in tried {
           feeds =
             List.filled_by(queue.size + 1, n => plain_feed(mined, feed.point.cutoff, queue[..n]))

@@ -1,6 +1,6 @@
 import server/scenarios { CommandResult, run_command }
 import ./block { Block }
-import ./curve { Grades }
+import ./curve { Thresholds }
 import ./fixtures { Few }
 import ./main { block_header, eight_blocks, refused, run_with, with_tool }
 import ./plain { plain_points }
@@ -332,7 +332,7 @@ test "whole tonnes add up, stay within a tonne and change no grade" (
   })
 
   lines = List.filled_by(4, i => "1,{tenths[i] * 100},{wetness * 25},{i},1,1,1,1\n")
-  points = plain_points(ground, Grades { cutoffs: [0, 1, 2, 3, 4], stockpile: 1 })
+  points = plain_points(ground, Thresholds { cutoffs: [0, 1, 2, 3, 4], stockpile: 1 })
   total = (tenths.sum() + 5) / 10
 
   with_tool(() => {

@@ -54,19 +54,20 @@ proof fn richer_bands_reach_a_floor(blocks: [Block], floors: [Ppm], from: Int, m
   }
 }
 
-proof fn band_is_between_grades(
+proof fn band_is_between_thresholds(
   blocks: [Block],
   floors: [Ppm],
-  grades: Grades,
+  thresholds: Thresholds,
   band: Int,
   mass: Int,
 ) {
-  require bands.are_rising(floors), grades.are_among(floors), 0 <= band < floors.size
-  require every floor in floors { grades.start_a_band_at(floor) }
+  require bands.are_rising(floors), thresholds.are_among(floors), 0 <= band < floors.size
+  require every floor in floors { thresholds.start_a_band_at(floor) }
   claim in_bands(blocks, floors, band, band + 1, mass)
-    == total_of(grades.in_band(blocks, floors[band]), mass)
+    == total_of(thresholds.in_band(blocks, floors[band]), mass)
 
   prove every block in blocks {
-    (band_of(floors, nickel_of(block)) == band) == grades.band_has(floors[band], nickel_of(block))
+    (band_of(floors, nickel_of(block)) == band)
+      == thresholds.band_has(floors[band], nickel_of(block))
   }
 }
