@@ -10,8 +10,8 @@ const byte_order_mark = "\u{feff}"
 // If this many bytes have no LF, their line is too long, even without a byte-order mark and a CR.
 pub const enough_bytes = line_limit + byte_order_mark.size + "\r".size + 1
 
-// Whatever reads a file stops once this is true of a line, so that a damaged file costs little time
-// or memory. It passes on what it has, which `fault_in` then refuses.
+// The readers in `lines` and `batches` stop once this is true of a line, so that a damaged file
+// costs little time or memory. They pass on what they have, which `fault_in` then refuses.
 pub fn is_enough_to_refuse(bytes_read: Int) -> Bool { bytes_read >= enough_bytes }
 
 // A line that has several of these is refused for the first.

@@ -1,5 +1,5 @@
 import system { FakeDisk }
-import ./block { Block, Level }
+import ./block { Block }
 import ./plain { plain_points }
 
 with Fs, Disk, FileInfo, FileControl = FakeDisk.new()

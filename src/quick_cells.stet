@@ -1,7 +1,7 @@
 // Finds a line's cells with vector compares, and reads their numbers a word at a time.
 //
 // This only handles the usual spellings. It declines anything else, and never reports a mistake, so
-// the caller has to pass what's declined to the general reader in the sheet module.
+// the caller has to pass what's declined to the general reader.
 part proofs/quick_cuts, proofs/quick_numbers
 
 import masks
