@@ -15,11 +15,7 @@ inline fn Reader.learn_from(edit self, text: [u8], start: Size, end: Size, id: L
   size = end - start
   if size > max_shape_bytes { return }
   head = text[start..start + max_shape_bytes]
-  proof {
-    plain_line.alike_lines_are_cut_alike(text, @cell_starts, start, head, size)
-    prove @cuts() == @cell_starts.map(at => at - start)
-    line_is_the_same_in_its_window(text, start, end)
-  }
+  proof plain_line.alike_lines_are_cut_alike(text, @cell_starts, start, head, size)
 
   // A line can only be read by its shape if its level is written as a word.
   word = @level_word(head, size, proof_only(@tally.level_by_id[id])) else return

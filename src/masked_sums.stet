@@ -70,6 +70,8 @@ pub simd fn totals_at_or_above(parcels: [Parcel], grades: [Ppm]) -> List<Totals>
   var totals = List.filled(grades.size, Totals {})
   for i, grade in grades {
     invariant totals.size == grades.size
+
+    // The grades that are done have their totals, and the rest still have nothing.
     invariant every j in 0..grades.size {
       every mass in 0..mass_count {
         totals[j].mass(mass) == if j < i { at_or_above(parcels, grades[j], mass) } else { 0 }

@@ -172,7 +172,7 @@ inline fn Shapes.read_as(self, slot: Slot, text: [u8], size: Size, edit out: Dig
       }
     }
 
-    prove digit_limits[k] == digit_limit(k) by { cases k }
+    prove digit_limits[k] == digit_limit(k)
     wrong[k] = (min(text[k], caps[k]) ^ shape.marks[k])
       | (min(text[64 + k], caps[64 + k]) ^ shape.marks[64 + k])
       | digits[k].saturating_sub(digit_limits[k])

@@ -4,14 +4,6 @@ part of block_file
 // How near the end of a text a line may end, and still be left unread.
 const unread_bytes = max_shape_bytes + line_starts.stride - 1
 
-proof fn line_is_the_same_in_its_window(text: [u8], start: Int, end: Int) {
-  require is_line(text, start, end), end <= start + max_shape_bytes <= text.size
-
-  spec from_start = text[start..start + max_shape_bytes]
-  claim is_line(from_start, 0, end - start)
-    and cells_of(from_start, 0, end - start) == cells_of(text, start, end)
-}
-
 proof fn rows_are_read(
   first: [Entry],
   earlier: [Entry],
