@@ -1,19 +1,64 @@
 # Nickel Cutoff Grade Planner
 
-`cutoff` totals a nickel pit's ore, stockpile, waste and impurities at many cutoff grades, and finds
-a cutoff for each period that meets the plant's blend limits. Build it with
-`stet release -o out/cutoff`.
+`cutoff` is a command for the planners of a nickel pit. You give it one file that describes the ground,
+and another that says what the processing plant needs in each period. It tells you which ground to
+send to the plant in each period, or why nothing that it tried would do.
 
-`curves` prints a tonnage curve for each mining level, and then one for the whole pit:
+The ground is described as **blocks**, each with a weight, a moisture and a chemical makeup. A
+**grade** is a share of a block's dry mass, and the **cutoff** is the lowest nickel grade that's sent
+to the plant. The cutoff divides the blocks three ways:
 
-    $ out/cutoff curves examples/blocks.csv --cutoffs 1.2:1.8:0.3 | tail -5
-    Whole pit: 13474.390 t
-    cutoff %     ore t  stockpile t   waste t  dry ore t     Ni t  H2O %   Ni %   Fe %  SiO2 %  MgO %  Al2O3 %  SiO2/MgO
-        1.20  9869.160     1032.750  2572.480   6596.663  108.712  33.16  1.648  22.41   33.18  18.72     3.32      1.77
-        1.50  5605.185     5296.725  2572.480   3785.972   71.960  32.46  1.901  16.86   39.92  22.92     1.93      1.74
-        1.80  3333.805     7568.105  2572.480   2232.056   46.172  33.05  2.069  16.55   40.26  23.01     1.82      1.75
+- A block is **ore** if its nickel is at or above the cutoff. It goes to the plant.
+- Any other block is **stockpile** if its nickel is at or above the stockpile grade, which is 1% unless
+  you choose another. It's kept for later.
+- The rest is **waste**.
 
-`plan` recommends the lowest cutoff that works in each period, or says why none does:
+A higher cutoff gives richer ore, but less of it. So the program tries a list of cutoffs, called the
+**candidates**, and recommends the lowest one whose ore meets all of the plant's limits.
+
+## From two files to a plan
+Build the program with `stet release -o out/cutoff`. The examples here run from the project's top
+folder.
+
+### 1. Describe the ground
+The block file is CSV, with a line for each block. It may have millions.
+
+    $ head -3 examples/blocks.csv
+    level,rock,wet_kg,moisture,ni,fe,sio2,mgo,al2o3
+    120,LIM,1010400,38.2,0.82,47.1,5.2,1.1,11.4
+    120,LIM,1032750,37.5,1.08,45.3,7.9,1.8,9.6
+
+| Column | Meaning |
+|-|-|
+| `level` | The mining level, as a bench number or an elevation |
+| `wet_kg` | The weight as mined, in whole kilograms, up to 4,294,967,295 |
+| `moisture` | Water, in % of the wet mass |
+| `ni`, `fe`, `sio2`, `mgo`, `al2o3` | The grades of nickel and four impurities, in % of the dry mass |
+
+Other columns, such as `rock` or coordinates, are ignored.
+
+### 2. Say what the plant needs
+The periods' file is CSV too. Each line says which levels a period mines, and sets limits on its
+**feed**, which is all that the plant gets in that period.
+
+    $ cat examples/periods.csv
+    period,from_level,to_level,min_dry_t,max_dry_t,min_ni,max_fe,max_sio2_mgo
+    2027-Q1,120,115,2000,3000,1.7,24,2.1
+    2027-Q2,110,110,2000,3000,1.7,24,2.1
+
+Both of these periods need 2,000 to 3,000 dry tonnes, with at least 1.7% nickel, at most 24% iron, and
+at most 2.1 times as much SiO2 as MgO.
+
+| Column | Meaning |
+|-|-|
+| `period` | The period's name |
+| `from_level`, `to_level` | It mines both of these levels and all between. Two periods can't share a level |
+| `min_…`, `max_…` | Limits on its feed, for any of `wet_t` and `dry_t` (in tonnes), `moisture`, `ni`, `fe`, `sio2`, `mgo`, `al2o3` and the ratio `sio2_mgo`. An empty cell sets no limit |
+
+Any other column is refused, so that a misspelled limit isn't lost.
+
+### 3. Make the plan
+This tries the cutoffs from 1.2% to 1.8%, in steps of 0.3:
 
     $ out/cutoff plan examples/blocks.csv examples/periods.csv --cutoffs 1.2:1.8:0.3
     Ore, stockpile and waste are in wet tonnes. Stockpile has at least 1% Ni.
@@ -28,6 +73,10 @@ a cutoff for each period that meets the plant's blend limits. Build it with
         1.50  dry_t 1596.301 < 2000
         1.80  dry_t 772.227 < 2000
 
+In the first period, 1.5% is the lowest candidate that meets every limit, and the table shows the ore
+that it gives. No candidate works in the second. At 1.2% the ore has too little nickel, and at the
+higher cutoffs there's too little ore.
+
 If a period's `from_level` or `to_level` has no block in the pit, the plan ends with a line such as
 `Warning: periods name levels with no blocks: 110`. A weightless block counts, and opening stock
 doesn't. The warning changes no cutoff and no exit code.
@@ -36,26 +85,22 @@ doesn't. The warning changes no cutoff and no exit code.
 has each block once. One that lacks part of a level, or a level in the middle of a period, gives a
 wrong plan with no warning.
 
-| Option | Meaning | Default |
-|-|-|-|
-| `--cutoffs GRADES` | The candidates, in % Ni: grades and `FROM:TO:STEP` ranges, as in `0.9,1.2:2:0.05` | `0.8:2.4:0.1` |
-| `--stockpile GRADE` | The lowest % Ni that's worth stockpiling | `1` |
-| `--contained` | For `curves`: the tonnes of nickel and each impurity, in place of their grades | |
-| `--whole-tonnes` | For `curves`: every tonnage as a whole number | three decimals |
-| `--reclaim` | For `plan`: let a period feed the plant from what earlier ones stockpiled | |
-| `--opening FILE` | With `--reclaim`: the stock that's already on hand, as a block file. It can't be `-` | no stock |
+The exit code is 0 if every period has a cutoff, and 1 if one doesn't, as here. It's 2 for bad input,
+and 3 if the output couldn't be written. It's 141 if whatever reads the output stops early, as `head`
+does.
 
-If an option is repeated, its last value counts. In options and in files, a point is always a decimal
-point: a limit of `2.000` is 2 t, and `--cutoffs 1,5` is the two cutoffs 1% and 5%.
+## Tonnage curves
+A tonnage curve shows how some ground divides at each candidate. `curves` needs only the block file, and
+prints one for each mining level, and then one for the whole pit:
 
-A block is ore if its nickel is at or above the cutoff. Otherwise it's stockpile if its nickel is at
-or above the stockpile grade, and waste if not. A cutoff may be below the stockpile grade. Then the
-plant gets ground that wouldn't be worth stockpiling, and nothing is stockpiled.
+    $ out/cutoff curves examples/blocks.csv --cutoffs 1.2:1.8:0.3 | tail -5
+    Whole pit: 13474.390 t
+    cutoff %     ore t  stockpile t   waste t  dry ore t     Ni t  H2O %   Ni %   Fe %  SiO2 %  MgO %  Al2O3 %  SiO2/MgO
+        1.20  9869.160     1032.750  2572.480   6596.663  108.712  33.16  1.648  22.41   33.18  18.72     3.32      1.77
+        1.50  5605.185     5296.725  2572.480   3785.972   71.960  32.46  1.901  16.86   39.92  22.92     1.93      1.74
+        1.80  3333.805     7568.105  2572.480   2232.056   46.172  33.05  2.069  16.55   40.26  23.01     1.82      1.75
 
-The exit code is 1 if a period has no workable cutoff, 2 for bad input, and 3 if the output couldn't
-be written. It's 141 if whatever reads the output stops early, as `head` does.
-
-## Whole tonnes
+### Whole tonnes
 `curves --whole-tonnes` prints every tonnage as a whole number, for reserve reports. Cutoffs, moisture,
 grades and the ratio stay as they are, even for a little ore that prints as 0.
 
@@ -75,7 +120,10 @@ is the nearest to its exact mass.
 Each table is rounded by itself, so the levels' figures may not add up to the whole pit's.
 
 ## Reclaiming the stockpile
-With `--reclaim`, periods run in the file's order, and each may top up its ore from the stockpile:
+A period that's short of ore can top up its feed from the stockpile, which is called reclaiming. With
+`--reclaim`, periods run in the file's order, and each may take **lots** that earlier ones stockpiled. A
+period that mines nothing, and lives on the stockpile, leaves both of its levels empty. This example
+shows the second and third periods of such a plan:
 
     $ out/cutoff plan examples/blocks.csv examples/short_periods.csv --cutoffs 1.2:1.8:0.3 --reclaim | tail -n +8
     2027-Q2 (level 110, 5065.935 t): cutoff 1.50% Ni
@@ -104,41 +152,43 @@ With `--reclaim`, periods run in the file's order, and each may top up its ore f
   number does. The reasons are that feed's.
 - **The balance** that ends each period is in wet tonnes.
 
+`--opening` gives the stock that's already on hand, in a file with the same columns as the block file.
+With no stock, leave the option out, since a file with no blocks is refused.
+
 **Make sure that the opening stock is other ground than the pit. Nothing checks this.** A block that's
 in both files is counted twice, and can be promised to the plant twice, even if you give the very same
 file for both.
 
-## The files
-All are CSV in UTF-8, with commas between cells. The header is the first line that isn't blank, and
+## Options
+| Option | Meaning | Default |
+|-|-|-|
+| `--cutoffs GRADES` | The candidates, in % Ni: grades and `FROM:TO:STEP` ranges, as in `0.9,1.2:2:0.05` | `0.8:2.4:0.1` |
+| `--stockpile GRADE` | The lowest % Ni that's worth stockpiling | `1` |
+| `--contained` | For `curves`: the tonnes of nickel and each impurity, in place of their grades | |
+| `--whole-tonnes` | For `curves`: every tonnage as a whole number | three decimals |
+| `--reclaim` | For `plan`: let a period feed the plant from what earlier ones stockpiled | |
+| `--opening FILE` | With `--reclaim`: the stock that's already on hand, as a block file. It can't be `-` | no stock |
+
+If an option is repeated, its last value counts. In options and in files, a point is always a decimal
+point: a limit of `2.000` is 2 t, and `--cutoffs 1,5` is the two cutoffs 1% and 5%.
+
+A cutoff may be below the stockpile grade. Then the plant gets ground that wouldn't be worth
+stockpiling, and nothing is stockpiled.
+
+## Rules for every file
+Each file is CSV in UTF-8, with commas between cells. The header is the first line that isn't blank, and
 there's one row on each line after it. Columns may come in any order. Numbers have up to four
-decimals, and one with more is refused, not rounded.
+decimals, and one with more is refused, not rounded. To read the blocks from standard input, give `-` as
+their file.
 
 A line may have up to 1,000,000 bytes, not counting its ending, which is LF or CR LF. A file with a
 longer one is refused there, without reading the rest. A message shows the first 40 characters of a
 cell or a name, followed by `...` if there are more.
 
-**Blocks** (`-` reads standard input). Other columns, such as coordinates, are ignored. The opening
-stock has the same columns. A file with no blocks is refused, so with no stock, leave `--opening` out.
-
-| Column | Meaning |
-|-|-|
-| `level` | The mining level, as a bench number or an elevation |
-| `wet_kg` | The weight as mined, in whole kilograms, up to 4,294,967,295 |
-| `moisture` | Water, in % of the wet mass |
-| `ni`, `fe`, `sio2`, `mgo`, `al2o3` | Grades, in % of the dry mass |
-
-**Periods.** Any other column is refused, so that a misspelled limit isn't lost.
-
-| Column | Meaning |
-|-|-|
-| `period` | Its name |
-| `from_level`, `to_level` | It mines both of these levels and all between. Two periods can't share a level. With `--reclaim`, leave both empty for a period that mines nothing |
-| `min_…`, `max_…` | Limits on its feed (its ore, and any lots), for any of `wet_t`, `dry_t`, `moisture`, `ni`, `fe`, `sio2`, `mgo`, `al2o3` and the ratio `sio2_mgo`. An empty cell sets no limit |
-
 ## Speed
 On four cores with AVX-512, twenty million blocks (1.3 GB already in the system's cache, 60 levels)
-take about 0.2 s, in any order. That needs 4 MB of memory at the default 17 cutoffs, and 8 MB at
-201. With only AVX2 it takes twice as long, and through a pipe about 1.5 s.
+take 0.1 to 0.2 s, in any order. That needs about 4 MB of memory at the default 17 cutoffs, and 9 MB at
+201. With only AVX2 it takes twice as long. Through a pipe, it takes 0.4 to 0.6 s.
 
 Each block is added once, to its level's total for the band of grades between two neighboring
 cutoffs. Masked vector sums then total the bands at each cutoff. So more cutoffs hardly slow the
@@ -147,7 +197,7 @@ they don't depend on the order of the blocks or the number of cores.
 
 `--reclaim` tries each candidate with each number of lots until one works, so a period that fails
 costs candidates times lots. With those blocks, 201 candidates and twelve periods of which half
-fail, a run takes about 0.5 s and 16 MB, or 1 s and 35 MB with 12,000 opening lots as well.
+fail, a run takes up to 0.5 s and 16 MB, or up to 1 s and 35 MB with 12,000 opening lots as well.
 Memory grows with the lots, and with periods times candidates, but not with periods times lots. So
 3,650 periods that each reclaim one of those lots take about 135 MB.
 
@@ -157,6 +207,7 @@ answer, and can take five to ten times as long. One with a quoted number, a comm
 zeros past the fourth decimal can take 20 to 40 times as long.
 
 ## What's proved
+Stet's prover checks each rule below for every possible input, while a test only tries some inputs.
 The proofs are about runs that finish. They don't rule out a panic, an endless loop or running out of
 memory. They start from the blocks and options as they were read, and end at the numbers before
 they're printed. Reading is partly proved, and printing is only tested.
@@ -173,12 +224,12 @@ they're printed. Reading is partly proved, and printing is only tested.
 **Whole tonnes.**
 - Rounding an exact tonnage gives the nearest tonne, and a half goes up. Converting dry ore, nickel
   and impurities to tonnes beforehand is only tested.
-- A rounded row's ore, stockpile and waste add up to its rounded total.
+- A rounded row's ore is the nearest tonne, and its ore, stockpile and waste add up to its rounded
+  total.
 - Its stockpile and waste are never negative, and are less than a tonne from their exact masses. Its
   ore and stockpile add up to the nearest tonne to their exact sum.
 - In any two rows of a curve, the same waste is rounded the same way, and the row with the higher
   cutoff has no less.
-- Rounding a row leaves its cutoff, and the totals that its grades come from, as they were.
 
 **Plans.**
 - Each period is planned with its own limits, and mines all the blocks of its levels and no others.
@@ -223,11 +274,13 @@ they're only tested.
 
 ## What's checked on every run
 A failure of one of these is a bug, and stops the run with a panic.
-- The cores' tallies have the bands of the run's grades, and account for as many lines as were read.
-- The opening stock was read at the same grades as the pit.
+- The cores' tallies have the bands of the run's candidates and stockpile grade, and account for as
+  many lines as were read.
+- The opening stock was read with the same candidates and stockpile grade as the pit.
 - No 128-bit total overflows. That would take over a trillion blocks of the greatest weight.
 
 ## What's only tested
+Tests check the following, but no proof covers them.
 - That every line of the block file is in just one piece, and that each piece is read once.
 - That the periods' file is divided into lines at the right places.
 - That the mistake that's reported is the file's first, and has the right line number.
@@ -238,11 +291,27 @@ A failure of one of these is a bug, and stops the run with a panic.
   are accepted, that a limit out of its range isn't, and the words of each refusal.
 - Reading the options, and passing them and the files on to the parts above. That includes refusing
   `--opening` or a period with no levels when there's no `--reclaim`.
+- Which levels are listed as being in no period.
 - Which feeds an unworkable period's `lots` column and reasons are about.
 - All that's printed: which curve goes under which title, each figure's units, decimals and digits,
-  the reasons why a cutoff fails, and which exit code each failure has. Generated plans and curves in
-  whole tonnes are compared with a plain version. Five million blocks go through the built program,
-  and every figure in their curves, with and without `--whole-tonnes`, is compared with a reference
-  in exact fractions. So is the whole of a plan that reclaims, for twenty million blocks.
+  the reasons why a cutoff fails, that `--whole-tonnes` changes no cutoff or grade, and which exit
+  code each failure has. Generated plans and curves in whole tonnes are compared with a plain version.
+  Five million blocks go through the built program, and every figure in their curves, with and without
+  `--whole-tonnes`, is compared with a reference in exact fractions. So is the whole of a plan that
+  reclaims, for twenty million blocks.
 - That usual lines are read the fastest way.
 - The memory that long plans take, and the time and memory that it takes to refuse a long line.
+
+## Finding your way in the code
+`src/main.stet` reads the options, and the work then goes through these modules in src/.
+
+| Job | Where to start |
+|-|-|
+| Reading the files | `loading`, then `line_rules`, `block_file` and `period_file` |
+| Adding up the blocks | `tally`, `pit` and `curve` |
+| Planning | `plans`, then `direct` or `reclaim` |
+| Printing | `curve_report` and `plan_report`, which share `figures` |
+
+A subject's tests are in the .tests file with its name, and the scripts in test/ try the built program
+on large inputs. `stet prove` checks the proofs, and `stet test --scripts` runs all the tests. NOTES.md
+has the rules that must always hold, and the finer ones that this page leaves out.
